@@ -1,0 +1,22 @@
+# Notes
+
+## Open questions
+- **What if motion leads to a pixel that was itself reused?** Its color would be two frames old, and
+  shading all such pixels would lose half of the saving while the camera moves. So the color comes
+  from the freshly shaded pixel on the other side of the landing point, less than a pixel away. If
+  the motion lands dead on the reused pixel, there's no such neighbor, and the pixel is shaded.
+- **How closely must depths agree?** SPEC.md doesn't say. The default is 0.5% of the depth, and the
+  caller can change it. Ground that was hidden by a part of the same object that's closer to it than
+  that isn't seen to be newly uncovered.
+
+## Rules that must always hold
+1. No reused color is more than one frame old: the shading function returned it in the last frame.
+2. A color is never reused from another object or another depth, so newly uncovered ground is always
+   shaded.
+3. A still, unchanged scene exactly matches full shading by its second frame, whatever came before.
+4. Half of the pixels are shaded in each frame, in a checkerboard that alternates, and the others
+   only where history is unusable. A reused color comes from where its motion leads.
+5. The map tells the truth: the shading function is called for just the pixels that aren't marked as
+   reused, and they hold what it returned.
+6. Each pixel shows the nearest surface, with no cracks between triangles that share an edge.
+7. A frame that fails leaves the history as it was.

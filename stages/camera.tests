@@ -1,0 +1,36 @@
+const origin: Vec3 = vec3(0, 0, 0)
+const ahead: Vec3 = vec3(0, 0, -1)
+
+fn seen_at(view: View, point: Vec3) -> ViewPoint {
+  view.of_object(Affine.identity()).transform_point(point.to_f64())
+}
+
+fn is_near(a: ViewPoint, b: ViewPoint) -> Bool { (a - b).length() < 1e-4 }
+
+test "the target is in the middle, x runs right and y runs down" {
+  view = View(Camera(origin, ahead, field_of_view: F32(pi / 2)), 21, 11)
+  expect is_near(seen_at(view, vec3(0, 0, -2)), vec3(10.0, 5.0, 1.0) * 2)
+
+  // At 45 degrees, a point is half of the frame's height from the middle.
+  expect is_near(seen_at(view, vec3(2, 2, -2)), vec3(15.5, -0.5, 1.0) * 2)
+}
+
+test "a pixel's ray leads back to that pixel" (x: u8, y: u8) {
+  view = View(Camera(vec3(3, 1, 2), vec3(-1, 2, 0), up: vec3(1, 4, 0)), 256, 256)
+  pixel = vec3(F64(x), F64(y), 1.0)
+  expect is_near(view.to_view.apply(view.to_ray.apply(pixel)), pixel)
+}
+
+test "a camera that can't see is refused" {
+  expect Camera(origin, origin) fails :no_direction
+  expect Camera(origin, vec3(0, 3, 0)) fails :no_direction
+  expect Camera(vec3(each(F32.nan(), F32.infinity()), 0, 0), ahead) fails :no_direction
+  expect Camera(origin, ahead, up: vec3(F32.nan(), 1, 0)) fails :no_direction
+}
+
+test "a bad angle or near distance is refused" {
+  bad = each(F32(0), F32(-1), F32.nan(), F32.infinity())
+  expect Camera(origin, ahead, field_of_view: bad) fails :bad_field_of_view
+  expect Camera(origin, ahead, field_of_view: 60) fails :bad_field_of_view
+  expect Camera(origin, ahead, near: bad) fails :bad_near_distance
+}

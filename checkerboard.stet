@@ -4,7 +4,15 @@
 pub module
 
 import ./stages/camera
+import ./stages/scene
 
 pub type Side = camera.Side
 pub type Camera = camera.Camera
 pub type CameraError = camera.CameraError
+pub type Triangle = scene.Triangle
+pub type Mesh = scene.Mesh
+pub type MeshError = scene.MeshError
+pub type ObjectNumber = scene.ObjectNumber
+pub type Sides = scene.Sides
+pub type Object = scene.Object
+pub type SceneError = scene.SceneError

@@ -1,0 +1,79 @@
+// What the caller asks to have drawn.
+
+import shading { Vec3 }
+import extra/space { Affine }
+
+// Three indexes into a mesh's vertices, counterclockwise as seen from the front.
+pub type Triangle = [u32; 3]
+
+// Copies of a Mesh share their data, so any number of objects can use one.
+pub type Mesh { shape: Frozen<Shape> }
+
+type Shape { vertices: List<Vec3>, triangles: List<Triangle> }
+
+// Each case holds the index of the vertex or triangle that's at fault.
+pub type MeshError = vertex_not_finite(Int) | no_such_vertex(Int)
+
+pub MeshError is Shown {
+  fn text(self) -> Text {
+    match self {
+      :vertex_not_finite(vertex) => "vertex {vertex} isn't finite"
+      :no_such_vertex(triangle) => "triangle {triangle} names a vertex that the mesh doesn't have"
+    }
+  }
+}
+
+pub fn Mesh.new(take vertices: List<Vec3>, take triangles: List<Triangle>) -> Mesh fails MeshError {
+  if vertices.find_where(vertex => not vertex.is_finite()) is some(i) { fail :vertex_not_finite(i) }
+  for i, triangle in triangles {
+    if triangle.any(corner => corner >= vertices.size) { fail :no_such_vertex(i) }
+  }
+
+  Mesh { shape: Frozen.of(Shape { vertices, triangles }) }
+}
+
+pub fn Mesh.vertices(self) -> [Vec3] { @shape.vertices }
+pub fn Mesh.triangles(self) -> [Triangle] { @shape.triangles }
+
+// The number that a frame records where there's no object.
+pub const background: u32 = 0xffff_ffff
+
+pub type ObjectNumber = u32 where it < background
+
+// Which sides of an object's triangles are drawn. A closed mesh is quicker with `:front`.
+pub type Sides = both | front
+
+pub data Object {
+  // This is how the object is recognized in the next frame, so keep it the same.
+  number: ObjectNumber,
+  mesh: Mesh,
+  // Takes the mesh's coordinates to the world's.
+  placement: Affine<F32> = Affine.identity(),
+  sides: Sides = :both,
+}
+
+// Each case holds the number of the object that's at fault.
+pub type SceneError = repeated_number(u32) | placement_not_finite(u32)
+
+pub SceneError is Shown {
+  fn text(self) -> Text {
+    match self {
+      :repeated_number(number) => "more than one object has the number {number}"
+      :placement_not_finite(number) => "the placement of object {number} isn't finite"
+    }
+  }
+}
+
+pub fn check_objects(objects: [Object]) fails SceneError {
+  var numbers = Set<u32>()
+  for object in objects {
+    // Two objects with one number would follow the same motion, and take each other's colors.
+    if numbers.has(object.number) { fail :repeated_number(object.number) }
+    numbers.add(object.number)
+
+    Affine { linear, at } = object.placement
+    if not [linear.x, linear.y, linear.z, at].all(column => column.is_finite()) {
+      fail :placement_not_finite(object.number)
+    }
+  }
+}

@@ -1,0 +1,95 @@
+// Turns objects into patches to fill, and into faces, which say what a filled pixel shows.
+
+import shading { Vec3, vec3 }
+import ./camera { View, ViewPoint }
+import ./clip
+import ./plane { Plane }
+import ./raster { Nearness, Patch }
+import ./scene { Object, background }
+
+// A triangle that's at least partly in view.
+pub data Face {
+  object: u32,
+  triangle: Size,
+  normal: Vec3,
+  // The weights of the second and third corners, divided by depth.
+  second: Plane,
+  third: Plane,
+}
+
+// A patch's `face` is an index into `faces`.
+pub data Geometry { faces: List<Face>, patches: List<Patch> }
+
+// The face that shows wherever no patch is drawn.
+pub const background_face: u32 = 0
+
+pub fn Geometry.new(view: View, objects: [Object]) -> Geometry {
+  nothing = Plane.flat(0)
+  backdrop = Face {
+    object: background,
+    triangle: 0,
+    normal: vec3(0, 0, 0),
+    second: nothing,
+    third: nothing,
+  }
+
+  var geometry = Geometry { faces: [backdrop], patches: [] }
+  for object in objects {
+    to_view = view.of_object(object.placement)
+    points = object.mesh.vertices().map(vertex => to_view.transform_point(vertex.to_f64()))
+    geometry.add_object(view, object, points)
+  }
+
+  geometry
+}
+
+fn Geometry.add_object(edit self, view: View, object: Object, points: [ViewPoint]) {
+  // A mirrored object's triangles wind the other way.
+  is_mirrored = object.placement.linear.determinant() < 0
+  for index, triangle in object.mesh.triangles() {
+    (a, b, c) = (points[triangle[0]], points[triangle[1]], points[triangle[2]])
+    crossed_a = clip.boundaries_crossed(view, a)
+    crossed_b = clip.boundaries_crossed(view, b)
+    crossed_c = clip.boundaries_crossed(view, c)
+    if (crossed_a & crossed_b & crossed_c) != 0 { continue }
+
+    // This is the determinant of the corners, and it's negative if they run counterclockwise.
+    across = (b - a).cross(c - a)
+    volume = across.dot(a)
+    if object.sides is :front and (volume < 0) == is_mirrored { continue }
+
+    // A triangle that has no area, or is seen exactly edge-on, has no planes and hides nothing.
+    nearness = Plane.of_row(across / volume)
+    second = Plane.of_row(c.cross(a) / volume)
+    third = Plane.of_row(a.cross(b) / volume)
+    if not (nearness.is_finite() and second.is_finite() and third.is_finite()) { continue }
+
+    if (crossed_a | crossed_b | crossed_c) == 0 {
+      @add_patches(view, [a, b, c], nearness)
+    } else {
+      @add_patches(view, clip.visible_part(view, [a, b, c]), nearness)
+    }
+
+    normal = view.to_view.transpose().apply(across / -volume).normalize_or_zero().to_f32()
+    @faces.push(Face { object: object.number, triangle: index, normal, second, third })
+  }
+}
+
+// Adds a fan of patches for the face that's about to be added.
+fn Geometry.add_patches(edit self, view: View, polygon: [ViewPoint], plane: Plane) {
+  if polygon.size < 3 { return }
+
+  var nearest = polygon[0].z, farthest = polygon[0].z
+  for corner in polygon[1..] {
+    (nearest, farthest) = (min(nearest, corner.z), max(farthest, corner.z))
+  }
+
+  nearness = Nearness { plane, least: F32(1 / farthest), most: F32(1 / nearest) }
+  hub = clip.snap(view, polygon[0])
+  var last = clip.snap(view, polygon[1])
+  for corner in polygon[2..] {
+    next = clip.snap(view, corner)
+    @patches.push(Patch(hub, last, next, nearness, u32(@faces.size)))
+    last = next
+  }
+}

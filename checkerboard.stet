@@ -4,8 +4,17 @@
 pub module
 
 import ./stages/camera
+import ./stages/frame
+import ./stages/pixel
+import ./stages/renderer
 import ./stages/scene
 
+pub type Renderer = renderer.Renderer
+pub type Frame = frame.Frame
+pub type Pixel = pixel.Pixel
+pub type Surface = pixel.Surface
+
+pub type Coordinate = camera.Coordinate
 pub type Side = camera.Side
 pub type Camera = camera.Camera
 pub type CameraError = camera.CameraError

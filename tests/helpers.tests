@@ -1,0 +1,63 @@
+// Scenes and shading functions that the tests share.
+
+import checkerboard { Camera, Mesh, Object, ObjectNumber, Pixel }
+import random
+import shading { Vec3, vec3 }
+import extra/space { Affine, Quat }
+import ./ray_caster { Lens }
+
+pub const width = 32
+pub const height = 20
+
+// Looks along -z, with a lens that makes one unit as wide as one pixel at a depth of 10.
+pub fn camera_at(x: F32, y: F32 = 0, z: F32 = 0) -> Camera {
+  Camera(vec3(x, y, z), vec3(x, y, z - 1), field_of_view: F32(90).to_radians())
+}
+
+// A square that faces +z.
+pub fn square(number: ObjectNumber, center: Vec3, radius: F32) -> Object {
+  corners = [vec3(-1, -1, 0), vec3(1, -1, 0), vec3(1, 1, 0), vec3(-1, 1, 0)]
+  mesh = Mesh(corners.map(corner => corner * radius), [[0, 1, 2], [0, 2, 3]])
+  Object { number, mesh, placement: Affine { ..Affine<F32>.identity(), at: center } }
+}
+
+pub fn wall(number: ObjectNumber = 0) -> Object { square(number, vec3(0, 0, -10), 100) }
+
+pub fn ground(number: ObjectNumber, level: F32) -> Object {
+  corners = [vec3(-1, 0, 1), vec3(1, 0, 1), vec3(1, 0, -1), vec3(-1, 0, -1)]
+  mesh = Mesh(corners.map(corner => corner * 900 + vec3(0, level, 0)), [[0, 1, 2], [0, 2, 3]])
+  Object { number, mesh }
+}
+
+// Gives almost every point of every surface its own color.
+pub fn speckle(pixel: Pixel) -> u32 {
+  surface = pixel.surface else return pixel.ray.x.bits() ^ pixel.ray.y.bits().rotate_left(9)
+  at = surface.position
+  at.x.bits() ^ at.y.bits().rotate_left(9) ^ at.z.bits().rotate_left(18) ^ surface.object
+}
+
+pub data Scene { lens: Lens, objects: List<Object> }
+
+fn scatter(edit rng: random.Rng, reach: F32) -> Vec3 {
+  vec3(F32(rng.float()) - 0.5, F32(rng.float()) - 0.5, F32(rng.float()) - 0.5) * (2 * reach)
+}
+
+// Loose triangles that pierce each other, the ground and the near plane. A seed gives one film, in
+// which the camera and some of the objects drift and turn as `time` passes.
+pub fn jumble(seed: u32, time: F32) -> Scene {
+  var rng = random.new(seed), objects: List<Object> = [ground(9, -3)]
+  for number in 0..4 {
+    mesh = Mesh(List.filled_by(6, _ => scatter(edit rng, 6)), [[0, 1, 2], [3, 4, 5]])
+    speed = F32(rng.below(3)) * time
+    turn = Quat.from_rotation_vector(scatter(edit rng, 0.1) * speed)
+    at = vec3(0, 0, -7) + scatter(edit rng, 4) + scatter(edit rng, 0.4) * speed
+    placement = Affine.from_scale_rotation_translation(vec3(1, 1, 1), turn, at)
+    objects.push(Object { number: u32(number), mesh, placement })
+  }
+
+  pace = F32(rng.below(3)) * time
+  eye = scatter(edit rng, 1) + scatter(edit rng, 0.3) * pace
+  target = vec3(0, 0, -8) + scatter(edit rng, 2) + scatter(edit rng, 0.5) * pace
+  up = vec3(0, 1, 0) + scatter(edit rng, 0.3)
+  Scene { lens: Lens { eye, target, up, width, height }, objects }
+}

@@ -1,0 +1,103 @@
+// Each pixel shows the nearest surface, and the shading function is told the truth about it.
+
+import checkerboard { Camera, Mesh, Object, Pixel, Renderer, Triangle }
+import shading { Vec3, vec3 }
+import ./helpers { camera_at, ground, height, jumble, speckle, square, wall, width }
+import ./ray_caster
+
+test "each pixel has the object and depth that a ray finds" (seed: u32) {
+  scene = jumble(seed, 0)
+  var renderer = Renderer(width, height)
+  frame = renderer.render(scene.lens.camera(), scene.objects, speckle)
+  for y in 0..height {
+    for x in 0..width {
+      hits = scene.lens.cast_around(scene.objects, x, y)
+      if frame.object(x, y) is some(number) {
+        depths = hits.filter_map(hit => hit?.depth)
+        expect hits.any(hit => hit?.object == number)
+        expect depths.any(depth => frame.depth(x, y) >= depth * 0.999)
+        expect depths.any(depth => frame.depth(x, y) <= depth * 1.001)
+      } else {
+        expect hits.any(hit => hit is none) and frame.depth(x, y) == F32.infinity()
+      }
+    }
+  }
+}
+
+// Whether all that the pixel says agrees with the scene.
+fn is_truthful(pixel: Pixel, scene: helpers.Scene) -> Bool {
+  way = scene.lens.through(F64(pixel.x), F64(pixel.y))
+  if (pixel.ray.to_f64() - way).length() > 1e-5 { return false }
+  surface = pixel.surface else return true
+  object = scene.objects.first_where(object => object.number == surface.object) else return false
+  corners = ray_caster.corners(object, surface.triangle)
+  weights = surface.weights.map(weight => F64(weight))
+  blend = corners[0] * weights[0] + corners[1] * weights[1] + corners[2] * weights[2]
+  position = surface.position.to_f64()
+  normal = surface.normal.to_f64()
+  flat_normal = (corners[1] - corners[0]).cross(corners[2] - corners[0]).normalize_or_zero()
+  weights.all(weight => 0 <= weight <= 1)
+    and (blend - position).length() < 1e-3 * surface.depth
+    and (scene.lens.eye.to_f64() + way * F64(surface.depth) - position).length()
+      < 1e-4 * surface.depth
+    and normal.dot(flat_normal).abs() > 0.9999
+    and normal.dot(way) < 0
+}
+
+test "a surface's weights, position and normal agree with its mesh" (seed: u32) {
+  scene = jumble(seed, 1)
+  var renderer = Renderer(width, height)
+  frame = renderer.render(scene.lens.camera(), scene.objects, pixel => {
+    u32(Int(is_truthful(pixel, scene)))
+  })
+
+  expect frame.colors.all(color => color == 1)
+}
+
+// A wall of small triangles whose corners are on pixels' centers when it's seen by camera_at(0).
+fn tiled_wall() -> Object {
+  var triangles = List<Triangle>()
+  for row in 0..40 {
+    for column in 0..40 {
+      at = u32(row * 41 + column)
+      triangles.extend([[at, at + 1, at + 42], [at, at + 42, at + 41]])
+    }
+  }
+
+  vertices = List.filled_by(41 * 41, i => vec3(F32(i % 41) * 2 - 40.5, F32(i / 41) * 2 - 40.5, -10))
+  Object { number: 1, mesh: Mesh(vertices, triangles), sides: :front }
+}
+
+test "a wall of many triangles has no cracks" (dx: i8, dy: i8) {
+  var renderer = Renderer(width, height)
+  eye = vec3(F32(dx), F32(dy), 0) / 64
+  slanted = Camera(eye, vec3(0, 0, -10), field_of_view: 1.2)
+  for camera in [camera_at(0), camera_at(eye.x, eye.y), slanted] {
+    frame = renderer.render(camera, [tiled_wall()], pixel => pixel.surface?.object else 0)
+    expect frame.colors.all(color => color == 1)
+  }
+}
+
+test "colors run row by row from the top, at any size" {
+  (across, down) = each((1, 1), (1, 37), (37, 1), (17, 16), (5, 33))
+  var renderer = Renderer(across, down)
+  frame =
+    renderer.render(camera_at(0), each([wall()][..], []), pixel => u32(pixel.y * across + pixel.x))
+  expect frame.width() == across and frame.height() == down
+  expect frame.colors == List.filled_by(across * down, i => u32(i))
+  expect frame.color(across - 1, down - 1) == across * down - 1
+}
+
+test "huge and tiny scenes are drawn without a panic" {
+  scale = each(F32(1e-38), F32(1e-20), F32(1), F32(1e20), F32.max_value())
+  var floor = ground(1, -1)
+  floor.placement.linear = floor.placement.linear * scale
+  near = each(F32.smallest_normal(), F32(1), F32(1e30))
+  field_of_view = each(F32.smallest_normal(), F32(1), F32(3.1415925))
+  var renderer = Renderer(8, 6)
+  for eye in [vec3(0, 0, 0), vec3(scale, 0, 0), vec3(0.1, 0.2, 0.3) * scale] {
+    camera = Camera(eye, vec3(1, -1, -9), field_of_view: field_of_view, near: near)
+    frame = renderer.render(camera, [floor, square(2, vec3(0, 0, -scale), scale)], speckle)
+    expect frame.depth(4, 3) >= near * 0.999
+  }
+}

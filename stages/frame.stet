@@ -1,6 +1,8 @@
 // A finished picture, with what's known about each of its pixels.
 
+import shading { Vec2, vec2 }
 import ./camera { Coordinate, Side }
+import ./motion { steps }
 import ./scene { background }
 import ./visibility { Visibility }
 
@@ -28,6 +30,14 @@ pub fn Frame.object(self, x: Coordinate, y: Coordinate) -> u32? {
 // This is infinite for the background.
 pub fn Frame.depth(self, x: Coordinate, y: Coordinate) -> F32 {
   1 / @visibility.nearness[@index(x, y)]
+}
+
+// The way from a pixel's center to where the same point was in the frame before, in pixels, to the
+// nearest sixteenth. It's none if that isn't known, as for a new object or a point that was behind
+// the eye.
+pub fn Frame.motion(self, x: Coordinate, y: Coordinate) -> Vec2? {
+  motion = @visibility.motions[@index(x, y)]
+  if motion.is_known() { vec2(F32(motion.dx), F32(motion.dy)) / steps } else { none }
 }
 
 fn Frame.index(self, x: Coordinate, y: Coordinate) -> Size {

@@ -3,6 +3,7 @@
 import shading { Vec3, vec3 }
 import ./camera { View, ViewPoint }
 import ./clip
+import ./motion { Past }
 import ./plane { Plane }
 import ./raster { Nearness, Patch }
 import ./scene { Object, background }
@@ -15,15 +16,20 @@ pub data Face {
   // The weights of the second and third corners, divided by depth.
   second: Plane,
   third: Plane,
+  past: Past,
 }
 
+// Where the camera saw each object's vertices in one frame. The next frame's motion is measured
+// from these, so it follows a mesh that bends as well as one that's carried about.
+pub data Pose { view: View, points: Map<u32, List<ViewPoint>> }
+
 // A patch's `face` is an index into `faces`.
-pub data Geometry { faces: List<Face>, patches: List<Patch> }
+pub data Geometry { faces: List<Face>, patches: List<Patch>, pose: Pose }
 
 // The face that shows wherever no patch is drawn.
 pub const background_face: u32 = 0
 
-pub fn Geometry.new(view: View, objects: [Object]) -> Geometry {
+pub fn Geometry.new(view: View, objects: [Object], before: Pose?) -> Geometry {
   nothing = Plane.flat(0)
   backdrop = Face {
     object: background,
@@ -31,19 +37,33 @@ pub fn Geometry.new(view: View, objects: [Object]) -> Geometry {
     normal: vec3(0, 0, 0),
     second: nothing,
     third: nothing,
+    past: if before is some(pose) { Past.of_background(view, pose.view) } else { :unseen },
   }
 
-  var geometry = Geometry { faces: [backdrop], patches: [] }
+  var geometry = Geometry { faces: [backdrop], patches: [], pose: Pose { view, points: Map() } }
   for object in objects {
     to_view = view.of_object(object.placement)
     points = object.mesh.vertices().map(vertex => to_view.transform_point(vertex.to_f64()))
-    geometry.add_object(view, object, points)
+    if before is some(pose) and pose.points.get(object.number) is some(earlier) {
+      geometry.add_object(view, object, points, earlier)
+    } else {
+      geometry.add_object(view, object, points, [])
+    }
+
+    geometry.pose.points[object.number] = points
   }
 
   geometry
 }
 
-fn Geometry.add_object(edit self, view: View, object: Object, points: [ViewPoint]) {
+// `earlier` is the object's points in the frame before, which are only of use if there are as many.
+fn Geometry.add_object(
+  edit self,
+  view: View,
+  object: Object,
+  points: [ViewPoint],
+  earlier: [ViewPoint],
+) {
   // A mirrored object's triangles wind the other way.
   is_mirrored = object.placement.linear.determinant() < 0
   for index, triangle in object.mesh.triangles() {
@@ -71,7 +91,16 @@ fn Geometry.add_object(edit self, view: View, object: Object, points: [ViewPoint
     }
 
     normal = view.to_view.transpose().apply(across / -volume).normalize_or_zero().to_f32()
-    @faces.push(Face { object: object.number, triangle: index, normal, second, third })
+    past = if earlier.size == points.size {
+      Past.of_triangle(
+        [a, b, c],
+        [earlier[triangle[0]], earlier[triangle[1]], earlier[triangle[2]]],
+      )
+    } else {
+      Past.unseen
+    }
+
+    @faces.push(Face { object: object.number, triangle: index, normal, second, third, past })
   }
 }
 

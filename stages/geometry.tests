@@ -2,7 +2,7 @@ import ./camera { Camera }
 import ./scene { Mesh }
 
 fn seen(object: Object) -> Geometry {
-  Geometry(View(Camera(vec3(0, 0, 0), vec3(0, 0, -1)), 16, 16), [object])
+  Geometry(View(Camera(vec3(0, 0, 0), vec3(0, 0, -1)), 16, 16), [object], none)
 }
 
 fn triangle_object(a: Vec3, b: Vec3, c: Vec3) -> Object {

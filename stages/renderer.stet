@@ -2,11 +2,11 @@
 
 import ./camera { Camera, Side, View }
 import ./frame { Frame }
-import ./geometry { Geometry }
+import ./geometry { Geometry, Pose }
 import ./pixel { Pixel, Rays }
 import ./scene { Object, SceneError }
 
-pub type Renderer { latest: Frozen<Frame> }
+pub type Renderer { latest: Frozen<Frame>, pose: Pose? = none }
 
 pub fn Renderer.new(width: Side, height: Side) -> Renderer {
   Renderer { latest: Frozen.of(Frame.blank(width, height)) }
@@ -22,12 +22,13 @@ pub fn Renderer.render<E>(
 ) -> Frozen<Frame> fails SceneError | E {
   scene.check_objects(objects)
   view = View(camera, @latest.width(), @latest.height())
-  geometry = Geometry(view, objects)
+  geometry = Geometry(view, objects, @pose)
   @latest.edit_value(next => {
     next.visibility.rasterize(geometry)
     shade_all(edit next, view, geometry, shade)
   })
 
+  @pose = take geometry.pose
   @latest
 }
 

@@ -3,6 +3,7 @@
 import parallel
 import ./camera { Coordinate, Side }
 import ./geometry { Face, Geometry, background_face }
+import ./motion { Motion, unknown_motion }
 import ./raster { Patch }
 import ./scene { background }
 
@@ -16,6 +17,7 @@ pub data Visibility {
   // 1 / depth, or 0 for the background.
   nearness: List<F32>,
   objects: List<u32>,
+  motions: List<Motion>,
   // Indexes into the faces of the Geometry that was rasterized.
   faces: List<u32>,
 }
@@ -26,6 +28,7 @@ pub fn Visibility.new(width: Side, height: Side) -> Visibility {
     height,
     nearness: List.filled(width * height, F32(0)),
     objects: List.filled(width * height, background),
+    motions: List.filled(width * height, unknown_motion),
     faces: List.filled(width * height, background_face),
   }
 }
@@ -35,6 +38,7 @@ pub fn Visibility.rasterize(edit self, geometry: Geometry) {
   bins = patches_by_band(geometry.patches, @height)
   edit nearness = @nearness[..]
   edit objects = @objects[..]
+  edit motions = @motions[..]
   edit faces = @faces[..]
   parallel.each_index(bins.size, band => {
     edit band_nearness = nearness.chunk_up_to(band, band_rows * width)
@@ -45,10 +49,41 @@ pub fn Visibility.rasterize(edit self, geometry: Geometry) {
       geometry.patches[index].draw(band * band_rows, width, edit band_nearness, edit band_faces)
     }
 
-    for i, edit object in objects.chunk_up_to(band, band_rows * width) {
-      object = geometry.faces[band_faces[i]].object
+    edit band_objects = objects.chunk_up_to(band, band_rows * width)
+    edit band_motions = motions.chunk_up_to(band, band_rows * width)
+    for row in 0..band_faces.size / width {
+      describe_row(
+        geometry.faces,
+        band * band_rows + row,
+        band_faces.chunk(row, width),
+        edit band_objects.chunk(row, width),
+        edit band_motions.chunk(row, width),
+      )
     }
   })
+}
+
+// Writes each pixel's object and motion. This waits until the nearest faces are known, so that
+// hidden ones cost nothing here.
+simd fn describe_row(
+  faces: [Face],
+  y: Coordinate,
+  shown: [u32],
+  edit objects: [u32],
+  edit motions: [Motion],
+) {
+  require objects.size == shown.size, motions.size == shown.size, shown.size <= 32_768
+
+  var left = 0
+  while left < shown.size {
+    var right = left + 1
+    while right < shown.size and shown[right] == shown[left] { right += 1 }
+
+    face = faces[shown[left]]
+    objects[left..right].fill(face.object)
+    face.past.fill(left, y, edit motions[left..right])
+    left = right
+  }
 }
 
 // Lists the patches that reach each band, in the order that they're to be drawn.

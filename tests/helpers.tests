@@ -4,7 +4,7 @@ import checkerboard { Camera, Mesh, Object, ObjectNumber, Pixel }
 import random
 import shading { Vec3, vec3 }
 import extra/space { Affine, Quat }
-import ./ray_caster { Lens }
+import ./ray_caster { Lens, Point }
 
 pub const width = 32
 pub const height = 20
@@ -37,6 +37,17 @@ pub fn speckle(pixel: Pixel) -> u32 {
 }
 
 pub data Scene { lens: Lens, objects: List<Object> }
+
+// The direction from the eye, in this scene, of what a pixel of a later one shows.
+pub fn Scene.way_before(self, later: Scene, x: Int, y: Int) -> Point {
+  way = later.lens.through(F64(x), F64(y))
+  hit = later.lens.cast(later.objects, F64(x), F64(y)) else return way
+  now = later.objects.first_where(object => object.number == hit.object) else panic("it was hit")
+  then = @objects.first_where(object => object.number == hit.object) else panic("it's in the film")
+  to_mesh = now.placement.inverse() else panic("it has a volume")
+  position = then.placement.transform_point(to_mesh.transform_point(hit.position.to_f32()))
+  position.to_f64() - @lens.eye.to_f64()
+}
 
 fn scatter(edit rng: random.Rng, reach: F32) -> Vec3 {
   vec3(F32(rng.float()) - 0.5, F32(rng.float()) - 0.5, F32(rng.float()) - 0.5) * (2 * reach)

@@ -32,6 +32,15 @@ pub fn Lens.through(self, x: F64, y: F64) -> Point {
   @forward() + @right() * across + @above() * upward
 }
 
+// Where a direction from the eye falls on the screen, or none if it points behind.
+pub fn Lens.place_of(self, way: Point) -> (F64, F64)? {
+  depth = way.dot(@forward())
+  if depth <= 0 { return none }
+  x = F64(@width) / 2 - 0.5 + way.dot(@right()) / depth / @pixel_size()
+  y = F64(@height) / 2 - 0.5 - way.dot(@above()) / depth / @pixel_size()
+  (x, y)
+}
+
 pub data Hit { object: u32, triangle: Int, position: Point, depth: F64 }
 
 pub fn corners(object: Object, triangle: Int) -> List<Point> {

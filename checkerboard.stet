@@ -5,12 +5,15 @@ pub module
 
 import ./stages/camera
 import ./stages/frame
+import ./stages/history
 import ./stages/pixel
 import ./stages/renderer
 import ./stages/scene
 
 pub type Renderer = renderer.Renderer
 pub type Frame = frame.Frame
+pub type Source = history.Source
+pub type Tolerance = history.Tolerance
 pub type Pixel = pixel.Pixel
 pub type Surface = pixel.Surface
 

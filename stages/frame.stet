@@ -2,6 +2,7 @@
 
 import shading { Vec2, vec2 }
 import ./camera { Coordinate, Side }
+import ./history { Source }
 import ./motion { steps }
 import ./scene { background }
 import ./visibility { Visibility }
@@ -9,17 +10,28 @@ import ./visibility { Visibility }
 pub type Frame {
   // What the shading function returned for each pixel, row by row from the top.
   pub colors: List<u32>,
+  // How each pixel was obtained, in the same order.
+  pub sources: List<Source>,
   internal visibility: Visibility,
 }
 
 internal fn Frame.blank(width: Side, height: Side) -> Frame {
-  Frame { colors: List.filled(width * height, u32(0)), visibility: Visibility(width, height) }
+  Frame {
+    colors: List.filled(width * height, u32(0)),
+    sources: List.filled(width * height, Source.no_history),
+    visibility: Visibility(width, height),
+  }
 }
 
 pub fn Frame.width(self) -> Side { @visibility.width }
 pub fn Frame.height(self) -> Side { @visibility.height }
 
 pub fn Frame.color(self, x: Coordinate, y: Coordinate) -> u32 { @colors[@index(x, y)] }
+
+pub fn Frame.source(self, x: Coordinate, y: Coordinate) -> Source { @sources[@index(x, y)] }
+
+// How many times the shading function was called for this frame.
+pub fn Frame.shaded_count(self) -> Size { @sources.count(source => source != :reused) }
 
 // The number of the object that a pixel shows, or none for the background.
 pub fn Frame.object(self, x: Coordinate, y: Coordinate) -> u32? {

@@ -1,5 +1,6 @@
 // Turns objects into patches to fill, and into faces, which say what a filled pixel shows.
 
+import arrays
 import shading { Vec3, vec3 }
 import ./camera { View, ViewPoint }
 import ./clip
@@ -13,9 +14,8 @@ pub data Face {
   object: u32,
   triangle: Size,
   normal: Vec3,
-  // The weights of the second and third corners, divided by depth.
-  second: Plane,
-  third: Plane,
+  // The weight of each corner, divided by depth.
+  weights: [Plane; 3],
   past: Past,
 }
 
@@ -30,13 +30,11 @@ pub data Geometry { faces: List<Face>, patches: List<Patch>, pose: Pose }
 pub const background_face: u32 = 0
 
 pub fn Geometry.new(view: View, objects: [Object], before: Pose?) -> Geometry {
-  nothing = Plane.flat(0)
   backdrop = Face {
     object: background,
     triangle: 0,
     normal: vec3(0, 0, 0),
-    second: nothing,
-    third: nothing,
+    weights: [Plane.flat(0); 3],
     past: if before is some(pose) { Past.of_background(view, pose.view) } else { :unseen },
   }
 
@@ -80,9 +78,8 @@ fn Geometry.add_object(
 
     // A triangle that has no area, or is seen exactly edge-on, has no planes and hides nothing.
     nearness = Plane.of_row(across / volume)
-    second = Plane.of_row(c.cross(a) / volume)
-    third = Plane.of_row(a.cross(b) / volume)
-    if not (nearness.is_finite() and second.is_finite() and third.is_finite()) { continue }
+    weights = arrays.map([b.cross(c), c.cross(a), a.cross(b)], row => Plane.of_row(row / volume))
+    if not (nearness.is_finite() and weights.all(plane => plane.is_finite())) { continue }
 
     if (crossed_a | crossed_b | crossed_c) == 0 {
       @add_patches(view, [a, b, c], nearness)
@@ -100,7 +97,7 @@ fn Geometry.add_object(
       Past.unseen
     }
 
-    @faces.push(Face { object: object.number, triangle: index, normal, second, third, past })
+    @faces.push(Face { object: object.number, triangle: index, normal, weights, past })
   }
 }
 

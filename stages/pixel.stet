@@ -42,14 +42,11 @@ pub inline fn Rays.pixel(self, x: Coordinate, y: Coordinate, face: Face, nearnes
   ray = @per_x * F32(x) + (@per_y * F32(y) + @at_origin)
   if face.object == background { return Pixel { x, y, ray, surface: none } }
 
-  // A covered center can be just outside the true triangle, since its corners were snapped.
   depth = 1 / nearness
-  second = within(face.second.at(F32(x), F32(y)) * depth, 1)
-  third = within(face.third.at(F32(x), F32(y)) * depth, 1 - second)
   surface = Surface {
     object: face.object,
     triangle: face.triangle,
-    weights: [1 - second - third, second, third],
+    weights: weights_at(face, F32(x), F32(y)),
     position: @eye + ray * depth,
     normal: face.normal,
     depth,
@@ -58,7 +55,15 @@ pub inline fn Rays.pixel(self, x: Coordinate, y: Coordinate, face: Face, nearnes
   Pixel { x, y, ray, surface }
 }
 
-inline fn within(weight: F32, most: F32) -> F32 {
-  capped = if weight < most { weight } else { most }
-  if capped > 0 { capped } else { 0 }
+inline fn weights_at(face: Face, x: F32, y: F32) -> [F32; 3] {
+  first = positive(face.weights[0].at(x, y))
+  second = positive(face.weights[1].at(x, y))
+  third = positive(face.weights[2].at(x, y))
+  total = first + second + third
+  [first / total, second / total, third / total]
+}
+
+// A covered center can be just outside the true triangle, since its corners were snapped.
+inline fn positive(weight: F32) -> F32 {
+  if weight > F32.smallest_normal() { weight } else { F32.smallest_normal() }
 }

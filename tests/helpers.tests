@@ -1,6 +1,6 @@
 // Scenes and shading functions that the tests share.
 
-import checkerboard { Camera, Mesh, Object, ObjectNumber, Pixel }
+import checkerboard { Camera, Coordinate, Frame, Mesh, Object, ObjectNumber, Pixel }
 import random
 import shading { Vec3, vec3 }
 import extra/space { Affine, Quat }
@@ -37,6 +37,14 @@ pub fn speckle(pixel: Pixel) -> u32 {
 }
 
 pub data Scene { lens: Lens, objects: List<Object> }
+
+// On an edge, or at a sliver that passes between the rays, they and the rasterizer may see
+// different triangles. visibility.tests checks those pixels.
+pub fn Scene.is_on_an_edge(self, frame: Frame, x: Coordinate, y: Coordinate) -> Bool {
+  hits = @lens.cast_around(@objects, x, y)
+  hits.any(hit => hit?.object != frame.object(x, y) or hit?.triangle != hits[0]?.triangle)
+    or (hits[0] is some(hit) and (hit.depth / frame.depth(x, y) - 1).abs() > 0.001)
+}
 
 // The direction from the eye, in this scene, of what a pixel of a later one shows.
 pub fn Scene.way_before(self, later: Scene, x: Int, y: Int) -> Point {

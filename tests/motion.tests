@@ -46,23 +46,34 @@ test "there's no motion for a point that was behind the eye" {
   expect middle_motion(turned_away, objects, camera_at(0), objects) is none
 }
 
-test "motion agrees with carrying a ray's hit back to the frame before" (seed: u32) {
+fn expect_true_motion(seed: u32) {
   (before, after) = (jumble(seed, 0), jumble(seed, 1))
   var renderer = Renderer(width, height), checked = 0
   _ = renderer.render(before.lens.camera(), before.objects, speckle)
   frame = renderer.render(after.lens.camera(), after.objects, speckle)
   for y in 0..height {
     for x in 0..width {
-      // On an edge, the ray and the rasterizer may see different triangles.
-      hits = after.lens.cast_around(after.objects, x, y).map(hit => (hit?.object, hit?.triangle))
-      if not hits.all(hit => hit == hits[0]) { continue }
+      if after.is_on_an_edge(frame.value, x, y) { continue }
 
       motion = frame.motion(x, y) else continue
-      (old_x, old_y) = try before.lens.place_of(before.way_before(after, x, y))
-      expect (F64(x) + motion.x - old_x).abs() < 0.04 and (F64(y) + motion.y - old_y).abs() < 0.04
+      (old_x, old_y) =
+        before.lens.place_of(before.way_before(after, x, y)) else panic("it was in front")
+
+      // Motion is rounded by up to 1/32. A point that was almost beside the eye is also thrown far
+      // off the screen, by a division that magnifies an F32's error as the square of the distance.
+      slack = 0.04 + (old_x * old_x + old_y * old_y) * 1e-7
+      expect (F64(x) + motion.x - old_x).abs() < slack and (F64(y) + motion.y - old_y).abs() < slack
       checked += 1
     }
   }
 
   expect checked > 0
+}
+
+test "motion agrees with carrying a ray's hit back to the frame before" (seed: u32) {
+  expect_true_motion(seed)
+}
+
+test "it agrees for points that were almost beside the eye, and around a sliver" {
+  expect_true_motion(u32(each(349_697_870, 804_665_889, 729_200_480)))
 }

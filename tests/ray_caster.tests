@@ -41,7 +41,13 @@ pub fn Lens.place_of(self, way: Point) -> (F64, F64)? {
   (x, y)
 }
 
-pub data Hit { object: u32, triangle: Int, position: Point, depth: F64 }
+// The depth at which a pixel's ray meets the plane of a triangle, even outside the triangle.
+pub fn Lens.depth_of_plane(self, points: [Point], x: Int, y: Int) -> F64 {
+  normal = (points[1] - points[0]).cross(points[2] - points[0])
+  normal.dot(points[0] - @eye.to_f64()) / normal.dot(@through(F64(x), F64(y)))
+}
+
+pub data Hit { object: u32, triangle: Int, corners: List<Point>, position: Point, depth: F64 }
 
 pub fn corners(object: Object, triangle: Int) -> List<Point> {
   object.mesh.triangles()[triangle].map(index => {
@@ -59,7 +65,7 @@ pub fn Lens.cast(self, objects: [Object], x: F64, y: F64) -> Hit? {
       if ray.intersect_triangle(points[0], points[1], points[2]) is some(distance) {
         position = ray.at(distance)
         depth = (position - @eye.to_f64()).dot(@forward())
-        hits.push(Hit { object: object.number, triangle, position, depth })
+        hits.push(Hit { object: object.number, triangle, corners: points, position, depth })
       }
     }
   }

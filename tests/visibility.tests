@@ -1,31 +1,48 @@
 // Each pixel shows the nearest surface, and the shading function is told the truth about it.
 
-import checkerboard { Camera, Mesh, Object, Pixel, Renderer, Triangle }
+import checkerboard { Camera, Coordinate, Frame, Mesh, Object, Pixel, Renderer, Triangle }
 import shading { Vec3, vec3 }
-import ./helpers { camera_at, ground, height, jumble, speckle, square, wall, width }
-import ./ray_caster
+import extra/space/shapes { Ray }
+import ./helpers { Scene, camera_at, ground, height, jumble, speckle, square, wall, width }
+import ./ray_caster { Hit, Lens }
 
-test "each pixel has the object and depth that a ray finds" (seed: u32) {
-  scene = jumble(seed, 0)
+// Where only a nudged ray hits the triangle, the depth may run on as far as its plane's.
+fn explains(hit: Hit?, lens: Lens, frame: Frame, x: Coordinate, y: Coordinate) -> Bool {
+  depth = frame.depth(x, y)
+  some(found) = hit else return frame.object(x, y) is none and depth == F32.infinity()
+  on_plane = lens.depth_of_plane(found.corners, x, y)
+  frame.object(x, y) == found.object
+    and min(found.depth, on_plane) * 0.999 <= depth <= max(found.depth, on_plane) * 1.001
+}
+
+fn expect_what_rays_find(scene: Scene) {
+  Scene { lens, objects } = scene
   var renderer = Renderer(width, height)
-  frame = renderer.render(scene.lens.camera(), scene.objects, speckle)
+  frame = renderer.render(lens.camera(), objects, speckle)
   for y in 0..height {
     for x in 0..width {
-      hits = scene.lens.cast_around(scene.objects, x, y)
-      if frame.object(x, y) is some(number) {
-        depths = hits.filter_map(hit => hit?.depth)
-        expect hits.any(hit => hit?.object == number)
-        expect depths.any(depth => frame.depth(x, y) >= depth * 0.999)
-        expect depths.any(depth => frame.depth(x, y) <= depth * 1.001)
-      } else {
-        expect hits.any(hit => hit is none) and frame.depth(x, y) == F32.infinity()
-      }
+      if explains(lens.cast(objects, F64(x), F64(y)), lens, frame.value, x, y) { continue }
+
+      // Snapping moves an edge by less than 0.004 of a pixel, and a sliver may be thinner than
+      // that.
+      nudges = List.filled_by(41 * 41, i => (F64(i % 41 - 20) / 5000, F64(i / 41 - 20) / 5000))
+      expect nudges.any(((dx, dy)) => {
+        explains(lens.cast(objects, F64(x) + dx, F64(y) + dy), lens, frame.value, x, y)
+      })
     }
   }
 }
 
+test "each pixel has the object and depth that a ray finds" (seed: u32) {
+  expect_what_rays_find(jumble(seed, 0))
+}
+
+test "so does a center that's on an edge or beside a sliver" {
+  expect_what_rays_find(jumble(u32(each(3_690_909_714, 764_584_118)), 0))
+}
+
 // Whether all that the pixel says agrees with the scene.
-fn is_truthful(pixel: Pixel, scene: helpers.Scene) -> Bool {
+fn is_truthful(pixel: Pixel, scene: Scene) -> Bool {
   way = scene.lens.through(F64(pixel.x), F64(pixel.y))
   if (pixel.ray.to_f64() - way).length() > 1e-5 { return false }
   surface = pixel.surface else return true
@@ -36,22 +53,34 @@ fn is_truthful(pixel: Pixel, scene: helpers.Scene) -> Bool {
   position = surface.position.to_f64()
   normal = surface.normal.to_f64()
   flat_normal = (corners[1] - corners[0]).cross(corners[2] - corners[0]).normalize_or_zero()
+  ray = Ray.new(scene.lens.eye.to_f64() + way * F64(scene.lens.near), way) else return false
+
+  // Snapping can cover a center that's just outside the triangle, or outside what the near plane
+  // left of it. The position is then held back, and needn't be where the weights lead.
+  is_outside = ray.intersect_triangle(corners[0], corners[1], corners[2]) is none
   weights.all(weight => 0 <= weight <= 1)
-    and (blend - position).length() < 1e-3 * surface.depth
+    and (is_outside or (blend - position).length() < 1e-3 * surface.depth)
     and (scene.lens.eye.to_f64() + way * F64(surface.depth) - position).length()
       < 1e-4 * surface.depth
     and normal.dot(flat_normal).abs() > 0.9999
     and normal.dot(way) < 0
 }
 
-test "a surface's weights, position and normal agree with its mesh" (seed: u32) {
-  scene = jumble(seed, 1)
+fn expect_truthful_pixels(scene: Scene) {
   var renderer = Renderer(width, height)
   frame = renderer.render(scene.lens.camera(), scene.objects, pixel => {
     u32(Int(is_truthful(pixel, scene)))
   })
 
   expect frame.colors.all(color => color == 1)
+}
+
+test "a surface's weights, position and normal agree with its mesh" (seed: u32) {
+  expect_truthful_pixels(jumble(seed, 1))
+}
+
+test "they agree at a center that's on the near plane's cut, or just past the ground's far edge" {
+  expect_truthful_pixels(jumble(u32(each(4_284_257_459, 2_083_418_569, 2_406_764_764)), 1))
 }
 
 // A wall of small triangles whose corners are on pixels' centers when it's seen by camera_at(0).

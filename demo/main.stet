@@ -1,0 +1,96 @@
+// Walks through a courtyard twice at once, with a checkerboard and with full shading, and compares
+// their times and pictures.
+
+import checkerboard { Frame, Renderer, Side, Source }
+import cli
+import io
+import ./bmp
+import ./courtyard { Courtyard }
+
+// Compares checkerboard rendering with full shading, on a walk at 60 frames a second.
+data Options {
+  width: Side = 1280,
+  height: Side = 720,
+  frames: FrameCount = 120,
+  out: cli.File?,  // a folder for pictures of the last frame
+}
+
+type FrameCount = Int where it >= 1
+
+Options is cli.Cli { out as "--out FOLDER" }
+
+fn main() -> u8 {
+  options = cli.read<Options>("demo") catch e { return cli.report(e) }
+  courtyard = Courtyard()
+  var half = Renderer(options.width, options.height), full = Renderer(options.width, options.height)
+  var tally = Tally {}
+  for number in 0..options.frames {
+    shot = courtyard.at(F32(number) / 60)
+    start = Clock.monotonic()
+    frame = half.render(shot.camera, shot.objects, pixel => courtyard.shade(shot, pixel))
+    between = Clock.monotonic()
+    full.forget_history()
+    truth = full.render(shot.camera, shot.objects, pixel => courtyard.shade(shot, pixel))
+    tally.half_time += between - start
+    tally.full_time += Clock.monotonic() - between
+    tally.add(frame.value, truth.value)
+
+    if number == options.frames - 1 and options.out is some(folder) {
+      save_pictures(folder.path(), frame.value, truth.value)
+    }
+  }
+
+  tally.print(options.frames)
+  0
+}
+
+type Tally {
+  half_time: Duration = 0s,
+  full_time: Duration = 0s,
+  // The number of pixels from each Source.
+  counts: List<Int> = List.filled(Source.all.size, 0),
+  // The sum of each color channel's difference from full shading.
+  difference: Int = 0,
+}
+
+fn Tally.add(edit self, frame: Frame, truth: Frame) {
+  for source in frame.sources { @counts[Int(source)] += 1 }
+  for i, color in frame.colors {
+    (ours, theirs) = (color.le_bytes(), truth.colors[i].le_bytes())
+    for channel in 0..3 {
+      @difference += (Int(ours[channel]) - Int(theirs[channel])).abs()
+    }
+  }
+}
+
+fn Tally.print(self, frames: FrameCount) {
+  for (name, time) in [("full shading", @full_time), ("checkerboard", @half_time)] {
+    Console.print("{name}  {(time.float_seconds() * 1000 / F64(frames)).to_fixed(1)} ms a frame")
+  }
+
+  pixels = F64(@counts.sum())
+  Console.print("mean difference {(F64(@difference) / pixels / 3).to_fixed(2)} of 255")
+  for source in Source.all {
+    share = (100 * F64(@counts[Int(source)]) / pixels).to_fixed(2)
+    Console.print("{share.pad_start(6)}% {source.name}")
+  }
+}
+
+// Red is in the lowest byte.
+table map_color(source: Source) -> u32 {
+  :scheduled    => 0x40_4040
+  :reused       => 0x00_0000
+  :no_history   => 0xff_ffff
+  :off_screen   => 0xff_a030
+  :other_object => 0x30_30ff
+  :other_depth  => 0x30_ffff
+  :too_old      => 0x30_c030
+}
+
+fn save_pictures(folder: Path, frame: Frame, truth: Frame) {
+  (width, height) = (frame.width(), frame.height())
+  io.make_folders(folder)
+  io.save("{folder}/checkerboard.bmp", bmp.encode(width, height, frame.colors))
+  io.save("{folder}/full.bmp", bmp.encode(width, height, truth.colors))
+  io.save("{folder}/map.bmp", bmp.encode(width, height, frame.sources.map(map_color)))
+}

@@ -1,121 +1,84 @@
-// Turns objects into patches to fill, and into faces, which say what a filled pixel shows.
+// Prepares a whole scene for rasterizing, on all cores.
 
-import arrays
-import shading { Vec3, vec3 }
+import parallel
+import ./batch { Batch, Face }
 import ./camera { View, ViewPoint }
-import ./clip
 import ./motion { Past }
-import ./plane { Plane }
-import ./raster { Nearness, Patch }
-import ./scene { Object, background }
+import ./scene { Object }
 
-// A triangle that's at least partly in view.
-pub data Face {
-  object: u32,
-  triangle: Size,
-  normal: Vec3,
-  // The weight of each corner, divided by depth.
-  weights: [Plane; 3],
-  past: Past,
-}
+// The most triangles in a batch. A face's id is this times its batch's index, plus its own index.
+const batch_size = 2048
+
+// The id of the face that shows wherever no patch is drawn. It has the first batch to itself.
+pub const background_face: u32 = 0
 
 // Where the camera saw each object's vertices in one frame. The next frame's motion is measured
 // from these, so it follows a mesh that bends as well as one that's carried about.
 pub data Pose { view: View, points: Map<u32, List<ViewPoint>> }
 
-// A patch's `face` is an index into `faces`.
-pub data Geometry { faces: List<Face>, patches: List<Patch>, pose: Pose }
-
-// The face that shows wherever no patch is drawn.
-pub const background_face: u32 = 0
+pub data Geometry { batches: List<Batch>, pose: Pose }
 
 pub fn Geometry.new(view: View, objects: [Object], before: Pose?) -> Geometry {
-  backdrop = Face {
-    object: background,
-    triangle: 0,
-    normal: vec3(0, 0, 0),
-    weights: [Plane.flat(0); 3],
-    past: if before is some(pose) { Past.of_background(view, pose.view) } else { :unseen },
-  }
+  pose = Pose(view, objects)
+  shares = share_out(objects)
+  var batches = parallel.filled_by(shares.size, index => {
+    var batch = Batch(view, index * batch_size)
+    for run in shares[index] {
+      object = objects[run.object]
+      earlier = if before is some(known) { known.points_of(object) } else { [] }
+      batch.add(view, object, run.first, run.end, pose.points_of(object), earlier)
+    }
 
-  var geometry = Geometry { faces: [backdrop], patches: [], pose: Pose { view, points: Map() } }
-  for object in objects {
+    batch
+  })
+
+  past = if before is some(known) { Past.of_background(view, known.view) } else { Past.unseen }
+  batches[0].faces.push(Face.backdrop(past))
+  Geometry { batches, pose }
+}
+
+pub inline fn Geometry.face(self, id: u32) -> read Face {
+  @batches[id / batch_size].faces[id % batch_size]
+}
+
+fn Pose.new(view: View, objects: [Object]) -> Pose {
+  all_points = parallel.map(objects, object => {
     to_view = view.of_object(object.placement)
-    points = object.mesh.vertices().map(vertex => to_view.transform_point(vertex.to_f64()))
-    if before is some(pose) and pose.points.get(object.number) is some(earlier) {
-      geometry.add_object(view, object, points, earlier)
-    } else {
-      geometry.add_object(view, object, points, [])
-    }
+    parallel.map(object.mesh.vertices(), vertex => to_view.transform_point(vertex.to_f64()))
+  })
 
-    geometry.pose.points[object.number] = points
-  }
-
-  geometry
+  var pose = Pose { view, points: Map() }
+  for index, points in take all_points { pose.points[objects[index].number] = points }
+  pose
 }
 
-// `earlier` is the object's points in the frame before, which are only of use if there are as many.
-fn Geometry.add_object(
-  edit self,
-  view: View,
-  object: Object,
-  points: [ViewPoint],
-  earlier: [ViewPoint],
-) {
-  // A mirrored object's triangles wind the other way.
-  is_mirrored = object.placement.linear.determinant() < 0
-  for index, triangle in object.mesh.triangles() {
-    (a, b, c) = (points[triangle[0]], points[triangle[1]], points[triangle[2]])
-    crossed_a = clip.boundaries_crossed(view, a)
-    crossed_b = clip.boundaries_crossed(view, b)
-    crossed_c = clip.boundaries_crossed(view, c)
-    if (crossed_a & crossed_b & crossed_c) != 0 { continue }
+// This is empty for an object that wasn't in the scene.
+fn Pose.points_of(self, object: Object) -> [ViewPoint] {
+  from self
 
-    // This is the determinant of the corners, and it's negative if they run counterclockwise.
-    across = (b - a).cross(c - a)
-    volume = across.dot(a)
-    if object.sides is :front and (volume < 0) == is_mirrored { continue }
-
-    // A triangle that has no area, or is seen exactly edge-on, has no planes and hides nothing.
-    nearness = Plane.of_row(across / volume)
-    weights = arrays.map([b.cross(c), c.cross(a), a.cross(b)], row => Plane.of_row(row / volume))
-    if not (nearness.is_finite() and weights.all(plane => plane.is_finite())) { continue }
-
-    if (crossed_a | crossed_b | crossed_c) == 0 {
-      @add_patches(view, [a, b, c], nearness)
-    } else {
-      @add_patches(view, clip.visible_part(view, [a, b, c]), nearness)
-    }
-
-    normal = view.to_view.transpose().apply(across / -volume).normalize_or_zero().to_f32()
-    past = if earlier.size == points.size {
-      Past.of_triangle(
-        [a, b, c],
-        [earlier[triangle[0]], earlier[triangle[1]], earlier[triangle[2]]],
-      )
-    } else {
-      Past.unseen
-    }
-
-    @faces.push(Face { object: object.number, triangle: index, normal, weights, past })
-  }
+  if @points.get(object.number) is some(points) { points } else { [] }
 }
 
-// Adds a fan of patches for the face that's about to be added.
-fn Geometry.add_patches(edit self, view: View, polygon: [ViewPoint], plane: Plane) {
-  if polygon.size < 3 { return }
+// Some of the triangles of the object at one index.
+data Run { object: Size, first: Size, end: Size }
 
-  var nearest = polygon[0].z, farthest = polygon[0].z
-  for corner in polygon[1..] {
-    (nearest, farthest) = (min(nearest, corner.z), max(farthest, corner.z))
+// Lists each batch's triangles, in order. A large object is split, and small ones are put together.
+fn share_out(objects: [Object]) -> List<List<Run>> {
+  var shares: List<List<Run>> = [[]], room = 0
+  for index, object in objects {
+    var first = 0
+    while first < object.mesh.triangles().size {
+      if room == 0 {
+        shares.push([])
+        room = batch_size
+      }
+
+      end = min(first + room, object.mesh.triangles().size)
+      shares[shares.size - 1].push(Run { object: index, first, end })
+      room -= end - first
+      first = end
+    }
   }
 
-  nearness = Nearness { plane, least: F32(1 / farthest), most: F32(1 / nearest) }
-  hub = clip.snap(view, polygon[0])
-  var last = clip.snap(view, polygon[1])
-  for corner in polygon[2..] {
-    next = clip.snap(view, corner)
-    @patches.push(Patch(hub, last, next, nearness, u32(@faces.size)))
-    last = next
-  }
+  shares
 }

@@ -1,8 +1,8 @@
 // What the caller's shading function is told.
 
 import shading { Vec3 }
+import ./batch { Face }
 import ./camera { Coordinate, View }
-import ./geometry { Face }
 import ./scene { background }
 
 // Nothing here depends on earlier frames, so a still scene is shaded the same way each time.

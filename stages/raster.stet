@@ -10,6 +10,9 @@ import ./plane { Plane }
 // triangles that share an edge leave no crack.
 pub const subpixels = 256
 
+// The rows that one core rasterizes at a time. They stay in its cache until it's done with them.
+pub const band_rows = 16
+
 pub type Snapped = i32 where -subpixels <= it <= 32_768 * subpixels
 pub data Point { x: Snapped, y: Snapped }
 
@@ -19,8 +22,13 @@ pub data Point { x: Snapped, y: Snapped }
 pub data Nearness { plane: Plane, least: F32, most: F32 }
 
 // A triangle on the screen, which is all or part of one face.
-pub type Patch { top: Point, middle: Point, bottom: Point, nearness: Nearness, face: u32 }
-  where top.y <= middle.y <= bottom.y
+pub type Patch {
+  top: Point,
+  middle: Point,
+  bottom: Point,
+  nearness: Nearness,
+  pub readonly face: u32,
+} where top.y <= middle.y <= bottom.y
 
 pub fn Patch.new(a: Point, b: Point, c: Point, nearness: Nearness, face: u32) -> Patch {
   (upper, lower) = if a.y <= b.y { (a, b) } else { (b, a) }
@@ -36,6 +44,12 @@ pub fn Patch.new(a: Point, b: Point, c: Point, nearness: Nearness, face: u32) ->
 // A patch may cover the rows from `first_row` up to, but not including, `end_row`.
 pub fn Patch.first_row(self) -> Int { Int(@top.y).ceil_div(subpixels) }
 pub fn Patch.end_row(self) -> Int { Int(@bottom.y).ceil_div(subpixels) }
+
+pub inline fn Patch.is_between_centers(self) -> Bool {
+  left = Int(min(@top.x, min(@middle.x, @bottom.x)))
+  right = Int(max(@top.x, max(@middle.x, @bottom.x)))
+  @first_row() == @end_row() or left.ceil_div(subpixels) == right.ceil_div(subpixels)
+}
 
 // The first column whose center is on or right of the edge, in row y.
 inline fn crossing(upper: Point, lower: Point, y: Coordinate) -> Int {

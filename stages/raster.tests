@@ -41,6 +41,7 @@ fn covers(corners: [Corner; 3], x: Int, y: Int) -> Bool {
 test "a patch covers just the centers that are inside it" (a: Corner, b: Corner, c: Corner) {
   expected = List.filled_by(side * side, i => u32(Int(covers([a, b, c], i % side, i / side))))
   expect drawn([patch(a, b, c)]).0 == expected
+  expect not (patch(a, b, c).is_between_centers() and expected.has(1))
 }
 
 test "a fan over the whole screen covers each pixel once" (hub: Corner) {

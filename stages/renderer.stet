@@ -89,7 +89,7 @@ fn resolve_rows<E>(
 
     edit row_sources = sources.chunk(y, width)
     edit row_colors = colors.chunk(y, width)
-    row.reuse(geometry.faces, history, turn, edit row_sources, edit row_colors)
-    row.shade(geometry.faces, rays, row_sources, edit row_colors, shade)
+    row.reuse(geometry, history, turn, edit row_sources, edit row_colors)
+    row.shade(geometry, rays, row_sources, edit row_colors, shade)
   })
 }

@@ -1,7 +1,7 @@
 // The costly pass, which gives each pixel a color, from history where it can.
 
 import ./camera { Coordinate }
-import ./geometry { Face }
+import ./geometry { Geometry }
 import ./history { History, Search, Source }
 import ./motion { Motion }
 import ./pixel { Pixel, Rays }
@@ -17,7 +17,7 @@ pub data Row { y: Coordinate, nearness: [F32], motions: [Motion], faces: [u32] }
 // Decides each pixel's source, and copies in the colors that are reused.
 pub fn Row.reuse(
   self,
-  faces: [Face],
+  geometry: Geometry,
   history: History,
   turn: Turn,
   edit sources: [Source],
@@ -27,7 +27,7 @@ pub fn Row.reuse(
 
   sources.fill(:scheduled)
   for x in (@y + turn + 1) % 2..sources.size by 2 {
-    face = faces[@faces[x]]
+    face = geometry.face(@faces[x])
     nearness = match face.past {
       :moved(warp) => warp.nearness
       :still => Plane.flat(@nearness[x])
@@ -50,7 +50,7 @@ pub fn Row.reuse(
 // Shades each pixel that wasn't reused.
 pub fn Row.shade<E>(
   self,
-  faces: [Face],
+  geometry: Geometry,
   rays: Rays,
   sources: [Source],
   edit colors: [u32],
@@ -60,7 +60,7 @@ pub fn Row.shade<E>(
 
   for x, source in sources {
     if source != :reused {
-      colors[x] = shade(rays.pixel(x, @y, faces[@faces[x]], @nearness[x]))
+      colors[x] = shade(rays.pixel(x, @y, geometry.face(@faces[x]), @nearness[x]))
     }
   }
 }

@@ -2,13 +2,10 @@
 
 import parallel
 import ./camera { Coordinate, Side }
-import ./geometry { Face, Geometry, background_face }
+import ./geometry { Geometry, background_face }
 import ./motion { Motion, unknown_motion }
-import ./raster { Patch }
+import ./raster { band_rows }
 import ./scene { background }
-
-// The rows that one core rasterizes at a time. They stay in its cache until it's done with them.
-const band_rows = 16
 
 // Each list has an item for each pixel, row by row from the top.
 pub data Visibility {
@@ -18,7 +15,7 @@ pub data Visibility {
   nearness: List<F32>,
   objects: List<u32>,
   motions: List<Motion>,
-  // Indexes into the faces of the Geometry that was rasterized.
+  // The ids of faces in the Geometry that was rasterized.
   faces: List<u32>,
 }
 
@@ -34,26 +31,27 @@ pub fn Visibility.new(width: Side, height: Side) -> Visibility {
 }
 
 pub fn Visibility.rasterize(edit self, geometry: Geometry) {
-  width = @width
-  bins = patches_by_band(geometry.patches, @height)
+  (width, band_count) = (@width, @height.ceil_div(band_rows))
   edit nearness = @nearness[..]
   edit objects = @objects[..]
   edit motions = @motions[..]
   edit faces = @faces[..]
-  parallel.each_index(bins.size, band => {
+  parallel.each_index(band_count, band => {
     edit band_nearness = nearness.chunk_up_to(band, band_rows * width)
     edit band_faces = faces.chunk_up_to(band, band_rows * width)
     band_nearness.fill(0)
     band_faces.fill(background_face)
-    for index in bins[band] {
-      geometry.patches[index].draw(band * band_rows, width, edit band_nearness, edit band_faces)
+    for batch in geometry.batches {
+      for patch in batch.bands[band] {
+        patch.draw(band * band_rows, width, edit band_nearness, edit band_faces)
+      }
     }
 
     edit band_objects = objects.chunk_up_to(band, band_rows * width)
     edit band_motions = motions.chunk_up_to(band, band_rows * width)
     for row in 0..band_faces.size / width {
       describe_row(
-        geometry.faces,
+        geometry,
         band * band_rows + row,
         band_faces.chunk(row, width),
         edit band_objects.chunk(row, width),
@@ -66,7 +64,7 @@ pub fn Visibility.rasterize(edit self, geometry: Geometry) {
 // Writes each pixel's object and motion. This waits until the nearest faces are known, so that
 // hidden ones cost nothing here.
 simd fn describe_row(
-  faces: [Face],
+  geometry: Geometry,
   y: Coordinate,
   shown: [u32],
   edit objects: [u32],
@@ -79,21 +77,9 @@ simd fn describe_row(
     var right = left + 1
     while right < shown.size and shown[right] == shown[left] { right += 1 }
 
-    face = faces[shown[left]]
+    face = geometry.face(shown[left])
     objects[left..right].fill(face.object)
     face.past.fill(left, y, edit motions[left..right])
     left = right
   }
-}
-
-// Lists the patches that reach each band, in the order that they're to be drawn.
-fn patches_by_band(patches: [Patch], height: Side) -> List<List<u32>> {
-  var bins = List.filled(height.ceil_div(band_rows), List<u32>())
-  for index, patch in patches {
-    for band in patch.first_row() / band_rows..patch.end_row().ceil_div(band_rows) {
-      bins[band].push(u32(index))
-    }
-  }
-
-  bins
 }

@@ -1,7 +1,7 @@
 // Decides whether the frame before has a color that a pixel may reuse.
 
 import ./camera { Coordinate, Side }
-import ./motion { Motion, steps }
+import ./motion { Motion, no_motion, steps }
 import ./plane { Plane }
 
 // How a pixel was obtained. Every case but `:reused` means that it was shaded in this frame, and
@@ -51,11 +51,59 @@ pub data Search {
   nearness: Plane,
 }
 
+// Whether the motion leads to less than a pixel from (x, y), both across and down.
+pub spec fn Search.lands_by(self, x: Int, y: Int) -> Bool {
+  ((x - @x) * steps - @motion.dx).abs() < steps and ((y - @y) * steps - @motion.dy).abs() < steps
+}
+
+// Whether an old pixel has the object and the depth that are expected there.
+pub spec fn History.agrees(self, search: Search, x: Coordinate, y: Coordinate) -> Bool {
+  at = y * @width + x
+  at < @objects.size
+    and @objects[at] == search.object
+    and (@nearness[at] - search.nearness.at(F32(x), F32(y))).abs() <= @tolerance * @nearness[at]
+}
+
+// Whether this color was shaded, and not reused, at some pixel that showed this object.
+pub spec fn History.has_fresh(self, color: u32, object: u32) -> Bool {
+  any at in 0..@colors.size {
+    @colors[at] == color and @objects[at] == object and @sources[at] != :reused
+  }
+}
+
 pub type Finding = usable(column: Coordinate, row: Coordinate) | rejected(Source)
 
 // Motion usually lands between four old pixels. All of them have to agree, since the point may have
 // been hidden if any one of them shows something else.
 pub inline fn History.find(self, search: Search) -> Finding {
+  // A color that's reused was shaded in the frame before, less than a pixel from where motion
+  // leads.
+  claim if result is :usable(x, y) {
+    x < @width and y < @height and search.lands_by(x, y) and @sources[y * @width + x] != :reused
+  }
+
+  // Nothing is reused if any old pixel around that place showed another object or another depth.
+  claim if result is :usable(_, _) {
+    every x in 0..@width {
+      every y in 0..@height {
+        if search.lands_by(x, y) { @agrees(search, x, y) }
+      }
+    }
+  }
+
+  // A pixel that hasn't moved gets its own old color, if that agrees and is fresh.
+  claim if search.motion == no_motion and search.x < @width and search.y < @height {
+    is_good =
+      @agrees(search, search.x, search.y) and @sources[search.y * @width + search.x] != :reused
+    if is_good {
+      result is :usable(x, y) and x == search.x and y == search.y
+    } else {
+      result is :rejected(_)
+    }
+  }
+
+  claim result is not :rejected(:reused | :scheduled)
+
   across = search.x * steps + search.motion.dx
   down = search.y * steps + search.motion.dy
   if across < 0 or down < 0 or across > (@width - 1) * steps or down > (@height - 1) * steps {

@@ -8,6 +8,9 @@
 - **How closely must depths agree?** SPEC.md doesn't say. The default is 0.5% of the depth, and the
   caller can change it. Ground that was hidden by a part of the same object that's closer to it than
   that isn't seen to be newly uncovered.
+- **What about a cover that's thinner than a pixel?** History only knows what was at the pixels'
+  centers. Ground behind a sliver that fell between them counts as having been seen, as it was in the
+  picture.
 
 ## Rules that must always hold
 1. No reused color is more than one frame old: the shading function returned it in the last frame.
@@ -20,3 +23,16 @@
    reused, and they hold what it returned.
 6. Each pixel shows the nearest surface, with no cracks between triangles that share an edge.
 7. A frame that fails leaves the history as it was.
+
+## Other rules
+- All of the old pixels around the landing point, up to four, have to agree in object and depth. So a
+  moving outline is shaded afresh on both of its sides.
+- Motion is rounded to a sixteenth of a pixel.
+- The background is shaded and reused like an object that's infinitely far away.
+- An object has no history if it wasn't in the last frame's list, or if its mesh has another number of
+  vertices now. If the number is the same, vertices are matched by index, so an unrelated mesh should
+  get a new object number.
+- A side of a triangle that has just turned toward the eye has no history.
+- Of two surfaces that are equally near, the one that comes first in the list is shown.
+- A still scene only matches full shading if the shading function gives the same Pixel the same color.
+- A frame is at most 32,768 pixels on a side, since an F32 can't place a point finely enough beyond that.

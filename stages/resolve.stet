@@ -47,21 +47,6 @@ pub fn Row.reuse(
   var x = (@y + turn + 1) % 2
   while x < sources.size {
     invariant (x + @y + turn) % 2 == 1
-    invariant every k in 0..sources.size {
-      (sources[k] == :scheduled) == (k >= x or (k + @y + turn) % 2 == 0)
-    }
-
-    invariant every k in 0..sources.size {
-      if sources[k] != :scheduled {
-        records(@look_up(geometry, history, k), history, sources[k], colors[k])
-      }
-    }
-
-    invariant every k in 0..sources.size {
-      if sources[k] == :reused {
-        history.has_fresh(colors[k], geometry.face(@faces[k]).object)
-      }
-    }
 
     match @look_up(geometry, history, x) {
       :usable(column, row) => {

@@ -58,8 +58,8 @@ each, and the map, as BMP files.
 In map.bmp, gray is scheduled and black is reused. Red is another object, yellow another depth, blue
 off the screen, green too old, and white no history.
 
-On four cores at 1280x720, the demo takes 41 ms a frame against 74 for full shading, and reuses 48% of
-its pixels. bench/main.stet times the package's own work. At 1920x1080 that's about 6 ms a frame with
+On four cores at 1280x720, the demo reuses 48% of its pixels, and is 1.7 to 1.8 times as fast as full
+shading. bench/main.stet times the package's own work. At 1920x1080 that's about 6 ms a frame with
 2,000 triangles, and 43 ms with a million. Looking up history costs about 10 ns of one core for each
 pixel that's looked up, so a shading function that's quicker than that gains nothing.
 

@@ -1,6 +1,5 @@
 // Turns triangles into patches to fill, and into faces, which say what a filled pixel shows.
 
-import arrays
 import shading { Vec3, vec3 }
 import ./camera { View, ViewPoint }
 import ./clip
@@ -64,7 +63,11 @@ pub fn Batch.add(
     // A triangle that has no area, or is seen exactly edge-on, has no planes and hides nothing.
     scale = 1 / volume
     nearness = Plane.of_row(across * scale)
-    weights = arrays.map([b.cross(c), c.cross(a), a.cross(b)], row => Plane.of_row(row * scale))
+    weights = [
+      Plane.of_row(b.cross(c) * scale),
+      Plane.of_row(c.cross(a) * scale),
+      Plane.of_row(a.cross(b) * scale),
+    ]
     if not (nearness.is_finite() and weights.all(plane => plane.is_finite())) { continue }
 
     may_show = if (crossed_a | crossed_b | crossed_c) == 0 {
@@ -77,7 +80,10 @@ pub fn Batch.add(
 
     normal = view.to_view.transpose().apply(across * -scale).normalize_or_zero().to_f32()
     past = if earlier.size == points.size {
-      Past.of_triangle([a, b, c], arrays.map(triangle, corner => earlier[corner]))
+      Past.of_triangle(
+        [a, b, c],
+        [earlier[triangle[0]], earlier[triangle[1]], earlier[triangle[2]]],
+      )
     } else {
       Past.unseen
     }

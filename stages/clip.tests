@@ -1,4 +1,3 @@
-import arrays
 import vectors { vec3 }
 import ./camera { Camera }
 
@@ -34,11 +33,11 @@ test "a triangle that passes the eye is cut at the near distance" {
 
 test "what's left is always in view" (numbers: [i8; 9]) {
   view = small_view()
-  triangle = arrays.map([0, 3, 6], k => {
+  triangle = [0, 3, 6].map(k => {
     vec3(F64(numbers[k]), F64(numbers[k + 1]), F64(numbers[k + 2]) / 8)
   })
 
-  for corner in visible_part(view, triangle) {
+  for corner in visible_part(view, [triangle[0], triangle[1], triangle[2]]) {
     expect Boundary.all.all(boundary => clearance(view, boundary, corner) > -1e-9)
   }
 }

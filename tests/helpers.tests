@@ -57,7 +57,7 @@ pub fn Scene.way_before(self, later: Scene, x: Int, y: Int) -> Point {
   position.to_f64() - @lens.eye.to_f64()
 }
 
-fn scatter(edit rng: random.Rng, reach: F32) -> Vec3 {
+pub fn scatter(edit rng: random.Rng, reach: F32) -> Vec3 {
   vec3(F32(rng.float()) - 0.5, F32(rng.float()) - 0.5, F32(rng.float()) - 0.5) * (2 * reach)
 }
 

@@ -1,0 +1,330 @@
+// The renderer written plainly: one triangle and one pixel at a time, on one core, with nothing
+// left out for being hidden. The package has to give the same answers, bit for bit. Only the
+// camera's matrices are shared with it.
+
+import checkerboard { Camera, Frame, Object, Pixel, Side, Source, Surface }
+import shading { Vec2, Vec3, vec2, vec3 }
+import extra/space { Mat3 }
+import ../stages/camera { View, ViewPoint }
+
+const subpixels = 256
+const steps = 16
+const lost = 32_768 * steps
+
+data Plane { per_x: F32, per_y: F32, at_origin: F32 }
+
+fn plane(row: ViewPoint) -> Plane {
+  Plane { per_x: F32(row.x), per_y: F32(row.y), at_origin: F32(row.z) }
+}
+
+fn flat(value: F32) -> Plane { Plane { per_x: 0, per_y: 0, at_origin: value } }
+fn Plane.at(self, x: Int, y: Int) -> F32 { @per_x * F32(x) + (@per_y * F32(y) + @at_origin) }
+fn Plane.is_finite(self) -> Bool { [@per_x, @per_y, @at_origin].all(part => part.is_finite()) }
+
+type Past = unseen | still | moved(rows: [Plane; 3], nearness: Plane)
+
+data Face { object: u32?, triangle: Size, normal: Vec3, weights: [Plane; 3], past: Past }
+
+// All that's known of one pixel.
+data Sample { face: Size = 0, nearness: F32 = 0, source: Source = :no_history, color: u32 = 0 }
+
+pub type Picture {
+  view: View,
+  points: Map<u32, List<ViewPoint>> = Map(),
+  faces: List<Face> = [],
+  samples: List<Sample>,
+}
+
+pub data Plain {
+  width: Side,
+  height: Side,
+  tolerance: F32 = 0.005,
+  latest: Picture? = none,
+  turn: Int = 0,
+}
+
+pub fn Plain.render<E>(
+  edit self,
+  camera: Camera,
+  objects: [Object],
+  shade: fn(Pixel) -> u32 fails E,
+) -> Picture fails E {
+  view = View(camera, @width, @height)
+  var picture = Picture { view, samples: List.filled(@width * @height, Sample {}) }
+  past = if @latest is some(before) { past_of_background(view, before.view) } else { Past.unseen }
+  picture.faces.push(Face {
+    object: none,
+    triangle: 0,
+    normal: vec3(0, 0, 0),
+    weights: [flat(0); 3],
+    past,
+  })
+
+  for object in objects { picture.draw(object, @latest) }
+  for i in 0..@width * @height {
+    (x, y) = (i % @width, i / @width)
+    var source = Source.no_history, color: u32 = 0
+    if (x + y + @turn) % 2 == 0 {
+      source = :scheduled
+    } else if @latest is some(before) {
+      (source, color) = picture.look_up(before, x, y, @tolerance)
+    }
+
+    picture.samples[i].source = source
+    picture.samples[i].color = if source == :reused { color } else { shade(picture.pixel(x, y)) }
+  }
+
+  @latest = picture
+  @turn = 1 - @turn
+  picture
+}
+
+// Says how a frame differs from this picture, if it does.
+pub fn Picture.difference(self, frame: Frame) -> Text? {
+  for i, sample in @samples {
+    (x, y) = (i % @view.width, i / @view.width)
+    if frame.object(x, y) != @faces[sample.face].object { return "the object at {x}, {y}" }
+    if frame.depth(x, y) != 1 / sample.nearness { return "the depth at {x}, {y}" }
+    if frame.motion(x, y) != in_pixels(@motion(x, y)) { return "the motion at {x}, {y}" }
+    if frame.source(x, y) != sample.source { return "the source at {x}, {y}" }
+    if frame.color(x, y) != sample.color { return "the color at {x}, {y}" }
+  }
+
+  shaded = @samples.count(sample => sample.source != :reused)
+  if frame.shaded_count() != shaded { "the count of shaded pixels" } else { none }
+}
+
+// A shading function whose color depends on every bit that it's given.
+pub fn fingerprint(pixel: Pixel) -> u32 {
+  var hash = stir(stir(u32(pixel.x), u32(pixel.y)), stir_in(pixel.ray))
+  surface = pixel.surface else return hash
+  hash = stir(stir(hash, surface.object), u32(surface.triangle))
+  hash = stir(hash, stir_in(vec3(surface.weights[0], surface.weights[1], surface.weights[2])))
+  stir(stir(stir(hash, stir_in(surface.position)), stir_in(surface.normal)), surface.depth.bits())
+}
+
+fn stir(hash: u32, word: u32) -> u32 { (hash.rotate_left(13) *% 0x9e37_79b1) ^ word }
+fn stir_in(point: Vec3) -> u32 { stir(stir(point.x.bits(), point.y.bits()), point.z.bits()) }
+
+fn Picture.draw(edit self, object: Object, before: Picture?) {
+  to_view = @view.of_object(object.placement)
+  points = object.mesh.vertices().map(vertex => to_view.transform_point(vertex.to_f64()))
+  earlier = if before is some(known) and known.points.get(object.number) is some(list) {
+    list[..]
+  } else {
+    []
+  }
+
+  is_mirrored = object.placement.linear.determinant() < 0
+  for triangle, [i, j, k] in object.mesh.triangles() {
+    (a, b, c) = (points[i], points[j], points[k])
+    across = (b - a).cross(c - a)
+    volume = across.dot(a)
+    if object.sides is :front and (volume < 0) == is_mirrored { continue }
+
+    scale = 1 / volume
+    nearness = plane(across * scale)
+    weights = [plane(b.cross(c) * scale), plane(c.cross(a) * scale), plane(a.cross(b) * scale)]
+    if not (nearness.is_finite() and weights.all(weight => weight.is_finite())) { continue }
+    if not @fill(visible_part(@view, [a, b, c]), nearness) { continue }
+
+    normal = @view.to_view.transpose().apply(across * -scale).normalize_or_zero().to_f32()
+    past = if earlier.size == points.size {
+      past_of_triangle([a, b, c], [earlier[i], earlier[j], earlier[k]])
+    } else {
+      Past.unseen
+    }
+
+    @faces.push(Face { object: object.number, triangle, normal, weights, past })
+  }
+
+  @points[object.number] = points
+}
+
+// These are negative beyond the near, left, right, top and bottom boundaries.
+fn clearances(view: View, point: ViewPoint) -> [F64; 5] {
+  [
+    point.z - view.near,
+    point.x + 0.5 * point.z,
+    (F64(view.width) - 0.5) * point.z - point.x,
+    point.y + 0.5 * point.z,
+    (F64(view.height) - 0.5) * point.z - point.y,
+  ]
+}
+
+fn visible_part(view: View, triangle: [ViewPoint; 3]) -> List<ViewPoint> {
+  var polygon = copy triangle[..]
+  for boundary in 0..5 {
+    if triangle.all(corner => clearances(view, corner)[boundary] < 0) { return [] }
+
+    var kept = List<ViewPoint>()
+    for i, from in polygon {
+      to = polygon[(i + 1) % polygon.size]
+      is_inside = clearances(view, from)[boundary] >= 0
+      if is_inside { kept.push(from) }
+      if is_inside == (clearances(view, to)[boundary] >= 0) { continue }
+
+      (inner, outer) = if is_inside { (from, to) } else { (to, from) }
+      room = clearances(view, inner)[boundary]
+      point = inner + (outer - inner) * (room / (room - clearances(view, outer)[boundary]))
+      kept.push(ViewPoint { ..point, z: max(point.z, view.near) })
+    }
+
+    polygon = kept
+  }
+
+  polygon
+}
+
+fn snap(position: F64, depth: F64, side: Side) -> Int {
+  half = subpixels / 2
+  (position * (subpixels / depth)).round_half_even().to_int_clamped(-half, side * subpixels - half)
+}
+
+// Draws the face that's about to be added, and returns whether any pixel now shows it.
+fn Picture.fill(edit self, polygon: [ViewPoint], nearness: Plane) -> Bool {
+  depths = polygon.map(corner => corner.z)
+  least = F32(1 / (depths.max() else return false))
+  most = F32(1 / (depths.min() else return false))
+  corners = polygon.map(at => (snap(at.x, at.z, @view.width), snap(at.y, at.z, @view.height)))
+  var shows = false
+  for blade in 2..corners.size {
+    var three = [corners[0], corners[blade - 1], corners[blade]]
+    three.sort_by(corner => corner.1)
+    [top, middle, bottom] = three
+    for y in top.1.ceil_div(subpixels)..bottom.1.ceil_div(subpixels) {
+      long_side = crossing(top, bottom, y)
+      short_side = if y * subpixels < middle.1 {
+        crossing(top, middle, y)
+      } else {
+        crossing(middle, bottom, y)
+      }
+
+      for x in min(long_side, short_side)..max(long_side, short_side) {
+        capped = if nearness.at(x, y) < most { nearness.at(x, y) } else { most }
+        here = if capped > least { capped } else { least }
+        if here > @at(x, y).nearness {
+          @samples[y * @view.width + x] = Sample { face: @faces.size, nearness: here }
+          shows = true
+        }
+      }
+    }
+  }
+
+  shows
+}
+
+// The first column whose center is on or right of the edge, in row y.
+fn crossing(upper: (Int, Int), lower: (Int, Int), y: Int) -> Int {
+  (run, drop) = (lower.0 - upper.0, lower.1 - upper.1)
+  (upper.0 * drop + (y * subpixels - upper.1) * run).ceil_div(drop * subpixels)
+}
+
+fn past_of_triangle(now: [ViewPoint; 3], before: [ViewPoint; 3]) -> Past {
+  if now == before { return :still }
+
+  across = (now[1] - now[0]).cross(now[2] - now[0])
+  across_before = (before[1] - before[0]).cross(before[2] - before[0])
+  volume = across.dot(now[0])
+  volume_before = across_before.dot(before[0])
+  if volume.sign() != volume_before.sign() { return :unseen }
+
+  to_weights = Mat3 { x: across, y: now[2].cross(now[0]), z: now[0].cross(now[1]) } / volume
+  from_weights = Mat3 { x: before[0], y: before[1] - before[0], z: before[2] - before[0] }
+  rows = to_weights.times(from_weights.transpose())
+  :moved([plane(rows.x), plane(rows.y), plane(rows.z)], plane(across_before / volume_before))
+}
+
+fn past_of_background(now: View, before: View) -> Past {
+  if now.to_view == before.to_view { return :still }
+
+  rows = before.to_view.times(now.to_ray).transpose()
+  :moved([plane(rows.x), plane(rows.y), plane(rows.z)], flat(0))
+}
+
+fn Picture.at(self, x: Int, y: Int) -> Sample { @samples[y * @view.width + x] }
+fn Picture.face(self, x: Int, y: Int) -> read Face { @faces[@at(x, y).face] }
+
+// In sixteenths of a pixel.
+fn Picture.motion(self, x: Int, y: Int) -> (Int, Int) {
+  match @face(x, y).past {
+    :unseen => (-lost, -lost)
+    :still => (0, 0)
+    :moved(rows, _) => {
+      scale = if rows[2].at(x, y) > 0 { 1 / rows[2].at(x, y) } else { F32.nan() }
+      (in_steps(rows[0].at(x, y) * scale - F32(x)), in_steps(rows[1].at(x, y) * scale - F32(y)))
+    }
+  }
+}
+
+fn in_steps(pixels: F32) -> Int {
+  (pixels * steps).round_half_even().to_int_clamped(-lost, lost)
+}
+
+fn in_pixels(motion: (Int, Int)) -> Vec2? {
+  (dx, dy) = motion
+  if dx.abs() < lost and dy.abs() < lost { vec2(F32(dx), F32(dy)) / steps } else { none }
+}
+
+fn Picture.look_up(self, before: Picture, x: Int, y: Int, tolerance: F32) -> (Source, u32) {
+  expected = match @face(x, y).past {
+    :moved(_, nearness) => nearness
+    :still => flat(@at(x, y).nearness)
+    :unseen => return (:no_history, 0)
+  }
+
+  (dx, dy) = @motion(x, y)
+  (across, down) = (x * steps + dx, y * steps + dy)
+  if not (0 <= across <= (@view.width - 1) * steps and 0 <= down <= (@view.height - 1) * steps) {
+    return (:off_screen, 0)
+  }
+
+  (near_x, far_x, gap_x) = neighbors(across)
+  (near_y, far_y, gap_y) = neighbors(down)
+  around = [(near_x, near_y), (far_x, near_y), (near_x, far_y), (far_x, far_y)]
+  if around.any(((column, row)) => before.face(column, row).object != @face(x, y).object) {
+    return (:other_object, 0)
+  }
+
+  for (column, row) in around {
+    found = before.at(column, row).nearness
+    if not (found - expected.at(column, row)).abs() <= tolerance * found {
+      return (:other_depth, 0)
+    }
+  }
+
+  for (column, row) in [around[0], if gap_x >= gap_y { around[1] } else { around[2] }] {
+    if before.at(column, row).source != :reused { return (:reused, before.at(column, row).color) }
+  }
+
+  (:too_old, 0)
+}
+
+// The nearer and the farther pixel on either side of a position, and the steps to the nearer.
+fn neighbors(position: Int) -> (Int, Int, Int) {
+  (before, after, past) = (position / steps, position.ceil_div(steps), position % steps)
+  if past <= steps / 2 { (before, after, past) } else { (after, before, steps - past) }
+}
+
+fn Picture.pixel(self, x: Int, y: Int) -> Pixel {
+  to_ray = @view.to_ray.to_f32()
+  ray = to_ray.x * F32(x) + (to_ray.y * F32(y) + to_ray.z)
+  face = @face(x, y)
+  object = face.object else return Pixel { x, y, ray, surface: none }
+  parts = face.weights.map(weight => {
+    if weight.at(x, y) > F32.smallest_normal() { weight.at(x, y) } else { F32.smallest_normal() }
+  })
+
+  total = parts[0] + parts[1] + parts[2]
+  depth = 1 / @at(x, y).nearness
+  surface = Surface {
+    object,
+    triangle: face.triangle,
+    weights: [parts[0] / total, parts[1] / total, parts[2] / total],
+    position: @view.eye.to_f32() + ray * depth,
+    normal: face.normal,
+    depth,
+  }
+
+  Pixel { x, y, ray, surface }
+}

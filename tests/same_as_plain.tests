@@ -1,0 +1,140 @@
+// The package gives just the answers that plain.stet does.
+
+import checkerboard { Camera, Mesh, Object, Pixel, Renderer, Side, Triangle }
+import random
+import shading { Vec3, vec3 }
+import extra/space { Affine, Quat }
+import ./helpers { camera_at, ground, jumble, scatter, square, wall }
+import ./plain { Plain, fingerprint }
+
+type Pair { fast: Renderer, slow: Plain }
+
+fn Pair.new(width: Side, height: Side, tolerance: F32 = 0.005) -> Pair {
+  Pair { fast: Renderer(width, height, tolerance), slow: Plain { width, height, tolerance } }
+}
+
+fn Pair.expect_the_same(edit self, camera: Camera, objects: [Object]) {
+  frame = @fast.render(camera, objects, fingerprint)
+  expect @slow.render(camera, objects, fingerprint).difference(frame.value) == none
+}
+
+// A bumpy sheet, two units on a side, whose bumps depend on `phase`.
+fn sheet(cells: Int, phase: F32) -> Mesh {
+  stride = cells + 1
+  vertices = List.filled_by(stride * stride, i => {
+    (x, y) = (F32(i % stride) * 2 / F32(cells) - 1, F32(i / stride) * 2 / F32(cells) - 1)
+    vec3(x, y, if x < 0 { 0.3 * (5 * y).sin() } else { 0.3 * (4 * x + phase).sin() })
+  })
+
+  var triangles = List<Triangle>()
+  for cell in 0..cells * cells {
+    (near, far) = (u32(cell + cell / cells), u32(cell + cell / cells + stride))
+    triangles.extend([[near, near + 1, far + 1], [near, far + 1, far]])
+  }
+
+  Mesh(vertices, triangles)
+}
+
+// Sheets of all sizes that hide each other. Some are mirrored or one-sided, and some move, bend,
+// come and go, or have a twin in the same place.
+fn crowd(seed: u32, time: F32) -> List<Object> {
+  var rng = random.new(seed), objects = List<Object>()
+  for i in 0..6 {
+    habit = rng.below(6)
+    mesh = sheet([1, 3, 6, 13][rng.below(4)], if habit == 0 { time } else { 0 })
+    scale = vec3(if rng.below(3) == 0 { -1 } else { 1 }, 1, 1) * (0.2 + 5 * F32(rng.float()))
+    turn = Quat.from_rotation_vector(scatter(edit rng, 1.5))
+    at = vec3(0, 0, -6) + scatter(edit rng, 6) + vec3(if habit == 1 { time / 3 } else { 0 }, 0, 0)
+    placement = Affine.from_scale_rotation_translation(scale, turn, at)
+    object = Object {
+      number: 0xffff_fffe - u32(i),
+      mesh,
+      placement,
+      sides: if rng.below(2) == 0 { :front } else { :both },
+    }
+
+    if habit != 2 or time != 1 { objects.push(object) }
+    if habit == 3 { objects.insert(0, Object { ..object, number: u32(i) }) }
+  }
+
+  objects
+}
+
+type Width = Int where 1 <= it <= 100
+type Height = Int where 1 <= it <= 40
+
+test "on films of loose triangles" (seed: u32, width: Width, height: Height) {
+  var pair = Pair(width, height)
+  for time in [F32(0), 1, 1.02, 1.02, 6] {
+    scene = jumble(seed, time)
+    pair.expect_the_same(scene.lens.camera(), scene.objects)
+  }
+}
+
+test "on films of meshes" (seed: u32, width: Width, height: Height, strictness: u8) {
+  var rng = random.new(seed), eye = vec3(0, 0, 0), target = vec3(0, 0, -6)
+  var pair = Pair(width, height, [F32(0.005), 0, 0.1, F32.max_value()][strictness % 4])
+  for time in 0..4 {
+    pace = [F32(0), 0.05, 1][rng.below(3)]
+    eye += scatter(edit rng, pace)
+    target += scatter(edit rng, pace)
+    pair.expect_the_same(Camera(eye, target, near: 0.5), crowd(seed, F32(time)))
+  }
+}
+
+test "when corners are on pixels' centers, and surfaces tie" {
+  var pair = Pair(64, 20)
+  tiles = Object { ..square(3, vec3(0.5, 0.5, -10), 1), mesh: sheet(8, 0) }
+  flat = Object {
+    ..tiles,
+    placement: Affine { ..tiles.placement, linear: space.Mat3.from_scale(vec3(8, 8, 0)) },
+  }
+
+  objects = each([flat, wall(1), wall(0)], [wall(0), flat, wall(1)])
+  for x in [F32(0), 0, 1, 1.5, 40] { pair.expect_the_same(camera_at(x), objects) }
+}
+
+test "on huge and tiny scenes" {
+  scale = each(F32(1e-38), F32(1e-20), F32(1), F32(1e20), F32.max_value())
+  var floor = ground(1, -1)
+  var bumps = Object { ..square(3, vec3(0, 0, -scale), 1), mesh: sheet(3, 0) }
+  floor.placement.linear = floor.placement.linear * scale
+  bumps.placement.linear = bumps.placement.linear * (scale / 2)
+  near = each(F32.smallest_normal(), F32(1), F32(1e30))
+  field_of_view = each(F32.smallest_normal(), F32(1), F32(3.1415925))
+  var pair = Pair(8, 6, each(F32(0.005), F32.max_value()))
+  for eye in [vec3(0, 0, 0), vec3(0, 0, 0), vec3(scale, 0, 0), vec3(0.1, 0.2, 0.3) * scale] {
+    camera = Camera(eye, vec3(1, -1, -9), field_of_view: field_of_view, near: near)
+    pair.expect_the_same(camera, [floor, square(2, vec3(0, 0, -scale), scale), bumps])
+  }
+}
+
+data Refused { x: Int, y: Int }
+
+fn refuse_some(pixel: Pixel, seed: u32) -> u32 {
+  if (fingerprint(pixel) ^ seed) % 61 == 0 { fail Refused { x: pixel.x, y: pixel.y } }
+  0
+}
+
+test "the failure is that of the first pixel, in reading order, that fails" (seed: u32) {
+  var pair = Pair(70, 36), expected: Refused? = none, found: Refused? = none
+  pair.expect_the_same(jumble(seed, 0).lens.camera(), jumble(seed, 0).objects)
+  scene = jumble(seed, 4)
+  _ = pair.slow.render(
+    scene.lens.camera(),
+    scene.objects,
+    pixel => refuse_some(pixel, seed),
+  ) catch Refused(e) {
+    expected = e
+  }
+
+  _ = pair.fast.render(
+    scene.lens.camera(),
+    scene.objects,
+    pixel => refuse_some(pixel, seed),
+  ) catch Refused(e) {
+    found = e
+  }
+
+  expect found == expected
+}

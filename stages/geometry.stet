@@ -4,6 +4,7 @@ import parallel
 import ./batch { Batch, Face }
 import ./camera { View, ViewPoint }
 import ./motion { Past }
+import ./outline { Projection }
 import ./scene { Object }
 
 // The most triangles in a batch. A face's id is this times its batch's index, plus its own index.
@@ -20,7 +21,7 @@ pub data Geometry { batches: List<Batch>, pose: Pose }
 
 pub fn Geometry.new(view: View, objects: [Object], before: Pose?) -> Geometry {
   pose = Pose(view, objects)
-  shares = share_out(objects)
+  shares = share_out(view, objects)
   var batches = parallel.filled_by(shares.size, index => {
     var batch = Batch(view, index * batch_size)
     for run in shares[index] {
@@ -63,9 +64,14 @@ fn Pose.points_of(self, object: Object) -> [ViewPoint] {
 data Run { object: Size, first: Size, end: Size }
 
 // Lists each batch's triangles, in order. A large object is split, and small ones are put together.
-fn share_out(objects: [Object]) -> List<List<Run>> {
+fn share_out(view: View, objects: [Object]) -> List<List<Run>> {
   var shares: List<List<Run>> = [[]], room = 0
   for index, object in objects {
+    whole = object.mesh.clusters().whole
+    if Projection(view.of_object(object.placement), whole).outline(view, whole).is_empty() {
+      continue
+    }
+
     var first = 0
     while first < object.mesh.triangles().size {
       if room == 0 {

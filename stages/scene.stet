@@ -2,6 +2,7 @@
 
 import shading { Vec3 }
 import extra/space { Affine }
+import ./cluster { Clusters }
 
 // Three indexes into a mesh's vertices, counterclockwise as seen from the front.
 pub type Triangle = [u32; 3]
@@ -9,7 +10,7 @@ pub type Triangle = [u32; 3]
 // Copies of a Mesh share their data, so any number of objects can use one.
 pub type Mesh { shape: Frozen<Shape> }
 
-type Shape { vertices: List<Vec3>, triangles: List<Triangle> }
+type Shape { vertices: List<Vec3>, triangles: List<Triangle>, clusters: Clusters }
 
 // Each case holds the index of the vertex or triangle that's at fault.
 pub type MeshError = vertex_not_finite(Int) | no_such_vertex(Int)
@@ -29,11 +30,12 @@ pub fn Mesh.new(take vertices: List<Vec3>, take triangles: List<Triangle>) -> Me
     if triangle.any(corner => corner >= vertices.size) { fail :no_such_vertex(i) }
   }
 
-  Mesh { shape: Frozen.of(Shape { vertices, triangles }) }
+  Mesh { shape: Frozen.of(Shape { clusters: Clusters(vertices, triangles), vertices, triangles }) }
 }
 
 pub fn Mesh.vertices(self) -> [Vec3] { @shape.vertices }
 pub fn Mesh.triangles(self) -> [Triangle] { @shape.triangles }
+internal fn Mesh.clusters(self) -> read Clusters { @shape.clusters }
 
 // The number that a frame records where there's no object.
 pub const background: u32 = 0xffff_ffff

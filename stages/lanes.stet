@@ -1,0 +1,66 @@
+// Sixteen triangles or pixels are worked on side by side, one in each lane of a vector. In a
+// `simd fn`, each of these arrays stays in registers, and each loop becomes a few instructions.
+
+import masks
+import vectors { Vec3 }
+
+pub const lanes = 16
+
+pub type Lane = masks.Lane16
+pub type Floats = [F32; lanes]
+pub type Doubles = [F64; lanes]
+pub type Ints = [i32; lanes]
+pub type Words = [u32; lanes]
+
+// A set of lanes, with lane 0 in the lowest bit.
+pub type Mask = u16
+
+pub const all_lanes: Mask = 0xffff
+
+inline fn row<T: Plain>(blank: T, value: fn(Lane) -> T) -> [T; lanes] {
+  var values = [blank; lanes]
+  for k in 0..lanes { values[k] = value(k) }
+  values
+}
+
+pub inline fn floats(value: fn(Lane) -> F32) -> Floats { row(F32(0), value) }
+pub inline fn doubles(value: fn(Lane) -> F64) -> Doubles { row(0.0, value) }
+pub inline fn ints(value: fn(Lane) -> i32) -> Ints { row(i32(0), value) }
+pub inline fn words(value: fn(Lane) -> u32) -> Words { row(u32(0), value) }
+pub inline fn lanes_where(is_so: fn(Lane) -> Bool) -> Mask { masks.bitmask_x16(is_so) }
+
+pub inline fn has(mask: Mask, k: Lane) -> Bool { (mask >> k) & 1 != 0 }
+
+// Removes the lowest lane from a mask, and returns it.
+pub inline fn next_lane(edit mask: Mask) -> Lane {
+  require mask != 0
+
+  k = mask.trailing_zeros()
+  mask &= mask - 1
+  k
+}
+
+// Unlike `min` and `max`, these take one instruction. They return b if either is NaN.
+pub inline fn lower<T: Ordered + Plain>(a: T, b: T) -> T {
+  if a < b { a } else { b }
+}
+
+pub inline fn higher<T: Ordered + Plain>(a: T, b: T) -> T {
+  if a > b { a } else { b }
+}
+
+pub data Points { x: Doubles, y: Doubles, z: Doubles }
+
+pub inline fn points(point: fn(Lane) -> Vec3<F64>) -> Points {
+  var x = [0.0; lanes], y = [0.0; lanes], z = [0.0; lanes]
+  for k in 0..lanes {
+    here = point(k)
+    x[k] = here.x
+    y[k] = here.y
+    z[k] = here.z
+  }
+
+  Points { x, y, z }
+}
+
+pub inline fn Points.at(self, k: Lane) -> Vec3<F64> { Vec3 { x: @x[k], y: @y[k], z: @z[k] } }

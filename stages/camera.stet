@@ -16,6 +16,8 @@ pub type Coordinate = Int where 0 <= it < 32_768
 // screen position, this is linear in the world's coordinates, even behind the eye.
 pub type ViewPoint = vectors.Vec3<F64>
 
+pub data Corners { a: ViewPoint, b: ViewPoint, c: ViewPoint }
+
 pub type CameraError = no_direction | bad_field_of_view | bad_near_distance
 
 pub CameraError is Shown {

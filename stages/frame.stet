@@ -26,34 +26,30 @@ internal fn Frame.blank(width: Side, height: Side) -> Frame {
 pub fn Frame.width(self) -> Side { @visibility.width }
 pub fn Frame.height(self) -> Side { @visibility.height }
 
-pub fn Frame.color(self, x: Coordinate, y: Coordinate) -> u32 { @colors[@index(x, y)] }
+pub fn Frame.color(self, x: Coordinate, y: Coordinate) -> u32 { @colors[@visibility.index(x, y)] }
 
-pub fn Frame.source(self, x: Coordinate, y: Coordinate) -> Source { @sources[@index(x, y)] }
+pub fn Frame.source(self, x: Coordinate, y: Coordinate) -> Source {
+  @sources[@visibility.index(x, y)]
+}
 
 // How many times the shading function was called for this frame.
 pub fn Frame.shaded_count(self) -> Size { @sources.count(source => source != :reused) }
 
 // The number of the object that a pixel shows, or none for the background.
 pub fn Frame.object(self, x: Coordinate, y: Coordinate) -> u32? {
-  number = @visibility.objects[@index(x, y)]
+  number = @visibility.face(x, y).object
   if number == background { none } else { number }
 }
 
 // This is infinite for the background.
 pub fn Frame.depth(self, x: Coordinate, y: Coordinate) -> F32 {
-  1 / @visibility.nearness[@index(x, y)]
+  1 / @visibility.face(x, y).nearness.at(F32(x), F32(y))
 }
 
 // The way from a pixel's center to where the same point was in the frame before, in pixels, to the
 // nearest sixteenth. It's none if that isn't known, as for a new object or a point that was behind
 // the eye.
 pub fn Frame.motion(self, x: Coordinate, y: Coordinate) -> Vec2? {
-  motion = @visibility.motions[@index(x, y)]
+  motion = @visibility.motion(x, y)
   if motion.is_known() { vec2(F32(motion.dx), F32(motion.dy)) / steps } else { none }
-}
-
-fn Frame.index(self, x: Coordinate, y: Coordinate) -> Size {
-  require x < @width(), y < @height()
-
-  y * @width() + x
 }

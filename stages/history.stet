@@ -1,8 +1,8 @@
 // Decides whether the frame before has a color that a pixel may reuse.
 
 import ./camera { Coordinate, Side }
-import ./motion { Motion, no_motion, steps }
-import ./plane { Plane }
+import ./motion { Motion, Track, no_motion, steps }
+import ./visibility { Visibility }
 
 // How a pixel was obtained. Every case but `:reused` means that it was shaded in this frame, and
 // says why.
@@ -29,27 +29,14 @@ pub type Tolerance = F32 where 0 <= it <= F32.max_value()
 pub data History {
   width: Side,
   height: Side,
-  objects: [u32],
-  nearness: [F32],
+  visibility: read Visibility,
   sources: [Source],
   colors: [u32],
   tolerance: Tolerance,
-}
-  where objects.size == width * height
-    and nearness.size == objects.size
-    and sources.size == objects.size
-    and colors.size == objects.size
+} where sources.size == width * height and colors.size == sources.size
 
 // What a pixel expects to find in the frame before.
-pub data Search {
-  x: Coordinate,
-  y: Coordinate,
-  motion: Motion,
-  object: u32,
-  // Its face's nearness over the frame before. Comparing each old pixel with the plane, and not
-  // with one number, lets the tolerance be tight even on ground that's seen at a grazing angle.
-  nearness: Plane,
-}
+pub data Search { x: Coordinate, y: Coordinate, motion: Motion, track: Track }
 
 // Whether the motion leads to less than a pixel from (x, y), both across and down.
 pub spec fn Search.lands_by(self, x: Int, y: Int) -> Bool {
@@ -58,16 +45,17 @@ pub spec fn Search.lands_by(self, x: Int, y: Int) -> Bool {
 
 // Whether an old pixel has the object and the depth that are expected there.
 pub spec fn History.agrees(self, search: Search, x: Coordinate, y: Coordinate) -> Bool {
-  at = y * @width + x
-  at < @objects.size
-    and @objects[at] == search.object
-    and (@nearness[at] - search.nearness.at(F32(x), F32(y))).abs() <= @tolerance * @nearness[at]
+  found = @visibility.face(x, y).nearness.at(F32(x), F32(y))
+  @visibility.face(x, y).object == search.track.object
+    and (found - search.track.expected(F32(x), F32(y))).abs() <= @tolerance * found
 }
 
 // Whether this color was shaded, and not reused, at some pixel that showed this object.
 pub spec fn History.has_fresh(self, color: u32, object: u32) -> Bool {
   any at in 0..@colors.size {
-    @colors[at] == color and @objects[at] == object and @sources[at] != :reused
+    @colors[at] == color
+      and @visibility.face(at % @width, at / @width).object == object
+      and @sources[at] != :reused
   }
 }
 
@@ -78,12 +66,12 @@ pub type Finding = usable(column: Coordinate, row: Coordinate) | rejected(Source
 pub inline fn History.find(self, search: Search) -> Finding {
   // A color that's reused was shaded in the frame before, less than a pixel from where motion
   // leads.
-  claim if result is :usable(x, y) {
+  tested claim if result is :usable(x, y) {
     x < @width and y < @height and search.lands_by(x, y) and @sources[y * @width + x] != :reused
   }
 
   // Nothing is reused if any old pixel around that place showed another object or another depth.
-  claim if result is :usable(_, _) {
+  tested claim if result is :usable(_, _) {
     every x in 0..@width {
       every y in 0..@height {
         if search.lands_by(x, y) { @agrees(search, x, y) }
@@ -92,7 +80,7 @@ pub inline fn History.find(self, search: Search) -> Finding {
   }
 
   // A pixel that hasn't moved gets its own old color, if that agrees and is fresh.
-  claim if search.motion == no_motion and search.x < @width and search.y < @height {
+  tested claim if search.motion == no_motion and search.x < @width and search.y < @height {
     is_good =
       @agrees(search, search.x, search.y) and @sources[search.y * @width + search.x] != :reused
     if is_good {
@@ -102,7 +90,7 @@ pub inline fn History.find(self, search: Search) -> Finding {
     }
   }
 
-  claim result is not :rejected(:reused | :scheduled)
+  tested claim result is not :rejected(:reused | :scheduled)
 
   across = search.x * steps + search.motion.dx
   down = search.y * steps + search.motion.dy
@@ -141,12 +129,12 @@ inline fn neighbors(position: Size) -> (Size, Size, Size) {
 }
 
 inline fn History.shows(self, search: Search, x: Coordinate, y: Coordinate) -> Bool {
-  @objects[y * @width + x] == search.object
+  @visibility.face(x, y).object == search.track.object
 }
 
 inline fn History.is_level(self, search: Search, x: Coordinate, y: Coordinate) -> Bool {
-  found = @nearness[y * @width + x]
-  (found - search.nearness.at(F32(x), F32(y))).abs() <= @tolerance * found
+  found = @visibility.face(x, y).nearness.at(F32(x), F32(y))
+  (found - search.track.expected(F32(x), F32(y))).abs() <= @tolerance * found
 }
 
 inline fn History.is_fresh(self, x: Coordinate, y: Coordinate) -> Bool {

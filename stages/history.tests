@@ -1,3 +1,6 @@
+import ./face { Face, Nearness, backdrop }
+import ./plane { Plane }
+
 // A frame of 4 by 4 pixels that shows object 1 at nearness 1. Those whose x + y is odd were reused.
 data Sample {
   objects: List<u32> = List.filled(16, u32(1)),
@@ -15,8 +18,21 @@ fn Sample.find(
 ) -> Finding {
   colors = List.filled(16, u32(0))
   Sample { objects, nearness, sources } = self
-  history = History { width: 4, height: 4, objects, nearness, sources, colors, tolerance: 0.01 }
-  history.find(Search { x: 1, y: 1, motion: Motion { dx, dy }, object: 1, nearness: plane })
+  faces = List.filled_by(16, i => {
+    level = Nearness { plane: Plane.flat(nearness[i]), least: nearness[i], most: nearness[i] }
+    Face { nearness: level, object: objects[i], rank: 1, triangle: 0 }.packed()
+  })
+
+  ids = List.filled_by(16, i => u16(i))
+  visibility = Visibility { width: 4, height: 4, ids, faces, first_faces: [0, 0, 0, 0] }
+  history = History { width: 4, height: 4, visibility, sources, colors, tolerance: 0.01 }
+  track = Track {
+    ..Track.unseen(backdrop),
+    object: 1,
+    nearness: Nearness { plane, least: 0, most: 0 },
+  }
+
+  history.find(Search { x: 1, y: 1, motion: Motion { dx, dy }, track })
 }
 
 test "the nearest freshly shaded pixel is used" {

@@ -1,7 +1,8 @@
 // Where each point on the screen was in the frame before.
 
 import extra/space { Mat3 }
-import ./camera { Coordinate, View, ViewPoint }
+import ./camera { Corners, View }
+import ./face { Face, Nearness, backdrop }
 import ./plane { Plane }
 
 // Motion is measured in this many steps to a pixel, so that following it takes no rounding.
@@ -16,71 +17,120 @@ pub type Offset = i32 where -lost <= it <= lost
 pub data Motion { dx: Offset, dy: Offset }
 
 pub const no_motion = Motion { dx: 0, dy: 0 }
-pub const unknown_motion = Motion { dx: -lost, dy: -lost }
 
 pub fn Motion.is_known(self) -> Bool { -lost < @dx < lost and -lost < @dy < lost }
 
-// How a face has moved on the screen since the frame before. `:still` is a case of its own so that
-// no rounding error can disturb a still scene.
-pub type Past = unseen | still | moved(Warp)
-
 // A flat face's point at pixel p was at (x.at(p), y.at(p)) / w.at(p), or behind the eye if w isn't
 // positive there.
-pub data Warp {
-  x: Plane,
-  y: Plane,
-  w: Plane,
-  // The face's nearness over the screen of the frame before.
-  nearness: Plane,
+pub data Warp { x: Plane, y: Plane, w: Plane }
+
+// This gives no motion at all, so that no rounding error can disturb a still scene.
+const still_warp = Warp {
+  x: Plane { per_x: 1, per_y: 0, at_origin: 0 },
+  y: Plane { per_x: 0, per_y: 1, at_origin: 0 },
+  w: Plane.flat(1),
 }
 
-// `now` and `before` are a triangle's corners in the two frames.
-pub fn Past.of_triangle(now: [ViewPoint; 3], before: [ViewPoint; 3]) -> Past {
-  if now == before { return :still }
-
-  across = (now[1] - now[0]).cross(now[2] - now[0])
-  across_before = (before[1] - before[0]).cross(before[2] - before[0])
-  volume = across.dot(now[0])
-  volume_before = across_before.dot(before[0])
-
-  // If the other side was showing then this one is newly uncovered, though its depth would agree.
-  if volume.sign() != volume_before.sign() { return :unseen }
-
-  // A pixel leads to the corners' weights, and those lead to the point between the old corners.
-  to_weights = Mat3 { x: across, y: now[2].cross(now[0]), z: now[0].cross(now[1]) } / volume
-  from_weights = Mat3 { x: before[0], y: before[1] - before[0], z: before[2] - before[0] }
-  rows = to_weights.times(from_weights.transpose())
-  :moved(Warp.of_rows(rows, Plane.of_row(across_before / volume_before)))
+inline fn Warp.of_rows(rows: Mat3<F64>) -> Warp {
+  Warp { x: Plane.of_row(rows.x), y: Plane.of_row(rows.y), w: Plane.of_row(rows.z) }
 }
 
-// The background is infinitely far away, so only a turn or a zoom moves it.
-pub fn Past.of_background(now: View, before: View) -> Past {
-  if now.to_view == before.to_view { return :still }
-
-  :moved(Warp.of_rows(before.to_view.times(now.to_ray).transpose(), Plane.flat(0)))
-}
-
-fn Warp.of_rows(rows: Mat3<F64>, nearness: Plane) -> Warp {
-  Warp { x: Plane.of_row(rows.x), y: Plane.of_row(rows.y), w: Plane.of_row(rows.z), nearness }
-}
-
-// Writes the motion of a run of pixels that all show this face, and begin at (left, y).
-pub inline fn Past.fill(self, left: Size, y: Coordinate, edit motions: [Motion]) {
-  require left + motions.size <= 32_768
-
-  match self {
-    :unseen => motions.fill(unknown_motion)
-    :still => motions.fill(no_motion)
-    :moved(warp) => for i in 0..motions.size {
-      motions[i] = warp.motion(F32(i32(left + i)), F32(y))
-    }
-  }
-}
-
-inline fn Warp.motion(self, x: F32, y: F32) -> Motion {
+pub inline fn Warp.motion(self, x: F32, y: F32) -> Motion {
   w = @w.at(x, y)
   scale = if w > 0 { 1 / w } else { F32.nan() }
   Motion { dx: offset(@x.at(x, y) * scale - x), dy: offset(@y.at(x, y) * scale - y) }
+}
+
+// How a face has moved on the screen since the frame before.
+pub data Track {
+  // The face's nearness over the screen of the frame before. Comparing each old pixel with the
+  // plane, and not with one number, lets the tolerance be tight even on ground that's seen at a
+  // grazing angle.
+  nearness: Nearness,
+  object: u32,
+  warp: Warp,
+  is_still: Bool,
+  // Whether this object, and this side of it, was in the frame before.
+  was_there: Bool,
+}
+
+// What an old pixel's nearness should be. That of a still face is sure to equal what it was.
+pub inline fn Track.expected(self, x: F32, y: F32) -> F32 {
+  if @is_still { @nearness.at(x, y) } else { @nearness.plane.at(x, y) }
+}
+
+pub inline fn Track.unseen(face: Face) -> Track {
+  warp = Warp { ..still_warp, w: Plane.flat(0) }
+  Track { nearness: face.nearness, object: face.object, warp, is_still: false, was_there: false }
+}
+
+inline fn Track.still(face: Face) -> Track {
+  Track { ..Track.unseen(face), warp: still_warp, is_still: true, was_there: true }
+}
+
+inline fn Track.moved(face: Face, rows: Mat3<F64>, plane: Plane) -> Track {
+  nearness = Nearness { ..face.nearness, plane }
+  Track {
+    nearness,
+    object: face.object,
+    warp: Warp.of_rows(rows),
+    is_still: false,
+    was_there: true,
+  }
+}
+
+// `now` and `before` are the corners of the face's triangle in the two frames.
+pub inline fn Track.of_triangle(face: Face, now: Corners, before: Corners) -> Track {
+  across = (now.b - now.a).cross(now.c - now.a)
+  across_before = (before.b - before.a).cross(before.c - before.a)
+  volume = across.dot(now.a)
+  volume_before = across_before.dot(before.a)
+
+  // A pixel leads to the corners' weights, and those lead to the point between the old corners.
+  to_weights = Mat3 { x: across, y: now.c.cross(now.a), z: now.a.cross(now.b) } / volume
+  from_weights = Mat3 { x: before.a, y: before.b - before.a, z: before.c - before.a }
+  rows = to_weights.times(from_weights.transpose())
+  moved = Track.moved(face, rows, Plane.of_row(across_before / volume_before))
+
+  // If the other side was showing then this one is newly uncovered, though its depth would agree.
+  has_turned = volume.sign() != volume_before.sign()
+  if now == before { Track.still(face) } else if has_turned { Track.unseen(face) } else { moved }
+}
+
+// The background is infinitely far away, so only a turn or a zoom moves it.
+pub fn Track.of_background(now: View, before: View) -> Track {
+  if now.to_view == before.to_view { return Track.still(backdrop) }
+
+  Track.moved(backdrop, before.to_view.times(now.to_ray).transpose(), Plane.flat(0))
+}
+
+pub type PackedTrack = [u32; 16]
+
+pub inline fn Track.unpack(word: fn(Int) -> u32) -> Track {
+  Track {
+    nearness: Nearness.unpack(word),
+    object: word(5),
+    warp: Warp { x: Plane.unpack(word, 6), y: Plane.unpack(word, 9), w: Plane.unpack(word, 12) },
+    is_still: word(15) & 1 != 0,
+    was_there: word(15) & 2 != 0,
+  }
+}
+
+pub inline fn Track.of(packed: PackedTrack) -> Track { Track.unpack(j => packed[j]) }
+
+pub inline fn Track.pack(self, put: fn(Int, u32)) {
+  @nearness.pack(put)
+  put(5, @object)
+  @warp.x.pack(put, 6)
+  @warp.y.pack(put, 9)
+  @warp.w.pack(put, 12)
+  put(15, (if @is_still { u32(1) } else { 0 }) | (if @was_there { u32(2) } else { 0 }))
+}
+
+pub fn Track.packed(self) -> PackedTrack {
+  var packed = [u32(0); 16]
+  @pack((j, word) => { packed[j] = word })
+  packed
 }
 
 // NaN becomes -lost.

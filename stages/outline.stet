@@ -3,8 +3,8 @@
 import vectors { Vec3 }
 import extra/space { Affine, Mat3 }
 import ./camera { Side, View }
-import ./cluster { Bounds }
-import ./lanes { higher }
+import ./cluster { Bounds, BoundsRow }
+import ./lanes { Floats, Ints, Lane, higher, lanes }
 
 // Nothing inside the bounds covers a pixel outside these columns and rows, which end just before
 // `right` and `bottom`, or is nearer than `most`.
@@ -86,4 +86,26 @@ inline fn Block.extent(self, center: F64, row: Vec3<F64>, error: F64, side: Side
 // How far `x - position * z` can be from what it is at the center.
 inline fn Block.reach(self, position: F64, row: Vec3<F64>, error: F64) -> F64 {
   (row - @depth_row * position).abs().dot(@half) + error + position.abs() * @depth_error
+}
+
+// The outlines of sixteen clusters.
+pub data OutlineRow { left: Ints, right: Ints, top: Ints, bottom: Ints, most: Floats }
+
+pub inline fn OutlineRow.at(self, k: Lane) -> Outline {
+  Outline { left: @left[k], right: @right[k], top: @top[k], bottom: @bottom[k], most: @most[k] }
+}
+
+pub simd fn Projection.outlines(self, view: View, bounds: BoundsRow) -> OutlineRow {
+  blank = [i32(0); lanes]
+  var row = OutlineRow { left: blank, right: blank, top: blank, bottom: blank, most: [0; lanes] }
+  for k in 0..lanes {
+    outline = @outline(view, bounds.at(k))
+    row.left[k] = outline.left
+    row.right[k] = outline.right
+    row.top[k] = outline.top
+    row.bottom[k] = outline.bottom
+    row.most[k] = outline.most
+  }
+
+  row
 }

@@ -1,8 +1,9 @@
 // What the caller's shading function is told.
 
-import shading { Vec3 }
-import ./batch { Face }
-import ./camera { Coordinate, View }
+import shading { Vec3, vec3 }
+import ./camera { Coordinate, Corners, View }
+import ./face { Face }
+import ./plane { Plane }
 import ./scene { background }
 
 // Nothing here depends on earlier frames, so a still scene is shaded the same way each time.
@@ -38,27 +39,70 @@ pub fn Rays.new(view: View) -> Rays {
   Rays { eye: view.eye.to_f32(), per_x: to_ray.x, per_y: to_ray.y, at_origin: to_ray.z }
 }
 
-pub inline fn Rays.pixel(self, x: Coordinate, y: Coordinate, face: Face, nearness: F32) -> Pixel {
+// What's needed of a face to describe its pixels, and for nothing else.
+pub data Facet {
+  // The weight of each corner, divided by depth.
+  first: Plane,
+  second: Plane,
+  third: Plane,
+  normal: Vec3,
+}
+
+pub inline fn Facet.new(view: View, corners: Corners) -> Facet {
+  Corners { a, b, c } = corners
+  across = (b - a).cross(c - a)
+  scale = 1 / across.dot(a)
+  Facet {
+    first: Plane.of_row(b.cross(c) * scale),
+    second: Plane.of_row(c.cross(a) * scale),
+    third: Plane.of_row(a.cross(b) * scale),
+    normal: view.to_view.transpose().apply(across * -scale).normalize_or_zero().to_f32(),
+  }
+}
+
+pub type PackedFacet = [u32; 16]
+
+pub inline fn Facet.unpack(word: fn(Int) -> u32) -> Facet {
+  Facet {
+    first: Plane.unpack(word, 0),
+    second: Plane.unpack(word, 3),
+    third: Plane.unpack(word, 6),
+    normal: vec3(F32.from_bits(word(9)), F32.from_bits(word(10)), F32.from_bits(word(11))),
+  }
+}
+
+pub inline fn Facet.of(packed: PackedFacet) -> Facet { Facet.unpack(j => packed[j]) }
+
+pub inline fn Facet.pack(self, put: fn(Int, u32)) {
+  @first.pack(put, 0)
+  @second.pack(put, 3)
+  @third.pack(put, 6)
+  put(9, @normal.x.bits())
+  put(10, @normal.y.bits())
+  put(11, @normal.z.bits())
+}
+
+pub inline fn Rays.pixel(self, x: Coordinate, y: Coordinate, face: Face, facet: Facet) -> Pixel {
   ray = @per_x * F32(x) + (@per_y * F32(y) + @at_origin)
   if face.object == background { return Pixel { x, y, ray, surface: none } }
 
-  depth = 1 / nearness
+  depth = 1 / face.nearness.at(F32(x), F32(y))
   surface = Surface {
     object: face.object,
     triangle: face.triangle,
-    weights: weights_at(face, F32(x), F32(y)),
+    weights: facet.weights_at(F32(x), F32(y)),
     position: @eye + ray * depth,
-    normal: face.normal,
+    normal: facet.normal,
     depth,
   }
 
   Pixel { x, y, ray, surface }
 }
 
-inline fn weights_at(face: Face, x: F32, y: F32) -> [F32; 3] {
-  first = positive(face.weights[0].at(x, y))
-  second = positive(face.weights[1].at(x, y))
-  third = positive(face.weights[2].at(x, y))
+inline fn Facet.weights_at(self, x: F32, y: F32) -> [F32; 3] {
+  first = positive(@first.at(x, y))
+  second = positive(@second.at(x, y))
+  third = positive(@third.at(x, y))
   total = first + second + third
   [first / total, second / total, third / total]
 }

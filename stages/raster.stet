@@ -1,109 +1,76 @@
-// Fills triangles into a band of rows, keeping the nearest at each pixel.
-//
-// Depth is kept as *nearness*, which is 1 / depth. That's linear across a triangle on the screen,
-// and is 0 for the background.
+// Fills a triangle of any size into a canvas, a span of each row at a time.
 
-import ./camera { Coordinate, Side }
-import ./plane { Plane }
+import ./canvas { Canvas, lane_x, tile_side }
+import ./face { Face }
+import ./lanes { Doubles, Mask, doubles, floats, has, higher, ints, lanes, lanes_where, lower }
 
 // Corners are snapped to this many steps in a pixel. Coverage is then worked out exactly, so two
 // triangles that share an edge leave no crack.
 pub const subpixels = 256
 
-// The rows that one core rasterizes at a time. They stay in its cache until it's done with them.
-pub const band_rows = 16
-
 pub type Snapped = i32 where -subpixels <= it <= 32_768 * subpixels
 pub data Point { x: Snapped, y: Snapped }
 
-// A triangle's nearness. Snapping can cover a pixel that's just outside the true triangle, where
-// the plane of one that's seen almost edge-on may be wildly off, so it's held to the corners'
-// range.
-pub data Nearness { plane: Plane, least: F32, most: F32 }
-
 // A triangle on the screen, which is all or part of one face.
-pub type Patch {
-  top: Point,
-  middle: Point,
-  bottom: Point,
-  nearness: Nearness,
-  pub readonly face: u32,
-} where top.y <= middle.y <= bottom.y
+pub type Patch { top: Point, middle: Point, bottom: Point } where top.y <= middle.y <= bottom.y
 
-pub fn Patch.new(a: Point, b: Point, c: Point, nearness: Nearness, face: u32) -> Patch {
-  (upper, lower) = if a.y <= b.y { (a, b) } else { (b, a) }
+pub fn Patch.new(a: Point, b: Point, c: Point) -> Patch {
+  (upper, under) = if a.y <= b.y { (a, b) } else { (b, a) }
   if c.y < upper.y {
-    Patch { top: c, middle: upper, bottom: lower, nearness, face }
-  } else if c.y < lower.y {
-    Patch { top: upper, middle: c, bottom: lower, nearness, face }
+    Patch { top: c, middle: upper, bottom: under }
+  } else if c.y < under.y {
+    Patch { top: upper, middle: c, bottom: under }
   } else {
-    Patch { top: upper, middle: lower, bottom: c, nearness, face }
+    Patch { top: upper, middle: under, bottom: c }
   }
 }
 
-// A patch may cover the rows from `first_row` up to, but not including, `end_row`.
-pub fn Patch.first_row(self) -> Int { Int(@top.y).ceil_div(subpixels) }
-pub fn Patch.end_row(self) -> Int { Int(@bottom.y).ceil_div(subpixels) }
-
-pub inline fn Patch.is_between_centers(self) -> Bool {
-  left = Int(min(@top.x, min(@middle.x, @bottom.x)))
-  right = Int(max(@top.x, max(@middle.x, @bottom.x)))
-  @first_row() == @end_row() or left.ceil_div(subpixels) == right.ceil_div(subpixels)
+// The first column whose center is on or right of the edge, in row y. This is exact: the products
+// have under 48 bits, and a quotient that isn't whole is too far from whole to be rounded to it.
+inline fn crossing(upper: Point, under: Point, y: F64) -> F64 {
+  drop = F64(under.y - upper.y)
+  run = F64(under.x - upper.x)
+  ((F64(upper.x) * drop + (y * subpixels - F64(upper.y)) * run) / (drop * subpixels)).ceil()
 }
 
-// The first column whose center is on or right of the edge, in row y.
-inline fn crossing(upper: Point, lower: Point, y: Coordinate) -> Int {
-  require upper.y < lower.y
+const lane_numbers: Doubles = [0, 1, 2, 3, 4, 5, 6, 7, 8, 9, 10, 11, 12, 13, 14, 15]
 
-  drop = Int(lower.y) - upper.y
-  run = Int(lower.x) - upper.x
-  (upper.x * drop + (y * subpixels - upper.y) * run).ceil_div(drop * subpixels)
-}
+// Draws the part of a patch that's in the canvas, and returns whether any of it is the nearest. A
+// center that's exactly on an edge belongs to the patch below it or to its right.
+pub simd fn Patch.draw(self, face: Face, edit canvas: Canvas) -> Bool {
+  first = max(Int(@top.y).ceil_div(subpixels), canvas.top)
+  end = min(Int(@bottom.y).ceil_div(subpixels), canvas.bottom())
+  if first >= end { return false }
 
-// Draws the part of a patch that's in the band which begins at `band_top`. A center that's exactly
-// on an edge belongs to the patch below it or to its right. Of two that are equally near, the one
-// that was drawn first stays.
-pub simd fn Patch.draw(
-  self,
-  band_top: Coordinate,
-  width: Side,
-  edit nearness: [F32],
-  edit faces: [u32],
-) {
-  require faces.size == nearness.size
-
-  for y in max(@first_row(), band_top)..min(@end_row(), band_top + nearness.size / width) {
-    long_side = crossing(@top, @bottom, y)
-    short_side = if y * subpixels < @middle.y {
-      crossing(@top, @middle, y)
-    } else {
-      crossing(@middle, @bottom, y)
+  var won: Mask = 0
+  for from in first - (first - canvas.top) % tile_side..end by lanes {
+    // Each lane finds the span of one row.
+    ys = doubles(k => F64(from) + lane_numbers[k])
+    long_side = floats(k => F32(crossing(@top, @bottom, ys[k])))
+    upper_side = floats(k => F32(crossing(@top, @middle, ys[k])))
+    under_side = floats(k => F32(crossing(@middle, @bottom, ys[k])))
+    is_upper = lanes_where(k => ys[k] * subpixels < F64(@middle.y))
+    short_side = floats(k => if has(is_upper, k) { upper_side[k] } else { under_side[k] })
+    in_patch = lanes_where(k => (F64(first) <= ys[k]) & (ys[k] < F64(end)))
+    lefts = floats(k => if has(in_patch, k) { lower(long_side[k], short_side[k]) } else { 32_768 })
+    rights = floats(k => if has(in_patch, k) { higher(long_side[k], short_side[k]) } else { 0 })
+    for quarter in 0..min((end - from).ceil_div(tile_side), lanes / tile_side) {
+      y = from + quarter * tile_side
+      rows = ints(k => i32(quarter * tile_side + k / tile_side))
+      left = floats(k => lefts[rows[k] & 15])
+      right = floats(k => rights[rows[k] & 15])
+      leftmost = lower(lower(left[0], left[4]), lower(left[8], left[12]))
+      rightmost = higher(higher(right[0], right[4]), higher(right[8], right[12]))
+      row_start = (y - canvas.top) / tile_side * canvas.tiles_across
+      first_tile = leftmost.to_int_clamped(0, 32_768) / tile_side
+      var x = F32(first_tile * tile_side)
+      for tile in first_tile..rightmost.to_int_clamped(0, 32_768).ceil_div(tile_side) {
+        covered = lanes_where(k => (left[k] <= x + lane_x[k]) & (x + lane_x[k] < right[k]))
+        won |= canvas.paint(row_start + tile, x, F32(y), covered, face)
+        x += tile_side
+      }
     }
-
-    left = min(long_side, short_side)
-    row = (y - band_top) * width
-    (from, to) = (row + left, row + max(long_side, short_side))
-    @draw_span(left, y, edit nearness[from..to], edit faces[from..to])
   }
-}
 
-inline fn Patch.draw_span(
-  self,
-  left: Size,
-  y: Coordinate,
-  edit nearness: [F32],
-  edit faces: [u32],
-) {
-  require faces.size == nearness.size, left + nearness.size <= 32_768
-
-  Nearness { plane, least, most } = @nearness
-  face = @face
-  for i in 0..nearness.size {
-    on_plane = plane.at(F32(i32(left + i)), F32(y))
-    capped = if on_plane < most { on_plane } else { most }
-    here = if capped > least { capped } else { least }
-    is_nearer = here > nearness[i]
-    nearness[i] = if is_nearer { here } else { nearness[i] }
-    faces[i] = if is_nearer { face } else { faces[i] }
-  }
+  won != 0
 }

@@ -1,3 +1,6 @@
+import ./face { Nearness }
+import ./plane { Plane }
+
 const side = 8
 
 // A position in quarters of a pixel, so that corners and edges often fall on pixels' centers.
@@ -10,19 +13,34 @@ fn level(value: F32) -> Nearness {
   Nearness { plane: Plane.flat(value), least: value, most: value }
 }
 
-fn patch(a: Corner, b: Corner, c: Corner, nearness: Nearness = level(1), face: u32 = 1) -> Patch {
-  Patch(point(a), point(b), point(c), nearness, face)
+// The face's rank is also its object's number.
+fn patch(
+  a: Corner,
+  b: Corner,
+  c: Corner,
+  nearness: Nearness = level(1),
+  rank: u32 = 1,
+) -> (Patch, Face) {
+  (Patch(point(a), point(b), point(c)), Face { nearness, object: rank, rank, triangle: 0 })
 }
 
-// Draws in two bands, and returns each pixel's face and nearness.
-fn drawn(patches: [Patch]) -> (List<u32>, List<F32>) {
-  var faces = List.filled(side * side, u32(0)), nearness = List.filled(side * side, F32(0))
-  for each_patch in patches {
-    each_patch.draw(0, side, edit nearness[..3 * side], edit faces[..3 * side])
-    each_patch.draw(3, side, edit nearness[3 * side..], edit faces[3 * side..])
+// Draws in two bands, and returns each pixel's rank and nearness.
+fn drawn(patches: [(Patch, Face)]) -> (List<u32>, List<F32>) {
+  var ranks = List<u32>(), nearness = List<F32>()
+  for (top, rows) in [(0, 3), (3, 5)] {
+    var canvas = Canvas(side, top, rows), ids = List.filled(rows * side, u16(0))
+    for (shape, face) in patches {
+      if shape.draw(face, edit canvas) { canvas.keep(face) }
+    }
+
+    canvas.copy_ids(edit ids)
+    for i, id in ids {
+      ranks.push(Face.of(canvas.faces[id]).rank)
+      nearness.push(Face.of(canvas.faces[id]).nearness.at(F32(i % side), F32(top + i / side)))
+    }
   }
 
-  (faces, nearness)
+  (ranks, nearness)
 }
 
 // The plain rule: move the center a hair to the right and far less down, and see whether it's on
@@ -41,7 +59,6 @@ fn covers(corners: [Corner; 3], x: Int, y: Int) -> Bool {
 test "a patch covers just the centers that are inside it" (a: Corner, b: Corner, c: Corner) {
   expected = List.filled_by(side * side, i => u32(Int(covers([a, b, c], i % side, i / side))))
   expect drawn([patch(a, b, c)]).0 == expected
-  expect not (patch(a, b, c).is_between_centers() and expected.has(1))
 }
 
 test "a fan over the whole screen covers each pixel once" (hub: Corner) {
@@ -57,6 +74,7 @@ test "the nearer patch wins in either order, and the first wins a tie" {
   expect drawn([far, near]).0[0] == 2
   expect drawn([near, far]).0[0] == 2
   expect drawn([near, twin]).0[0] == 2
+  expect drawn([twin, near]).0[0] == 2
 }
 
 test "nearness follows the plane, within the corners' range" {

@@ -2,12 +2,16 @@
 
 import parallel
 import ./camera { Camera, Side, View }
+import ./canvas { band_rows }
+import ./describe { Details }
+import ./draw
 import ./frame { Frame }
 import ./geometry { Geometry, Pose }
 import ./history { History, Tolerance }
 import ./pixel { Pixel, Rays }
 import ./resolve { Row, Turn }
 import ./scene { Object, SceneError }
+import ./visibility { Band }
 
 pub type Renderer {
   depth_tolerance: Tolerance,
@@ -43,14 +47,11 @@ pub fn Renderer.render<E>(
 ) -> Frozen<Frame> fails SceneError | E {
   scene.check_objects(objects)
   view = View(camera, @latest.width(), @latest.height())
-  geometry = Geometry(view, objects, @pose)
-  @spare.edit_value(next => {
-    next.visibility.rasterize(geometry)
-    resolve_rows(edit next, geometry, history_of(@latest.value, @depth_tolerance), @turn, shade)
-  })
-
+  geometry = Geometry(view, objects)
+  history = history_of(@latest.value, @depth_tolerance)
+  @spare.edit_value(next => draw_frame(edit next, geometry, @pose, history, @turn, shade))
   swap(edit @latest, edit @spare)
-  @pose = take geometry.pose
+  @pose = Pose(view, objects)
   @turn = 1 - @turn
   @latest
 }
@@ -59,37 +60,46 @@ fn history_of(previous: Frame, tolerance: Tolerance) -> History {
   History {
     width: previous.width(),
     height: previous.height(),
-    objects: previous.visibility.objects,
-    nearness: previous.visibility.nearness,
+    visibility: previous.visibility,
     sources: previous.sources,
     colors: previous.colors,
     tolerance,
   }
 }
 
-fn resolve_rows<E>(
+// One core takes a band from start to finish, so that what it rasterized is still in its cache.
+fn draw_frame<E>(
   edit next: Frame,
   geometry: Geometry,
+  before: Pose?,
   history: History,
   turn: Turn,
   shade: pure fn(Pixel) -> u32 fails E,
 ) fails E {
-  rays = Rays(geometry.pose.view)
-  seen = next.visibility
-  width = seen.width
+  rays = Rays(geometry.view)
+  width = geometry.view.width
+  band_size = band_rows(width) * width
+  var bands = List.filled(geometry.bands.size, Band {})
+  edit ids = next.visibility.ids[..]
   edit sources = next.sources[..]
   edit colors = next.colors[..]
-  parallel.each_index(seen.height, y => {
-    row = Row {
-      y,
-      nearness: seen.nearness.chunk(y, width),
-      motions: seen.motions.chunk(y, width),
-      faces: seen.faces.chunk(y, width),
+  parallel.each_index(bands.size, band => {
+    edit band_ids = ids.chunk_up_to(band, band_size)
+    edit band_sources = sources.chunk_up_to(band, band_size)
+    edit band_colors = colors.chunk_up_to(band, band_size)
+    canvas = draw.draw_band(geometry, band)
+    canvas.copy_ids(edit band_ids)
+    details = Details(geometry, before, canvas.faces)
+    for i in 0..canvas.rows {
+      row = Row { y: canvas.top + i, ids: band_ids.chunk(i, width), faces: canvas.faces, details }
+      edit row_sources = band_sources.chunk(i, width)
+      edit row_colors = band_colors.chunk(i, width)
+      row.reuse(history, turn, edit row_sources, edit row_colors)
+      row.shade(rays, row_sources, edit row_colors, shade)
     }
 
-    edit row_sources = sources.chunk(y, width)
-    edit row_colors = colors.chunk(y, width)
-    row.reuse(geometry, history, turn, edit row_sources, edit row_colors)
-    row.shade(geometry, rays, row_sources, edit row_colors, shade)
+    bands[band] = Band { faces: take canvas.faces, tracks: take details.tracks }
   })
+
+  next.visibility.set_faces(bands)
 }

@@ -1,54 +1,48 @@
 // The costly pass, which gives each pixel a color, from history where it can.
 
 import ./camera { Coordinate }
-import ./geometry { Geometry }
+import ./canvas { FaceId }
+import ./describe { Details }
+import ./face { Face, PackedFace }
 import ./history { Finding, History, Search, Source }
-import ./motion { Motion }
-import ./pixel { Pixel, Rays }
-import ./plane { Plane }
+import ./motion { Track }
+import ./pixel { Facet, Pixel, Rays }
 
 // A pixel is scheduled for shading when x + y + turn is even.
 pub type Turn = Int where 0 <= it <= 1
 
-// What the cheap pass found in one row. Each slice has an item for each pixel.
-pub data Row { y: Coordinate, nearness: [F32], motions: [Motion], faces: [u32] }
-  where faces.size <= 32_768 and nearness.size == faces.size and motions.size == faces.size
+// What the cheap pass found in one row.
+pub data Row { y: Coordinate, ids: [FaceId], faces: [PackedFace], details: read Details }
+  where ids.size <= 32_768
 
 // Decides each pixel's source, and copies in the colors that are reused.
-pub fn Row.reuse(
-  self,
-  geometry: Geometry,
-  history: History,
-  turn: Turn,
-  edit sources: [Source],
-  edit colors: [u32],
-) {
-  require sources.size == @faces.size, colors.size == @faces.size
+pub fn Row.reuse(self, history: History, turn: Turn, edit sources: [Source], edit colors: [u32]) {
+  require sources.size == @ids.size, colors.size == @ids.size
 
   // Just the pixels of one checkerboard are scheduled, so none of those is reused.
-  claim every x in 0..sources.size { (sources[x] == :scheduled) == ((x + @y + turn) % 2 == 0) }
+  tested claim every x in 0..sources.size {
+    (sources[x] == :scheduled) == ((x + @y + turn) % 2 == 0)
+  }
 
   // Each of the others is reused exactly if history has a color for it, and gets that color.
-  claim every x in 0..sources.size {
+  tested claim every x in 0..sources.size {
     if sources[x] != :scheduled {
-      records(@look_up(geometry, history, x), history, sources[x], colors[x])
+      records(@look_up(history, x), history, sources[x], colors[x])
     }
   }
 
   // Whatever the motion and depths are, a reused color was shaded in the frame before, on the same
   // object.
-  claim every x in 0..sources.size {
+  tested claim every x in 0..sources.size {
     if sources[x] == :reused {
-      history.has_fresh(colors[x], geometry.face(@faces[x]).object)
+      history.has_fresh(colors[x], Face.of(@faces[@ids[x]]).object)
     }
   }
 
   sources.fill(:scheduled)
   var x = (@y + turn + 1) % 2
   while x < sources.size {
-    invariant (x + @y + turn) % 2 == 1
-
-    match @look_up(geometry, history, x) {
+    match @look_up(history, x) {
       :usable(column, row) => {
         sources[x] = :reused
         colors[x] = history.colors[row * history.width + column]
@@ -67,37 +61,32 @@ spec fn records(finding: Finding, history: History, source: Source, color: u32) 
   }
 }
 
-inline fn Row.look_up(self, geometry: Geometry, history: History, x: Coordinate) -> Finding {
-  require x < @faces.size
+inline fn Row.look_up(self, history: History, x: Coordinate) -> Finding {
+  require x < @ids.size
 
-  face = geometry.face(@faces[x])
-  nearness = match face.past {
-    :moved(warp) => warp.nearness
-    // The pixel's own nearness, unlike its face's plane, is sure to equal what it was.
-    :still => Plane.flat(@nearness[x])
-    :unseen => return :rejected(:no_history)
-  }
+  track = Track.of(@details.tracks[@ids[x]])
+  if not track.was_there { return :rejected(:no_history) }
 
-  history.find(Search { x, y: @y, motion: @motions[x], object: face.object, nearness })
+  history.find(Search { x, y: @y, motion: track.warp.motion(F32(x), F32(@y)), track })
 }
 
 // Shades each pixel that wasn't reused.
 pub fn Row.shade<E>(
   self,
-  geometry: Geometry,
   rays: Rays,
   sources: [Source],
   edit colors: [u32],
   shade: pure fn(Pixel) -> u32 fails E,
 ) fails E {
-  require sources.size == @faces.size, colors.size == @faces.size
-  claim every x in 0..colors.size {
+  require sources.size == @ids.size, colors.size == @ids.size
+  tested claim every x in 0..colors.size {
     if sources[x] == :reused { colors[x] == (old colors)[x] }
   }
 
   for x, source in sources {
     if source != :reused {
-      colors[x] = shade(rays.pixel(x, @y, geometry.face(@faces[x]), @nearness[x]))
+      (face, facet) = (Face.of(@faces[@ids[x]]), Facet.of(@details.facets[@ids[x]]))
+      colors[x] = shade(rays.pixel(x, @y, face, facet))
     }
   }
 }

@@ -1,85 +1,54 @@
-// The cheap pass, which finds what every pixel shows without shading any.
+// What the cheap pass found: the face that each pixel shows, which gives its object, depth and
+// motion.
 
-import parallel
 import ./camera { Coordinate, Side }
-import ./geometry { Geometry, background_face }
-import ./motion { Motion, unknown_motion }
-import ./raster { band_rows }
-import ./scene { background }
+import ./canvas { FaceId, band_rows }
+import ./face { Face, PackedFace }
+import ./motion { Motion, PackedTrack, Track }
 
-// Each list has an item for each pixel, row by row from the top.
+// The faces that were drawn in one band, and a track for each.
+pub data Band { faces: List<PackedFace> = [], tracks: List<PackedTrack> = [] }
+
 pub data Visibility {
   width: Side,
   height: Side,
-  // 1 / depth, or 0 for the background.
-  nearness: List<F32>,
-  objects: List<u32>,
-  motions: List<Motion>,
-  // The ids of faces in the Geometry that was rasterized.
-  faces: List<u32>,
+  // For each pixel, row by row from the top, an index among the faces of its band.
+  ids: List<FaceId>,
+  // The faces of all of the bands, one band after another.
+  faces: List<PackedFace> = [],
+  // For each row, where its band's faces begin.
+  first_faces: List<u32> = [],
+  // Each band's tracks.
+  tracks: List<List<PackedTrack>> = [],
 }
 
 pub fn Visibility.new(width: Side, height: Side) -> Visibility {
-  Visibility {
-    width,
-    height,
-    nearness: List.filled(width * height, F32(0)),
-    objects: List.filled(width * height, background),
-    motions: List.filled(width * height, unknown_motion),
-    faces: List.filled(width * height, background_face),
+  Visibility { width, height, ids: List.filled(width * height, FaceId(0)) }
+}
+
+pub fn Visibility.set_faces(edit self, take bands: List<Band>) {
+  @faces.clear()
+  @first_faces.clear()
+  @tracks.clear()
+  for band in take bands {
+    @first_faces.grow_by(band_rows(@width), u32(@faces.size))
+    @faces.extend(band.faces)
+    @tracks.push(take band.tracks)
   }
 }
 
-pub fn Visibility.rasterize(edit self, geometry: Geometry) {
-  (width, band_count) = (@width, @height.ceil_div(band_rows))
-  edit nearness = @nearness[..]
-  edit objects = @objects[..]
-  edit motions = @motions[..]
-  edit faces = @faces[..]
-  parallel.each_index(band_count, band => {
-    edit band_nearness = nearness.chunk_up_to(band, band_rows * width)
-    edit band_faces = faces.chunk_up_to(band, band_rows * width)
-    band_nearness.fill(0)
-    band_faces.fill(background_face)
-    for batch in geometry.batches {
-      for patch in batch.bands[band] {
-        patch.draw(band * band_rows, width, edit band_nearness, edit band_faces)
-      }
-    }
+pub inline fn Visibility.index(self, x: Coordinate, y: Coordinate) -> Size {
+  require x < @width, y < @height
 
-    edit band_objects = objects.chunk_up_to(band, band_rows * width)
-    edit band_motions = motions.chunk_up_to(band, band_rows * width)
-    for row in 0..band_faces.size / width {
-      describe_row(
-        geometry,
-        band * band_rows + row,
-        band_faces.chunk(row, width),
-        edit band_objects.chunk(row, width),
-        edit band_motions.chunk(row, width),
-      )
-    }
-  })
+  y * @width + x
 }
 
-// Writes each pixel's object and motion. This waits until the nearest faces are known, so that
-// hidden ones cost nothing here.
-simd fn describe_row(
-  geometry: Geometry,
-  y: Coordinate,
-  shown: [u32],
-  edit objects: [u32],
-  edit motions: [Motion],
-) {
-  require objects.size == shown.size, motions.size == shown.size, shown.size <= 32_768
+pub inline fn Visibility.face(self, x: Coordinate, y: Coordinate) -> Face {
+  id = @ids[@index(x, y)]
+  Face.of(@faces[Int(@first_faces[y]) + id])
+}
 
-  var left = 0
-  while left < shown.size {
-    var right = left + 1
-    while right < shown.size and shown[right] == shown[left] { right += 1 }
-
-    face = geometry.face(shown[left])
-    objects[left..right].fill(face.object)
-    face.past.fill(left, y, edit motions[left..right])
-    left = right
-  }
+pub fn Visibility.motion(self, x: Coordinate, y: Coordinate) -> Motion {
+  id = @ids[@index(x, y)]
+  Track.of(@tracks[y / band_rows(@width)][id]).warp.motion(F32(x), F32(y))
 }

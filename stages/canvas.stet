@@ -1,0 +1,133 @@
+// The depth buffer for one band of rows. It stays in one core's cache until the band is done.
+
+import hint
+import ./camera { Coordinate, Side }
+import ./face { Face, PackedFace, backdrop }
+import ./lanes { Floats, Mask, floats, has, lanes, lanes_where, next_lane }
+
+// Pixels are kept in square tiles, of one vector each, since a small triangle touches fewer of
+// those than it does rows.
+pub const tile_side = 4
+
+// Each lane's place within its tile.
+pub const lane_x: Floats = [0, 1, 2, 3, 0, 1, 2, 3, 0, 1, 2, 3, 0, 1, 2, 3]
+pub const lane_y: Floats = [0, 0, 0, 0, 1, 1, 1, 1, 2, 2, 2, 2, 3, 3, 3, 3]
+
+// An index into a band's faces.
+pub type FaceId = u16
+
+const id_count = 1 << 16
+
+// A band has fewer pixels than there are ids, so dropping its hidden faces always frees some.
+const most_pixels = id_count - 4096
+
+pub type BandRows = Int where 1 <= it <= 32
+
+pub fn band_rows(width: Side) -> BandRows { (most_pixels / width).clamp(1, 32) }
+
+// Tiles are turned back into rows this many at a time.
+const strip = 8
+
+pub type Canvas {
+  pub readonly width: Side,
+  pub readonly top: Coordinate,
+  pub readonly rows: BandRows,
+  pub readonly tiles_across: Side,
+  nearness: List<Floats>,
+  ids: List<[FaceId; lanes]>,
+  // Every face that was the nearest at some pixel when it was drawn.
+  pub faces: List<PackedFace>,
+}
+
+pub fn Canvas.new(width: Side, top: Coordinate, rows: BandRows) -> Canvas {
+  tiles_across = width.ceil_div(tile_side).round_up(strip)
+  tiles = tiles_across * rows.ceil_div(tile_side)
+  Canvas {
+    width,
+    top,
+    rows,
+    tiles_across,
+    nearness: List.filled(tiles, [F32(0); lanes]),
+    ids: List.filled(tiles, [FaceId(0); lanes]),
+    faces: [backdrop.packed()],
+  }
+}
+
+pub inline fn Canvas.bottom(self) -> Int { @top + @rows }
+
+// Draws the covered lanes of a tile whose first pixel is (x, y), and returns those where the face
+// is now the nearest. If there are any, `keep` has to be called before another face is drawn.
+pub inline fn Canvas.paint(
+  edit self,
+  tile: Size,
+  x: F32,
+  y: F32,
+  covered: Mask,
+  face: Face,
+) -> Mask {
+  id = FaceId(@faces.size)
+  here = floats(k => face.nearness.at(x + lane_x[k], y + lane_y[k]))
+  edit nearness = @nearness[tile]
+  edit ids = @ids[tile]
+  var won = covered & lanes_where(k => here[k] > nearness[k])
+  var tied = covered & lanes_where(k => here[k] == nearness[k])
+  while tied != 0 {
+    hint.cold_path()
+    k = next_lane(edit tied)
+    if ids[k] != id and face.comes_before(Face.of(@faces[ids[k]])) { won |= Mask(1) << k }
+  }
+
+  for k in 0..lanes {
+    nearness[k] = if has(won, k) { here[k] } else { nearness[k] }
+  }
+
+  for k in 0..lanes {
+    ids[k] = if has(won, k) { id } else { ids[k] }
+  }
+
+  won
+}
+
+pub inline fn Canvas.keep(edit self, face: Face) { @faces.push(face.packed()) }
+
+// Makes sure that there are ids for a cluster's faces.
+pub inline fn Canvas.make_room(edit self) {
+  if @faces.size > id_count - lanes { @drop_hidden_faces() }
+}
+
+fn Canvas.drop_hidden_faces(edit self) {
+  var is_shown = List.filled(@faces.size, false), new_ids = List<FaceId>(), kept = 0
+  is_shown[0] = true
+  for tile in @ids {
+    for id in tile { is_shown[id] = true }
+  }
+
+  for id, shown in is_shown {
+    new_ids.push(FaceId(kept))
+    @faces[kept] = @faces[id]
+    kept += Int(shown)
+  }
+
+  @faces.truncate(kept)
+  for edit tile in @ids {
+    for edit id in tile { id = new_ids[id] }
+  }
+}
+
+// Writes each pixel's face, row by row.
+pub simd fn Canvas.copy_ids(self, edit out: [FaceId]) {
+  require out.size == @width * @rows
+
+  for y in 0..@rows {
+    tiles = @ids.chunk(y / tile_side, @tiles_across)
+    first = y % tile_side * tile_side
+    edit row = out.chunk(y, @width)
+    for x in 0..@width / tile_side {
+      row.chunk(x, tile_side).copy_from(tiles[x][first..first + tile_side])
+    }
+
+    for x in @width / tile_side * tile_side..@width {
+      row[x] = tiles[x / tile_side][first + x % tile_side]
+    }
+  }
+}

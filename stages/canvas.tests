@@ -1,0 +1,40 @@
+import ./face { Nearness }
+import ./lanes { all_lanes }
+import ./plane { Plane }
+
+fn level_face(nearness: F32, triangle: Int) -> Face {
+  level = Nearness { plane: Plane.flat(nearness), least: nearness, most: nearness }
+  Face { nearness: level, object: 1, rank: 1, triangle: u32(triangle) }
+}
+
+fn Canvas.draw(edit self, tile: Size, covered: Mask, face: Face) {
+  @make_room()
+  if @paint(tile, 0, 0, covered, face) != 0 { @keep(face) }
+}
+
+fn Canvas.triangles(self) -> List<u32> {
+  var ids = List.filled(@width * @rows, FaceId(0))
+  @copy_ids(edit ids)
+  ids.map(id => Face.of(@faces[id]).triangle)
+}
+
+test "a band has room for a face at each pixel, and for a cluster more" (width: Side) {
+  expect band_rows(width) * width + 1 + lanes <= id_count
+}
+
+test "more faces can be drawn than there are ids" {
+  var canvas = Canvas(6, 0, 2)
+  for i in 1..=70_000 {
+    canvas.draw(0, all_lanes, level_face(F32(i), i))
+    if i == 500 { canvas.draw(1, 0b1_0010, level_face(1, 7)) }
+  }
+
+  expect canvas.triangles().chunks(6).list()
+    == [[70_000, 70_000, 70_000, 70_000, 0, 7], [70_000, 70_000, 70_000, 70_000, 7, 0]]
+}
+
+test "a face with no nearness doesn't cover the background" {
+  var canvas = Canvas(1, 0, 1)
+  canvas.draw(0, all_lanes, level_face(0, 7))
+  expect canvas.faces.size == 1
+}

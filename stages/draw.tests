@@ -25,7 +25,7 @@ test "a face's normal points to the side that the eye is on" {
   objects = [each(triangle_object(left, right, peak), triangle_object(right, left, peak))]
   faces = draw_band(geometry_of(objects), 0).faces
   expect faces.map(face => Face.of(face).object) == [background, 5]
-  facet = Facet.of(Details(geometry_of(objects), none, faces).facets[1])
+  facet = Facet.unpack(j => Details(geometry_of(objects), none, faces).facets[1][j])
   expect (facet.normal - vec3(0, 0, 1)).length() < 1e-6
 }
 

@@ -1,6 +1,7 @@
 // Sixteen triangles or pixels are worked on side by side, one in each lane of a vector. In a
 // `simd fn`, each of these arrays stays in registers, and each loop becomes a few instructions.
 
+import hint
 import masks
 import vectors { Vec3 }
 
@@ -64,3 +65,53 @@ pub inline fn points(point: fn(Lane) -> Vec3<F64>) -> Points {
 }
 
 pub inline fn Points.at(self, k: Lane) -> Vec3<F64> { Vec3 { x: @x[k], y: @y[k], z: @z[k] } }
+
+// Returns word j of lane k's record at [j][k].
+pub inline fn gather<n>(records: [[u32; n]], at: Words) -> [Words; n] {
+  var rows = [[u32(0); n]; lanes], columns = [[u32(0); lanes]; n]
+  for k in 0..lanes {
+    record = records[at[k]]
+    for j in 0..n { rows[k][j] = record[j] }
+  }
+
+  for j in 0..n {
+    for k in 0..lanes { columns[j][k] = rows[k][j] }
+  }
+
+  columns
+}
+
+// Like `gather`, for lanes that all have the same record.
+pub inline fn spread<n>(record: [u32; n]) -> [Words; n] {
+  var columns = [[u32(0); lanes]; n]
+  for j in 0..n {
+    for k in 0..lanes { columns[j][k] = record[j] }
+  }
+
+  columns
+}
+
+// A row of pixels is taken this many at a time, which is a vector of each color of the
+// checkerboard.
+pub const stretch = 2 * lanes
+
+// Returns a stretch of items, with `blank` for any that are past the end.
+pub inline fn stretch_at<T: Plain>(items: [T], start: Size, blank: T) -> [T; stretch] {
+  var found = [blank; stretch]
+  if start + stretch <= items.size {
+    for j in 0..stretch { found[j] = items[start + j] }
+  } else {
+    hint.cold_path()
+    last = padded(items[start..], blank)
+    for j in 0..stretch { found[j] = last[j] }
+  }
+
+  found
+}
+
+fn padded<T: Plain>(items: [T], blank: T) -> [T; stretch] {
+  hint.no_inline()
+  var all = [blank; stretch]
+  all[..items.size].copy_from(items)
+  all
+}

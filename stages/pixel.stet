@@ -2,9 +2,10 @@
 
 import shading { Vec3, vec3 }
 import ./camera { Coordinate, Corners, View }
+import ./cluster { Spots, no_spots }
 import ./face { Face }
+import ./lanes { Floats, Lane, Words, lanes }
 import ./plane { Plane }
-import ./scene { background }
 
 // Nothing here depends on earlier frames, so a still scene is shaded the same way each time.
 pub data Pixel {
@@ -71,8 +72,6 @@ pub inline fn Facet.unpack(word: fn(Int) -> u32) -> Facet {
   }
 }
 
-pub inline fn Facet.of(packed: PackedFacet) -> Facet { Facet.unpack(j => packed[j]) }
-
 pub inline fn Facet.pack(self, put: fn(Int, u32)) {
   @first.pack(put, 0)
   @second.pack(put, 3)
@@ -82,29 +81,87 @@ pub inline fn Facet.pack(self, put: fn(Int, u32)) {
   put(11, @normal.z.bits())
 }
 
-pub inline fn Rays.pixel(self, x: Coordinate, y: Coordinate, face: Face, facet: Facet) -> Pixel {
-  ray = @per_x * F32(x) + (@per_y * F32(y) + @at_origin)
-  if face.object == background { return Pixel { x, y, ray, surface: none } }
+inline fn Rays.through(self, x: F32, y: F32) -> Vec3 { @per_x * x + (@per_y * y + @at_origin) }
 
-  depth = 1 / face.nearness.at(F32(x), F32(y))
-  surface = Surface {
-    object: face.object,
-    triangle: face.triangle,
-    weights: facet.weights_at(F32(x), F32(y)),
-    position: @eye + ray * depth,
-    normal: facet.normal,
-    depth,
-  }
-
-  Pixel { x, y, ray, surface }
+pub inline fn Rays.background_pixel(self, x: Place, y: Place) -> Pixel {
+  Pixel { x, y, ray: @through(F32(x), F32(y)), surface: none }
 }
 
-inline fn Facet.weights_at(self, x: F32, y: F32) -> [F32; 3] {
+// A Coordinate that fits in a lane.
+pub type Place = i32 where 0 <= it < 32_768
+
+// A pixel in each lane.
+pub data Places { x: [Place; lanes] = [0; lanes], y: [Place; lanes] = [0; lanes] }
+
+// Every other pixel of a row, beginning at x.
+pub inline fn Places.of_stretch(x: Size, y: Coordinate) -> Places {
+  require x + 2 * (lanes - 1) < 32_768
+
+  var places = Places {}
+  for k in 0..lanes {
+    places.x[k] = i32(x) + i32(2 * k)
+    places.y[k] = i32(y)
+  }
+
+  places
+}
+
+// A Pixel that shows a surface, in each lane.
+pub data Pixels {
+  places: Places = Places {},
+  rays: Spots = no_spots,
+  objects: Words = [0; lanes],
+  triangles: Words = [0; lanes],
+  weights: Spots = no_spots,
+  positions: Spots = no_spots,
+  normals: Spots = no_spots,
+  depths: Floats = [0; lanes],
+}
+
+pub inline fn Pixels.set(
+  edit self,
+  rays: Rays,
+  places: Places,
+  faces: [Words; 8],
+  facets: [Words; 16],
+) {
+  for k in 0..lanes {
+    (x, y) = (F32(places.x[k]), F32(places.y[k]))
+    face = Face.unpack(j => faces[j][k])
+    facet = Facet.unpack(j => facets[j][k])
+    ray = rays.through(x, y)
+    depth = 1 / face.nearness.at(x, y)
+    @places.x[k] = places.x[k]
+    @places.y[k] = places.y[k]
+    @rays.set(k, ray)
+    @objects[k] = face.object
+    @triangles[k] = face.triangle
+    @weights.set(k, facet.weights_at(x, y))
+    @positions.set(k, rays.eye + ray * depth)
+    @normals.set(k, facet.normal)
+    @depths[k] = depth
+  }
+}
+
+pub inline fn Pixels.at(self, k: Lane) -> Pixel {
+  surface = Surface {
+    object: @objects[k],
+    triangle: @triangles[k],
+    weights: [@weights.x[k], @weights.y[k], @weights.z[k]],
+    position: @positions.at(k),
+    normal: @normals.at(k),
+    depth: @depths[k],
+  }
+
+  Pixel { x: @places.x[k], y: @places.y[k], ray: @rays.at(k), surface }
+}
+
+inline fn Facet.weights_at(self, x: F32, y: F32) -> Vec3 {
   first = positive(@first.at(x, y))
   second = positive(@second.at(x, y))
   third = positive(@third.at(x, y))
   total = first + second + third
-  [first / total, second / total, third / total]
+  vec3(first / total, second / total, third / total)
 }
 
 // A covered center can be just outside the true triangle, since its corners were snapped.

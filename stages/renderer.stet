@@ -11,6 +11,7 @@ import ./history { History, Tolerance }
 import ./pixel { Pixel, Rays }
 import ./resolve { Row, Turn }
 import ./scene { Object, SceneError }
+import ./shade as shading { Shader }
 import ./visibility { Band }
 
 pub type Renderer {
@@ -90,12 +91,32 @@ fn draw_frame<E>(
     canvas = draw.draw_band(geometry, band)
     canvas.copy_ids(edit band_ids)
     details = Details(geometry, before, canvas.faces)
-    for i in 0..canvas.rows {
-      row = Row { y: canvas.top + i, ids: band_ids.chunk(i, width), faces: canvas.faces, details }
-      edit row_sources = band_sources.chunk(i, width)
-      edit row_colors = band_colors.chunk(i, width)
-      row.reuse(history, turn, edit row_sources, edit row_colors)
-      row.shade(rays, row_sources, edit row_colors, shade)
+    var shader = Shader {
+      rays,
+      width,
+      top: canvas.top,
+      ids: band_ids,
+      faces: canvas.faces,
+      facets: details.facets,
+    }
+
+    {
+      for i in 0..canvas.rows {
+        row = Row { y: canvas.top + i, ids: band_ids.chunk(i, width), faces: canvas.faces, details }
+        edit row_sources = band_sources.chunk(i, width)
+        edit row_colors = band_colors.chunk(i, width)
+        row.reuse(history, turn, edit row_sources, edit row_colors)
+        shader.shade_row(i, row_sources, edit row_colors, shade)
+      }
+
+      shader.shade_strays(edit band_colors, shade)
+    } catch failure {
+      // Pixels are shaded out of order, but the failure is always that of the first.
+      for at, source in band_sources {
+        if source != :reused { shader.shade_group([u16(at)], edit band_colors, shade) }
+      }
+
+      fail failure
     }
 
     bands[band] = Band { faces: take canvas.faces, tracks: take details.tracks }

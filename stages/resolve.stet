@@ -1,4 +1,4 @@
-// The costly pass, which gives each pixel a color, from history where it can.
+// Decides which pixels take their colors from history.
 
 import ./camera { Coordinate }
 import ./canvas { FaceId }
@@ -6,7 +6,6 @@ import ./describe { Details }
 import ./face { Face, PackedFace }
 import ./history { Finding, History, Search, Source }
 import ./motion { Track }
-import ./pixel { Facet, Pixel, Rays }
 
 // A pixel is scheduled for shading when x + y + turn is even.
 pub type Turn = Int where 0 <= it <= 1
@@ -68,25 +67,4 @@ inline fn Row.look_up(self, history: History, x: Coordinate) -> Finding {
   if not track.was_there { return :rejected(:no_history) }
 
   history.find(Search { x, y: @y, motion: track.warp.motion(F32(x), F32(@y)), track })
-}
-
-// Shades each pixel that wasn't reused.
-pub fn Row.shade<E>(
-  self,
-  rays: Rays,
-  sources: [Source],
-  edit colors: [u32],
-  shade: pure fn(Pixel) -> u32 fails E,
-) fails E {
-  require sources.size == @ids.size, colors.size == @ids.size
-  tested claim every x in 0..colors.size {
-    if sources[x] == :reused { colors[x] == (old colors)[x] }
-  }
-
-  for x, source in sources {
-    if source != :reused {
-      (face, facet) = (Face.of(@faces[@ids[x]]), Facet.of(@details.facets[@ids[x]]))
-      colors[x] = shade(rays.pixel(x, @y, face, facet))
-    }
-  }
 }

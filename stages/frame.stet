@@ -13,6 +13,7 @@ pub type Frame {
   // How each pixel was obtained, in the same order.
   pub sources: List<Source>,
   internal visibility: Visibility,
+  internal shaded: Size = 0,
 }
 
 internal fn Frame.blank(width: Side, height: Side) -> Frame {
@@ -33,7 +34,7 @@ pub fn Frame.source(self, x: Coordinate, y: Coordinate) -> Source {
 }
 
 // How many times the shading function was called for this frame.
-pub fn Frame.shaded_count(self) -> Size { @sources.count(source => source != :reused) }
+pub fn Frame.shaded_count(self) -> Size { @shaded }
 
 // The number of the object that a pixel shows, or none for the background.
 pub fn Frame.object(self, x: Coordinate, y: Coordinate) -> u32? {

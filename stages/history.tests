@@ -1,4 +1,5 @@
-import ./face { Face, Nearness, backdrop }
+import ./face { Face, Nearness }
+import ./lanes { padded }
 import ./plane { Plane }
 
 // A frame of 4 by 4 pixels that shows object 1 at nearness 1. Those whose x + y is odd were reused.
@@ -9,6 +10,8 @@ data Sample {
     List.filled_by(16, i => if (i + i / 4) % 2 == 0 { :scheduled } else { :reused }),
 }
 
+type Finding = usable(column: Int, row: Int) | rejected(Source)
+
 // Looks for object 1, by a motion from pixel (1, 1).
 fn Sample.find(
   self,
@@ -16,23 +19,43 @@ fn Sample.find(
   dy: motion.Offset,
   plane: Plane = Plane.flat(1),
 ) -> Finding {
-  colors = List.filled(16, u32(0))
+  colors = List.filled_by(16, i => u32(i))
   Sample { objects, nearness, sources } = self
   faces = List.filled_by(16, i => {
     level = Nearness { plane: Plane.flat(nearness[i]), least: nearness[i], most: nearness[i] }
     Face { nearness: level, object: objects[i], rank: 1, triangle: 0 }.packed()
   })
 
-  ids = List.filled_by(16, i => u16(i))
-  visibility = Visibility { width: 4, height: 4, ids, faces, first_faces: [0, 0, 0, 0] }
-  history = History { width: 4, height: 4, visibility, sources, colors, tolerance: 0.01 }
-  track = Track {
-    ..Track.unseen(backdrop),
-    object: 1,
-    nearness: Nearness { plane, least: 0, most: 0 },
+  ids = padded(List.filled_by(16, i => u16(i)), 4)
+  (wide_sources, wide_colors) = (padded(sources, 4), padded(colors, 4))
+  first_faces: List<FirstFace> = [0, 0, 0, 0]
+  history = History {
+    width: 4,
+    height: 4,
+    stride: stretch,
+    ids,
+    sources: wide_sources,
+    colors: wide_colors,
+    faces,
+    first_faces,
+    tolerance: 0.01,
   }
 
-  history.find(Search { x: 1, y: 1, motion: Motion { dx, dy }, track })
+  warp = motion.Warp {
+    x: Plane { per_x: 1, per_y: 0, at_origin: F32(dx) / steps },
+    y: Plane { per_x: 0, per_y: 1, at_origin: F32(dy) / steps },
+    w: Plane.flat(1),
+  }
+
+  expected = Nearness { plane, least: 0, most: 0 }
+  track = Track {
+    expects: Expectation { nearness: expected, object: 1, is_still: false, was_there: true },
+    warp,
+  }
+
+  findings = history.find(Search { x: 1, y: 1, asked: 1, tracks: spread(track.packed()) })
+  if findings.source(0) != :reused { return :rejected(findings.source(0)) }
+  :usable(findings.colors[0] % 4, findings.colors[0] / 4)
 }
 
 test "the nearest freshly shaded pixel is used" {

@@ -1,7 +1,6 @@
 // Sixteen triangles or pixels are worked on side by side, one in each lane of a vector. In a
 // `simd fn`, each of these arrays stays in registers, and each loop becomes a few instructions.
 
-import hint
 import masks
 import vectors { Vec3 }
 
@@ -67,10 +66,10 @@ pub inline fn points(point: fn(Lane) -> Vec3<F64>) -> Points {
 pub inline fn Points.at(self, k: Lane) -> Vec3<F64> { Vec3 { x: @x[k], y: @y[k], z: @z[k] } }
 
 // Returns word j of lane k's record at [j][k].
-pub inline fn gather<n>(records: [[u32; n]], at: Words) -> [Words; n] {
+pub inline fn gather<n>(records: [[u32; n]], at: fn(Lane) -> Int) -> [Words; n] {
   var rows = [[u32(0); n]; lanes], columns = [[u32(0); lanes]; n]
   for k in 0..lanes {
-    record = records[at[k]]
+    record = records[at(k)]
     for j in 0..n { rows[k][j] = record[j] }
   }
 
@@ -95,23 +94,22 @@ pub inline fn spread<n>(record: [u32; n]) -> [Words; n] {
 // checkerboard.
 pub const stretch = 2 * lanes
 
-// Returns a stretch of items, with `blank` for any that are past the end.
-pub inline fn stretch_at<T: Plain>(items: [T], start: Size, blank: T) -> [T; stretch] {
-  var found = [blank; stretch]
-  if start + stretch <= items.size {
-    for j in 0..stretch { found[j] = items[start + j] }
-  } else {
-    hint.cold_path()
-    last = padded(items[start..], blank)
-    for j in 0..stretch { found[j] = last[j] }
-  }
-
+pub inline fn stretch_at<T: Plain>(items: [T], start: Size) -> [T; stretch] {
+  part = items[start..start + stretch]
+  var found = [part[0]; stretch]
+  for j in 0..stretch { found[j] = part[j] }
   found
 }
 
-fn padded<T: Plain>(items: [T], blank: T) -> [T; stretch] {
-  hint.no_inline()
-  var all = [blank; stretch]
-  all[..items.size].copy_from(items)
+// Copies rows of `width` items, and fills each out to a stretch.
+pub fn padded<T: Plain>(items: [T], width: Size) -> List<T> {
+  require 1 <= width <= stretch
+
+  var all = List<T>()
+  for items_in_row in items.chunks(width) {
+    all.extend(items_in_row)
+    all.grow_by(stretch - width, items_in_row[0])
+  }
+
   all
 }

@@ -41,41 +41,55 @@ pub inline fn Warp.motion(self, x: F32, y: F32) -> Motion {
   Motion { dx: offset(@x.at(x, y) * scale - x), dy: offset(@y.at(x, y) * scale - y) }
 }
 
-// How a face has moved on the screen since the frame before.
-pub data Track {
+// What the frame before should show where a face was.
+pub data Expectation {
   // The face's nearness over the screen of the frame before. Comparing each old pixel with the
   // plane, and not with one number, lets the tolerance be tight even on ground that's seen at a
   // grazing angle.
   nearness: Nearness,
   object: u32,
-  warp: Warp,
   is_still: Bool,
   // Whether this object, and this side of it, was in the frame before.
   was_there: Bool,
 }
 
-// What an old pixel's nearness should be. That of a still face is sure to equal what it was.
-pub inline fn Track.expected(self, x: F32, y: F32) -> F32 {
+// The nearness of a still face is held to its range, so that it's sure to equal what it was.
+pub inline fn Expectation.nearness_at(self, x: F32, y: F32) -> F32 {
   if @is_still { @nearness.at(x, y) } else { @nearness.plane.at(x, y) }
 }
 
+// How a face has moved on the screen since the frame before.
+pub data Track { expects: Expectation, warp: Warp }
+
 pub inline fn Track.unseen(face: Face) -> Track {
-  warp = Warp { ..still_warp, w: Plane.flat(0) }
-  Track { nearness: face.nearness, object: face.object, warp, is_still: false, was_there: false }
+  Track {
+    expects: Expectation {
+      nearness: face.nearness,
+      object: face.object,
+      is_still: false,
+      was_there: false,
+    },
+    warp: Warp { ..still_warp, w: Plane.flat(0) },
+  }
 }
 
 inline fn Track.still(face: Face) -> Track {
-  Track { ..Track.unseen(face), warp: still_warp, is_still: true, was_there: true }
+  Track {
+    expects: Expectation {
+      nearness: face.nearness,
+      object: face.object,
+      is_still: true,
+      was_there: true,
+    },
+    warp: still_warp,
+  }
 }
 
 inline fn Track.moved(face: Face, rows: Mat3<F64>, plane: Plane) -> Track {
   nearness = Nearness { ..face.nearness, plane }
   Track {
-    nearness,
-    object: face.object,
+    expects: Expectation { nearness, object: face.object, is_still: false, was_there: true },
     warp: Warp.of_rows(rows),
-    is_still: false,
-    was_there: true,
   }
 }
 
@@ -106,25 +120,37 @@ pub fn Track.of_background(now: View, before: View) -> Track {
 
 pub type PackedTrack = [u32; 16]
 
-pub inline fn Track.unpack(word: fn(Int) -> u32) -> Track {
-  Track {
+// A packed track begins with this many words for its Expectation.
+pub const expectation_size = 7
+
+pub inline fn Expectation.unpack(word: fn(Int) -> u32) -> Expectation {
+  Expectation {
     nearness: Nearness.unpack(word),
     object: word(5),
-    warp: Warp { x: Plane.unpack(word, 6), y: Plane.unpack(word, 9), w: Plane.unpack(word, 12) },
-    is_still: word(15) & 1 != 0,
-    was_there: word(15) & 2 != 0,
+    is_still: word(6) & 1 != 0,
+    was_there: word(6) & 2 != 0,
+  }
+}
+
+pub inline fn Track.unpack(word: fn(Int) -> u32) -> Track {
+  Track {
+    expects: Expectation.unpack(word),
+    warp: Warp { x: Plane.unpack(word, 7), y: Plane.unpack(word, 10), w: Plane.unpack(word, 13) },
   }
 }
 
 pub inline fn Track.of(packed: PackedTrack) -> Track { Track.unpack(j => packed[j]) }
 
 pub inline fn Track.pack(self, put: fn(Int, u32)) {
-  @nearness.pack(put)
-  put(5, @object)
-  @warp.x.pack(put, 6)
-  @warp.y.pack(put, 9)
-  @warp.w.pack(put, 12)
-  put(15, (if @is_still { u32(1) } else { 0 }) | (if @was_there { u32(2) } else { 0 }))
+  @expects.nearness.pack(put)
+  put(5, @expects.object)
+  put(
+    6,
+    (if @expects.is_still { u32(1) } else { 0 }) | (if @expects.was_there { u32(2) } else { 0 }),
+  )
+  @warp.x.pack(put, 7)
+  @warp.y.pack(put, 10)
+  @warp.w.pack(put, 13)
 }
 
 pub fn Track.packed(self) -> PackedTrack {

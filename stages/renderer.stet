@@ -12,7 +12,8 @@ import ./pixel { Pixel, Rays }
 import ./resolve { Row, Turn }
 import ./scene { Object, SceneError }
 import ./shade as shading { Shader }
-import ./visibility { Band }
+import ./lanes { padded, stretch }
+import ./visibility { Band, Visibility }
 
 pub type Renderer {
   depth_tolerance: Tolerance,
@@ -49,23 +50,35 @@ pub fn Renderer.render<E>(
   scene.check_objects(objects)
   view = View(camera, @latest.width(), @latest.height())
   geometry = Geometry(view, objects)
-  history = history_of(@latest.value, @depth_tolerance)
-  @spare.edit_value(next => draw_frame(edit next, geometry, @pose, history, @turn, shade))
+  @spare.edit_value(next => {
+    with_history(@latest.value, @depth_tolerance, history => {
+      draw_frame(edit next, geometry, @pose, history, @turn, shade)
+    })
+  })
+
   swap(edit @latest, edit @spare)
   @pose = Pose(view, objects)
   @turn = 1 - @turn
   @latest
 }
 
-fn history_of(previous: Frame, tolerance: Tolerance) -> History {
-  History {
-    width: previous.width(),
-    height: previous.height(),
-    visibility: previous.visibility,
-    sources: previous.sources,
-    colors: previous.colors,
+fn with_history<E>(previous: Frame, tolerance: Tolerance, use: fn(History) fails E) fails E {
+  Visibility { width, height, ids, faces, first_faces, .. } = previous.visibility
+  is_narrow = width < stretch
+  wide_ids = if is_narrow { padded(ids, width) } else { List() }
+  wide_sources = if is_narrow { padded(previous.sources, width) } else { List() }
+  wide_colors = if is_narrow { padded(previous.colors, width) } else { List() }
+  use(History {
+    width,
+    height,
+    stride: max(width, stretch),
+    ids: if is_narrow { wide_ids[..] } else { ids[..] },
+    sources: if is_narrow { wide_sources[..] } else { previous.sources[..] },
+    colors: if is_narrow { wide_colors[..] } else { previous.colors[..] },
+    faces,
+    first_faces,
     tolerance,
-  }
+  })
 }
 
 // One core takes a band from start to finish, so that what it rasterized is still in its cache.
@@ -81,6 +94,7 @@ fn draw_frame<E>(
   width = geometry.view.width
   band_size = band_rows(width) * width
   var bands = List.filled(geometry.bands.size, Band {})
+  var reused = List.filled(bands.size, 0)
   edit ids = next.visibility.ids[..]
   edit sources = next.sources[..]
   edit colors = next.colors[..]
@@ -102,10 +116,10 @@ fn draw_frame<E>(
 
     {
       for i in 0..canvas.rows {
-        row = Row { y: canvas.top + i, ids: band_ids.chunk(i, width), faces: canvas.faces, details }
+        row = Row { y: canvas.top + i, ids: band_ids.chunk(i, width), tracks: details.tracks }
         edit row_sources = band_sources.chunk(i, width)
         edit row_colors = band_colors.chunk(i, width)
-        row.reuse(history, turn, edit row_sources, edit row_colors)
+        reused[band] += row.reuse(history, turn, edit row_sources, edit row_colors)
         shader.shade_row(i, row_sources, edit row_colors, shade)
       }
 
@@ -122,5 +136,6 @@ fn draw_frame<E>(
     bands[band] = Band { faces: take canvas.faces, tracks: take details.tracks }
   })
 
+  next.shaded = next.colors.size - reused.sum()
   next.visibility.set_faces(bands)
 }

@@ -59,9 +59,7 @@ pub simd fn Shader.shade_row<E>(
         if is_one_face {
           @pixels.set(@rays, places, spread(@faces[ids[x]]), spread(@facets[ids[x]]))
         } else {
-          var wide = [u32(0); stretch]
-          for j in 0..stretch { wide[j] = ids[x + j] }
-          @describe(places, words(k => wide[2 * k + first]))
+          @describe(places, ids[x + first..x + first + stretch - 1])
         }
 
         shade_surfaces(@pixels, shade)
@@ -106,11 +104,11 @@ pub fn Shader.shade_group<E>(
 ) fails E {
   require 1 <= group.size <= lanes
 
-  var places = Places {}, ids = [u32(0); lanes]
+  var places = Places {}, ids = [FaceId(0); stretch - 1]
   for k, at in group {
     places.x[k] = i32(u32(at) % u32(@width))
     places.y[k] = i32(@top + u32(at) / u32(@width))
-    ids[k] = @ids[at]
+    ids[2 * k] = @ids[at]
   }
 
   is_background = ids[0] == 0
@@ -136,8 +134,11 @@ pub fn Shader.shade_group<E>(
   }
 }
 
-simd fn Shader.describe(edit self, places: Places, ids: Words) {
-  @pixels.set(@rays, places, gather(@faces, ids), gather(@facets, ids))
+// Lane k shows the face `ids[2 * k]`.
+simd fn Shader.describe(edit self, places: Places, ids: [FaceId]) {
+  require ids.size == stretch - 1
+
+  @pixels.set(@rays, places, gather(@faces, k => ids[2 * k]), gather(@facets, k => ids[2 * k]))
 }
 
 // The compiler puts as much of `shade` in vectors as it can. For the rest, such as finding a texel,

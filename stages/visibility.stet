@@ -9,6 +9,9 @@ import ./motion { Motion, PackedTrack, Track }
 // The faces that were drawn in one band, and a track for each.
 pub data Band { faces: List<PackedFace> = [], tracks: List<PackedTrack> = [] }
 
+// A frame has at most 2^15 bands, each with at most 2^16 faces.
+pub type FirstFace = u32 where it <= 1 << 31
+
 pub data Visibility {
   width: Side,
   height: Side,
@@ -17,13 +20,14 @@ pub data Visibility {
   // The faces of all of the bands, one band after another.
   faces: List<PackedFace> = [],
   // For each row, where its band's faces begin.
-  first_faces: List<u32> = [],
+  first_faces: List<FirstFace> = [],
   // Each band's tracks.
   tracks: List<List<PackedTrack>> = [],
 }
 
 pub fn Visibility.new(width: Side, height: Side) -> Visibility {
-  Visibility { width, height, ids: List.filled(width * height, FaceId(0)) }
+  ids = List.filled(width * height, FaceId(0))
+  Visibility { width, height, ids, first_faces: List.filled(height, FirstFace(0)) }
 }
 
 pub fn Visibility.set_faces(edit self, take bands: List<Band>) {

@@ -3,7 +3,7 @@
 import hint
 import ./camera { Coordinate, Side }
 import ./face { Face, PackedFace, backdrop }
-import ./lanes { Floats, Mask, floats, has, lanes, lanes_where, next_lane }
+import ./lanes { Floats, Mask, floats, higher, lanes, lanes_where, next_lane }
 
 // Pixels are kept in square tiles, of one vector each, since a small triangle touches fewer of
 // those than it does rows.
@@ -55,40 +55,35 @@ pub fn Canvas.new(width: Side, top: Coordinate, rows: BandRows) -> Canvas {
 
 pub inline fn Canvas.bottom(self) -> Int { @top + @rows }
 
-// Draws the covered lanes of a tile whose first pixel is (x, y), and returns those where the face
-// is now the nearest. If there are any, `keep` has to be called before another face is drawn.
-pub inline fn Canvas.paint(
-  edit self,
-  tile: Size,
-  x: F32,
-  y: F32,
-  covered: Mask,
-  face: Face,
-) -> Mask {
-  id = FaceId(@faces.size)
-  here = floats(k => face.nearness.at(x + lane_x[k], y + lane_y[k]))
+pub inline fn Canvas.next_id(self) -> FaceId { FaceId(@faces.size) }
+
+// The nearness to paint in a lane that a face doesn't cover.
+pub const uncovered: F32 = -1
+
+// Draws a face's nearness into a tile, and returns the lanes where it's now the nearest. If there
+// are any, the face has to be added to `faces`, under this id. That can wait while later triangles
+// of the same mesh are drawn.
+pub inline fn Canvas.paint(edit self, tile: Size, here: Floats, face: Face, id: FaceId) -> Mask {
   edit nearness = @nearness[tile]
   edit ids = @ids[tile]
-  var won = covered & lanes_where(k => here[k] > nearness[k])
-  var tied = covered & lanes_where(k => here[k] == nearness[k])
+  was = floats(k => nearness[k])
+  for k in 0..lanes { nearness[k] = higher(here[k], was[k]) }
+  for k in 0..lanes {
+    ids[k] = if here[k] > was[k] { id } else { ids[k] }
+  }
+
+  var won = lanes_where(k => here[k] > was[k]), tied = lanes_where(k => here[k] == was[k])
   while tied != 0 {
     hint.cold_path()
     k = next_lane(edit tied)
-    if ids[k] != id and face.comes_before(Face.of(@faces[ids[k]])) { won |= Mask(1) << k }
-  }
-
-  for k in 0..lanes {
-    nearness[k] = if has(won, k) { here[k] } else { nearness[k] }
-  }
-
-  for k in 0..lanes {
-    ids[k] = if has(won, k) { id } else { ids[k] }
+    if ids[k] < @faces.size and face.comes_before(Face.of(@faces[ids[k]])) {
+      ids[k] = id
+      won |= Mask(1) << k
+    }
   }
 
   won
 }
-
-pub inline fn Canvas.keep(edit self, face: Face) { @faces.push(face.packed()) }
 
 // Makes sure that there are ids for a cluster's faces.
 pub inline fn Canvas.make_room(edit self) {
@@ -96,6 +91,7 @@ pub inline fn Canvas.make_room(edit self) {
 }
 
 fn Canvas.drop_hidden_faces(edit self) {
+  hint.no_inline()
   var is_shown = List.filled(@faces.size, false), new_ids = List<FaceId>(), kept = 0
   is_shown[0] = true
   for tile in @ids {

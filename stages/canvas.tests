@@ -1,5 +1,5 @@
 import ./face { Nearness }
-import ./lanes { all_lanes }
+import ./lanes { all_lanes, has }
 import ./plane { Plane }
 
 fn level_face(nearness: F32, triangle: Int) -> Face {
@@ -9,7 +9,8 @@ fn level_face(nearness: F32, triangle: Int) -> Face {
 
 fn Canvas.draw(edit self, tile: Size, covered: Mask, face: Face) {
   @make_room()
-  if @paint(tile, 0, 0, covered, face) != 0 { @keep(face) }
+  here = floats(k => if has(covered, k) { face.nearness.most } else { uncovered })
+  if @paint(tile, here, face, @next_id()) != 0 { @faces.push(face.packed()) }
 }
 
 fn Canvas.triangles(self) -> List<u32> {

@@ -1,6 +1,7 @@
 // Cuts triangles down to what the camera can see, and snaps their corners to the screen.
 
 import ./camera { Side, View, ViewPoint }
+import ./lanes { Mask, Points, lanes_where }
 import ./raster { Point, Snapped, subpixels }
 
 type Boundary = near | left | right | top | bottom
@@ -16,14 +17,26 @@ inline fn clearance(view: View, boundary: Boundary, point: ViewPoint) -> F64 {
   }
 }
 
-// Has a bit for each boundary that the point is beyond, so it's 0 for a point that's in view.
-pub inline fn boundaries_crossed(view: View, point: ViewPoint) -> u8 {
-  var bits: u8 = 0
-  for boundary in Boundary.all {
-    bits |= u8(Int(clearance(view, boundary, point) < 0)) << Int(boundary)
-  }
+// Returns the lanes whose triangles reach beyond some boundary, and those that are wholly beyond
+// one.
+pub inline fn sort_out(view: View, a: Points, b: Points, c: Points) -> (Mask, Mask) {
+  near = lanes_beyond(view, :near, a, b, c)
+  (left, right) = (lanes_beyond(view, :left, a, b, c), lanes_beyond(view, :right, a, b, c))
+  (top, bottom) = (lanes_beyond(view, :top, a, b, c), lanes_beyond(view, :bottom, a, b, c))
+  (near.0 | left.0 | right.0 | top.0 | bottom.0, near.1 | left.1 | right.1 | top.1 | bottom.1)
+}
 
-  bits
+inline fn lanes_beyond(
+  view: View,
+  boundary: Boundary,
+  a: Points,
+  b: Points,
+  c: Points,
+) -> (Mask, Mask) {
+  first = lanes_where(k => clearance(view, boundary, a.at(k)) < 0)
+  second = lanes_where(k => clearance(view, boundary, b.at(k)) < 0)
+  third = lanes_where(k => clearance(view, boundary, c.at(k)) < 0)
+  (first | second | third, first & second & third)
 }
 
 // Returns the corners of the part of a triangle that's in view, in order around it.

@@ -1,5 +1,6 @@
 import vectors { vec3 }
 import ./camera { Camera }
+import ./lanes { all_lanes, points }
 
 fn small_view() -> View { View(Camera(vec3(0, 0, 0), vec3(0, 0, -1), near: 1), 8, 4) }
 fn at(x: F64, y: F64, depth: F64) -> ViewPoint { vec3(x * depth, y * depth, depth) }
@@ -9,15 +10,25 @@ fn on_screen(triangle: [ViewPoint; 3]) -> List<(i32, i32)> {
   visible_part(view, triangle).map(corner => snap(view, corner)).map(point => (point.x, point.y))
 }
 
+fn sorted_out(triangle: [ViewPoint; 3]) -> (Mask, Mask) {
+  sort_out(
+    small_view(),
+    points(_ => triangle[0]),
+    points(_ => triangle[1]),
+    points(_ => triangle[2]),
+  )
+}
+
 test "a triangle that's in view is kept whole" {
   triangle = [at(0, 0, 2), at(7, 0.5, 3), at(1, 3, 4)]
-  expect triangle.all(corner => boundaries_crossed(small_view(), corner) == 0)
+  expect sorted_out(triangle) == (0, 0)
   expect on_screen(triangle) == [(0, 0), (1792, 128), (256, 768)]
 }
 
 test "a triangle that's beyond one boundary is dropped" {
   corner = each(at(3, 2, 0.5), at(-1, 2, 2), at(8, 2, 2), at(3, -1, 2), at(3, 4, 2))
-  expect boundaries_crossed(small_view(), corner).count_ones() == 1
+  expect sorted_out([corner, corner, corner]) == (all_lanes, all_lanes)
+  expect sorted_out([at(0, 0, 2), corner, corner]) == (all_lanes, 0)
   expect on_screen([corner, corner * 1.1, corner + vec3(0.1, 0.1, 0.0)]).is_empty()
 }
 

@@ -1,14 +1,20 @@
 // Draws the scene into one band's canvas, straight from the meshes.
 
+import hint
+import extra/space { Affine }
 import ./camera { View, ViewPoint }
-import ./canvas { Canvas, band_rows }
+import ./canvas { Canvas, FaceId, band_rows }
 import ./clip
+import ./cluster { Cluster }
 import ./face { Face, Nearness }
 import ./geometry { Geometry }
-import ./lanes { lanes, lanes_where, next_lane }
+import ./lanes {
+  Floats, Lane, Mask, Points, all_lanes, doubles, floats, higher, lanes, lanes_where, lower,
+  next_lane, points, transposed,
+}
 import ./plane { Plane }
-import ./raster { Patch }
-import ./scene { Object }
+import ./raster { Patch, Point, subpixels }
+import ./small { Boxes, Corner, Smalls }
 
 pub fn draw_band(geometry: Geometry, band: Size) -> Canvas {
   view = geometry.view
@@ -18,9 +24,33 @@ pub fn draw_band(geometry: Geometry, band: Size) -> Canvas {
   canvas
 }
 
+// What's the same for all of one object's triangles.
+data Subject {
+  view: View,
+  to_view: Affine<F64>,
+  number: u32,
+  rank: u32,
+  is_one_sided: Bool,
+  is_mirrored: Bool,
+  // A triangle whose volume is larger than this is sure to have finite planes.
+  safe_volume: F64,
+}
+
 simd fn draw_object(geometry: Geometry, index: u32, edit canvas: Canvas) {
   object = geometry.objects[index]
   model = geometry.models[index]
+  largest = model.projection.largest.max_abs_component()
+  subject = Subject {
+    view: geometry.view,
+    to_view: model.projection.to_view,
+    number: object.number,
+    rank: index + 1,
+    is_one_sided: object.sides is :front,
+    is_mirrored: object.placement.linear.determinant() < 0,
+    // No part of a cross product is over 8 times the square of `largest`.
+    safe_volume: 16 * largest * largest / F64(F32.max_value()) + 1e-300,
+  }
+
   clusters = object.mesh.clusters().list
   (top, bottom) = (i32(canvas.top), i32(canvas.bottom()))
   for row, outlines in model.clusters {
@@ -30,59 +60,131 @@ simd fn draw_object(geometry: Geometry, index: u32, edit canvas: Canvas) {
     })
 
     while in_band != 0 {
-      at = row * lanes + next_lane(edit in_band)
-      [a, b, c] = clusters.get(at) else break
-      to_view = model.projection.to_view
-      canvas.make_room()
-      for k in 0..lanes {
-        corners = [
-          to_view.transform_point(a.at(k).to_f64()),
-          to_view.transform_point(b.at(k).to_f64()),
-          to_view.transform_point(c.at(k).to_f64()),
-        ]
-        draw_triangle(geometry.view, object, index + 1, u32(at * lanes + k), corners, edit canvas)
-      }
+      k = next_lane(edit in_band)
+      cluster = clusters.get(row * lanes + k) else break
+      is_inside = outlines.at(k).is_inside(subject.view)
+      subject.draw_cluster(cluster, u32((row * lanes + k) * lanes), is_inside, edit canvas)
     }
   }
 }
 
-fn draw_triangle(
-  view: View,
-  object: Object,
-  rank: u32,
-  triangle: u32,
-  corners: [ViewPoint; 3],
+// `first` is the index of the cluster's first triangle.
+simd fn Subject.draw_cluster(
+  self,
+  cluster: Cluster,
+  first: u32,
+  is_inside: Bool,
   edit canvas: Canvas,
 ) {
-  [a, b, c] = corners
-  crossed_a = clip.boundaries_crossed(view, a)
-  crossed_b = clip.boundaries_crossed(view, b)
-  crossed_c = clip.boundaries_crossed(view, c)
-  if (crossed_a & crossed_b & crossed_c) != 0 { return }
+  hint.no_inline()
+  a = points(k => @to_view.transform_point(cluster[0].at(k).to_f64()))
+  b = points(k => @to_view.transform_point(cluster[1].at(k).to_f64()))
+  c = points(k => @to_view.transform_point(cluster[2].at(k).to_f64()))
 
-  // This is the determinant of the corners, and it's negative if they run counterclockwise. A
-  // mirrored object's triangles wind the other way.
-  across = (b - a).cross(c - a)
-  volume = across.dot(a)
-  is_mirrored = object.placement.linear.determinant() < 0
-  if object.sides is :front and (volume < 0) == is_mirrored { return }
+  // The volume is the determinant of the corners, and it's negative if they run counterclockwise. A
+  // mirrored object's triangles wind the other way. One with no volume hides nothing.
+  across = points(k => (b.at(k) - a.at(k)).cross(c.at(k) - a.at(k)))
+  volume = doubles(k => across.at(k).dot(a.at(k)))
+  negative = lanes_where(k => volume[k] < 0)
+  facing = if not @is_one_sided { all_lanes } else if @is_mirrored { ~negative } else { negative }
+  var wanted = facing & lanes_where(k => volume[k] != 0)
+  if wanted == 0 { return }
 
-  // A triangle that has no area, or is seen exactly edge-on, has no planes and hides nothing.
-  scale = 1 / volume
-  plane = Plane.of_row(across * scale)
-  if not [across, b.cross(c), c.cross(a), a.cross(b)].all(
-    row => Plane.of_row(row * scale).is_finite()
-  ) {
-    return
+  var awkward = ~lanes_where(k => volume[k].abs() > @safe_volume)
+  if not is_inside {
+    (crossing, beyond) = clip.sort_out(@view, a, b, c)
+    wanted &= ~beyond
+    awkward |= crossing
   }
 
-  clipped = if (crossed_a | crossed_b | crossed_c) == 0 {
-    List()
-  } else {
-    clip.visible_part(view, corners)
+  canvas.make_room()
+  (on_a, on_b, on_c) = (OnScreen(a), OnScreen(b), OnScreen(c))
+  boxes = Boxes(on_a.corner, on_b.corner, on_c.corner, canvas)
+  plain = wanted & ~awkward & boxes.with_pixels()
+  if plain != 0 {
+    var faces = [[u32(0); lanes]; 8]
+    for k in 0..lanes {
+      nearness = Nearness {
+        plane: Plane.of_row(across.at(k) * (1 / volume[k])),
+        least: lower(lower(on_a.nearness[k], on_b.nearness[k]), on_c.nearness[k]),
+        most: higher(higher(on_a.nearness[k], on_b.nearness[k]), on_c.nearness[k]),
+      }
+
+      face = Face { nearness, object: @number, rank: @rank, triangle: first | u32(k) }
+      face.pack((j, word) => { faces[j][k] = word })
+    }
+
+    packed = transposed(faces)
+    smalls = Smalls(on_a.corner, on_b.corner, on_c.corner, boxes, canvas)
+    var pending = plain & boxes.small, winners: Mask = 0, id = Int(canvas.next_id())
+    while pending != 0 {
+      k = next_lane(edit pending)
+      shows = Int(smalls.draw(k, Face.of(packed[k]), FaceId(id), edit canvas))
+      winners |= Mask(shows) << k
+      id += shows
+    }
+
+    while winners != 0 { canvas.faces.push(packed[next_lane(edit winners)]) }
+
+    pending = plain & ~boxes.small
+    while pending != 0 {
+      k = next_lane(edit pending)
+      patch = Patch(on_a.point(k), on_b.point(k), on_c.point(k))
+      if patch.draw(Face.of(packed[k]), edit canvas) { canvas.faces.push(packed[k]) }
+    }
   }
 
-  polygon = if (crossed_a | crossed_b | crossed_c) == 0 { corners[..] } else { clipped[..] }
+  awkward &= wanted
+  if awkward != 0 { @draw_awkward(cluster, first, awkward, edit canvas) }
+}
+
+// A corner of each triangle. This only means anything in the lanes where it's in view.
+data OnScreen { corner: Corner, nearness: Floats }
+
+inline fn OnScreen.new(seen: Points) -> OnScreen {
+  scale = doubles(k => subpixels / seen.z[k])
+  OnScreen {
+    corner: Corner {
+      x: floats(k => F32((seen.x[k] * scale[k]).round_half_even())),
+      y: floats(k => F32((seen.y[k] * scale[k]).round_half_even())),
+    },
+    nearness: floats(k => F32(scale[k] * (1.0 / subpixels))),
+  }
+}
+
+inline fn OnScreen.point(self, k: Lane) -> Point {
+  Point {
+    x: i32(@corner.x[k].to_int() else panic("it's in view")),
+    y: i32(@corner.y[k].to_int() else panic("it's in view")),
+  }
+}
+
+// Draws the triangles that need clipping, or are so thin that their planes might not be finite.
+fn Subject.draw_awkward(self, cluster: Cluster, first: u32, which: Mask, edit canvas: Canvas) {
+  hint.no_inline()
+  var pending = which
+  while pending != 0 {
+    k = next_lane(edit pending)
+    a = @to_view.transform_point(cluster[0].at(k).to_f64())
+    b = @to_view.transform_point(cluster[1].at(k).to_f64())
+    c = @to_view.transform_point(cluster[2].at(k).to_f64())
+    across = (b - a).cross(c - a)
+    scale = 1 / across.dot(a)
+    rows = [across, b.cross(c), c.cross(a), a.cross(b)]
+    if rows.all(row => Plane.of_row(row * scale).is_finite()) {
+      polygon = clip.visible_part(@view, [a, b, c])
+      @draw_polygon(polygon, Plane.of_row(across * scale), first + u32(k), edit canvas)
+    }
+  }
+}
+
+fn Subject.draw_polygon(
+  self,
+  polygon: [ViewPoint],
+  plane: Plane,
+  triangle: u32,
+  edit canvas: Canvas,
+) {
   if polygon.size < 3 { return }
 
   var nearest = polygon[0].z, farthest = polygon[0].z
@@ -91,14 +193,14 @@ fn draw_triangle(
   }
 
   nearness = Nearness { plane, least: F32(1 / farthest), most: F32(1 / nearest) }
-  face = Face { nearness, object: object.number, rank, triangle }
-  hub = clip.snap(view, polygon[0])
-  var last = clip.snap(view, polygon[1]), shows = false
+  face = Face { nearness, object: @number, rank: @rank, triangle }
+  hub = clip.snap(@view, polygon[0])
+  var last = clip.snap(@view, polygon[1]), shows = false
   for corner in polygon[2..] {
-    next = clip.snap(view, corner)
+    next = clip.snap(@view, corner)
     shows = Patch(hub, last, next).draw(face, edit canvas) or shows
     last = next
   }
 
-  if shows { canvas.keep(face) }
+  if shows { canvas.faces.push(face.packed()) }
 }

@@ -2,7 +2,7 @@ import shading { Vec3, vec3 }
 import ./camera { Camera }
 import ./describe { Details }
 import ./pixel { Facet }
-import ./scene { Mesh, background }
+import ./scene { Mesh, Object, background }
 
 fn geometry_of(objects: [Object]) -> Geometry {
   Geometry(View(Camera(vec3(0, 0, 0), vec3(0, 0, -1)), 16, 16), objects)

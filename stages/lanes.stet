@@ -80,6 +80,16 @@ pub inline fn gather<n>(records: [[u32; n]], at: fn(Lane) -> Int) -> [Words; n] 
   columns
 }
 
+// The opposite of `gather`: returns each lane's record.
+pub inline fn transposed<n>(columns: [Words; n]) -> [[u32; n]; lanes] {
+  var records = [[u32(0); n]; lanes]
+  for k in 0..lanes {
+    for j in 0..n { records[k][j] = columns[j][k] }
+  }
+
+  records
+}
+
 // Like `gather`, for lanes that all have the same record.
 pub inline fn spread<n>(record: [u32; n]) -> [Words; n] {
   var columns = [[u32(0); lanes]; n]

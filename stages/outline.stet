@@ -4,13 +4,18 @@ import vectors { Vec3 }
 import extra/space { Affine, Mat3 }
 import ./camera { Side, View }
 import ./cluster { Bounds, BoundsRow }
-import ./lanes { Floats, Ints, Lane, higher, lanes }
+import ./lanes { Floats, Ints, Lane, higher, lanes, lower }
 
 // Nothing inside the bounds covers a pixel outside these columns and rows, which end just before
 // `right` and `bottom`, or is nearer than `most`.
 pub data Outline { left: i32, right: i32, top: i32, bottom: i32, most: F32 }
 
 pub inline fn Outline.is_empty(self) -> Bool { (@left >= @right) | (@top >= @bottom) }
+
+// Whether nothing inside the bounds needs clipping.
+pub inline fn Outline.is_inside(self, view: View) -> Bool {
+  (@left > 0) & (@top > 0) & (@right < view.width) & (@bottom < view.height)
+}
 
 // How one object's coordinates lead to the screen.
 pub data Projection {
@@ -78,8 +83,8 @@ inline fn Block.extent(self, center: F64, row: Vec3<F64>, error: F64, side: Side
   from = if @is_in_front { (position - spread).ceil() } else { 0 }
   to = if @is_in_front { (position + spread).floor() + 1 } else { F64(side) }
   (
-    i32(from.to_int_clamped(0, side)),
-    i32((if is_outside { 0 } else { to }).to_int_clamped(0, side)),
+    i32(lower(from, F64(side)).to_int_clamped(0, 32_768)),
+    i32(lower(if is_outside { 0 } else { to }, F64(side)).to_int_clamped(0, 32_768)),
   )
 }
 

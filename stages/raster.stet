@@ -1,6 +1,6 @@
 // Fills a triangle of any size into a canvas, a span of each row at a time.
 
-import ./canvas { Canvas, lane_x, tile_side }
+import ./canvas { Canvas, lane_x, lane_y, tile_side, uncovered }
 import ./face { Face }
 import ./lanes { Doubles, Mask, doubles, floats, has, higher, ints, lanes, lanes_where, lower }
 
@@ -42,6 +42,7 @@ pub simd fn Patch.draw(self, face: Face, edit canvas: Canvas) -> Bool {
   end = min(Int(@bottom.y).ceil_div(subpixels), canvas.bottom())
   if first >= end { return false }
 
+  id = canvas.next_id()
   var won: Mask = 0
   for from in first - (first - canvas.top) % tile_side..end by lanes {
     // Each lane finds the span of one row.
@@ -63,11 +64,16 @@ pub simd fn Patch.draw(self, face: Face, edit canvas: Canvas) -> Bool {
       rightmost = higher(higher(right[0], right[4]), higher(right[8], right[12]))
       row_start = (y - canvas.top) / tile_side * canvas.tiles_across
       first_tile = leftmost.to_int_clamped(0, 32_768) / tile_side
-      var x = F32(first_tile * tile_side)
+      tile_ys = floats(k => F32(y) + lane_y[k])
+      var xs = floats(k => F32(first_tile * tile_side) + lane_x[k])
       for tile in first_tile..rightmost.to_int_clamped(0, 32_768).ceil_div(tile_side) {
-        covered = lanes_where(k => (left[k] <= x + lane_x[k]) & (x + lane_x[k] < right[k]))
-        won |= canvas.paint(row_start + tile, x, F32(y), covered, face)
-        x += tile_side
+        here = floats(k => {
+          nearness = face.nearness.at(xs[k], tile_ys[k])
+          if (left[k] <= xs[k]) & (xs[k] < right[k]) { nearness } else { uncovered }
+        })
+
+        won |= canvas.paint(row_start + tile, here, face, id)
+        xs = floats(k => xs[k] + tile_side)
       }
     }
   }

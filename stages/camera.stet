@@ -18,6 +18,11 @@ pub type ViewPoint = vectors.Vec3<F64>
 
 pub data Corners { a: ViewPoint, b: ViewPoint, c: ViewPoint }
 
+pub inline fn Corners.across(self) -> ViewPoint { (@b - @a).cross(@c - @a) }
+
+// The determinant of the corners, which is negative if they run counterclockwise.
+pub inline fn Corners.volume(self) -> F64 { @across().dot(@a) }
+
 pub type CameraError = no_direction | bad_field_of_view | bad_near_distance
 
 pub CameraError is Shown {

@@ -2,7 +2,9 @@
 
 import parallel
 import shading { Vec3, vec3 }
-import ./lanes { Floats, Lane, floats, higher, lanes, lower }
+import extra/space { Affine }
+import ./camera { Corners }
+import ./lanes { Floats, Lane, Points, floats, higher, lanes, lower, points }
 
 // A point of the mesh in each lane.
 pub data Spots { x: Floats, y: Floats, z: Floats }
@@ -19,6 +21,21 @@ pub inline fn Spots.set(edit self, k: Lane, point: Vec3) {
 
 // The three corners of sixteen triangles.
 pub type Cluster = [Spots; 3]
+
+// The corners of a triangle in each lane, as the camera sees them.
+pub data Seen { a: Points, b: Points, c: Points }
+
+pub inline fn Seen.new(cluster: Cluster, to_view: Affine<F64>) -> Seen {
+  Seen {
+    a: points(k => to_view.transform_point(cluster[0].at(k).to_f64())),
+    b: points(k => to_view.transform_point(cluster[1].at(k).to_f64())),
+    c: points(k => to_view.transform_point(cluster[2].at(k).to_f64())),
+  }
+}
+
+pub inline fn Seen.at(self, k: Lane) -> Corners {
+  Corners { a: @a.at(k), b: @b.at(k), c: @c.at(k) }
+}
 
 pub data Bounds { low: Vec3, high: Vec3 }
 

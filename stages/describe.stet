@@ -3,9 +3,11 @@
 
 import shading { Vec3 }
 import extra/space { Affine }
-import ./camera { Corners }
+import ./camera { View, ViewPoint }
+import ./cluster { Cluster, Seen, no_spots }
 import ./face { Face, PackedFace, backdrop }
 import ./geometry { Geometry, Pose }
+import ./lanes { all_lanes, has, lanes, lanes_where, next_lane, transposed }
 import ./motion { PackedTrack, Track }
 import ./pixel { Facet, PackedFacet }
 import ./scene { Triangle }
@@ -21,43 +23,96 @@ pub fn Details.new(geometry: Geometry, before: Pose?, faces: [PackedFace]) -> De
     Track.unseen(backdrop)
   }
 
-  var details = Details { tracks: [sky.packed()], facets: [[0; 16]] }
-  details.tracks.reserve(faces.size)
-  details.facets.reserve(faces.size)
+  var details = Details { tracks: List(), facets: List() }
+  details.tracks.reserve(faces.size + lanes)
+  details.facets.reserve(faces.size + lanes)
+  details.tracks.push(sky.packed())
+  details.facets.push([0; 16])
   for run in faces[1..].chunks_by(packed => Face.of(packed).rank) {
-    details.add(geometry, before, run)
+    index = Face.of(run[0]).rank - 1
+    object = geometry.objects[index]
+    to_view = geometry.models[index].projection.to_view
+    earlier = if before is some(pose) { pose.earlier(object) } else { none }
+    for group in run.chunks(lanes) {
+      now = seen(group, object.mesh.triangles(), object.mesh.vertices(), to_view)
+      add_facets(geometry.view, now, group.size, edit details.facets)
+      if earlier is some(then) {
+        add_tracks(
+          group,
+          now,
+          seen(group, object.mesh.triangles(), then.vertices, then.to_view),
+          edit details.tracks,
+        )
+      } else {
+        for packed in group { details.tracks.push(Track.unseen(Face.of(packed)).packed()) }
+      }
+    }
   }
 
   details
 }
 
+// Lanes that are left over repeat the last face.
+simd fn seen(
+  faces: [PackedFace],
+  triangles: [Triangle],
+  vertices: [Vec3],
+  to_view: Affine<F64>,
+) -> Seen {
+  require 1 <= faces.size <= lanes
+
+  var cluster: Cluster = [no_spots; 3]
+  for k in 0..lanes {
+    triangle = triangles[Face.of(faces[min(k, faces.size - 1)]).triangle]
+    for corner in 0..3 { cluster[corner].set(k, vertices[triangle[corner]]) }
+  }
+
+  Seen(cluster, to_view)
+}
+
+simd fn add_facets(view: View, now: Seen, count: Size, edit facets: List<PackedFacet>) {
+  require count <= lanes
+
+  var columns = [[u32(0); lanes]; 16]
+  for k in 0..lanes {
+    Facet(view, now.at(k)).pack((j, word) => { columns[j][k] = word })
+  }
+
+  facets.extend(transposed(columns)[..count])
+}
+
 // The faces are all of one object.
-fn Details.add(edit self, geometry: Geometry, before: Pose?, faces: [PackedFace]) {
-  index = Face.of(faces[0]).rank - 1
-  object = geometry.objects[index]
-  to_view = geometry.models[index].projection.to_view
-  earlier = if before is some(pose) { pose.earlier(object) } else { none }
-  for packed in faces {
-    face = Face.of(packed)
-    triangle = object.mesh.triangles()[face.triangle]
-    now = corners(object.mesh.vertices(), triangle, to_view)
-    track = if earlier is some(then) {
-      Track.of_triangle(face, now, corners(then.vertices, triangle, then.to_view))
-    } else {
-      Track.unseen(face)
-    }
+simd fn add_tracks(faces: [PackedFace], now: Seen, before: Seen, edit tracks: List<PackedTrack>) {
+  require 1 <= faces.size <= lanes
 
-    var facet = [u32(0); 16]
-    Facet(geometry.view, now).pack((j, word) => { facet[j] = word })
-    @tracks.push(track.packed())
-    @facets.push(facet)
+  start = tracks.size
+  still = lanes_where(k => {
+    is_same(now.a.at(k), before.a.at(k))
+      & is_same(now.b.at(k), before.b.at(k))
+      & is_same(now.c.at(k), before.c.at(k))
+  })
+
+  if still == all_lanes {
+    for packed in faces { tracks.push(Track.still(Face.of(packed)).packed()) }
+    return
+  }
+
+  object = Face.of(faces[0]).object
+  var columns = [[u32(0); lanes]; 16]
+  for k in 0..lanes {
+    Track.of_triangle(object, now.at(k), before.at(k)).pack((j, word) => { columns[j][k] = word })
+  }
+
+  // If the other side was showing then this one is newly uncovered, though its depth would agree.
+  turned = lanes_where(k => now.at(k).volume().sign() != before.at(k).volume().sign())
+  tracks.extend(transposed(columns)[..faces.size])
+  var unusual = still | turned
+  while unusual != 0 {
+    k = next_lane(edit unusual)
+    packed = faces.get(k) else break
+    track = if has(still, k) { Track.still(Face.of(packed)) } else { Track.unseen(Face.of(packed)) }
+    tracks[start + k] = track.packed()
   }
 }
 
-fn corners(vertices: [Vec3], triangle: Triangle, to_view: Affine<F64>) -> Corners {
-  Corners {
-    a: to_view.transform_point(vertices[triangle[0]].to_f64()),
-    b: to_view.transform_point(vertices[triangle[1]].to_f64()),
-    c: to_view.transform_point(vertices[triangle[2]].to_f64()),
-  }
-}
+inline fn is_same(a: ViewPoint, b: ViewPoint) -> Bool { (a.x == b.x) & (a.y == b.y) & (a.z == b.z) }

@@ -5,7 +5,7 @@ import extra/space { Affine }
 import ./camera { View, ViewPoint }
 import ./canvas { Canvas, FaceId, band_rows }
 import ./clip
-import ./cluster { Cluster }
+import ./cluster { Cluster, Seen }
 import ./face { Face, Nearness }
 import ./geometry { Geometry }
 import ./lanes {
@@ -77,13 +77,11 @@ simd fn Subject.draw_cluster(
   edit canvas: Canvas,
 ) {
   hint.no_inline()
-  a = points(k => @to_view.transform_point(cluster[0].at(k).to_f64()))
-  b = points(k => @to_view.transform_point(cluster[1].at(k).to_f64()))
-  c = points(k => @to_view.transform_point(cluster[2].at(k).to_f64()))
+  seen = Seen(cluster, @to_view)
+  Seen { a, b, c } = seen
 
-  // The volume is the determinant of the corners, and it's negative if they run counterclockwise. A
-  // mirrored object's triangles wind the other way. One with no volume hides nothing.
-  across = points(k => (b.at(k) - a.at(k)).cross(c.at(k) - a.at(k)))
+  // A mirrored object's triangles wind the other way. One with no volume hides nothing.
+  across = points(k => seen.at(k).across())
   volume = doubles(k => across.at(k).dot(a.at(k)))
   negative = lanes_where(k => volume[k] < 0)
   facing = if not @is_one_sided { all_lanes } else if @is_mirrored { ~negative } else { negative }

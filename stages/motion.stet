@@ -73,7 +73,7 @@ pub inline fn Track.unseen(face: Face) -> Track {
   }
 }
 
-inline fn Track.still(face: Face) -> Track {
+pub inline fn Track.still(face: Face) -> Track {
   Track {
     expects: Expectation {
       nearness: face.nearness,
@@ -85,37 +85,29 @@ inline fn Track.still(face: Face) -> Track {
   }
 }
 
-inline fn Track.moved(face: Face, rows: Mat3<F64>, plane: Plane) -> Track {
-  nearness = Nearness { ..face.nearness, plane }
+inline fn Track.moved(object: u32, rows: Mat3<F64>, plane: Plane) -> Track {
+  nearness = Nearness { plane, least: 0, most: 0 }
   Track {
-    expects: Expectation { nearness, object: face.object, is_still: false, was_there: true },
+    expects: Expectation { nearness, object, is_still: false, was_there: true },
     warp: Warp.of_rows(rows),
   }
 }
 
-// `now` and `before` are the corners of the face's triangle in the two frames.
-pub inline fn Track.of_triangle(face: Face, now: Corners, before: Corners) -> Track {
-  across = (now.b - now.a).cross(now.c - now.a)
-  across_before = (before.b - before.a).cross(before.c - before.a)
-  volume = across.dot(now.a)
-  volume_before = across_before.dot(before.a)
-
+// `now` and `before` are the corners of a triangle in the two frames, which have to show
+// the same side of it.
+pub inline fn Track.of_triangle(object: u32, now: Corners, before: Corners) -> Track {
   // A pixel leads to the corners' weights, and those lead to the point between the old corners.
-  to_weights = Mat3 { x: across, y: now.c.cross(now.a), z: now.a.cross(now.b) } / volume
+  to_weights = Mat3 { x: now.across(), y: now.c.cross(now.a), z: now.a.cross(now.b) } / now.volume()
   from_weights = Mat3 { x: before.a, y: before.b - before.a, z: before.c - before.a }
   rows = to_weights.times(from_weights.transpose())
-  moved = Track.moved(face, rows, Plane.of_row(across_before / volume_before))
-
-  // If the other side was showing then this one is newly uncovered, though its depth would agree.
-  has_turned = volume.sign() != volume_before.sign()
-  if now == before { Track.still(face) } else if has_turned { Track.unseen(face) } else { moved }
+  Track.moved(object, rows, Plane.of_row(before.across() / before.volume()))
 }
 
 // The background is infinitely far away, so only a turn or a zoom moves it.
 pub fn Track.of_background(now: View, before: View) -> Track {
   if now.to_view == before.to_view { return Track.still(backdrop) }
 
-  Track.moved(backdrop, before.to_view.times(now.to_ray).transpose(), Plane.flat(0))
+  Track.moved(backdrop.object, before.to_view.times(now.to_ray).transpose(), Plane.flat(0))
 }
 
 pub type PackedTrack = [u32; 16]
@@ -153,7 +145,7 @@ pub inline fn Track.pack(self, put: fn(Int, u32)) {
   @warp.w.pack(put, 13)
 }
 
-pub fn Track.packed(self) -> PackedTrack {
+pub inline fn Track.packed(self) -> PackedTrack {
   var packed = [u32(0); 16]
   @pack((j, word) => { packed[j] = word })
   packed

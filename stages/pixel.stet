@@ -51,13 +51,12 @@ pub data Facet {
 
 pub inline fn Facet.new(view: View, corners: Corners) -> Facet {
   Corners { a, b, c } = corners
-  across = (b - a).cross(c - a)
-  scale = 1 / across.dot(a)
+  scale = 1 / corners.volume()
   Facet {
     first: Plane.of_row(b.cross(c) * scale),
     second: Plane.of_row(c.cross(a) * scale),
     third: Plane.of_row(a.cross(b) * scale),
-    normal: view.to_view.transpose().apply(across * -scale).normalize_or_zero().to_f32(),
+    normal: view.to_view.transpose().apply(corners.across() * -scale).normalize_or_zero().to_f32(),
   }
 }
 

@@ -3,7 +3,8 @@
 import hint
 import ./camera { Coordinate, Side }
 import ./face { Face, PackedFace, backdrop }
-import ./lanes { Floats, Mask, floats, higher, lanes, lanes_where, next_lane }
+import ./lanes { Floats, Mask, floats, higher, lanes, lanes_where, lower, next_lane }
+import ./outline { Outline }
 
 // Pixels are kept in square tiles, of one vector each, since a small triangle touches fewer of
 // those than it does rows.
@@ -83,6 +84,22 @@ pub inline fn Canvas.paint(edit self, tile: Size, here: Floats, face: Face, id: 
   }
 
   won
+}
+
+// Whether all that's within the outline is behind what has been drawn.
+pub inline fn Canvas.hides(self, outline: Outline) -> Bool {
+  (left, right) = (Int(outline.left) / tile_side, Int(outline.right).ceil_div(tile_side))
+  first_row = max(Int(outline.top) - @top, 0) / tile_side
+  for row in first_row..min(Int(outline.bottom) - @top, @rows).ceil_div(tile_side) {
+    var farthest = [F32.infinity(); lanes]
+    for tile in @nearness[row * @tiles_across + left..row * @tiles_across + right] {
+      farthest = floats(k => lower(farthest[k], tile[k]))
+    }
+
+    if lanes_where(k => farthest[k] <= outline.most) != 0 { return false }
+  }
+
+  true
 }
 
 // Makes sure that there are ids for a cluster's faces.

@@ -39,3 +39,21 @@ test "a face with no nearness doesn't cover the background" {
   canvas.draw(0, all_lanes, level_face(0, 7))
   expect canvas.faces.size == 1
 }
+
+test "an outline is hidden only if every pixel in it is nearer" (x: u8, y: u8) {
+  var canvas = Canvas(12, 20, 8)
+  (hole_x, hole_y) = (Int(x % 12), Int(y % 8))
+  for tile in [0, 1, 2, 8, 9, 10] {
+    is_holed = tile == hole_y / 4 * 8 + hole_x / 4
+    hole = if is_holed { Mask(1) << (hole_y % 4 * 4 + hole_x % 4) } else { 0 }
+    canvas.draw(tile, ~hole, level_face(2, tile))
+  }
+
+  (left, top) = (i32(hole_x), i32(hole_y + 20))
+  expect not canvas.hides(Outline { left, right: left + 1, top, bottom: top + 1, most: 1 })
+  expect not canvas.hides(Outline { left: 0, right: 12, top: 0, bottom: 99, most: 1 })
+
+  beside = (left / 4 + 1) % 3 * 4
+  expect canvas.hides(Outline { left: beside, right: beside + 4, top: 0, bottom: 99, most: 1 })
+  expect not canvas.hides(Outline { left: beside, right: beside + 4, top: 0, bottom: 99, most: 2 })
+}

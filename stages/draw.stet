@@ -39,6 +39,8 @@ data Subject {
 simd fn draw_object(geometry: Geometry, index: u32, edit canvas: Canvas) {
   object = geometry.objects[index]
   model = geometry.models[index]
+  if canvas.hides(model.outline) { return }
+
   largest = model.projection.largest.max_abs_component()
   subject = Subject {
     view: geometry.view,
@@ -53,17 +55,25 @@ simd fn draw_object(geometry: Geometry, index: u32, edit canvas: Canvas) {
 
   clusters = object.mesh.clusters().list
   (top, bottom) = (i32(canvas.top), i32(canvas.bottom()))
-  for row, outlines in model.clusters {
-    var in_band = lanes_where(k => {
-      outline = outlines.at(k)
-      (outline.top < bottom) & (outline.bottom > top) & (not outline.is_empty())
-    })
 
-    while in_band != 0 {
-      k = next_lane(edit in_band)
-      cluster = clusters.get(row * lanes + k) else break
-      is_inside = outlines.at(k).is_inside(subject.view)
-      subject.draw_cluster(cluster, u32((row * lanes + k) * lanes), is_inside, edit canvas)
+  // The nearer half goes first, since it's likely to hide the rest.
+  for wants_nearer in [true, false] {
+    for row, outlines in model.clusters {
+      var in_band = lanes_where(k => {
+        outline = outlines.at(k)
+        (outline.top < bottom) & (outline.bottom > top) & (not outline.is_empty())
+      })
+
+      nearer = lanes_where(k => outlines.most[k] > model.middle)
+      in_band &= if wants_nearer { nearer } else { ~nearer }
+      while in_band != 0 {
+        k = next_lane(edit in_band)
+        cluster = clusters.get(row * lanes + k) else break
+        if canvas.hides(outlines.at(k)) { continue }
+
+        is_inside = outlines.at(k).is_inside(subject.view)
+        subject.draw_cluster(cluster, u32((row * lanes + k) * lanes), is_inside, edit canvas)
+      }
     }
   }
 }

@@ -4,8 +4,10 @@ import ./describe { Details }
 import ./pixel { Facet }
 import ./scene { Mesh, Object, background }
 
+const side = 32
+
 fn geometry_of(objects: [Object]) -> Geometry {
-  Geometry(View(Camera(vec3(0, 0, 0), vec3(0, 0, -1)), 16, 16), objects)
+  Geometry(View(Camera(vec3(0, 0, 0), vec3(0, 0, -1)), side, side), objects)
 }
 
 // The faces that are drawn, apart from the backdrop.
@@ -53,10 +55,12 @@ test "a triangle that falls between the pixels' centers gets no face" {
   expect seen([triangle_object(left, left + vec3(0.01, 0, 0), left + vec3(0, 0.01, 0))]).is_empty()
 }
 
-// Each triangle is nearer than those before it.
-fn stack(number: Int, count: Int) -> Object {
+// Each triangle covers the center of a pixel of its own, beginning at the pixel numbered `first`.
+fn specks(number: Int, first: Int, count: Int) -> Object {
+  to_ray = geometry_of([]).view.to_ray.to_f32()
   vertices = List.filled_by(3 * count, i => {
-    [left, right, peak][i % 3] * (9 - 2 * F32(number) - F32(i / 3) / F32(count))
+    pixel = vec3(F32((first + i / 3) % side), F32((first + i / 3) / side), 1)
+    to_ray.apply(pixel + ([left, right, peak][i % 3] + vec3(0, 0, 4)) * 0.3) * F32(1 + i / 3 % 7)
   })
 
   triangles: List<scene.Triangle> =
@@ -66,7 +70,13 @@ fn stack(number: Int, count: Int) -> Object {
 
 test "every triangle is drawn under its own number, however the objects fall into clusters" {
   counts = each([0, 0, 1], [16, 1, 0], [255, 2, 257], [5, 530, 3])
-  faces = seen([0, 1, 2].map(i => stack(i, counts[i])))
+  faces = seen([0, 1, 2].map(i => specks(i, counts[..i].sum(), counts[i])))
   expected = [0, 1, 2].flat_map(i => List.filled_by(counts[i], k => (u32(i), u32(k))))
-  expect faces.map(face => (face.object, face.triangle)) == expected
+  expect faces.map(face => (face.object, face.triangle)).sorted() == expected
+}
+
+test "an object that's hidden gets no faces, even if it comes first" {
+  cover = Object { ..triangle_object(left * 9, right * 9, peak * 9), number: 6 }
+  near_cover = Object { ..cover, placement: Affine { ..cover.placement, at: vec3(0, 0, 33) } }
+  expect seen([triangle_object(left, right, peak), near_cover]).map(face => face.object) == [6]
 }

@@ -32,6 +32,8 @@ pub fn Pose.earlier(self, object: Object) -> Earlier? {
 pub data Model {
   projection: Projection,
   outline: Outline,
+  // The nearness of its center.
+  middle: F32,
   // The outline of each of the mesh's clusters. There are none if the object is out of view.
   clusters: List<OutlineRow>,
 }
@@ -41,7 +43,7 @@ pub data Geometry {
   objects: [Object],
   // One for each object.
   models: List<Model>,
-  // For each band, the indexes of the objects that might show in it.
+  // For each band, the indexes of the objects that might show in it, nearest first.
   bands: List<List<u32>>,
 }
 
@@ -49,11 +51,13 @@ pub fn Geometry.new(view: View, objects: [Object]) -> Geometry {
   models = parallel.map(objects, object => Model(view, object))
   rows = band_rows(view.width)
   var bands = List.filled(view.height.ceil_div(rows), List<u32>())
-  for index, model in models {
-    if model.outline.is_empty() { continue }
-
+  var in_view = List.filled_by(models.size, index => u32(index))
+  in_view.retain(index => not models[index].outline.is_empty())
+  in_view.sort_by_int(index => -Int(models[index].outline.most.bits()))
+  for index in in_view {
+    model = models[index]
     for band in Int(model.outline.top) / rows..Int(model.outline.bottom).ceil_div(rows) {
-      bands[band].push(u32(index))
+      bands[band].push(index)
     }
   }
 
@@ -65,5 +69,12 @@ fn Model.new(view: View, object: Object) -> Model {
   projection = Projection(view.of_object(object.placement), clusters.whole)
   outline = projection.outline(view, clusters.whole)
   rows = if outline.is_empty() { [] } else { clusters.bounds[..] }
-  Model { projection, outline, clusters: parallel.map(rows, row => projection.outlines(view, row)) }
+  center = (clusters.whole.low.to_f64() + clusters.whole.high.to_f64()) / 2
+  middle = F32(1 / projection.to_view.transform_point(center).z)
+  Model {
+    projection,
+    outline,
+    middle,
+    clusters: parallel.map(rows, row => projection.outlines(view, row)),
+  }
 }

@@ -9,7 +9,7 @@ import ./frame { Frame }
 import ./geometry { Geometry, Pose }
 import ./history { History, Tolerance }
 import ./pixel { Pixel, Rays }
-import ./resolve { Row, Turn }
+import ./resolve { Row, Search, Turn }
 import ./scene { Object, SceneError }
 import ./shade as shading { Shader }
 import ./lanes { padded, stretch }
@@ -105,6 +105,7 @@ fn draw_frame<E>(
     canvas = draw.draw_band(geometry, band)
     canvas.copy_ids(edit band_ids)
     details = Details(geometry, before, canvas.faces)
+    var search = Search(width)
     var shader = Shader {
       rays,
       width,
@@ -119,7 +120,7 @@ fn draw_frame<E>(
         row = Row { y: canvas.top + i, ids: band_ids.chunk(i, width), tracks: details.tracks }
         edit row_sources = band_sources.chunk(i, width)
         edit row_colors = band_colors.chunk(i, width)
-        reused[band] += row.reuse(history, turn, edit row_sources, edit row_colors)
+        reused[band] += row.reuse(history, turn, edit search, edit row_sources, edit row_colors)
         shader.shade_row(i, row_sources, edit row_colors, shade)
       }
 

@@ -1,6 +1,6 @@
 import ./face { Face, Nearness }
-import ./lanes { padded }
 import ./plane { Plane }
+import ./visibility { FirstFace }
 
 // A frame of 4 by 4 pixels that shows object 1 at nearness 1. Those whose x + y is odd were reused.
 data Sample {
@@ -53,9 +53,11 @@ fn Sample.find(
     warp,
   }
 
-  findings = history.find(Search { x: 1, y: 1, asked: 1, tracks: spread(track.packed()) })
-  if findings.source(0) != :reused { return :rejected(findings.source(0)) }
-  :usable(findings.colors[0] % 4, findings.colors[0] / 4)
+  row = Row { y: 1, ids: [0, 0, 0, 0], tracks: [track.packed()] }
+  var search = Search(4), new_sources = [Source.scheduled; 4], new_colors = [u32(0); 4]
+  _ = row.reuse(history, 1, edit search, edit new_sources, edit new_colors)
+  if new_sources[1] != :reused { return :rejected(new_sources[1]) }
+  :usable(new_colors[1] % 4, new_colors[1] / 4)
 }
 
 test "the nearest freshly shaded pixel is used" {

@@ -4,7 +4,7 @@ import shading { Vec3, vec3 }
 import ./camera { Coordinate, Corners, View }
 import ./cluster { Spots, no_spots }
 import ./face { Face }
-import ./lanes { Floats, Lane, Words, lanes }
+import ./lanes { Floats, Lane, Words, lanes, words }
 import ./plane { Plane }
 
 // Nothing here depends on earlier frames, so a still scene is shaded the same way each time.
@@ -133,13 +133,14 @@ pub inline fn Pixels.set(
     @places.x[k] = places.x[k]
     @places.y[k] = places.y[k]
     @rays.set(k, ray)
-    @objects[k] = face.object
-    @triangles[k] = face.triangle
     @weights.set(k, facet.weights_at(x, y))
     @positions.set(k, rays.eye + ray * depth)
     @normals.set(k, facet.normal)
     @depths[k] = depth
   }
+
+  @objects = words(k => Face.unpack(j => faces[j][k]).object)
+  @triangles = words(k => Face.unpack(j => faces[j][k]).triangle)
 }
 
 pub inline fn Pixels.at(self, k: Lane) -> Pixel {

@@ -11,7 +11,7 @@ import ./history { History, Tolerance }
 import ./pixel { Pixel, Rays }
 import ./resolve { Row, Search, Turn }
 import ./scene { Object, SceneError }
-import ./shade as shading { Shader }
+import ./shade as shading { Shader, Visible }
 import ./lanes { padded, stretch }
 import ./visibility { Band, Visibility }
 
@@ -106,7 +106,8 @@ fn draw_frame<E>(
     canvas.copy_ids(edit band_ids)
     details = Details(geometry, before, canvas.faces)
     var search = Search(width)
-    var shader = Shader {
+    var shader = Shader()
+    visible = Visible {
       rays,
       width,
       top: canvas.top,
@@ -121,14 +122,14 @@ fn draw_frame<E>(
         edit row_sources = band_sources.chunk(i, width)
         edit row_colors = band_colors.chunk(i, width)
         reused[band] += row.reuse(history, turn, edit search, edit row_sources, edit row_colors)
-        shader.shade_row(i, row_sources, edit row_colors, shade)
+        shader.shade_row(visible, i, row_sources, edit row_colors, shade)
       }
 
-      shader.shade_strays(edit band_colors, shade)
+      shader.shade_strays(visible, edit band_colors, shade)
     } catch failure {
       // Pixels are shaded out of order, but the failure is always that of the first.
       for at, source in band_sources {
-        if source != :reused { shader.shade_group([u16(at)], edit band_colors, shade) }
+        if source != :reused { _ = visible.shade_one(u16(at), shade) }
       }
 
       fail failure

@@ -1,12 +1,19 @@
-// A mesh's triangles in runs of sixteen, which are culled and set up together.
+// A *cluster* is a run of sixteen of a mesh's triangles, which are culled and set up together.
 
 import parallel
 import shading { Vec3, vec3 }
 import extra/space { Affine }
 import ./camera { Corners }
-import ./lanes { Floats, Lane, Points, floats, higher, lanes, lower, points }
+import ./lanes { Floats, Lane, Points, floats, gather, higher, lanes, lower, points }
 
-// A point of the mesh in each lane.
+// A vertex that's padded, so that it's read in one load.
+pub type PackedVertex = [u32; 4]
+
+pub simd fn packed_vertices(vertices: [Vec3]) -> List<PackedVertex> {
+  vertices.map(vertex => [vertex.x.bits(), vertex.y.bits(), vertex.z.bits(), 0])
+}
+
+// A point in each lane.
 pub data Spots { x: Floats, y: Floats, z: Floats }
 
 pub const no_spots = Spots { x: [0; lanes], y: [0; lanes], z: [0; lanes] }
@@ -19,18 +26,37 @@ pub inline fn Spots.set(edit self, k: Lane, point: Vec3) {
   @z[k] = point.z
 }
 
-// The three corners of sixteen triangles.
-pub type Cluster = [Spots; 3]
-
 // The corners of a triangle in each lane, as the camera sees them.
 pub data Seen { a: Points, b: Points, c: Points }
 
-pub inline fn Seen.new(cluster: Cluster, to_view: Affine<F64>) -> Seen {
+pub inline fn Seen.new(
+  triangles: [[u32; 3]],
+  vertices: [PackedVertex],
+  to_view: Affine<F64>,
+) -> Seen {
+  require triangles.size == lanes
+
   Seen {
-    a: points(k => to_view.transform_point(cluster[0].at(k).to_f64())),
-    b: points(k => to_view.transform_point(cluster[1].at(k).to_f64())),
-    c: points(k => to_view.transform_point(cluster[2].at(k).to_f64())),
+    a: seen_corner(triangles, 0, vertices, to_view),
+    b: seen_corner(triangles, 1, vertices, to_view),
+    c: seen_corner(triangles, 2, vertices, to_view),
   }
+}
+
+inline fn seen_corner(
+  triangles: [[u32; 3]],
+  corner: Int,
+  vertices: [PackedVertex],
+  to_view: Affine<F64>,
+) -> Points {
+  words = gather(vertices, k => triangles[k][corner])
+  spots = Spots {
+    x: floats(k => F32.from_bits(words[0][k])),
+    y: floats(k => F32.from_bits(words[1][k])),
+    z: floats(k => F32.from_bits(words[2][k])),
+  }
+
+  points(k => to_view.transform_point(spots.at(k).to_f64()))
 }
 
 pub inline fn Seen.at(self, k: Lane) -> Corners {
@@ -46,45 +72,63 @@ pub inline fn BoundsRow.at(self, k: Lane) -> Bounds {
   Bounds { low: @low.at(k), high: @high.at(k) }
 }
 
-pub data Clusters { list: List<Cluster>, bounds: List<BoundsRow>, whole: Bounds }
-
-pub fn Clusters.new(vertices: [Vec3], triangles: [[u32; 3]]) -> Clusters {
-  list = parallel.filled_by(triangles.size.ceil_div(lanes), index => {
-    cluster_of(vertices, triangles.chunk_up_to(index, lanes))
-  })
-
-  bounds = parallel.filled_by(list.size.ceil_div(lanes), index => {
-    bounds_of(list.chunk_up_to(index, lanes))
-  })
-
-  Clusters { whole: bounds_around(bounds), list, bounds }
+pub data Clusters {
+  // The last cluster, if the triangles don't fill it. The lanes that are left over hold a triangle
+  // with no area, which is never drawn.
+  last: [[u32; 3]; lanes],
+  bounds: List<BoundsRow>,
+  whole: Bounds,
 }
 
-// Lanes that are left over hold a triangle with no area, which is never drawn.
-fn cluster_of(vertices: [Vec3], triangles: [[u32; 3]]) -> Cluster {
-  require 1 <= triangles.size <= lanes
+// This triangle names a vertex that the mesh doesn't have.
+pub data BadTriangle { index: Size }
 
-  var cluster = [no_spots; 3]
-  for k, triangle in triangles {
-    for corner in 0..3 { cluster[corner].set(k, vertices[triangle[corner]]) }
-  }
+const row_size = lanes * lanes
 
-  for k in triangles.size..lanes {
-    for corner in 0..3 { cluster[corner].set(k, vertices[triangles[0][0]]) }
-  }
+pub fn Clusters.new(vertices: [PackedVertex], triangles: [[u32; 3]]) -> Clusters fails BadTriangle {
+  bounds = parallel.filled_by(triangles.size.ceil_div(row_size), row => {
+    bounds_of(vertices, triangles.chunk_up_to(row, row_size), row * row_size)
+  })
 
-  cluster
+  rest = triangles.last_items(triangles.size % lanes)
+  var last = [[if rest.first() is some(triangle) { triangle[0] } else { 0 }; 3]; lanes]
+  last[..rest.size].copy_from(rest)
+  Clusters { last, whole: bounds_around(bounds), bounds }
 }
 
-// Lanes that are left over repeat the last cluster's bounds.
-simd fn bounds_of(clusters: [Cluster]) -> BoundsRow {
-  require 1 <= clusters.size <= lanes
+// Returns a cluster's sixteen triangles.
+pub inline fn Clusters.triangles(self, all: [[u32; 3]], index: Size) -> [[u32; 3]] {
+  if (index + 1) * lanes <= all.size { all.chunk(index, lanes) } else { @last[..] }
+}
+
+// `first` is the index of the first triangle. Lanes that are left over repeat the last cluster.
+simd fn bounds_of(vertices: [PackedVertex], triangles: [[u32; 3]], first: Size) -> BoundsRow
+    fails BadTriangle {
+  require 1 <= triangles.size <= row_size
 
   var row = BoundsRow { low: no_spots, high: no_spots }
-  for k in 0..lanes {
-    [a, b, c] = clusters[min(k, clusters.size - 1)]
-    row.low.set(k, extremes(a, b, c, lower))
-    row.high.set(k, extremes(a, b, c, higher))
+  for k in 0..triangles.size.ceil_div(lanes) {
+    var low = [F32.infinity(); 4], high = [-F32.infinity(); 4]
+    for i, triangle in triangles.chunk_up_to(k, lanes) {
+      if triangle.any(corner => corner >= vertices.size) {
+        fail BadTriangle { index: first + k * lanes + i }
+      }
+
+      (a, b, c) = (vertices[triangle[0]], vertices[triangle[1]], vertices[triangle[2]])
+      for j in 0..4 {
+        (p, q, r) = (F32.from_bits(a[j]), F32.from_bits(b[j]), F32.from_bits(c[j]))
+        low[j] = lower(low[j], lower(lower(p, q), r))
+        high[j] = higher(high[j], higher(higher(p, q), r))
+      }
+    }
+
+    row.low.set(k, vec3(low[0], low[1], low[2]))
+    row.high.set(k, vec3(high[0], high[1], high[2]))
+  }
+
+  for k in triangles.size.ceil_div(lanes)..lanes {
+    row.low.set(k, row.low.at(k - 1))
+    row.high.set(k, row.high.at(k - 1))
   }
 
   row
@@ -99,11 +143,12 @@ simd fn bounds_around(rows: [BoundsRow]) -> Bounds {
     }
   }
 
-  Bounds { low: extreme(around.low, lower), high: extreme(around.high, higher) }
-}
+  var whole = around.at(0)
+  for k in 1..lanes {
+    whole = Bounds { low: whole.low.min(around.low.at(k)), high: whole.high.max(around.high.at(k)) }
+  }
 
-inline fn extremes(a: Spots, b: Spots, c: Spots, pick: fn(F32, F32) -> F32) -> Vec3 {
-  extreme(picked(picked(a, b, pick), c, pick), pick)
+  whole
 }
 
 inline fn picked(a: Spots, b: Spots, pick: fn(F32, F32) -> F32) -> Spots {
@@ -112,15 +157,4 @@ inline fn picked(a: Spots, b: Spots, pick: fn(F32, F32) -> F32) -> Spots {
     y: floats(k => pick(a.y[k], b.y[k])),
     z: floats(k => pick(a.z[k], b.z[k])),
   }
-}
-
-inline fn extreme(spots: Spots, pick: fn(F32, F32) -> F32) -> Vec3 {
-  vec3(best_of(spots.x, pick), best_of(spots.y, pick), best_of(spots.z, pick))
-}
-
-inline fn best_of(row: Floats, pick: fn(F32, F32) -> F32) -> F32 {
-  eight = floats(k => pick(row[k], row[k ^ 8]))
-  four = floats(k => pick(eight[k], eight[k ^ 4]))
-  two = floats(k => pick(four[k], four[k ^ 2]))
-  pick(two[0], two[1])
 }

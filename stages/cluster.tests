@@ -9,24 +9,28 @@ test "clusters hold the triangles in order, within their bounds" (seed: u32) {
     List.filled_by(40, _ => vec3(F32(rng.float()), F32(rng.float()) - 9, F32(rng.below(9))))
   triangles: List<[u32; 3]> =
     List.filled_by(count, _ => [u32(rng.below(40)), u32(rng.below(40)), u32(rng.below(40))])
-  clusters = Clusters(vertices, triangles)
-  expect clusters.list.size == count.ceil_div(lanes)
-  for index, cluster in clusters.list {
+  clusters = Clusters(packed_vertices(vertices), triangles)
+  for index in 0..count.ceil_div(lanes) {
     bounds = clusters.bounds[index / lanes].at(index % lanes)
-    for k in 0..lanes {
-      corners = cluster.map(spots => spots.at(k))
-      expect corners.all(corner => bounds.holds(corner) and clusters.whole.holds(corner))
-      if triangles.get(index * lanes + k) is some(triangle) {
-        expect corners == triangle.map(corner => vertices[corner])
+    expect clusters.triangles(triangles, index).size == lanes
+    for k, triangle in clusters.triangles(triangles, index) {
+      expect triangle.all(
+        corner => bounds.holds(vertices[corner]) and clusters.whole.holds(vertices[corner])
+      )
+      if index * lanes + k < count {
+        expect triangle == triangles[index * lanes + k]
       } else {
-        expect corners[0] == corners[1] == corners[2]
+        expect triangle[0] == triangle[1] == triangle[2]
       }
     }
   }
 }
 
 test "bounds are no larger than they have to be" {
-  clusters = Clusters([vec3(1, 5, 2), vec3(2, 4, 3), vec3(3, 6, 2), vec3(9, 9, 9)], [[0, 1, 2]])
+  clusters = Clusters(
+    packed_vertices([vec3(1, 5, 2), vec3(2, 4, 3), vec3(3, 6, 2), vec3(9, 9, 9)]),
+    [[0, 1, 2]],
+  )
   expect clusters.whole == Bounds { low: vec3(1, 4, 2), high: vec3(3, 6, 3) }
-  expect Clusters([], []).list.is_empty()
+  expect Clusters([], []).bounds.is_empty()
 }

@@ -1,10 +1,9 @@
 // Works out how each of a band's faces has moved, and what its pixels' weights and normal are. This
 // waits until the band is drawn, so that most hidden triangles cost nothing here.
 
-import shading { Vec3 }
 import extra/space { Affine }
 import ./camera { View, ViewPoint }
-import ./cluster { Cluster, Seen, no_spots }
+import ./cluster { PackedVertex, Seen }
 import ./face { Face, PackedFace, backdrop }
 import ./geometry { Geometry, Pose }
 import ./lanes { all_lanes, has, lanes, lanes_where, next_lane, transposed }
@@ -34,15 +33,16 @@ pub fn Details.new(geometry: Geometry, before: Pose?, faces: [PackedFace]) -> De
     to_view = geometry.models[index].projection.to_view
     earlier = if before is some(pose) { pose.earlier(object) } else { none }
     for group in run.chunks(lanes) {
-      now = seen(group, object.mesh.triangles(), object.mesh.vertices(), to_view)
+      // Lanes that are left over repeat the last face.
+      var triangles = [[u32(0); 3]; lanes]
+      for k in 0..lanes {
+        triangles[k] = object.mesh.triangles()[Face.of(group[min(k, group.size - 1)]).triangle]
+      }
+
+      now = seen(triangles, object.mesh.packed_vertices(), to_view)
       add_facets(geometry.view, now, group.size, edit details.facets)
       if earlier is some(then) {
-        add_tracks(
-          group,
-          now,
-          seen(group, object.mesh.triangles(), then.vertices, then.to_view),
-          edit details.tracks,
-        )
+        add_tracks(group, now, seen(triangles, then.vertices, then.to_view), edit details.tracks)
       } else {
         for packed in group { details.tracks.push(Track.unseen(Face.of(packed)).packed()) }
       }
@@ -52,22 +52,8 @@ pub fn Details.new(geometry: Geometry, before: Pose?, faces: [PackedFace]) -> De
   details
 }
 
-// Lanes that are left over repeat the last face.
-simd fn seen(
-  faces: [PackedFace],
-  triangles: [Triangle],
-  vertices: [Vec3],
-  to_view: Affine<F64>,
-) -> Seen {
-  require 1 <= faces.size <= lanes
-
-  var cluster: Cluster = [no_spots; 3]
-  for k in 0..lanes {
-    triangle = triangles[Face.of(faces[min(k, faces.size - 1)]).triangle]
-    for corner in 0..3 { cluster[corner].set(k, vertices[triangle[corner]]) }
-  }
-
-  Seen(cluster, to_view)
+simd fn seen(triangles: [Triangle; lanes], vertices: [PackedVertex], to_view: Affine<F64>) -> Seen {
+  Seen(triangles, vertices, to_view)
 }
 
 simd fn add_facets(view: View, now: Seen, count: Size, edit facets: List<PackedFacet>) {

@@ -2,10 +2,10 @@
 
 import hint
 import extra/space { Affine }
-import ./camera { View, ViewPoint }
+import ./camera { Corners, View, ViewPoint }
 import ./canvas { Canvas, FaceId, band_rows }
 import ./clip
-import ./cluster { Cluster, Seen }
+import ./cluster { PackedVertex, Seen }
 import ./face { Face, Nearness }
 import ./geometry { Geometry }
 import ./lanes {
@@ -14,6 +14,7 @@ import ./lanes {
 }
 import ./plane { Plane }
 import ./raster { Patch, Point, subpixels }
+import ./scene { Triangle }
 import ./small { Boxes, Corner, Smalls }
 
 pub fn draw_band(geometry: Geometry, band: Size) -> Canvas {
@@ -27,6 +28,7 @@ pub fn draw_band(geometry: Geometry, band: Size) -> Canvas {
 // What's the same for all of one object's triangles.
 data Subject {
   view: View,
+  vertices: [PackedVertex],
   to_view: Affine<F64>,
   number: u32,
   rank: u32,
@@ -44,6 +46,7 @@ simd fn draw_object(geometry: Geometry, index: u32, edit canvas: Canvas) {
   largest = model.projection.largest.max_abs_component()
   subject = Subject {
     view: geometry.view,
+    vertices: object.mesh.packed_vertices(),
     to_view: model.projection.to_view,
     number: object.number,
     rank: index + 1,
@@ -53,7 +56,7 @@ simd fn draw_object(geometry: Geometry, index: u32, edit canvas: Canvas) {
     safe_volume: 16 * largest * largest / F64(F32.max_value()) + 1e-300,
   }
 
-  clusters = object.mesh.clusters().list
+  triangles = object.mesh.triangles()
   (top, bottom) = (i32(canvas.top), i32(canvas.bottom()))
 
   // The nearer half goes first, since it's likely to hide the rest.
@@ -68,11 +71,13 @@ simd fn draw_object(geometry: Geometry, index: u32, edit canvas: Canvas) {
       in_band &= if wants_nearer { nearer } else { ~nearer }
       while in_band != 0 {
         k = next_lane(edit in_band)
-        cluster = clusters.get(row * lanes + k) else break
+        at = row * lanes + k
+        if at * lanes >= triangles.size { break }
         if canvas.hides(outlines.at(k)) { continue }
 
         is_inside = outlines.at(k).is_inside(subject.view)
-        subject.draw_cluster(cluster, u32((row * lanes + k) * lanes), is_inside, edit canvas)
+        cluster = object.mesh.clusters().triangles(triangles, at)
+        subject.draw_cluster(cluster, u32(at * lanes), is_inside, edit canvas)
       }
     }
   }
@@ -81,13 +86,15 @@ simd fn draw_object(geometry: Geometry, index: u32, edit canvas: Canvas) {
 // `first` is the index of the cluster's first triangle.
 simd fn Subject.draw_cluster(
   self,
-  cluster: Cluster,
+  cluster: [Triangle],
   first: u32,
   is_inside: Bool,
   edit canvas: Canvas,
 ) {
+  require cluster.size == lanes
+
   hint.no_inline()
-  seen = Seen(cluster, @to_view)
+  seen = Seen(cluster, @vertices, @to_view)
   Seen { a, b, c } = seen
 
   // A mirrored object's triangles wind the other way. One with no volume hides nothing.
@@ -168,14 +175,19 @@ inline fn OnScreen.point(self, k: Lane) -> Point {
 }
 
 // Draws the triangles that need clipping, or are so thin that their planes might not be finite.
-fn Subject.draw_awkward(self, cluster: Cluster, first: u32, which: Mask, edit canvas: Canvas) {
+simd fn Subject.draw_awkward(
+  self,
+  cluster: [Triangle],
+  first: u32,
+  which: Mask,
+  edit canvas: Canvas,
+) {
   hint.no_inline()
+  seen = Seen(cluster, @vertices, @to_view)
   var pending = which
   while pending != 0 {
     k = next_lane(edit pending)
-    a = @to_view.transform_point(cluster[0].at(k).to_f64())
-    b = @to_view.transform_point(cluster[1].at(k).to_f64())
-    c = @to_view.transform_point(cluster[2].at(k).to_f64())
+    Corners { a, b, c } = seen.at(k)
     across = (b - a).cross(c - a)
     scale = 1 / across.dot(a)
     rows = [across, b.cross(c), c.cross(a), a.cross(b)]

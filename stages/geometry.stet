@@ -1,10 +1,10 @@
 // Finds the objects that are in view, and the bands of rows that each might reach.
 
 import parallel
-import shading { Vec3 }
 import extra/space { Affine }
 import ./camera { View }
 import ./canvas { band_rows }
+import ./cluster { PackedVertex }
 import ./outline { Outline, OutlineRow, Projection }
 import ./scene { Object }
 
@@ -17,7 +17,7 @@ pub fn Pose.new(view: View, objects: [Object]) -> Pose {
 }
 
 // An object's vertices in the frame before, and how that frame saw them.
-pub data Earlier { vertices: [Vec3], to_view: Affine<F64> }
+pub data Earlier { vertices: [PackedVertex], to_view: Affine<F64> }
 
 // Vertices are matched by index, so a mesh with another number of them has no history.
 pub fn Pose.earlier(self, object: Object) -> Earlier? {
@@ -25,7 +25,7 @@ pub fn Pose.earlier(self, object: Object) -> Earlier? {
 
   then = try @objects.get(object.number)
   if then.mesh.vertices().size != object.mesh.vertices().size { return none }
-  Earlier { vertices: then.mesh.vertices(), to_view: @view.of_object(then.placement) }
+  Earlier { vertices: then.mesh.packed_vertices(), to_view: @view.of_object(then.placement) }
 }
 
 // An object as the camera sees it.

@@ -2,7 +2,7 @@
 
 import shading { Vec3 }
 import extra/space { Affine }
-import ./cluster { Clusters }
+import ./cluster { BadTriangle, Clusters, PackedVertex, packed_vertices }
 
 // Three indexes into a mesh's vertices, counterclockwise as seen from the front.
 pub type Triangle = [u32; 3]
@@ -10,7 +10,12 @@ pub type Triangle = [u32; 3]
 // Copies of a Mesh share their data, so any number of objects can use one.
 pub type Mesh { shape: Frozen<Shape> }
 
-type Shape { vertices: List<Vec3>, triangles: List<Triangle>, clusters: Clusters }
+type Shape {
+  vertices: List<Vec3>,
+  packed: List<PackedVertex>,
+  triangles: List<Triangle>,
+  clusters: Clusters,
+}
 
 // Each case holds the index of the vertex or triangle that's at fault.
 pub type MeshError = vertex_not_finite(Int) | no_such_vertex(Int)
@@ -25,16 +30,28 @@ pub MeshError is Shown {
 }
 
 pub fn Mesh.new(take vertices: List<Vec3>, take triangles: List<Triangle>) -> Mesh fails MeshError {
-  if vertices.find_where(vertex => not vertex.is_finite()) is some(i) { fail :vertex_not_finite(i) }
-  for i, triangle in triangles {
-    if triangle.any(corner => corner >= vertices.size) { fail :no_such_vertex(i) }
+  if not are_finite(vertices) and vertices.find_where(vertex => not vertex.is_finite()) is some(i) {
+    fail :vertex_not_finite(i)
   }
 
-  Mesh { shape: Frozen.of(Shape { clusters: Clusters(vertices, triangles), vertices, triangles }) }
+  packed = packed_vertices(vertices)
+  clusters = Clusters(packed, triangles) catch BadTriangle(bad) { fail :no_such_vertex(bad.index) }
+  Mesh { shape: Frozen.of(Shape { vertices, packed, triangles, clusters }) }
+}
+
+// A mesh that bends is made again in each frame, so this is written to be vectorized.
+simd fn are_finite(vertices: [Vec3]) -> Bool {
+  var count = 0
+  for vertex in vertices {
+    count += Int(vertex.x.is_finite() & vertex.y.is_finite() & vertex.z.is_finite())
+  }
+
+  count == vertices.size
 }
 
 pub fn Mesh.vertices(self) -> [Vec3] { @shape.vertices }
 pub fn Mesh.triangles(self) -> [Triangle] { @shape.triangles }
+internal fn Mesh.packed_vertices(self) -> [PackedVertex] { @shape.packed }
 internal fn Mesh.clusters(self) -> read Clusters { @shape.clusters }
 
 // The number that a frame records where there's no object.

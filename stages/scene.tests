@@ -11,6 +11,13 @@ test "a mesh is refused for a missing or infinite vertex" {
   )
 }
 
+test "the first triangle that's at fault is named, however large the mesh" {
+  var triangles: List<Triangle> = List.filled(900, [0, 1, 2])
+  triangles[899][0] = 3
+  triangles[533][2] = 3
+  expect Mesh(corners, triangles) fails :no_such_vertex(533)
+}
+
 test "a scene is refused for a repeated number or an infinite placement" {
   first = Object { number: 0, mesh: Mesh(corners, [[0, 1, 2]]) }
   second = Object { ..first, number: 7 }

@@ -1,6 +1,7 @@
 // What the cheap pass found: the face that each pixel shows, which gives its object, depth and
 // motion.
 
+import parallel
 import ./camera { Coordinate, Side }
 import ./canvas { FaceId, band_rows }
 import ./face { Face, PackedFace }
@@ -31,14 +32,19 @@ pub fn Visibility.new(width: Side, height: Side) -> Visibility {
 }
 
 pub fn Visibility.set_faces(edit self, take bands: List<Band>) {
-  @faces.clear()
+  var starts: List<Int> = [0]
   @first_faces.clear()
-  @tracks.clear()
-  for band in take bands {
-    @first_faces.grow_by(band_rows(@width), u32(@faces.size))
-    @faces.extend(band.faces)
-    @tracks.push(take band.tracks)
+  for band in bands {
+    start = starts[starts.size - 1]
+    @first_faces.grow_by(band_rows(@width), u32(start))
+    starts.push(start + band.faces.size)
   }
+
+  @faces.truncate(starts[bands.size])
+  @faces.grow_to(starts[bands.size], [0; 8])
+  parallel.parts(edit @faces, starts, (band, edit part) => part.copy_from(bands[band].faces))
+  @tracks.clear()
+  for band in take bands { @tracks.push(take band.tracks) }
 }
 
 pub inline fn Visibility.index(self, x: Coordinate, y: Coordinate) -> Size {

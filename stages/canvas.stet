@@ -26,9 +26,6 @@ pub type BandRows = Int where 1 <= it <= 32
 
 pub fn band_rows(width: Side) -> BandRows { (most_pixels / width).clamp(1, 32) }
 
-// Tiles are turned back into rows this many at a time.
-const strip = 8
-
 pub type Canvas {
   pub readonly width: Side,
   pub readonly top: Coordinate,
@@ -41,7 +38,7 @@ pub type Canvas {
 }
 
 pub fn Canvas.new(width: Side, top: Coordinate, rows: BandRows) -> Canvas {
-  tiles_across = width.ceil_div(tile_side).round_up(strip)
+  tiles_across = width.ceil_div(tile_side)
   tiles = tiles_across * rows.ceil_div(tile_side)
   Canvas {
     width,
@@ -131,16 +128,32 @@ fn Canvas.drop_hidden_faces(edit self) {
 pub simd fn Canvas.copy_ids(self, edit out: [FaceId]) {
   require out.size == @width * @rows
 
-  for y in 0..@rows {
-    tiles = @ids.chunk(y / tile_side, @tiles_across)
-    first = y % tile_side * tile_side
-    edit row = out.chunk(y, @width)
-    for x in 0..@width / tile_side {
-      row.chunk(x, tile_side).copy_from(tiles[x][first..first + tile_side])
+  whole = @width - @width % lanes
+  for tile_row in 0..@rows.ceil_div(tile_side) {
+    tiles = @ids.chunk(tile_row, @tiles_across)
+    first = tile_row * tile_side
+    for x in 0..whole by lanes {
+      four = tiles[x / tile_side..x / tile_side + 4]
+      var strip = [FaceId(0); 4 * lanes]
+      for tile in 0..4 {
+        for k in 0..lanes { strip[tile * lanes + k] = four[tile][k] }
+      }
+
+      for down in 0..tile_side {
+        if first + down >= @rows { break }
+
+        start = (first + down) * @width + x
+        edit row = out[start..start + lanes]
+        for k in 0..lanes {
+          row[k] = strip[k / tile_side * lanes + down * tile_side + k % tile_side]
+        }
+      }
     }
 
-    for x in @width / tile_side * tile_side..@width {
-      row[x] = tiles[x / tile_side][first + x % tile_side]
+    for y in first..min(first + tile_side, @rows) {
+      for x in whole..@width {
+        out[y * @width + x] = tiles[x / tile_side][y % tile_side * tile_side + x % tile_side]
+      }
     }
   }
 }

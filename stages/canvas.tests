@@ -43,8 +43,8 @@ test "a face with no nearness doesn't cover the background" {
 test "an outline is hidden only if every pixel in it is nearer" (x: u8, y: u8) {
   var canvas = Canvas(12, 20, 8)
   (hole_x, hole_y) = (Int(x % 12), Int(y % 8))
-  for tile in [0, 1, 2, 8, 9, 10] {
-    is_holed = tile == hole_y / 4 * 8 + hole_x / 4
+  for tile in 0..6 {
+    is_holed = tile == hole_y / 4 * 3 + hole_x / 4
     hole = if is_holed { Mask(1) << (hole_y % 4 * 4 + hole_x % 4) } else { 0 }
     canvas.draw(tile, ~hole, level_face(2, tile))
   }

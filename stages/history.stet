@@ -125,6 +125,12 @@ pub inline fn History.prefetch_below(self, window: Window) {
   @colors.prefetch(start + lanes)
 }
 
+// Asks for the faces that were in these rows, which are most of those that will be looked for.
+pub fn History.prefetch_faces(self, top: Coordinate, bottom: Size) {
+  end = if bottom < @height { Int(@first_faces[bottom]) } else { @faces.size }
+  for index in Int(@first_faces[top])..end by 2 { @faces.prefetch(index) }
+}
+
 // Returns the lanes that have a freshly shaded color to take, and those colors.
 pub inline fn History.fresh_colors(self, landing: Landing, window: Window) -> (Mask, Words) {
   (upper_fresh, lower_fresh) = (@fresh_bits(window.upper), @fresh_bits(window.lower))

@@ -105,6 +105,7 @@ fn draw_frame<E>(
     canvas = draw.draw_band(geometry, band)
     canvas.copy_ids(edit band_ids)
     details = Details(geometry, before, canvas.faces)
+    history.prefetch_faces(canvas.top, canvas.bottom())
     var search = Search(width)
     var shader = Shader()
     visible = Visible {

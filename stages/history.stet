@@ -3,7 +3,7 @@
 import masks
 import ./camera { Coordinate, Side }
 import ./canvas { FaceId }
-import ./face { Face, PackedFace }
+import ./face { Face, Nearness, PackedFace }
 import ./landing { Landing, before, choose, lower_corners, past, right_corners }
 import ./lanes {
   Floats, Mask, Words, floats, gather, has, ints, lanes, lanes_where, stretch, stretch_at, words,
@@ -166,18 +166,17 @@ pub inline fn History.shows_only(self, window: Window, track: PackedTrack) -> Bo
     return false
   }
 
-  packed = @faces[Int(first_face) + id]
-  face = Face.of(packed)
+  index = Int(first_face) + id
+  nearness = Nearness.unpack(j => @faces[index][j])
 
   // A track begins with the same words as a face: the plane, the range and the object.
-  differences = masks.bitmask_x16(j => packed[j % 8] != track[j])
+  differences = masks.bitmask_x16(j => @faces[index][j % 8] != track[j])
   matters: Mask = if Track.of(track).expects.is_still { 0b11_1111 } else { 0b10_0111 }
 
   // Even with rounding, a plane is highest and lowest at a window's corners.
-  ends = floats(
-    k => face.nearness.plane.at(F32(window.left) + window_xs[k], F32(window.top) + window_ys[k])
-  )
-  in_range = lanes_where(k => (face.nearness.least <= ends[k]) & (ends[k] <= face.nearness.most))
+  ends =
+    floats(k => nearness.plane.at(F32(window.left) + window_xs[k], F32(window.top) + window_ys[k]))
+  in_range = lanes_where(k => (nearness.least <= ends[k]) & (ends[k] <= nearness.most))
   (differences & matters) | ~in_range == 0
 }
 

@@ -8,11 +8,11 @@ import ./draw
 import ./frame { Frame }
 import ./geometry { Geometry, Pose }
 import ./history { History, Tolerance }
-import ./pixel { Pixel, Rays }
-import ./resolve { Row, Search, Turn }
-import ./scene { Object, SceneError }
-import ./shade as shading { Shader, Visible }
 import ./lanes { padded, stretch }
+import ./paint { Painter }
+import ./pixel { Pixel, Rays }
+import ./resolve { Turn }
+import ./scene { Object, SceneError }
 import ./visibility { Band, Visibility }
 
 pub type Renderer {
@@ -81,7 +81,7 @@ fn with_history<E>(previous: Frame, tolerance: Tolerance, use: fn(History) fails
   })
 }
 
-// One core takes a band from start to finish, so that what it rasterized is still in its cache.
+// A band is painted as soon as it has been rasterized, while its faces are still in the cache.
 fn draw_frame<E>(
   edit next: Frame,
   geometry: Geometry,
@@ -106,36 +106,8 @@ fn draw_frame<E>(
     canvas.copy_ids(edit band_ids)
     details = Details(geometry, before, canvas.faces)
     history.prefetch_faces(canvas.top, canvas.bottom())
-    var search = Search(width)
-    var shader = Shader()
-    visible = Visible {
-      rays,
-      width,
-      top: canvas.top,
-      ids: band_ids,
-      faces: canvas.faces,
-      facets: details.facets,
-    }
-
-    {
-      for i in 0..canvas.rows {
-        row = Row { y: canvas.top + i, ids: band_ids.chunk(i, width), tracks: details.tracks }
-        edit row_sources = band_sources.chunk(i, width)
-        edit row_colors = band_colors.chunk(i, width)
-        reused[band] += row.reuse(history, turn, edit search, edit row_sources, edit row_colors)
-        shader.shade_row(visible, i, row_sources, edit row_colors, shade)
-      }
-
-      shader.shade_strays(visible, edit band_colors, shade)
-    } catch failure {
-      // Pixels are shaded out of order, but the failure is always that of the first.
-      for at, source in band_sources {
-        if source != :reused { _ = visible.shade_one(u16(at), shade) }
-      }
-
-      fail failure
-    }
-
+    painter = Painter { rays, history, turn, width, faces: canvas.faces, details }
+    reused[band] = painter.paint(canvas.top, band_ids, edit band_sources, edit band_colors, shade)
     bands[band] = Band { faces: take canvas.faces, tracks: take details.tracks }
   })
 

@@ -89,8 +89,13 @@ pub fn Row.reuse(
 
   first = (@y + turn + 1) % 2
   whole = @ids.size - @ids.size % stretch
-  part = Part { x: first, y: @y, asked: all_lanes, ids: @ids[..whole], tracks: @tracks }
-  var reused = search.run(history, part, edit sources[..whole], edit colors[..whole])
+  var reused = 0
+  for x in 0..whole by part_size {
+    end = min(x + part_size, whole)
+    part = Part { x: x + first, y: @y, asked: all_lanes, ids: @ids[x..end], tracks: @tracks }
+    reused += search.run(history, part, edit sources[x..end], edit colors[x..end])
+  }
+
   if whole < @ids.size {
     rest = @ids.size - whole
     asked = Mask((1 << ((rest + 1 - first) / 2)) - 1)
@@ -104,6 +109,9 @@ pub fn Row.reuse(
 
   reused
 }
+
+// A row is searched this many pixels at a time, so that a Search stays in the fastest cache.
+const part_size = 20 * stretch
 
 // Some whole stretches of a row. Every other pixel is looked for, beginning at column `x`, which is
 // the first or the second of `ids`. In each stretch, that goes only for the lanes in `asked`.
@@ -130,9 +138,9 @@ inline fn Findings.source(self, k: Lane) -> Source {
   if has(@fresh, k) { :reused } else { :too_old }
 }
 
-// Room for a search along a row, with an item in each list for each stretch. The search is made in
-// several short passes, since a processor can overlap the stretches of those, but not of one long
-// one.
+// Room for a search along part of a row, with an item in each list for each stretch. The search is
+// made in several short passes, since a processor can overlap the stretches of those, but not of
+// one long one.
 pub type Search {
   findings: List<Findings>,
   landings: List<Landing>,
@@ -141,7 +149,7 @@ pub type Search {
 }
 
 pub fn Search.new(width: Side) -> Search {
-  count = width.ceil_div(stretch)
+  count = min(width, part_size).ceil_div(stretch)
   Search {
     findings: List.filled(count, Findings {}),
     landings: List.filled(count, Landing {}),

@@ -1,4 +1,4 @@
-// The costly pass, which calls the caller's function for each pixel of a band that wasn't reused.
+// The costly pass, which calls the caller's function for each pixel that wasn't reused.
 
 import hint
 import masks
@@ -9,7 +9,7 @@ import ./history { Source }
 import ./lanes { Words, gather, lanes, spread, stretch, words }
 import ./pixel { PackedFacet, Pixel, Pixels, Place, Places, Rays }
 
-// What the cheap pass found in one band. Its pixels are numbered from 0, row by row.
+// What the cheap pass found in a strip of rows. Its pixels are numbered from 0, row by row.
 pub data Visible {
   rays: Rays,
   width: Side,
@@ -29,7 +29,7 @@ pub type Shader {
   // What there is to shade in the current row.
   surfaces: List<Half> = [],
   background: List<Half> = [],
-  // The pixels of the band, so far, that didn't fill a vector where they stood.
+  // The pixels of the strip, so far, that didn't fill a vector where they stood.
   strays: List<u16> = [],
   pixels: List<Pixels> = List.filled(batch_size, Pixels {}),
   shaded: List<Words> = List.filled(batch_size, [u32(0); lanes]),
@@ -37,7 +37,7 @@ pub type Shader {
 
 pub fn Shader.new() -> Shader { Shader {} }
 
-// Shades the pixels of the band's row `i` that weren't reused, or leaves them for `shade_strays`.
+// Shades the pixels of the strip's row `i` that weren't reused, or leaves them for `shade_strays`.
 pub fn Shader.shade_row<E>(
   edit self,
   visible: Visible,
@@ -177,7 +177,7 @@ simd fn weave(halves: [Half], shaded: [Words], edit colors: [u32]) {
   }
 }
 
-// Shades the pixels that `shade_row` left. `colors` are those of the whole band.
+// Shades the pixels that `shade_row` left. `colors` are those of the whole strip.
 pub fn Shader.shade_strays<E>(
   edit self,
   visible: Visible,

@@ -124,7 +124,12 @@ fn Canvas.drop_hidden_faces(edit self) {
   }
 }
 
-// Writes each pixel's face, row by row.
+// Writes each pixel's id, row by row, and returns the faces.
+pub fn Canvas.finish(take self, edit ids: [FaceId]) -> List<PackedFace> {
+  @copy_ids(edit ids)
+  take @faces
+}
+
 pub simd fn Canvas.copy_ids(self, edit out: [FaceId]) {
   require out.size == @width * @rows
 

@@ -7,7 +7,7 @@ import ./cluster { PackedVertex, Seen }
 import ./face { Face, PackedFace, backdrop }
 import ./geometry { Geometry, Pose }
 import ./lanes { all_lanes, has, lanes, lanes_where, next_lane, transposed }
-import ./motion { PackedTrack, Track }
+import ./motion { PackedTrack, Track, Warp }
 import ./pixel { Facet, PackedFacet }
 import ./scene { Triangle }
 
@@ -23,8 +23,8 @@ pub fn Details.new(geometry: Geometry, before: Pose?, faces: [PackedFace]) -> De
   }
 
   var details = Details { tracks: List(), facets: List() }
-  details.tracks.reserve(faces.size + lanes)
-  details.facets.reserve(faces.size + lanes)
+  details.tracks.reserve_exact(faces.size + lanes)
+  details.facets.reserve_exact(faces.size + lanes)
   details.tracks.push(sky.packed())
   details.facets.push([0; 16])
   for run in faces[1..].chunks_by(packed => Face.of(packed).rank) {
@@ -39,7 +39,7 @@ pub fn Details.new(geometry: Geometry, before: Pose?, faces: [PackedFace]) -> De
         triangles[k] = object.mesh.triangles()[Face.of(group[min(k, group.size - 1)]).triangle]
       }
 
-      now = seen(triangles, object.mesh.packed_vertices(), to_view)
+      now = seen(triangles, object.mesh.packed_vertices()[..], to_view)
       add_facets(geometry.view, now, group.size, edit details.facets)
       if earlier is some(then) {
         add_tracks(group, now, seen(triangles, then.vertices, then.to_view), edit details.tracks)
@@ -50,6 +50,14 @@ pub fn Details.new(geometry: Geometry, before: Pose?, faces: [PackedFace]) -> De
   }
 
   details
+}
+
+// A frame keeps only this much of its tracks. The list is reused, since a new one in each frame
+// would leave holes in the heap.
+pub fn Details.copy_warps(self, edit warps: List<Warp>) {
+  warps.clear()
+  warps.reserve_exact(@tracks.size)
+  for track in @tracks { warps.push(Track.of(track).warp) }
 }
 
 simd fn seen(triangles: [Triangle; lanes], vertices: [PackedVertex], to_view: Affine<F64>) -> Seen {

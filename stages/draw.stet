@@ -46,7 +46,7 @@ simd fn draw_object(geometry: Geometry, index: u32, edit canvas: Canvas) {
   largest = model.projection.largest.max_abs_component()
   subject = Subject {
     view: geometry.view,
-    vertices: object.mesh.packed_vertices(),
+    vertices: object.mesh.packed_vertices()[..],
     to_view: model.projection.to_view,
     number: object.number,
     rank: index + 1,

@@ -6,14 +6,20 @@ import ./camera { View }
 import ./canvas { band_rows }
 import ./cluster { PackedVertex }
 import ./outline { Outline, OutlineRow, Projection }
-import ./scene { Object }
+import ./scene { Object, ObjectNumber }
 
 // What was drawn in one frame. The next frame's motion is measured from each vertex's place in it,
 // so that follows a mesh that bends as well as one that's carried about.
-pub type Pose { pub readonly view: View, objects: Map<u32, Object> }
+pub type Pose { pub readonly view: View, objects: Map<ObjectNumber, Posed> }
+
+data Posed { vertices: Frozen<List<PackedVertex>>, placement: Affine<F32> }
 
 pub fn Pose.new(view: View, objects: [Object]) -> Pose {
-  Pose { view, objects: Map.of(objects, object => (object.number, object)) }
+  posed = Map.of(objects, object => {
+    (object.number, Posed { vertices: object.mesh.packed_vertices(), placement: object.placement })
+  })
+
+  Pose { view, objects: posed }
 }
 
 // An object's vertices in the frame before, and how that frame saw them.
@@ -24,8 +30,8 @@ pub fn Pose.earlier(self, object: Object) -> Earlier? {
   from self
 
   then = try @objects.get(object.number)
-  if then.mesh.vertices().size != object.mesh.vertices().size { return none }
-  Earlier { vertices: then.mesh.packed_vertices(), to_view: @view.of_object(then.placement) }
+  if then.vertices.size != object.mesh.vertices().size { return none }
+  Earlier { vertices: then.vertices[..], to_view: @view.of_object(then.placement) }
 }
 
 // An object as the camera sees it.

@@ -5,6 +5,7 @@ import ./camera { Camera, Side, View }
 import ./canvas { band_rows }
 import ./describe { Details }
 import ./draw
+import ./face { PackedFace }
 import ./frame { Frame }
 import ./geometry { Geometry, Pose }
 import ./history { History, Tolerance }
@@ -13,7 +14,7 @@ import ./paint { Painter }
 import ./pixel { Pixel, Rays }
 import ./resolve { Turn }
 import ./scene { Object, SceneError }
-import ./visibility { Band, Visibility }
+import ./visibility { Visibility }
 
 pub type Renderer {
   depth_tolerance: Tolerance,
@@ -93,24 +94,27 @@ fn draw_frame<E>(
   rays = Rays(geometry.view)
   width = geometry.view.width
   band_size = band_rows(width) * width
-  var bands = List.filled(geometry.bands.size, Band {})
-  var reused = List.filled(bands.size, 0)
+  var reused = List.filled(geometry.bands.size, 0)
+  var band_faces = List.filled(reused.size, List<PackedFace>())
+  next.visibility.warps.grow_to(reused.size, [])
+  edit warps = next.visibility.warps[..]
   edit ids = next.visibility.ids[..]
   edit sources = next.sources[..]
   edit colors = next.colors[..]
-  parallel.each_index(bands.size, band => {
+  parallel.each_index(reused.size, band => {
     edit band_ids = ids.chunk_up_to(band, band_size)
     edit band_sources = sources.chunk_up_to(band, band_size)
     edit band_colors = colors.chunk_up_to(band, band_size)
-    canvas = draw.draw_band(geometry, band)
-    canvas.copy_ids(edit band_ids)
-    details = Details(geometry, before, canvas.faces)
-    history.prefetch_faces(canvas.top, canvas.bottom())
-    painter = Painter { rays, history, turn, width, faces: canvas.faces, details }
-    reused[band] = painter.paint(canvas.top, band_ids, edit band_sources, edit band_colors, shade)
-    bands[band] = Band { faces: take canvas.faces, tracks: take details.tracks }
+    top = band * band_rows(width)
+    faces = draw.draw_band(geometry, band).finish(edit band_ids)
+    details = Details(geometry, before, faces)
+    history.prefetch_faces(top, top + band_rows(width))
+    painter = Painter { rays, history, turn, width, faces, details }
+    reused[band] = painter.paint(top, band_ids, edit band_sources, edit band_colors, shade)
+    details.copy_warps(edit warps[band])
+    band_faces[band] = faces
   })
 
   next.shaded = next.colors.size - reused.sum()
-  next.visibility.set_faces(bands)
+  next.visibility.set_faces(band_faces)
 }

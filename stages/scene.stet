@@ -12,7 +12,7 @@ pub type Mesh { shape: Frozen<Shape> }
 
 type Shape {
   vertices: List<Vec3>,
-  packed: List<PackedVertex>,
+  packed: Frozen<List<PackedVertex>>,
   triangles: List<Triangle>,
   clusters: Clusters,
 }
@@ -36,7 +36,7 @@ pub fn Mesh.new(take vertices: List<Vec3>, take triangles: List<Triangle>) -> Me
 
   packed = packed_vertices(vertices)
   clusters = Clusters(packed, triangles) catch BadTriangle(bad) { fail :no_such_vertex(bad.index) }
-  Mesh { shape: Frozen.of(Shape { vertices, packed, triangles, clusters }) }
+  Mesh { shape: Frozen.of(Shape { vertices, packed: Frozen.of(packed), triangles, clusters }) }
 }
 
 // A mesh that bends is made again in each frame, so this is written to be vectorized.
@@ -51,7 +51,7 @@ simd fn are_finite(vertices: [Vec3]) -> Bool {
 
 pub fn Mesh.vertices(self) -> [Vec3] { @shape.vertices }
 pub fn Mesh.triangles(self) -> [Triangle] { @shape.triangles }
-internal fn Mesh.packed_vertices(self) -> [PackedVertex] { @shape.packed }
+internal fn Mesh.packed_vertices(self) -> read Frozen<List<PackedVertex>> { @shape.packed }
 internal fn Mesh.clusters(self) -> read Clusters { @shape.clusters }
 
 // The number that a frame records where there's no object.

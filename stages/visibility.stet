@@ -5,10 +5,7 @@ import parallel
 import ./camera { Coordinate, Side }
 import ./canvas { FaceId, band_rows }
 import ./face { Face, PackedFace }
-import ./motion { Motion, PackedTrack, Track }
-
-// The faces that were drawn in one band, and a track for each.
-pub data Band { faces: List<PackedFace> = [], tracks: List<PackedTrack> = [] }
+import ./motion { Motion, Warp }
 
 // A frame has at most 2^15 bands, each with at most 2^16 faces.
 pub type FirstFace = u32 where it <= 1 << 31
@@ -22,8 +19,8 @@ pub data Visibility {
   faces: List<PackedFace> = [],
   // For each row, where its band's faces begin.
   first_faces: List<FirstFace> = [],
-  // Each band's tracks.
-  tracks: List<List<PackedTrack>> = [],
+  // For each band, how each of its faces has moved.
+  warps: List<List<Warp>> = [],
 }
 
 pub fn Visibility.new(width: Side, height: Side) -> Visibility {
@@ -31,20 +28,18 @@ pub fn Visibility.new(width: Side, height: Side) -> Visibility {
   Visibility { width, height, ids, first_faces: List.filled(height, FirstFace(0)) }
 }
 
-pub fn Visibility.set_faces(edit self, take bands: List<Band>) {
+pub fn Visibility.set_faces(edit self, bands: [List<PackedFace>]) {
   var starts: List<Int> = [0]
   @first_faces.clear()
   for band in bands {
     start = starts[starts.size - 1]
     @first_faces.grow_by(band_rows(@width), u32(start))
-    starts.push(start + band.faces.size)
+    starts.push(start + band.size)
   }
 
   @faces.truncate(starts[bands.size])
   @faces.grow_to(starts[bands.size], [0; 8])
-  parallel.parts(edit @faces, starts, (band, edit part) => part.copy_from(bands[band].faces))
-  @tracks.clear()
-  for band in take bands { @tracks.push(take band.tracks) }
+  parallel.parts(edit @faces, starts, (band, edit part) => part.copy_from(bands[band]))
 }
 
 pub inline fn Visibility.index(self, x: Coordinate, y: Coordinate) -> Size {
@@ -60,5 +55,5 @@ pub inline fn Visibility.face(self, x: Coordinate, y: Coordinate) -> Face {
 
 pub fn Visibility.motion(self, x: Coordinate, y: Coordinate) -> Motion {
   id = @ids[@index(x, y)]
-  Track.of(@tracks[y / band_rows(@width)][id]).warp.motion(F32(x), F32(y))
+  @warps[y / band_rows(@width)][id].motion(F32(x), F32(y))
 }

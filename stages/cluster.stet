@@ -1,10 +1,10 @@
-// A *cluster* is a run of sixteen of a mesh's triangles, which are culled and set up together.
+// A *cluster* is sixteen of a mesh's triangles, which are culled and set up together.
 
 import parallel
 import shading { Vec3, vec3 }
 import extra/space { Affine }
 import ./camera { Corners }
-import ./lanes { Floats, Lane, Points, floats, gather, higher, lanes, lower, points }
+import ./lanes { Floats, Lane, Points, Words, floats, gather, higher, lanes, lower, points, words }
 
 // A vertex that's padded, so that it's read in one load.
 pub type PackedVertex = [u32; 4]
@@ -65,6 +65,8 @@ pub inline fn Seen.at(self, k: Lane) -> Corners {
 
 pub data Bounds { low: Vec3, high: Vec3 }
 
+fn Bounds.longest_side(self) -> F64 { (@high.to_f64() - @low.to_f64()).max_abs_component() }
+
 // The bounds of sixteen clusters.
 pub data BoundsRow { low: Spots, high: Spots }
 
@@ -78,6 +80,10 @@ pub data Clusters {
   last: [[u32; 3]; lanes],
   bounds: List<BoundsRow>,
   whole: Bounds,
+  // A cluster is usually a run of the mesh's triangles, and then these are empty. Otherwise they
+  // have the triangles cluster by cluster, and the index of each in the mesh.
+  regrouped: List<[u32; 3]> = [],
+  order: List<u32> = [],
 }
 
 // This triangle names a vertex that the mesh doesn't have.
@@ -86,6 +92,15 @@ pub data BadTriangle { index: Size }
 const row_size = lanes * lanes
 
 pub fn Clusters.new(vertices: [PackedVertex], triangles: [[u32; 3]]) -> Clusters fails BadTriangle {
+  runs = Clusters.of_runs(vertices, triangles)
+  if not runs.are_scattered(triangles.size.ceil_div(lanes)) { return runs }
+
+  order = by_place(vertices, triangles, runs.whole)
+  regrouped = parallel.map(order, index => triangles[index])
+  Clusters { ..Clusters.of_runs(vertices, regrouped), regrouped, order }
+}
+
+fn Clusters.of_runs(vertices: [PackedVertex], triangles: [[u32; 3]]) -> Clusters fails BadTriangle {
   bounds = parallel.filled_by(triangles.size.ceil_div(row_size), row => {
     bounds_of(vertices, triangles.chunk_up_to(row, row_size), row * row_size)
   })
@@ -96,9 +111,58 @@ pub fn Clusters.new(vertices: [PackedVertex], triangles: [[u32; 3]]) -> Clusters
   Clusters { last, whole: bounds_around(bounds), bounds }
 }
 
-// Returns a cluster's sixteen triangles.
+// Whether the clusters are much larger than they'd be if each held neighbors. Every band that a
+// cluster reaches has to set up all of its triangles.
+fn Clusters.are_scattered(self, count: Size) -> Bool {
+  var total = 0.0
+  for index in 0..count {
+    total += @bounds[index / lanes].at(index % lanes).longest_side()
+  }
+
+  total > F64(count) * 3 * @whole.longest_side() / F64(count).cbrt()
+}
+
+// Sorts the triangles' indexes along a Z-order curve, which keeps neighbors together.
+fn by_place(vertices: [PackedVertex], triangles: [[u32; 3]], whole: Bounds) -> List<u32> {
+  scale = 1024 / whole.longest_side()
+  places = parallel.map(triangles, triangle => {
+    [x, y, z, _] = vertices[triangle[0]]
+    corner = vec3(F32.from_bits(x), F32.from_bits(y), F32.from_bits(z))
+    cell = (corner.to_f64() - whole.low.to_f64()) * scale
+    spaced_bits(cell.x) | (spaced_bits(cell.y) << 1) | (spaced_bits(cell.z) << 2)
+  })
+
+  var order = List.filled_by(triangles.size, index => u32(index))
+  parallel.sort_by_int(edit order, index => Int(places[index]))
+
+  // Within a cluster, a tie goes to the triangle that's drawn first.
+  for first in 0..order.size by lanes { order[first..min(first + lanes, order.size)].sort() }
+  order
+}
+
+// Moves bit i of a cell's number to bit 3 * i.
+fn spaced_bits(cell: F64) -> u32 {
+  var bits = u32(cell.to_int_clamped(0, 1023))
+  bits = (bits | (bits <<% 16)) & 0x0300_00ff
+  bits = (bits | (bits <<% 8)) & 0x0300_f00f
+  bits = (bits | (bits <<% 4)) & 0x030c_30c3
+  (bits | (bits <<% 2)) & 0x0924_9249
+}
+
+// Returns a cluster's sixteen triangles. `all` are those of the mesh.
 pub inline fn Clusters.triangles(self, all: [[u32; 3]], index: Size) -> [[u32; 3]] {
-  if (index + 1) * lanes <= all.size { all.chunk(index, lanes) } else { @last[..] }
+  source = if @order.is_empty() { all } else { @regrouped[..] }
+  if (index + 1) * lanes <= source.size { source.chunk(index, lanes) } else { @last[..] }
+}
+
+// Where those are in the mesh, in rising order. This means nothing in a lane that's left over.
+pub inline fn Clusters.indexes(self, index: Size) -> Words {
+  first = u32(index * lanes)
+  if @order.is_empty() {
+    words(k => first | u32(k))
+  } else {
+    words(k => @order.get(first + k) else 0)
+  }
 }
 
 // `first` is the index of the first triangle. Lanes that are left over repeat the last cluster.

@@ -9,7 +9,7 @@ import ./cluster { PackedVertex, Seen }
 import ./face { Face, Nearness }
 import ./geometry { Geometry }
 import ./lanes {
-  Floats, Lane, Mask, Points, all_lanes, doubles, floats, higher, lanes, lanes_where, lower,
+  Floats, Lane, Mask, Points, Words, all_lanes, doubles, floats, higher, lanes, lanes_where, lower,
   next_lane, points, transposed,
 }
 import ./plane { Plane }
@@ -77,17 +77,17 @@ simd fn draw_object(geometry: Geometry, index: u32, edit canvas: Canvas) {
 
         is_inside = outlines.at(k).is_inside(subject.view)
         cluster = object.mesh.clusters().triangles(triangles, at)
-        subject.draw_cluster(cluster, u32(at * lanes), is_inside, edit canvas)
+        subject.draw_cluster(cluster, object.mesh.clusters().indexes(at), is_inside, edit canvas)
       }
     }
   }
 }
 
-// `first` is the index of the cluster's first triangle.
+// `indexes` says where the cluster's triangles are in the mesh.
 simd fn Subject.draw_cluster(
   self,
   cluster: [Triangle],
-  first: u32,
+  indexes: Words,
   is_inside: Bool,
   edit canvas: Canvas,
 ) {
@@ -125,7 +125,7 @@ simd fn Subject.draw_cluster(
         most: higher(higher(on_a.nearness[k], on_b.nearness[k]), on_c.nearness[k]),
       }
 
-      face = Face { nearness, object: @number, rank: @rank, triangle: first | u32(k) }
+      face = Face { nearness, object: @number, rank: @rank, triangle: indexes[k] }
       face.pack((j, word) => { faces[j][k] = word })
     }
 
@@ -150,7 +150,7 @@ simd fn Subject.draw_cluster(
   }
 
   awkward &= wanted
-  if awkward != 0 { @draw_awkward(cluster, first, awkward, edit canvas) }
+  if awkward != 0 { @draw_awkward(cluster, indexes, awkward, edit canvas) }
 }
 
 // A corner of each triangle. This only means anything in the lanes where it's in view.
@@ -178,7 +178,7 @@ inline fn OnScreen.point(self, k: Lane) -> Point {
 simd fn Subject.draw_awkward(
   self,
   cluster: [Triangle],
-  first: u32,
+  indexes: Words,
   which: Mask,
   edit canvas: Canvas,
 ) {
@@ -193,7 +193,7 @@ simd fn Subject.draw_awkward(
     rows = [across, b.cross(c), c.cross(a), a.cross(b)]
     if rows.all(row => Plane.of_row(row * scale).is_finite()) {
       polygon = clip.visible_part(@view, [a, b, c])
-      @draw_polygon(polygon, Plane.of_row(across * scale), first + u32(k), edit canvas)
+      @draw_polygon(polygon, Plane.of_row(across * scale), indexes[k], edit canvas)
     }
   }
 }

@@ -94,6 +94,17 @@ test "when corners are on pixels' centers, and surfaces tie" {
   for x in [F32(0), 0, 1, 1.5, 40] { pair.expect_the_same(camera_at(x), objects) }
 }
 
+test "on a mesh whose triangles are scattered, and each there twice" {
+  smooth = sheet(15, 0)
+  count = smooth.triangles().size
+  triangles = List.filled_by(2 * count, i => smooth.triangles()[i * 101 % count])
+  objects = [
+    Object { ..square(3, vec3(0, 0, -2), 1), mesh: Mesh(smooth.vertices().list(), triangles) },
+  ]
+  var pair = Pair(64, 40)
+  for x in [F32(0), 0, 0.1] { pair.expect_the_same(camera_at(x), objects) }
+}
+
 test "on huge and tiny scenes" {
   scale = each(F32(1e-38), F32(1e-20), F32(1), F32(1e20), F32.max_value())
   var floor = ground(1, -1)

@@ -3,7 +3,7 @@
 import hint
 import ./camera { Coordinate, Side }
 import ./face { Face, PackedFace, backdrop }
-import ./lanes { Floats, Mask, floats, higher, lanes, lanes_where, lower, next_lane }
+import ./lanes { Floats, Mask, floats, has, higher, lanes, lanes_where, lower }
 import ./outline { Outline }
 
 // Pixels are kept in square tiles, of one vector each, since a small triangle touches fewer of
@@ -70,14 +70,27 @@ pub inline fn Canvas.paint(edit self, tile: Size, here: Floats, face: Face, id: 
     ids[k] = if here[k] > was[k] { id } else { ids[k] }
   }
 
-  var won = lanes_where(k => here[k] > was[k]), tied = lanes_where(k => here[k] == was[k])
-  while tied != 0 {
-    hint.cold_path()
-    k = next_lane(edit tied)
-    if ids[k] < @faces.size and face.comes_before(Face.of(@faces[ids[k]])) {
-      ids[k] = id
-      won |= Mask(1) << k
-    }
+  won = lanes_where(k => here[k] > was[k])
+  tied = lanes_where(k => here[k] == was[k])
+  if tied == 0 { return won }
+
+  hint.cold_path()
+  won | @break_ties(tile, tied, face, id)
+}
+
+// Returns the tied lanes that go to the new face.
+inline fn Canvas.break_ties(edit self, tile: Size, tied: Mask, face: Face, id: FaceId) -> Mask {
+  edit ids = @ids[tile]
+  var pending = tied, won: Mask = 0
+  while pending != 0 {
+    rival = ids[pending.trailing_zeros()]
+    theirs = pending & lanes_where(k => ids[k] == rival)
+    if rival < @faces.size and face.comes_before(Face.of(@faces[rival])) { won |= theirs }
+    pending &= ~theirs
+  }
+
+  for k in 0..lanes {
+    ids[k] = if has(won, k) { id } else { ids[k] }
   }
 
   won

@@ -21,7 +21,16 @@ pub fn draw_band(geometry: Geometry, band: Size) -> Canvas {
   view = geometry.view
   top = band * band_rows(view.width)
   var canvas = Canvas(view.width, top, min(band_rows(view.width), view.height - top))
-  for index in geometry.bands[band] { draw_object(geometry, index, edit canvas) }
+  indexes = geometry.bands[band][..]
+  for i, index in indexes {
+    if indexes.get(i + 4) is some(ahead) {
+      geometry.objects.prefetch(ahead)
+      geometry.models.prefetch(ahead)
+    }
+
+    draw_object(geometry, index, edit canvas)
+  }
+
   canvas
 }
 
@@ -57,6 +66,18 @@ simd fn draw_object(geometry: Geometry, index: u32, edit canvas: Canvas) {
   }
 
   triangles = object.mesh.triangles()
+  clusters = object.mesh.clusters()
+  if object.mesh.is_one_cluster() {
+    is_inside = model.outline.is_inside(subject.view)
+    subject.draw_cluster(
+      clusters.triangles(triangles, 0),
+      clusters.indexes(0),
+      is_inside,
+      edit canvas,
+    )
+    return
+  }
+
   (top, bottom) = (i32(canvas.top), i32(canvas.bottom()))
 
   // The nearer half goes first, since it's likely to hide the rest.
@@ -76,8 +97,8 @@ simd fn draw_object(geometry: Geometry, index: u32, edit canvas: Canvas) {
         if canvas.hides(outlines.at(k)) { continue }
 
         is_inside = outlines.at(k).is_inside(subject.view)
-        cluster = object.mesh.clusters().triangles(triangles, at)
-        subject.draw_cluster(cluster, object.mesh.clusters().indexes(at), is_inside, edit canvas)
+        cluster = clusters.triangles(triangles, at)
+        subject.draw_cluster(cluster, clusters.indexes(at), is_inside, edit canvas)
       }
     }
   }

@@ -40,7 +40,8 @@ pub data Model {
   outline: Outline,
   // The nearness of its center.
   middle: F32,
-  // The outline of each of the mesh's clusters. There are none if the object is out of view.
+  // The outline of each of the mesh's clusters. There are none if the object is out of view, or has
+  // only one.
   clusters: List<OutlineRow>,
 }
 
@@ -74,7 +75,7 @@ fn Model.new(view: View, object: Object) -> Model {
   clusters = object.mesh.clusters()
   projection = Projection(view.of_object(object.placement), clusters.whole)
   outline = projection.outline(view, clusters.whole)
-  rows = if outline.is_empty() { [] } else { clusters.bounds[..] }
+  rows = if outline.is_empty() or object.mesh.is_one_cluster() { [] } else { clusters.bounds[..] }
   center = (clusters.whole.low.to_f64() + clusters.whole.high.to_f64()) / 2
   middle = F32(1 / projection.to_view.transform_point(center).z)
   Model {

@@ -116,6 +116,7 @@ pub fn padded<T: Plain>(items: [T], width: Size) -> List<T> {
   require 1 <= width <= stretch
 
   var all = List<T>()
+  all.reserve_exact(items.size.ceil_div(width) * stretch)
   for items_in_row in items.chunks(width) {
     all.extend(items_in_row)
     all.grow_by(stretch - width, items_in_row[0])

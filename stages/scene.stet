@@ -3,6 +3,7 @@
 import shading { Vec3 }
 import extra/space { Affine }
 import ./cluster { BadTriangle, Clusters, PackedVertex, packed_vertices }
+import ./lanes { lanes }
 
 // Three indexes into a mesh's vertices, counterclockwise as seen from the front.
 pub type Triangle = [u32; 3]
@@ -52,6 +53,7 @@ simd fn are_finite(vertices: [Vec3]) -> Bool {
 pub fn Mesh.vertices(self) -> [Vec3] { @shape.vertices }
 pub fn Mesh.triangles(self) -> [Triangle] { @shape.triangles }
 internal fn Mesh.packed_vertices(self) -> read Frozen<List<PackedVertex>> { @shape.packed }
+internal fn Mesh.is_one_cluster(self) -> Bool { 1 <= @shape.triangles.size <= lanes }
 internal fn Mesh.clusters(self) -> read Clusters { @shape.clusters }
 
 // The number that a frame records where there's no object.

@@ -45,6 +45,22 @@ pub const lower_corners: u32 = 0b1100
 // be taken, or 0. That's the nearest. If it was reused then those beside it had their turn in the
 // checkerboard, so the nearer of those is tried.
 pub inline fn choose(across: i32, down: i32, fresh: u32) -> u32 {
+  // The color is never one that was itself reused.
+  claim result & fresh == result
+  claim result == 0 or result == 0b0001 or result == 0b0010 or result == 0b0100 or result == 0b1000
+
+  // It's less than a pixel away, so on a pixel's center only that pixel will do.
+  claim if past(across) == 0 { result & right_corners == 0 }
+  claim if past(down) == 0 { result & lower_corners == 0 }
+
+  // A color is found whenever the corners that were shaded make a checkerboard, unless the position
+  // is on a center.
+  claim if (fresh == 0b0110 or fresh == 0b1001) and (past(across) != 0 or past(down) != 0) {
+    result != 0
+  }
+
+  claim if past(across) == 0 and past(down) == 0 { result == fresh & 0b0001 }
+
   (is_right, is_lower) = (past(across) > steps / 2, past(down) > steps / 2)
   in_row: u32 = if is_right { 0b0010 } else { 0b0001 }
   nearest = if is_lower { in_row << 2 } else { in_row }

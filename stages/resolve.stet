@@ -19,6 +19,10 @@ pub data Row { y: Coordinate, ids: [FaceId], tracks: [PackedTrack] } where ids.s
 
 spec fn Row.track(self, x: Coordinate) -> Track { Track.of(@tracks[@ids[x]]) }
 
+spec fn Row.is_still(self, x: Coordinate) -> Bool {
+  @track(x).expects.was_there and @track(x).warp.motion(F32(x), F32(@y)) == no_motion
+}
+
 // Whether the motion of the pixel at `x` leads to less than a pixel from (column, row), both across
 // and down.
 spec fn Row.lands_by(self, x: Coordinate, column: Int, row: Int) -> Bool {
@@ -74,8 +78,7 @@ pub fn Row.reuse(
 
   // A pixel that hasn't moved gets its own old color, if that agrees and is fresh.
   tested claim every x in 0..sources.size {
-    is_still = @track(x).expects.was_there and @track(x).warp.motion(F32(x), F32(@y)) == no_motion
-    if sources[x] != :scheduled and is_still and x < history.width and @y < history.height {
+    if sources[x] != :scheduled and @is_still(x) and x < history.width and @y < history.height {
       color = history.colors[@y * history.stride + x]
       if history.agrees(@track(x).expects, x, @y) and history.shaded(x, @y, color) {
         sources[x] == :reused and colors[x] == color

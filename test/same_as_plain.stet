@@ -1,26 +1,59 @@
 // Compares the package with its plain version on real cores and vector code, in the benchmark's
 // gallery. Ordinary tests run small frames on one thread, a lane at a time.
 
-import checkerboard { Renderer }
+import checkerboard { Camera, Mesh, Object, Renderer, Side, Triangle }
+import shading { Vec3, vec3 }
 import ../bench/gallery { Gallery, camera_at }
 import ../tests/plain { Plain, fingerprint }
 
-fn main() -> u8 {
-  gallery = Gallery()
-  for (width, height) in [(1920, 1080), (1001, 563), (32_768, 9), (3, 4000)] {
-    var fast = Renderer(width, height), slow = Plain { width, height }
+data Shot { camera: Camera, objects: List<Object> }
 
-    // The camera walks, stands still, and then jumps.
-    for number in [45, 46, 47, 48, 230, 231] {
-      objects = gallery.objects_at(number)
-      frame = fast.render(camera_at(number), objects, fingerprint)
-      picture = slow.render(camera_at(number), objects, fingerprint)
-      if picture.difference(frame.value) is some(what) {
-        Log.line("in frame {number} at {width}x{height}, {what} differs")
-        return 1
-      }
+fn is_the_same(width: Side, height: Side, shots: [Shot]) -> Bool {
+  var fast = Renderer(width, height), slow = Plain { width, height }
+  for number, shot in shots {
+    frame = fast.render(shot.camera, shot.objects, fingerprint)
+    picture = slow.render(shot.camera, shot.objects, fingerprint)
+    if picture.difference(frame.value) is some(what) {
+      Log.line("in frame {number} at {width}x{height}, {what} differs")
+      return false
     }
   }
 
-  0
+  true
+}
+
+// Layers of pixel-sized triangles, from far to near. At 1920x32, so many of them show for a while
+// that the band runs out of ids, and has to drop the hidden ones.
+fn layers() -> Mesh {
+  var vertices = List<Vec3>(), triangles = List<Triangle>()
+  for layer in 0..6 {
+    for cell in 0..1400 * 24 {
+      at = vec3(F32(cell % 1400 - 700), F32(cell / 1400 - 12), F32(layer) / 8 - 23)
+      first = u32(vertices.size)
+      vertices.extend([at, at + vec3(1, 0, 0), at + vec3(1, 1, 0), at + vec3(0, 1, 0)])
+      triangles.extend([[first, first + 1, first + 2], [first, first + 2, first + 3]])
+    }
+  }
+
+  Mesh(vertices, triangles)
+}
+
+fn main() -> u8 {
+  gallery = Gallery()
+
+  // The camera walks, stands still, and then jumps.
+  walk = [45, 46, 47, 48, 230, 231].map(number => {
+    Shot { camera: camera_at(number), objects: gallery.objects_at(number) }
+  })
+
+  for (width, height) in [(1920, 1080), (1001, 563), (32_768, 9), (3, 4000)] {
+    if not is_the_same(width, height, walk) { return 1 }
+  }
+
+  objects = [Object { number: 0, mesh: layers() }]
+  pan = [F32(0), 0, 0.3].map(x => {
+    Shot { camera: Camera(vec3(x, 0, 0), vec3(x, 0, -1), field_of_view: 0.9), objects }
+  })
+
+  if is_the_same(1920, 32, pan) { 0 } else { 1 }
 }

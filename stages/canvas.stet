@@ -1,6 +1,5 @@
 // The depth buffer for one band of rows. It stays in one core's cache until the band is done.
 
-import hint
 import ./camera { Coordinate, Side }
 import ./face { Face, PackedFace, backdrop }
 import ./lanes { Floats, Mask, floats, has, higher, lanes, lanes_where, lower }
@@ -74,7 +73,6 @@ pub inline fn Canvas.paint(edit self, tile: Size, here: Floats, face: Face, id: 
   tied = lanes_where(k => here[k] == was[k])
   if tied == 0 { return won }
 
-  hint.cold_path()
   won | @break_ties(tile, tied, face, id)
 }
 
@@ -118,7 +116,6 @@ pub inline fn Canvas.make_room(edit self) {
 }
 
 fn Canvas.drop_hidden_faces(edit self) {
-  hint.no_inline()
   var is_shown = List.filled(@faces.size, false), new_ids = List<FaceId>(), kept = 0
   is_shown[0] = true
   for tile in @ids {

@@ -1,6 +1,5 @@
 // Draws the scene into one band's canvas, straight from the meshes.
 
-import hint
 import extra/space { Affine }
 import ./camera { Corners, View, ViewPoint }
 import ./canvas { Canvas, FaceId, band_rows }
@@ -114,7 +113,6 @@ simd fn Subject.draw_cluster(
 ) {
   require cluster.size == lanes
 
-  hint.no_inline()
   seen = Seen(cluster, @vertices, @to_view)
   Seen { a, b, c } = seen
 
@@ -203,7 +201,6 @@ simd fn Subject.draw_awkward(
   which: Mask,
   edit canvas: Canvas,
 ) {
-  hint.no_inline()
   seen = Seen(cluster, @vertices, @to_view)
   var pending = which
   while pending != 0 {

@@ -1,6 +1,5 @@
 // The costly pass, which calls the caller's function for each pixel that wasn't reused.
 
-import hint
 import masks
 import ./camera { Coordinate, Side }
 import ./canvas { FaceId }
@@ -96,7 +95,6 @@ simd fn Shader.sort_out(edit self, ids: [FaceId], sources: [Source], start: Size
 }
 
 fn add_strays(start: Size, which: u32, edit strays: List<u16>) {
-  hint.no_inline()
   var pending = which
   while pending != 0 {
     strays.push(u16(start + pending.trailing_zeros()))
@@ -133,7 +131,6 @@ simd fn shade_surfaces<E>(
 ) fails E {
   require colors.size == pixels.size
 
-  hint.no_inline()
   for i in 0..pixels.size {
     var shaded = [u32(0); lanes]
     for k in 0..lanes { shaded[k] = shade(pixels[i].at(k)) }

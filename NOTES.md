@@ -34,5 +34,7 @@
   get a new object number.
 - A side of a triangle that has just turned toward the eye has no history.
 - Of two surfaces that are equally near, the one that comes first in the list is shown.
+- If the shading function fails for several pixels, the failure is that of the first in reading order.
+  In a frame that fails, it may be called twice for a pixel.
 - A still scene only matches full shading if the shading function gives the same Pixel the same color.
 - A frame is at most 32,768 pixels on a side, since an F32 can't place a point finely enough beyond that.

@@ -32,10 +32,11 @@ fn main() {
 
 | Name | What it is |
 |-|-|
-| `Renderer(width, height, depth_tolerance)` | Holds the history. It takes 50 bytes a pixel. To change size, make a new one. |
+| `Renderer(width, height, depth_tolerance)` | Holds the history. It takes 14 bytes a pixel, and about 140 for each triangle that shows. To change size, make a new one. |
 | `renderer.render(camera, objects, shade)` | Draws a frame. `shade` runs on all cores, so it has to be pure, but it may fail. |
 | `renderer.forget_history()` | Has the next frame shaded in full, as for a cut or a light that's switched on. |
 | `Camera(eye, target, up, field_of_view, near)` | A perspective camera. The last three have defaults, and the angle is in radians. |
+| `Mesh(vertices, triangles)` | Checks and bounds the triangles, so make it once and share it, unless it bends. |
 | `Object { number, mesh, placement, sides }` | Keep each object's number from frame to frame. Move it by its `placement`, an `Affine<F32>` from extra/space, or by moving its vertices. |
 | `Pixel` | `x`, `y`, the `ray` through it, and a `surface` unless it's background. That has the `object`, `triangle`, corner `weights`, `position`, `normal` and `depth`. |
 | `Frame` | `colors` and the map, `sources`, row by row from the top. For one pixel there's `color(x, y)`, `source`, `object`, `depth` and `motion`. |
@@ -58,25 +59,50 @@ each, and the map, as BMP files.
 In map.bmp, gray is scheduled and black is reused. Red is another object, yellow another depth, blue
 off the screen, green too old, and white no history.
 
-On four cores at 1280x720, the demo reuses 48% of its pixels, and is 1.7 to 1.8 times as fast as full
-shading. bench/main.stet times the package's own work. At 1920x1080 that's about 6 ms a frame with
-2,000 triangles, and 43 ms with a million. Looking up history costs about 10 ns of one core for each
-pixel that's looked up, so a shading function that's quicker than that gains nothing.
+On four cores at 1280x720, the demo reuses 48% of its pixels, and is 1.8 to 1.9 times as fast as full
+shading.
+
+## Speed
+These times are for a frame at 1920x1080, on four cores with AVX-512. Without that, the walk takes a
+third longer.
+
+| Program | What it draws | Time |
+|-|-|-|
+| bench/walk.stet | A walk among 492 objects with 396,000 triangles, textured and lit | 7 ms, in 64 MB |
+| bench/main.stet | 2,000 triangles, with a shading function that costs nothing | 3 ms |
+| bench/main.stet | A million triangles, likewise | 16 ms |
+
+The frame is drawn in bands of rows, each of which stays in one core's cache. Objects, and clusters
+of sixteen triangles, are skipped where they're out of view or hidden. A pixel only records which
+triangle it shows, and its depth, object and motion are worked out from that. Triangles and pixels
+are both taken sixteen at a time, so a few large meshes are quicker than very many tiny ones, and a
+frame that's under 32 pixels wide costs about as much as one that's 32 wide.
+
+Looking up history costs a few nanoseconds of one core for each pixel, so a shading function that's
+quicker than that gains nothing.
 
 ## What's proved and what's tested
-These are proved of the code that decides a row of pixels, whatever the frame before holds:
-- Just the pixels of one checkerboard are scheduled for shading, and none of those is reused.
-- A reused color comes from a pixel that showed the same object in the frame before, and that was marked
-  there as shaded.
+Only the choice among the four old pixels around the place where motion leads is proved. Given which
+of them were shaded in the frame before:
+- At most one is chosen, and never one that was itself reused.
+- It's less than a pixel away, across and down.
+- On a pixel's center, that pixel is chosen exactly when it was shaded. Anywhere else, one is always
+  found if the shaded ones make a checkerboard.
 
-These are proved of the search through history, for any motion and expected depth that it's given:
-- The color comes from less than a pixel, across and down, from where the motion leads.
+Finding those four pixels, and copying the chosen one's color, is only tested. So are these, which
+are claims that are checked as the tests run:
+- Just the pixels of one checkerboard are scheduled for shading, and none of those is reused.
+- A reused color comes from a pixel that showed the same object in the frame before, that was marked
+  there as shaded, and that's less than a pixel from where the motion leads.
 - Nothing is reused if any old pixel that close shows another object, or a depth that's further from
   the expected one than the tolerance allows.
 - With no motion, a pixel gets its own old color exactly when that was shaded and its object and depth
   agree.
+- Reused pixels are counted rightly, and shading a row leaves their colors alone.
 
-The rest is only tested, mostly on random films and against a plain ray caster:
+The rest is tested too, mostly on random films and against a plain ray caster:
+- Every color, source, object, depth and motion is exactly that of the plain renderer in
+  tests/plain.stet, which draws every triangle in order and takes one pixel at a time.
 - The depths, object numbers and motions are right, the search is given them, and meshes have no
   cracks. So it's tested, and not proved, that newly uncovered ground is shaded.
 - The renderer alternates the checkerboard and hands on the right frame, and the shading function is

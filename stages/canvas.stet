@@ -23,7 +23,11 @@ const most_pixels = id_count - 4096
 
 pub type BandRows = Int where 1 <= it <= 32
 
-pub fn band_rows(width: Side) -> BandRows { (most_pixels / width).clamp(1, 32) }
+pub fn band_rows(width: Side) -> BandRows {
+  claim width * result <= most_pixels
+
+  (most_pixels / width).clamp(1, 32)
+}
 
 pub type Canvas {
   pub readonly width: Side,
@@ -35,8 +39,11 @@ pub type Canvas {
   // Every face that was the nearest at some pixel when it was drawn.
   pub faces: List<PackedFace>,
 }
+  claim @width * @rows <= most_pixels
 
 pub fn Canvas.new(width: Side, top: Coordinate, rows: BandRows) -> Canvas {
+  require rows <= band_rows(width)
+
   tiles_across = width.ceil_div(tile_side)
   tiles = tiles_across * rows.ceil_div(tile_side)
   Canvas {
@@ -112,18 +119,31 @@ pub inline fn Canvas.hides(self, outline: Outline) -> Bool {
 
 // Makes sure that there are ids for a cluster's faces.
 pub inline fn Canvas.make_room(edit self) {
+  claim @faces.size + lanes <= id_count
+
   if @faces.size > id_count - lanes { @drop_hidden_faces() }
 }
 
+// Only the band's own pixels keep a face. Its tiles reach further, and may have more lanes than
+// there are ids.
 fn Canvas.drop_hidden_faces(edit self) {
+  claim @faces.size <= most_pixels + 1
+
+  var pixels = List.filled(@width * @rows, FaceId(0))
+  @copy_ids(edit pixels)
+
   var is_shown = List.filled(@faces.size, false), new_ids = List<FaceId>(), kept = 0
   is_shown[0] = true
-  for tile in @ids {
-    for id in tile { is_shown[id] = true }
+  for i, id in pixels {
+    invariant is_shown.count_of(true) <= i + 1
+
+    is_shown[id] = true
   }
 
   for id, shown in is_shown {
-    new_ids.push(FaceId(kept))
+    invariant kept == is_shown[..id].count_of(true)
+
+    new_ids.push(if shown { FaceId(kept) } else { 0 })
     @faces[kept] = @faces[id]
     kept += Int(shown)
   }

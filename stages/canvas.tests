@@ -34,6 +34,18 @@ test "more faces can be drawn than there are ids" {
     == [[70_000, 70_000, 70_000, 70_000, 0, 7], [70_000, 70_000, 70_000, 70_000, 7, 0]]
 }
 
+// A band of one row is still kept in tiles of four, and a small triangle is drawn in all of them.
+test "faces that show only below the band don't use up its ids" {
+  var canvas = Canvas(16_384, 0, 1)
+  for tile in 0..canvas.tiles_across {
+    for k in 0..lanes {
+      canvas.draw(tile, Mask(1) << k, level_face(1, tile * lanes + k))
+    }
+  }
+
+  expect canvas.triangles() == List.filled_by(16_384, x => u32(x / 4 * lanes + x % 4))
+}
+
 test "a face with no nearness doesn't cover the background" {
   var canvas = Canvas(1, 0, 1)
   canvas.draw(0, all_lanes, level_face(0, 7))

@@ -38,6 +38,24 @@ fn layers() -> Mesh {
   Mesh(vertices, triangles)
 }
 
+// At 32768x8, each column has three spikes that hang from the top row, the longer ones behind. A
+// band is then one row, and two faces in three show only in the parts of its tiles that are below
+// it.
+fn icicles() -> Mesh {
+  var vertices = List<Vec3>(), triangles = List<Triangle>()
+  for column in 0..32_768 {
+    for row in 0..3 {
+      at = vec3(F32(column) - 16_383.5, 3.8, -4)
+      corners = [at - vec3(0.4, 0, 0), at - vec3(0, F32(row + 1), 0), at + vec3(0.4, 0, 0)]
+      first = u32(vertices.size)
+      vertices.extend(corners.map(corner => corner * F32(row + 1)))
+      triangles.push([first, first + 1, first + 2])
+    }
+  }
+
+  Mesh(vertices, triangles)
+}
+
 fn main() -> u8 {
   gallery = Gallery()
 
@@ -55,5 +73,12 @@ fn main() -> u8 {
     Shot { camera: Camera(vec3(x, 0, 0), vec3(x, 0, -1), field_of_view: 0.9), objects }
   })
 
-  if is_the_same(1920, 32, pan) { 0 } else { 1 }
+  if not is_the_same(1920, 32, pan) { return 1 }
+
+  eaves = Shot {
+    camera: Camera(vec3(0, 0, 0), vec3(0, 0, -1), field_of_view: F32(90).to_radians()),
+    objects: [Object { number: 0, mesh: icicles() }],
+  }
+
+  if is_the_same(32_768, 8, [eaves, eaves]) { 0 } else { 1 }
 }

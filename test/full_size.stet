@@ -17,6 +17,13 @@ fn stamp(frame_number: u32, pixel: Pixel) -> u32 {
   (frame_number << 24) | (surface.object << 16) | speckle
 }
 
+type Refused {}
+
+fn refuse_last(pixel: Pixel, width: Side, height: Side) -> u32 {
+  if pixel.y == height - 1 and pixel.x >= width - 2 { fail Refused {} }
+  0
+}
+
 fn broken_rule(width: Side, height: Side) -> Str? {
   var renderer = Renderer(width, height), fresh = Renderer(width, height)
   field_of_view = F32(height) / F32(max(width, height))
@@ -30,8 +37,15 @@ fn broken_rule(width: Side, height: Side) -> Str? {
     eye = vec3(0.0131 * stride, 0, -0.1) * time
     camera = Camera(eye, eye + vec3(0, 0, -1), field_of_view: field_of_view)
     objects = [panel(1, 0, 10, 100), panel(2, (0.2 * time - 0.4) * stride, 5, 1)]
+
+    // This changes nothing, though all but its last row is drawn.
+    _ = renderer.render(camera, [], pixel => refuse_last(pixel, width, height)) catch Refused(_) {}
+
     frame = renderer.render(camera, objects, pixel => stamp(u32(number), pixel))
     for i, color in frame.colors {
+      is_its_turn = (i % width + i / width + number) % 2 == 1
+      if (frame.sources[i] == :scheduled) != is_its_turn { return "the checkerboard alternates" }
+
       age = Int(frame.sources[i] == :reused)
       if (color >> 24) != number - age { return "a color is as old as the map says" }
       if frame.object(i % width, i / width) != (color >> 16) & 0xff {
@@ -55,7 +69,7 @@ fn broken_rule(width: Side, height: Side) -> Str? {
 }
 
 fn main() -> u8 {
-  for (width, height) in [(3840, 2160), (32_768, 40), (40, 32_768)] {
+  for (width, height) in [(3840, 2160), (2049, 333), (32_768, 40), (40, 32_768)] {
     if broken_rule(width, height) is some(rule) {
       Log.line("at {width}x{height}, it isn't so that {rule}")
       return 1

@@ -1,6 +1,6 @@
 // Scenes and shading functions that the tests share.
 
-import checkerboard { Camera, Coordinate, Frame, Mesh, Object, ObjectNumber, Pixel }
+import checkerboard { Camera, Coordinate, Frame, Mesh, Object, ObjectNumber, Pixel, Side }
 import random
 import shading { Vec3, vec3 }
 import extra/space { Affine, Quat }
@@ -46,12 +46,15 @@ pub fn Scene.is_on_an_edge(self, frame: Frame, x: Coordinate, y: Coordinate) -> 
     or (hits[0] is some(hit) and (hit.depth / frame.depth(x, y) - 1).abs() > 0.001)
 }
 
+pub fn Scene.object(self, number: u32) -> Object {
+  @objects.first_where(object => object.number == number) else panic("it's in the film")
+}
+
 // The direction from the eye, in this scene, of what a pixel of a later one shows.
 pub fn Scene.way_before(self, later: Scene, x: Int, y: Int) -> Point {
   way = later.lens.through(F64(x), F64(y))
   hit = later.lens.cast(later.objects, F64(x), F64(y)) else return way
-  now = later.objects.first_where(object => object.number == hit.object) else panic("it was hit")
-  then = @objects.first_where(object => object.number == hit.object) else panic("it's in the film")
+  (now, then) = (later.object(hit.object), @object(hit.object))
   to_mesh = now.placement.inverse() else panic("it has a volume")
   position = then.placement.transform_point(to_mesh.transform_point(hit.position.to_f32()))
   position.to_f64() - @lens.eye.to_f64()
@@ -63,7 +66,7 @@ pub fn scatter(edit rng: random.Rng, reach: F32) -> Vec3 {
 
 // Loose triangles that pierce each other, the ground and the near plane. A seed gives one film, in
 // which the camera and some of the objects drift and turn as `time` passes.
-pub fn jumble(seed: u32, time: F32) -> Scene {
+pub fn jumble(seed: u32, time: F32, size: (Side, Side) = (width, height)) -> Scene {
   var rng = random.new(seed), objects: List<Object> = [ground(9, -3)]
   for number in 0..4 {
     mesh = Mesh(List.filled_by(6, _ => scatter(edit rng, 6)), [[0, 1, 2], [3, 4, 5]])
@@ -78,5 +81,5 @@ pub fn jumble(seed: u32, time: F32) -> Scene {
   eye = scatter(edit rng, 1) + scatter(edit rng, 0.3) * pace
   target = vec3(0, 0, -8) + scatter(edit rng, 2) + scatter(edit rng, 0.5) * pace
   up = vec3(0, 1, 0) + scatter(edit rng, 0.3)
-  Scene { lens: Lens { eye, target, up, width, height }, objects }
+  Scene { lens: Lens { eye, target, up, width: size.0, height: size.1 }, objects }
 }

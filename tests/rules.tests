@@ -1,14 +1,33 @@
 // The rules in NOTES.md, tried on random films. These look only at colors and at the map, and take
 // the truth about the scene from the ray caster.
 
-import checkerboard { Pixel, Renderer, Source }
-import ./helpers { Scene, height, jumble, speckle, width }
+import checkerboard { Mesh, Object, Pixel, Renderer, Side, Source }
+import random
+import shading { vec3 }
+import ./helpers { Scene, jumble, scatter, speckle }
+import ./ray_caster { Lens, Point }
 
 // A film can stand still, creep, jump, or cut to another that uses the same object numbers.
 type Step = hold | creep | walk | leap | cut | forget
 type Steps = List<Step> where it.size <= 6
 
-type Film { renderer: Renderer = Renderer(width, height), seed: u32, time: F32 = 0 }
+// The renderer works in bands of up to 32 rows, and searches a row in parts of up to 20 stretches
+// of 32 pixels.
+table Format    | width: Side | height: Side {
+  one_stretch   | 32          | 20
+  two_bands     | 69          | 35
+  under_stretch | 5           | 67
+  two_parts     | 675         | 3
+}
+
+fn Format.scene(self, seed: u32, time: F32) -> Scene { jumble(seed, time, (@width, @height)) }
+fn Format.renderer(self) -> Renderer { Renderer(@width, @height) }
+
+type Film { format: Format, renderer: Renderer, seed: u32, time: F32 = 0 }
+
+fn Film.new(format: Format, seed: u32) -> Film {
+  Film { format, renderer: format.renderer(), seed }
+}
 
 fn Film.advance(edit self, step: Step) -> Scene {
   match step {
@@ -20,25 +39,29 @@ fn Film.advance(edit self, step: Step) -> Scene {
     :forget => @renderer.forget_history()
   }
 
-  jumble(@seed, @time)
+  @format.scene(@seed, @time)
 }
 
 // A color that says when and where it was shaded.
-fn stamp(frame_number: Int, x: Int, y: Int) -> u32 { u32(frame_number * 10_000 + y * 100 + x) }
+fn stamp(frame_number: Int, x: Int, y: Int) -> u32 { u32(frame_number * 100_000 + y * 1000 + x) }
 
-test "a color is from this frame, or from the last if the map says so" (seed: u32, steps: Steps) {
-  var film = Film { seed }
+test "a color is from this frame, or from the last if the map says so" (
+  seed: u32,
+  steps: Steps,
+  format: Format,
+) {
+  var film = Film(format, seed)
   for number, step in steps {
     scene = film.advance(step)
     frame = film.renderer.render(scene.lens.camera(), scene.objects, pixel => {
       stamp(number + 1, pixel.x, pixel.y)
     })
 
-    for y in 0..height {
-      for x in 0..width {
+    for y in 0..format.height {
+      for x in 0..format.width {
         expect (frame.source(x, y) == :scheduled) == ((x + y + number) % 2 == 0)
         if frame.source(x, y) == :reused {
-          expect frame.color(x, y) / 10_000 == number and number > 0 and step != :forget
+          expect frame.color(x, y) / 100_000 == number and number > 0 and step != :forget
         } else {
           expect frame.color(x, y) == stamp(number + 1, x, y)
         }
@@ -49,7 +72,7 @@ test "a color is from this frame, or from the last if the map says so" (seed: u3
 
 type ShadedNeedlessly { x: Int, y: Int }
 
-fn shade_unless_reused(pixel: Pixel, sources: [Source]) -> u32 {
+fn shade_unless_reused(pixel: Pixel, width: Side, sources: [Source]) -> u32 {
   if sources[pixel.y * width + pixel.x] == :reused {
     fail ShadedNeedlessly { x: pixel.x, y: pixel.y }
   }
@@ -57,48 +80,60 @@ fn shade_unless_reused(pixel: Pixel, sources: [Source]) -> u32 {
   0
 }
 
-test "the shading function isn't called for a reused pixel" (seed: u32, steps: Steps) {
-  var film = Film { seed }
+test "the shading function isn't called for a reused pixel" (
+  seed: u32,
+  steps: Steps,
+  format: Format,
+) {
+  var film = Film(format, seed)
   for step in steps {
     scene = film.advance(step)
     var rehearsal = copy film.renderer
     sources = rehearsal.render(scene.lens.camera(), scene.objects, speckle).sources
     frame = film.renderer.render(scene.lens.camera(), scene.objects, pixel => {
-      shade_unless_reused(pixel, sources)
+      shade_unless_reused(pixel, format.width, sources)
     })
 
     expect frame.sources == sources
   }
 }
 
-test "a still scene matches full shading by its second frame" (seed: u32, steps: Steps) {
-  var film = Film { seed }, scene = jumble(seed, 0)
+test "a still scene matches full shading by its second frame" (
+  seed: u32,
+  steps: Steps,
+  format: Format,
+) {
+  var film = Film(format, seed), scene = format.scene(seed, 0)
   for step in steps + [:walk] {
     scene = film.advance(step)
     _ = film.renderer.render(scene.lens.camera(), scene.objects, speckle)
   }
 
-  var fresh = Renderer(width, height)
+  var fresh = format.renderer()
   full = fresh.render(scene.lens.camera(), scene.objects, speckle)
-  expect full.shaded_count() == width * height
+  expect full.shaded_count() == format.width * format.height
   for _ in 0..2 {
     frame = film.renderer.render(scene.lens.camera(), scene.objects, speckle)
     expect frame.colors == full.colors
-    expect frame.shaded_count() == width * height / 2
+    expect frame.shaded_count() == frame.sources.count(source => source == :scheduled)
+    expect (2 * frame.shaded_count() - frame.colors.size).abs() <= 1
   }
 }
 
-test "a reused color was shaded on the same object, within a pixel of the same point" (seed: u32) {
-  (before, after) = (jumble(seed, 1), jumble(seed, 2))
-  var renderer = Renderer(width, height)
-  _ = renderer.render(jumble(seed, 0).lens.camera(), jumble(seed, 0).objects, _ => 0)
+test "a reused color was shaded on the same object, within a pixel of the same point" (
+  seed: u32,
+  format: Format,
+) {
+  (before, after) = (format.scene(seed, 1), format.scene(seed, 2))
+  var renderer = format.renderer()
+  _ = renderer.render(format.scene(seed, 0).lens.camera(), format.scene(seed, 0).objects, _ => 0)
   earlier = renderer.render(before.lens.camera(), before.objects, at => stamp(1, at.x, at.y))
   frame = renderer.render(after.lens.camera(), after.objects, _ => 0)
-  for y in 0..height {
-    for x in 0..width {
+  for y in 0..format.height {
+    for x in 0..format.width {
       if frame.source(x, y) != :reused { continue }
 
-      (from_x, from_y) = (Int(frame.color(x, y) % 100), Int(frame.color(x, y) / 100 % 100))
+      (from_x, from_y) = (Int(frame.color(x, y) % 1000), Int(frame.color(x, y) / 1000 % 100))
       expect earlier.object(from_x, from_y) == frame.object(x, y)
       if after.is_on_an_edge(frame.value, x, y) { continue }
 
@@ -108,25 +143,28 @@ test "a reused color was shaded on the same object, within a pixel of the same p
   }
 }
 
+// The default tolerance is 0.5%. The rest allows for an F32's rounding.
+const tolerance = 0.00501
+
 // Only what covered a pixel's center can be known, so a point counts as hidden if what hid it also
 // covered the nearest center.
-test "newly uncovered ground is always shaded" (seed: u32) {
-  (before, after) = (jumble(seed, 0), jumble(seed, 3))
-  var renderer = Renderer(width, height)
+test "newly uncovered ground is always shaded" (seed: u32, format: Format) {
+  (before, after) = (format.scene(seed, 0), format.scene(seed, 3))
+  var renderer = format.renderer()
   _ = renderer.render(before.lens.camera(), before.objects, speckle)
   frame = renderer.render(after.lens.camera(), after.objects, speckle)
-  for y in 0..height {
-    for x in 0..width {
+  for y in 0..format.height {
+    for x in 0..format.width {
       if frame.source(x, y) != :reused or after.is_on_an_edge(frame.value, x, y) { continue }
 
       way = before.way_before(after, x, y)
       (old_x, old_y) = try before.lens.place_of(way)
       (column, row) = (try old_x.round().to_int(), try old_y.round().to_int())
-      expect 0 <= column < width and 0 <= row < height
+      expect 0 <= column < format.width and 0 <= row < format.height
 
       cover = before.lens.cast(before.objects, old_x, old_y) else continue
       is_hidden = frame.object(x, y) is none
-        or (cover.position - before.lens.eye.to_f64()).length() < way.length() * 0.98
+        or (cover.position - before.lens.eye.to_f64()).length() < way.length() * (1 - tolerance)
       at_center = before.lens.cast_around(before.objects, column, row)
       was_seen =
         at_center.all(hit => hit?.object == cover.object and hit?.triangle == cover.triangle)
@@ -134,3 +172,58 @@ test "newly uncovered ground is always shaded" (seed: u32) {
     }
   }
 }
+
+// In the films above, a cover is seldom that close to what it hides, and on the same object.
+test "ground is shaded if its own object covered it by more than the tolerance" (
+  seed: u32,
+  format: Format,
+) {
+  var rng = random.new(seed), renderer = format.renderer()
+  lens = Lens {
+    eye: scatter(edit rng, 0.2),
+    target: vec3(0, 0, -10),
+    field_of_view: F32(format.height) / F32(max(format.width, format.height)),
+    width: format.width,
+    height: format.height,
+  }
+
+  // The cover is tilted, so that it's from 1.5% behind the wall to 1.5% in front of it.
+  corners = [vec3(-20, -20, -10), vec3(20, -20, -10), vec3(0, 40, -10)]
+  cover = corners.map(at => at + vec3(0, 0, (at.x + at.y) * 0.03))
+  gone = corners.map(at => at + vec3(0, 0, -5))
+  before = [Object { number: 0, mesh: Mesh(corners + cover, [[0, 1, 2], [3, 4, 5]]) }]
+  after = [Object { number: 0, mesh: Mesh(corners + gone, [[0, 1, 2], [3, 4, 5]]) }]
+  later = Lens { ..lens, eye: lens.eye + scatter(edit rng, 0.3) }
+  _ = renderer.render(lens.camera(), before, speckle)
+  frame = renderer.render(later.camera(), after, speckle)
+  expect frame.sources.has(:reused) and frame.sources.has(:other_depth)
+  for i, source in frame.sources {
+    if source is :scheduled | :off_screen { continue }
+
+    hit = try later.cast(after, F64(i % format.width), F64(i / format.width))
+    (x, y) = try lens.place_of(hit.position - lens.eye.to_f64())
+
+    // Motion is rounded by up to 1/32 of a pixel, which may add or drop a row or a column.
+    if source == :reused {
+      expect widest_gap(lens, before, hit.corners, x, y, 0.96) <= tolerance
+    } else if source != :too_old {
+      expect source == :other_depth and widest_gap(lens, before, hit.corners, x, y, 1.04) > 0.00499
+    }
+  }
+}
+
+// How far the plane is behind what's seen, as a share of its depth, at the worst of the centers
+// within reach of a place.
+fn widest_gap(lens: Lens, objects: [Object], plane: [Point], x: F64, y: F64, reach: F64) -> F64 {
+  var widest = 0.0
+  for row in next_center(y - reach)..next_center(y + reach) {
+    for column in next_center(x - reach)..next_center(x + reach) {
+      seen = lens.cast(objects, F64(column), F64(row)) else panic("the wall fills the frame")
+      widest = max(widest, 1 - seen.depth / lens.depth_of_plane(plane, column, row))
+    }
+  }
+
+  widest
+}
+
+fn next_center(position: F64) -> Int { position.ceil().to_int_clamped(0, 32_768) }

@@ -31,9 +31,27 @@ pub inline fn lanes_where(is_so: fn(Lane) -> Bool) -> Mask { masks.bitmask_x16(i
 
 pub inline fn has(mask: Mask, k: Lane) -> Bool { (mask >> k) & 1 != 0 }
 
+pub inline fn first_lanes(count: Size) -> Mask {
+  require count <= lanes
+  claim every k in 0..lanes { has(result, k) == (k < count) }
+
+  Mask((1 << count) - 1)
+}
+
+// Takes the lanes in the mask from `inside`, and the others from `outside`.
+pub inline fn blend(mask: Mask, inside: Words, outside: Words) -> Words {
+  claim every k in 0..lanes {
+    result[k] == if has(mask, k) { inside[k] } else { outside[k] }
+  }
+
+  words(k => if has(mask, k) { inside[k] } else { outside[k] })
+}
+
 // Removes the lowest lane from a mask, and returns it.
 pub inline fn next_lane(edit mask: Mask) -> Lane {
   require mask != 0
+  claim has(old mask, result) and mask < old mask
+  claim every k in 0..lanes { has(mask, k) == (has(old mask, k) and k != result) }
 
   k = mask.trailing_zeros()
   mask &= mask - 1
@@ -67,6 +85,10 @@ pub inline fn Points.at(self, k: Lane) -> Vec3<F64> { Vec3 { x: @x[k], y: @y[k],
 
 // Returns word j of lane k's record at [j][k].
 pub inline fn gather<n>(records: [[u32; n]], at: fn(Lane) -> Int) -> [Words; n] {
+  claim every k in 0..lanes {
+    0 <= at(k) < records.size and every j in 0..n { result[j][k] == records[at(k)][j] }
+  }
+
   var rows = [[u32(0); n]; lanes], columns = [[u32(0); lanes]; n]
   for k in 0..lanes {
     record = records[at(k)]
@@ -92,6 +114,10 @@ pub inline fn transposed<n>(columns: [Words; n]) -> [[u32; n]; lanes] {
 
 // Like `gather`, for lanes that all have the same record.
 pub inline fn spread<n>(record: [u32; n]) -> [Words; n] {
+  claim every k in 0..lanes {
+    every j in 0..n { result[j][k] == record[j] }
+  }
+
   var columns = [[u32(0); lanes]; n]
   for j in 0..n {
     for k in 0..lanes { columns[j][k] = record[j] }
@@ -113,11 +139,25 @@ pub inline fn stretch_at<T: Plain>(items: [T], start: Size) -> [T; stretch] {
 
 // Copies rows of `width` items, and fills each out to a stretch.
 pub fn padded<T: Plain>(items: [T], width: Size) -> List<T> {
-  require 1 <= width <= stretch
+  require 1 <= width <= stretch, items.size % width == 0
+  claim result.size == items.size / width * stretch
+  claim every at in 0..result.size {
+    if at % stretch < width {
+      identical(result.get(at), items.get(at / stretch * width + at % stretch))
+    }
+  }
 
   var all = List<T>()
-  all.reserve_exact(items.size.ceil_div(width) * stretch)
-  for items_in_row in items.chunks(width) {
+  all.reserve_exact(items.size / width * stretch)
+  for y in 0..items.size / width {
+    invariant all.size == y * stretch
+    invariant every at in 0..all.size {
+      if at % stretch < width {
+        identical(all.get(at), items.get(at / stretch * width + at % stretch))
+      }
+    }
+
+    items_in_row = items.chunk(y, width)
     all.extend(items_in_row)
     all.grow_by(stretch - width, items_in_row[0])
   }

@@ -1,13 +1,17 @@
 // Decides which pixels take their colors from history.
 
+part proofs/resolve
+
 import masks
 import ./camera { Coordinate, Side }
 import ./canvas { FaceId }
-import ./history { CornerFaces, Expectations, History, Source }
-import ./landing { Landing, past }
+import ./history {
+  CornerFaces, Expectations, History, Source, Window, corners_are_near, near_pixels_agree,
+}
+import ./landing { Landing, Spot, past }
 import ./lanes {
-  Lane, Mask, Words, all_lanes, gather, has, lanes, lanes_where, next_lane, padded, spread, stretch,
-  words,
+  Lane, Mask, Words, all_lanes, blend, first_lanes, gather, has, lanes, lanes_where, next_lane,
+  padded, spread, stretch, words,
 }
 import ./motion { Expectation, PackedTrack, Track, expectation_size, no_motion, steps }
 
@@ -17,7 +21,9 @@ pub type Turn = Int where 0 <= it <= 1
 // What the cheap pass found in one row.
 pub data Row { y: Coordinate, ids: [FaceId], tracks: [PackedTrack] } where ids.size <= 32_768
 
-spec fn Row.track(self, x: Coordinate) -> Track { Track.of(@tracks[@ids[x]]) }
+pub spec fn Row.track(self, x: Int) -> Track {
+  Track.of(@tracks.get(@ids.get(x) else 0) else [0; 16])
+}
 
 spec fn Row.is_still(self, x: Coordinate) -> Bool {
   @track(x).expects.was_there and @track(x).warp.motion(F32(x), F32(@y)) == no_motion
@@ -29,6 +35,39 @@ spec fn Row.lands_by(self, x: Coordinate, column: Int, row: Int) -> Bool {
   motion = @track(x).warp.motion(F32(x), F32(@y))
   ((column - x) * steps - motion.dx).abs() < steps
     and ((row - @y) * steps - motion.dy).abs() < steps
+}
+
+// Whatever the motion and depths are, a reused color was shaded in the frame before, on the same
+// object, and less than a pixel from where motion leads.
+spec fn Row.is_fresh(self, history: History, x: Coordinate, color: u32) -> Bool {
+  opaque
+  history.has_fresh(color, @track(x).expects.object) and any row in 0..history.height {
+    any column in 0..history.width {
+      @lands_by(x, column, row) and history.shaded(column, row, color)
+    }
+  }
+}
+
+// No old pixel around that place showed another object or another depth.
+spec fn Row.was_seen(self, history: History, x: Coordinate) -> Bool {
+  opaque
+  every row in 0..history.height {
+    every column in 0..history.width {
+      if @lands_by(x, column, row) { history.agrees(@track(x).expects, column, row) }
+    }
+  }
+}
+
+// A pixel that hasn't moved gets its own old color, if that agrees and is fresh.
+spec fn Row.stays_put(self, history: History, x: Coordinate, source: Source, color: u32) -> Bool {
+  opaque
+  if source != :scheduled and @is_still(x) and x < history.width and @y < history.height {
+    if history.agrees(@track(x).expects, x, @y) and history.fresh_color(x, @y) is some(own) {
+      source == :reused and color == own
+    } else {
+      source != :reused
+    }
+  }
 }
 
 // Decides each pixel's source, copies in the colors that are reused, and returns how many those
@@ -43,71 +82,83 @@ pub fn Row.reuse(
 ) -> Size {
   require sources.size == @ids.size, colors.size == @ids.size
 
+  claim every x in 0..sources.size {
+    history.decides(turn, @track(x), x, @y, sources[x], colors[x])
+  }
+
   // Just the pixels of one checkerboard are scheduled, so none of those is reused.
-  tested claim every x in 0..sources.size {
-    (sources[x] == :scheduled) == ((x + @y + turn) % 2 == 0)
-  }
+  claim every x in 0..sources.size { (sources[x] == :scheduled) == ((x + @y + turn) % 2 == 0) }
 
-  // Whatever the motion and depths are, a reused color was shaded in the frame before, on the same
-  // object.
-  tested claim every x in 0..sources.size {
-    if sources[x] == :reused { history.has_fresh(colors[x], @track(x).expects.object) }
-  }
-
-  // It was shaded less than a pixel from where motion leads.
-  tested claim every x in 0..sources.size {
-    if sources[x] == :reused {
-      any row in 0..history.height {
-        any column in 0..history.width {
-          @lands_by(x, column, row) and history.shaded(column, row, colors[x])
-        }
-      }
-    }
-  }
-
-  // Nothing is reused if any old pixel around that place showed another object or another depth.
-  tested claim every x in 0..sources.size {
-    if sources[x] == :reused {
-      every row in 0..history.height {
-        every column in 0..history.width {
-          if @lands_by(x, column, row) { history.agrees(@track(x).expects, column, row) }
-        }
-      }
-    }
-  }
-
-  // A pixel that hasn't moved gets its own old color, if that agrees and is fresh.
-  tested claim every x in 0..sources.size {
-    if sources[x] != :scheduled and @is_still(x) and x < history.width and @y < history.height {
-      color = history.colors[@y * history.stride + x]
-      if history.agrees(@track(x).expects, x, @y) and history.shaded(x, @y, color) {
-        sources[x] == :reused and colors[x] == color
-      } else {
-        sources[x] != :reused
-      }
-    }
-  }
-
-  tested claim result == sources.count(source => source == :reused)
+  claim every x in 0..sources.size { sources[x] != :reused or @is_fresh(history, x, colors[x]) }
+  claim every x in 0..sources.size { sources[x] != :reused or @was_seen(history, x) }
+  claim every x in 0..sources.size { @stays_put(history, x, sources[x], colors[x]) }
+  claim result == sources.count_of(:reused)
 
   first = (@y + turn + 1) % 2
   whole = @ids.size - @ids.size % stretch
-  var reused = 0
-  for x in 0..whole by part_size {
+  var reused = 0, x = 0
+  while x < whole {
+    invariant x % stretch == 0 and 0 <= x <= whole
+    invariant every at in 0..x {
+      history.decides(turn, @track(at), at, @y, sources[at], colors[at])
+    }
+
+    invariant reused == sources[..x].count_of(:reused)
+
     end = min(x + part_size, whole)
     part = Part { x: x + first, y: @y, asked: all_lanes, ids: @ids[x..end], tracks: @tracks }
+    spec done = sources[..x]
     reused += search.run(history, part, edit sources[x..end], edit colors[x..end])
+    prove sources[..end] == done + sources[x..end]
+    prove part.turn() == turn and part.x % 2 == first
+    prove every at in x..end {
+      history.decides(turn, @track(at), at, @y, sources[at], colors[at])
+    } by {
+      prove identical(part.track_at(at - x), @track(at))
+      prove has(all_lanes, (at - x) % stretch / 2)
+      prove sources[x..end][at - x] == sources[at] and colors[x..end][at - x] == colors[at]
+    }
+
+    x = end
   }
 
   if whole < @ids.size {
     rest = @ids.size - whole
-    asked = Mask((1 << ((rest + 1 - first) / 2)) - 1)
+    asked = first_lanes((rest + 1 - first) / 2)
     ids = padded(@ids[whole..], rest)
     var last_sources = [Source.scheduled; stretch], last_colors = [u32(0); stretch]
     last = Part { x: whole + first, y: @y, asked, ids, tracks: @tracks }
     reused += search.run(history, last, edit last_sources, edit last_colors)
+    spec done = sources[..whole]
     sources[whole..].copy_from(last_sources[..rest])
     colors[whole..].copy_from(last_colors[..rest])
+    prove last.turn() == turn and last.x % 2 == first
+    prove every at in whole..@ids.size {
+      history.decides(turn, @track(at), at, @y, sources[at], colors[at])
+    } by {
+      prove identical(last.track_at(at - whole), @track(at))
+      prove last_sources[at - whole] == sources[at] and last_colors[at - whole] == colors[at]
+    }
+
+    prove every j in rest..stretch { last_sources[j] != :reused } by {
+      unfold history.decides(turn, last.track_at(j), whole + j, @y, last_sources[j], last_colors[j])
+    }
+
+    prove last_sources[rest..].count_of(:reused) == 0
+    prove last_sources[..] == last_sources[..rest] + last_sources[rest..]
+    prove sources == done + last_sources[..rest]
+  }
+
+  prove every at in 0..sources.size {
+    history.decides(turn, @track(at), at, @y, sources[at], colors[at])
+  }
+
+  prove every at in 0..sources.size {
+    @stays_put(history, at, sources[at], colors[at])
+      and (sources[at] != :reused
+        or (@is_fresh(history, at, colors[at]) and @was_seen(history, at)))
+  } by {
+    decided_pixel_keeps_rules(self, history, turn, at, sources[at], colors[at])
   }
 
   reused
@@ -168,6 +219,22 @@ fn Search.run(
   edit sources: [Source],
   edit colors: [u32],
 ) -> Size {
+  claim result == sources.count_of(:reused)
+  claim every at in 0..part.ids.size {
+    if at % 2 != part.x % 2 or has(part.asked, at % stretch / 2) {
+      history.decides(
+        part.turn(),
+        part.track_at(at),
+        part.x - part.x % 2 + at,
+        part.y,
+        sources[at],
+        colors[at],
+      )
+    } else {
+      sources[at] != :reused
+    }
+  }
+
   count = part.ids.size / stretch
   edit findings = @findings[..count]
   edit landings = @landings[..count]
@@ -176,7 +243,29 @@ fn Search.run(
   follow_motion(history, part, edit findings, edit landings, edit expected)
   fetch_colors(history, part, landings, edit findings, edit corners, edit colors)
   compare_corners(history, part, landings, corners, edit expected, edit findings)
-  write_sources(findings, part.x % 2, edit sources)
+  prove every i in 0..count { findings[i].is_nested() } by {
+    unfold part.is_decided(history, i, findings[i])
+  }
+
+  reused = write_sources(findings, part.x % 2, edit sources)
+  prove every at in 0..part.ids.size {
+    if at % 2 != part.x % 2 or has(part.asked, at % stretch / 2) {
+      history.decides(
+        part.turn(),
+        part.track_at(at),
+        part.x - part.x % 2 + at,
+        part.y,
+        sources[at],
+        colors[at],
+      )
+    } else {
+      sources[at] != :reused
+    }
+  } by {
+    lane_is_pixel(part, history, findings[at / stretch], at, sources[at], colors[at])
+  }
+
+  reused
 }
 
 simd fn follow_motion(
@@ -188,36 +277,88 @@ simd fn follow_motion(
 ) {
   require landings.size == findings.size, expected.size == findings.size
   require part.ids.size == findings.size * stretch
+  claim every i in 0..findings.size { part.is_ready_to_fetch(history, i, findings[i], landings[i]) }
+  claim every i in 0..findings.size { findings[i].is_one_face or part.is_expected(i, expected[i]) }
 
   for i in 0..findings.size {
-    ids = part.ids[i * stretch..(i + 1) * stretch]
-    x: Coordinate = part.x + i * stretch
-    is_one_face = masks.bitmask_x32(j => ids[j] != ids[0]) == 0
-    var had_history = part.asked, on_screen: Mask = 0
-    if is_one_face {
-      track = part.tracks[ids[0]]
-      if not Track.of(track).expects.was_there { had_history = 0 }
-      landing = Landing(x, part.y, spread(track))
-      on_screen = history.lanes_on_screen(landing)
-      landings[i] = landing
-    } else {
-      tracks = gather(part.tracks, k => ids[2 * k + part.x % 2])
-      had_history &= lanes_where(k => Expectation.unpack(j => tracks[j][k]).was_there)
-      landing = Landing(x, part.y, tracks)
-      on_screen = history.lanes_on_screen(landing)
-      landings[i] = landing
-      for j in 0..expectation_size { expected[i][j] = words(k => tracks[j][k]) }
+    invariant every done in 0..i {
+      part.is_ready_to_fetch(history, done, findings[done], landings[done])
     }
 
-    on_screen &= had_history
-    findings[i] = Findings {
-      had_history,
-      on_screen,
-      same_object: on_screen,
-      same_depth: on_screen,
-      is_one_face,
+    invariant every done in 0..i {
+      findings[done].is_one_face or part.is_expected(done, expected[done])
     }
+
+    findings[i] = part.follow(history, i, edit landings[i], edit expected[i])
   }
+}
+
+inline fn Part.follow(
+  self,
+  history: History,
+  i: Size,
+  edit landed: Landing,
+  edit expected: Expectations,
+) -> Findings {
+  claim @is_ready_to_fetch(history, i, result, landed)
+  claim result.is_one_face or @is_expected(i, expected)
+
+  ids = @ids[i * stretch..(i + 1) * stretch]
+  x: Coordinate = @x + i * stretch
+  is_one_face = masks.bitmask_x32(j => ids[j] != ids[0]) == 0
+  var had_history = @asked, on_screen: Mask = 0
+  if is_one_face {
+    track = @tracks[ids[0]]
+    if not Track.of(track).expects.was_there { had_history = 0 }
+    landing = Landing(x, @y, spread(track))
+    on_screen = history.lanes_on_screen(landing)
+    landed = landing
+    prove every k in 0..lanes { ids[2 * k + @x % 2] == ids[0] }
+    prove every k in 0..lanes { identical(@track_at(@pixel(i, k)), Track.of(track)) }
+    prove every k in 0..lanes {
+      identical(@expects(i, k), Track.of(track).expects) and landing.spot(k) == @spot(i, k)
+    }
+  } else {
+    tracks = gather(@tracks, k => ids[2 * k + @x % 2])
+    had_history &= lanes_where(k => Expectation.unpack(j => tracks[j][k]).was_there)
+    landing = Landing(x, @y, tracks)
+    on_screen = history.lanes_on_screen(landing)
+    landed = landing
+    for j in 0..expectation_size {
+      invariant every row in 0..j {
+        every k in 0..lanes { expected[row][k] == tracks[row][k] }
+      }
+
+      expected[j] = words(k => tracks[j][k])
+    }
+
+    prove every k in 0..lanes {
+      identical(@track_at(@pixel(i, k)), Track.unpack(j => tracks[j][k]))
+    }
+
+    prove every k in 0..lanes {
+      identical(@expects(i, k), Expectation.unpack(j => tracks[j][k]))
+        and landing.spot(k) == @spot(i, k)
+    }
+
+    prove @is_expected(i, expected) by { unfold @is_expected(i, expected) }
+  }
+
+  prove every k in 0..lanes {
+    has(had_history, k) == (has(@asked, k) and @expects(i, k).was_there)
+  }
+
+  on_screen &= had_history
+  found = Findings {
+    had_history,
+    on_screen,
+    same_object: on_screen,
+    same_depth: on_screen,
+    is_one_face,
+  }
+
+  prove @is_followed(history, i, found, landed)
+  found
 }
 
 simd fn fetch_colors(
@@ -230,17 +371,57 @@ simd fn fetch_colors(
 ) {
   require landings.size == findings.size, corners.size == findings.size
   require part.ids.size == findings.size * stretch, colors.size == part.ids.size
+  proved require every i in 0..findings.size {
+    part.is_ready_to_fetch(history, i, findings[i], landings[i])
+  }
+
+  claim every i in 0..findings.size {
+    part.is_ready_to_compare(history, i, findings[i], landings[i], corners[i])
+  }
+
+  claim every i in 0..findings.size { findings[i].is_one_face == (old findings)[i].is_one_face }
+  claim every at in 0..colors.size {
+    part.is_offered(history, at / stretch, at % stretch / 2, colors[at])
+  }
 
   for i, edit found in findings {
+    invariant every later in i..findings.size { findings[later] == (old findings)[later] }
+    invariant every done in 0..i {
+      part.is_ready_to_compare(history, done, findings[done], landings[done], corners[done])
+    }
+
+    invariant every done in 0..i {
+      findings[done].is_one_face == (old findings)[done].is_one_face
+    }
+
+    invariant every at in 0..i * stretch {
+      part.is_offered(history, at / stretch, at % stretch / 2, colors[at])
+    }
+
+    spec was = found
     var pending = found.on_screen, taken = [u32(0); lanes]
+    proof begins_to_fetch(part, history, i, found, landings[i], corners[i], taken)
     while pending != 0 {
+      invariant found == Findings { ..was, fresh: found.fresh, doubtful: found.doubtful }
+      invariant every done in 0..i {
+        part.is_ready_to_compare(history, done, findings[done], landings[done], corners[done])
+      }
+
+      invariant every k in 0..lanes {
+        part.is_fetching(history, i, k, pending, found, corners[i], taken)
+      }
+
+      decreases pending
+
       window = history.window(landings[i], pending)
+      prove every k in 0..lanes { has(pending, k) or not has(window.serves, k) }
       history.prefetch_below(window)
       (fresh, offered) = history.fresh_colors(landings[i], window)
-      taken = words(k => if has(window.serves, k) { offered[k] } else { taken[k] })
+      taken = blend(window.serves, offered, taken)
       found.fresh |= fresh
-      if not (found.is_one_face
-          and history.shows_only(window, part.tracks[part.ids[i * stretch]])) {
+      if found.is_one_face and history.shows_only(window, part.tracks[part.ids[i * stretch]]) {
+        proof served_lanes_agree(part, history, i, was, landings[i], window)
+      } else {
         history.find_faces(landings[i], window, edit corners[i])
         found.doubtful |= window.serves
       }
@@ -248,10 +429,18 @@ simd fn fetch_colors(
       pending &= ~window.serves
     }
 
+    proof has_fetched(part, history, i, was, found, landings[i], corners[i], taken)
+
     // Each color goes to the scheduled pixel beside its own too, which will be shaded over.
     colors.prefetch((i + 4) * stretch)
     colors.prefetch((i + 4) * stretch + lanes)
-    for j in 0..stretch { colors[i * stretch + j] = taken[j / 2] }
+    for j in 0..stretch {
+      invariant every at in 0..i * stretch + j {
+        part.is_offered(history, at / stretch, at % stretch / 2, colors[at])
+      }
+
+      colors[i * stretch + j] = taken[j / 2]
+    }
   }
 }
 
@@ -268,47 +457,173 @@ simd fn compare_corners(
   require landings.size == findings.size,
     expected.size == findings.size,
     corners.size == findings.size
+  proved require every i in 0..findings.size {
+    part.is_ready_to_compare(history, i, findings[i], landings[i], corners[i])
+  }
+
+  proved require every i in 0..findings.size {
+    findings[i].is_one_face or part.is_expected(i, expected[i])
+  }
+
+  claim every i in 0..findings.size { part.is_decided(history, i, findings[i]) }
 
   for i, edit found in findings {
-    if found.doubtful == 0 { continue }
-
-    if found.is_one_face {
-      track = part.tracks[part.ids[i * stretch]]
-      for j in 0..expectation_size { expected[i][j] = [track[j]; lanes] }
+    invariant every later in i..findings.size {
+      findings[later] == (old findings)[later] and expected[later] == (old expected)[later]
     }
 
-    landing = landings[i]
-    between = found.doubtful & lanes_where(k => past(landing.across[k] | landing.down[k]) != 0)
-    for corner in 0..4 {
-      if corner > 0 and between == 0 { break }
+    invariant every done in 0..i { part.is_decided(history, done, findings[done]) }
 
-      (same_object, same_depth) = history.compare(landing, expected[i], corners[i], corner)
-      found.same_object &= same_object | ~found.doubtful
-      found.same_depth &= (same_object & same_depth) | ~found.doubtful
+    part.compare(history, i, landings[i], corners[i], edit expected, edit found)
+  }
+}
+
+inline fn Part.compare(
+  self,
+  history: History,
+  i: Size,
+  landing: Landing,
+  corners: CornerFaces,
+  edit expected: [Expectations],
+  edit found: Findings,
+) {
+  require i < expected.size
+  proved require @is_ready_to_compare(history, i, found, landing, corners)
+  proved require found.is_one_face or @is_expected(i, expected[i])
+  claim every other in i + 1..expected.size { expected[other] == (old expected)[other] }
+  claim @is_decided(history, i, found)
+
+  proof unfold @is_ready_to_compare(history, i, found, landing, corners)
+  if found.doubtful == 0 {
+    proof is_decided_by_masks(self, history, i, landing, found)
+    return
+  }
+
+  if found.is_one_face {
+    track = @tracks[@ids[i * stretch]]
+    for j in 0..expectation_size {
+      invariant every other in i + 1..expected.size { expected[other] == (old expected)[other] }
+      invariant every row in 0..j {
+        every k in 0..lanes { expected[i][row][k] == track[row] }
+      }
+
+      expected[i][j] = [track[j]; lanes]
+    }
+
+    prove every k in 0..lanes {
+      identical(Expectation.unpack(j => expected[i][j][k]), Track.of(track).expects)
     }
   }
+
+  prove every k in 0..lanes {
+    identical(Expectation.unpack(j => expected[i][j][k]), @expects(i, k))
+  } by {
+    unfold @is_expected(i, expected[i])
+  }
+
+  between = found.doubtful & lanes_where(k => past(landing.across[k] | landing.down[k]) != 0)
+  prove every k in 0..lanes {
+    if between == 0 and has(found.doubtful, k) { @spot(i, k).is_on_center() }
+  } by {
+    on_center(landing.across[k], landing.down[k])
+    prove not has(between, k)
+  }
+
+  for corner in 0..4 {
+    invariant found
+      == Findings { ..old found, same_object: found.same_object, same_depth: found.same_depth }
+    invariant every k in 0..lanes {
+      has(found.same_object, k)
+        == (has(found.on_screen, k) and @has_object_before(history, i, k, corner))
+    }
+
+    invariant every k in 0..lanes {
+      has(found.same_depth, k)
+        == (has(found.on_screen, k) and @agrees_before(history, i, k, corner))
+    }
+
+    if corner > 0 and between == 0 {
+      proof is_decided_by_masks(self, history, i, landing, found)
+      return
+    }
+
+    (same_object, same_depth) = history.compare(landing, expected[i], corners, corner)
+    prove every k in 0..lanes {
+      spot = @spot(i, k)
+      if has(found.on_screen, k) {
+        has(same_object | ~found.doubtful, k)
+            == history.has_object(@expects(i, k), spot.column(corner), spot.row(corner))
+          and has((same_object & same_depth) | ~found.doubtful, k)
+            == history.agrees(@expects(i, k), spot.column(corner), spot.row(corner))
+      }
+    } by {
+      cases has(found.doubtful, k)
+    }
+
+    found.same_object &= same_object | ~found.doubtful
+    found.same_depth &= (same_object & same_depth) | ~found.doubtful
+  }
+
+  proof is_decided_by_masks(self, history, i, landing, found)
 }
 
 // Returns how many pixels are reused. Those that were looked for begin with pixel `first`.
 simd fn write_sources(findings: [Findings], first: Turn, edit sources: [Source]) -> Size {
   require sources.size == findings.size * stretch
+  proved require every found in findings { found.is_nested() }
+  claim every at in 0..sources.size {
+    sources[at] == findings[at / stretch].source_at(first, at % stretch)
+  }
 
-  looked_for = u32(0x5555_5555) << first
+  claim result == sources.count_of(:reused)
+
   var reused = 0
   for i, found in findings {
-    usable = found.same_depth & found.fresh
-    reused += usable.count_ones()
-    usual: Source = if found.had_history == 0 { :no_history } else { :reused }
-    for j in 0..stretch {
-      sources[i * stretch + j] = if (looked_for >> j) & 1 != 0 { usual } else { :scheduled }
+    invariant every at in 0..i * stretch {
+      sources[at] == findings[at / stretch].source_at(first, at % stretch)
     }
 
-    var unusual = if found.had_history == 0 { 0 } else { ~usable }
-    while unusual != 0 {
-      k = next_lane(edit unusual)
-      sources[i * stretch + first + 2 * k] = found.source(k)
-    }
+    invariant reused == sources[..i * stretch].count_of(:reused)
+
+    spec done = sources[..i * stretch]
+    reused += found.write(first, edit sources[i * stretch..(i + 1) * stretch])
+    prove sources[..(i + 1) * stretch] == done + sources[i * stretch..(i + 1) * stretch]
   }
 
   reused
+}
+
+inline fn Findings.write(self, first: Turn, edit sources: [Source]) -> Size {
+  require sources.size == stretch
+  proved require @is_nested()
+  claim every j in 0..stretch { sources[j] == @source_at(first, j) }
+  claim result == sources.count_of(:reused)
+
+  looked_for = u32(0x5555_5555) << first
+  usable = @same_depth & @fresh
+  usual: Source = if @had_history == 0 { :no_history } else { :reused }
+  prove every j in 0..stretch { ((looked_for >> j) & 1 != 0) == (j % 2 == first) }
+  for j in 0..stretch {
+    invariant every done in 0..j {
+      sources[done] == if done % 2 == first { usual } else { :scheduled }
+    }
+
+    sources[j] = if (looked_for >> j) & 1 != 0 { usual } else { :scheduled }
+  }
+
+  var unusual = if @had_history == 0 { 0 } else { ~usable }
+  prove every k in 0..lanes { (@source(k) == :reused) == has(usable, k) }
+  prove every k in 0..lanes { has(unusual, k) or @source(k) == usual }
+  while unusual != 0 {
+    invariant every j in 0..stretch {
+      (j % 2 == first and has(unusual, j / 2)) or sources[j] == @source_at(first, j)
+    }
+
+    k = next_lane(edit unusual)
+    sources[first + 2 * k] = @source(k)
+  }
+
+  prove every j in 0..stretch { sources[j] == @source_at(first, j) }
+  proof counts_lanes(sources, first, usable, lanes)
+  usable.count_ones()
 }

@@ -86,6 +86,24 @@ pub inline fn Rays.background_pixel(self, x: Place, y: Place) -> Pixel {
   Pixel { x, y, ray: @through(F32(x), F32(y)), surface: none }
 }
 
+// What the shading function is told of a pixel that shows this face.
+pub spec fn Rays.surface_pixel(self, face: Face, facet: Facet, x: Place, y: Place) -> Pixel {
+  opaque
+  ray = @through(F32(x), F32(y))
+  depth = 1 / face.nearness.at(F32(x), F32(y))
+  weights = facet.weights_at(F32(x), F32(y))
+  surface = Surface {
+    object: face.object,
+    triangle: face.triangle,
+    weights: [weights.x, weights.y, weights.z],
+    position: @eye + ray * depth,
+    normal: facet.normal,
+    depth,
+  }
+
+  Pixel { x, y, ray, surface }
+}
+
 // A Coordinate that fits in a lane.
 pub type Place = i32 where 0 <= it < 32_768
 
@@ -95,6 +113,7 @@ pub data Places { x: [Place; lanes] = [0; lanes], y: [Place; lanes] = [0; lanes]
 // Every other pixel of a row, beginning at x.
 pub inline fn Places.of_stretch(x: Size, y: Coordinate) -> Places {
   require x + 2 * (lanes - 1) < 32_768
+  claim every k in 0..lanes { result.x[k] == x + 2 * k and result.y[k] == y }
 
   var places = Places {}
   for k in 0..lanes {
@@ -124,7 +143,38 @@ pub inline fn Pixels.set(
   faces: [Words; 8],
   facets: [Words; 16],
 ) {
+  claim every k in 0..lanes {
+    identical(
+      @at(k),
+      rays.surface_pixel(
+        Face.unpack(j => faces[j][k]),
+        Facet.unpack(j => facets[j][k]),
+        places.x[k],
+        places.y[k],
+      ),
+    )
+  } by {
+    unfold rays.surface_pixel(
+      Face.unpack(j => faces[j][k]),
+      Facet.unpack(j => facets[j][k]),
+      places.x[k],
+      places.y[k],
+    )
+  }
+
   for k in 0..lanes {
+    invariant every done in 0..k {
+      (x, y) = (F32(places.x[done]), F32(places.y[done]))
+      facet = Facet.unpack(j => facets[j][done])
+      @places.x[done] == places.x[done]
+        and @places.y[done] == places.y[done]
+        and identical(@rays.at(done), rays.through(x, y))
+        and identical(@weights.at(done), facet.weights_at(x, y))
+        and identical(@positions.at(done), rays.eye + rays.through(x, y) * @depths[done])
+        and identical(@normals.at(done), facet.normal)
+        and identical(@depths[done], 1 / Face.unpack(j => faces[j][done]).nearness.at(x, y))
+    }
+
     (x, y) = (F32(places.x[k]), F32(places.y[k]))
     face = Face.unpack(j => faces[j][k])
     facet = Facet.unpack(j => facets[j][k])

@@ -3,7 +3,7 @@
 import parallel
 import shading { Vec3, vec3 }
 import extra/space { Affine }
-import ./camera { Corners }
+import ./camera { Corners, ViewPoint }
 import ./lanes { Floats, Lane, Points, Words, floats, gather, higher, lanes, lower, points, words }
 
 // A vertex that's padded, so that it's read in one load.
@@ -29,12 +29,33 @@ pub inline fn Spots.set(edit self, k: Lane, point: Vec3) {
 // The corners of a triangle in each lane, as the camera sees them.
 pub data Seen { a: Points, b: Points, c: Points }
 
+pub spec fn seen_vertex(vertices: [PackedVertex], index: u32, to_view: Affine<F64>) -> ViewPoint {
+  opaque
+  [x, y, z, _] = (vertices.get(index) else [0; 4])
+  to_view.transform_point(vec3(F32.from_bits(x), F32.from_bits(y), F32.from_bits(z)).to_f64())
+}
+
+pub spec fn seen_triangle(
+  vertices: [PackedVertex],
+  triangle: [u32; 3],
+  to_view: Affine<F64>,
+) -> Corners {
+  Corners {
+    a: seen_vertex(vertices, triangle[0], to_view),
+    b: seen_vertex(vertices, triangle[1], to_view),
+    c: seen_vertex(vertices, triangle[2], to_view),
+  }
+}
+
 pub inline fn Seen.new(
   triangles: [[u32; 3]],
   vertices: [PackedVertex],
   to_view: Affine<F64>,
 ) -> Seen {
   require triangles.size == lanes
+  claim every k in 0..lanes {
+    identical(result.at(k), seen_triangle(vertices, triangles[k], to_view))
+  }
 
   Seen {
     a: seen_corner(triangles, 0, vertices, to_view),
@@ -49,6 +70,13 @@ inline fn seen_corner(
   vertices: [PackedVertex],
   to_view: Affine<F64>,
 ) -> Points {
+  require triangles.size == lanes, 0 <= corner < 3
+  claim every k in 0..lanes {
+    identical(result.at(k), seen_vertex(vertices, triangles[k][corner], to_view))
+  } by {
+    unfold seen_vertex(vertices, triangles[k][corner], to_view)
+  }
+
   words = gather(vertices, k => triangles[k][corner])
   spots = Spots {
     x: floats(k => F32.from_bits(words[0][k])),

@@ -45,16 +45,22 @@ pub data Model {
   clusters: List<OutlineRow>,
 }
 
-pub data Geometry {
-  view: View,
-  objects: [Object],
+pub type Geometry {
+  pub readonly view: View,
+  pub readonly objects: [Object],
   // One for each object.
-  models: List<Model>,
+  pub readonly models: List<Model>,
   // For each band, the indexes of the objects that might show in it, nearest first.
-  bands: List<List<u32>>,
+  pub readonly bands: List<List<u32>>,
 }
+  claim @models.size == @objects.size and every i, object in @objects {
+    identical(@models[i].projection.to_view, @view.of_object(object.placement))
+  }
 
 pub fn Geometry.new(view: View, objects: [Object]) -> Geometry {
+  claim identical(result.view, view) and identical(result.objects, objects)
+  claim result.bands.size == view.height.ceil_div(band_rows(view.width))
+
   models = parallel.map(objects, object => Model(view, object))
   rows = band_rows(view.width)
   var bands = List.filled(view.height.ceil_div(rows), List<u32>())
@@ -72,6 +78,8 @@ pub fn Geometry.new(view: View, objects: [Object]) -> Geometry {
 }
 
 fn Model.new(view: View, object: Object) -> Model {
+  claim identical(result.projection.to_view, view.of_object(object.placement))
+
   clusters = object.mesh.clusters()
   projection = Projection(view.of_object(object.placement), clusters.whole)
   outline = projection.outline(view, clusters.whole)

@@ -70,6 +70,8 @@ pub inline fn higher<T: Ordered + Plain>(a: T, b: T) -> T {
 pub data Points { x: Doubles, y: Doubles, z: Doubles }
 
 pub inline fn points(point: fn(Lane) -> Vec3<F64>) -> Points {
+  claim every k in 0..lanes { identical(result.at(k), point(k)) }
+
   var x = [0.0; lanes], y = [0.0; lanes], z = [0.0; lanes]
   for k in 0..lanes {
     here = point(k)
@@ -104,6 +106,10 @@ pub inline fn gather<n>(records: [[u32; n]], at: fn(Lane) -> Int) -> [Words; n] 
 
 // The opposite of `gather`: returns each lane's record.
 pub inline fn transposed<n>(columns: [Words; n]) -> [[u32; n]; lanes] {
+  claim every k in 0..lanes {
+    every j in 0..n { result[k][j] == columns[j][k] }
+  }
+
   var records = [[u32(0); n]; lanes]
   for k in 0..lanes {
     for j in 0..n { records[k][j] = columns[j][k] }

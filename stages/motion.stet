@@ -146,6 +146,8 @@ pub inline fn Track.pack(self, put: fn(Int, u32)) {
 }
 
 pub inline fn Track.packed(self) -> PackedTrack {
+  claim identical(Track.of(result), self)
+
   var packed = [u32(0); 16]
   @pack((j, word) => { packed[j] = word })
   packed

@@ -10,7 +10,7 @@ fn level_face(nearness: F32, triangle: Int) -> Face {
 fn Canvas.draw(edit self, tile: Size, covered: Mask, face: Face) {
   @make_room()
   here = floats(k => if has(covered, k) { face.nearness.most } else { uncovered })
-  if @paint(tile, here, face, @next_id()) != 0 { @faces.push(face.packed()) }
+  if @paint(tile, here, face, @next_id()) != 0 { @add_face(face.packed()) }
 }
 
 fn Canvas.triangles(self) -> List<u32> {

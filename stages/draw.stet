@@ -1,8 +1,10 @@
 // Draws the scene into one band's canvas, straight from the meshes.
 
+part proofs/draw
+
 import extra/space { Affine }
 import ./camera { Corners, View, ViewPoint }
-import ./canvas { Canvas, FaceId, band_rows }
+import ./canvas { Canvas, band_rows, id_count }
 import ./clip
 import ./cluster { PackedVertex, Seen }
 import ./face { Face, Nearness }
@@ -17,11 +19,18 @@ import ./scene { Triangle }
 import ./small { Boxes, Corner, Smalls }
 
 pub fn draw_band(geometry: Geometry, band: Size) -> Canvas {
+  spec rows = band_rows(geometry.view.width)
+  claim result.width == geometry.view.width
+    and result.rows == min(rows, geometry.view.height - band * rows)
+  claim result.has_room_for(0)
+
   view = geometry.view
   top = band * band_rows(view.width)
   var canvas = Canvas(view.width, top, min(band_rows(view.width), view.height - top))
   indexes = geometry.bands[band][..]
   for i, index in indexes {
+    invariant canvas.has_room_for(0)
+
     if indexes.get(i + 4) is some(ahead) {
       geometry.objects.prefetch(ahead)
       geometry.models.prefetch(ahead)
@@ -47,6 +56,9 @@ data Subject {
 }
 
 simd fn draw_object(geometry: Geometry, index: u32, edit canvas: Canvas) {
+  proved require canvas.has_room_for(0)
+  claim canvas.has_room_for(0)
+
   object = geometry.objects[index]
   model = geometry.models[index]
   if canvas.hides(model.outline) { return }
@@ -81,7 +93,11 @@ simd fn draw_object(geometry: Geometry, index: u32, edit canvas: Canvas) {
 
   // The nearer half goes first, since it's likely to hide the rest.
   for wants_nearer in [true, false] {
+    invariant canvas.has_room_for(0)
+
     for row, outlines in model.clusters {
+      invariant canvas.has_room_for(0)
+
       var in_band = lanes_where(k => {
         outline = outlines.at(k)
         (outline.top < bottom) & (outline.bottom > top) & (not outline.is_empty())
@@ -90,6 +106,8 @@ simd fn draw_object(geometry: Geometry, index: u32, edit canvas: Canvas) {
       nearer = lanes_where(k => outlines.most[k] > model.middle)
       in_band &= if wants_nearer { nearer } else { ~nearer }
       while in_band != 0 {
+        invariant canvas.has_room_for(0)
+
         k = next_lane(edit in_band)
         at = row * lanes + k
         if at * lanes >= triangles.size { break }
@@ -112,6 +130,8 @@ simd fn Subject.draw_cluster(
   edit canvas: Canvas,
 ) {
   require cluster.size == lanes
+  proved require canvas.has_room_for(0)
+  claim canvas.has_room_for(0)
 
   seen = Seen(cluster, @vertices, @to_view)
   Seen { a, b, c } = seen
@@ -135,6 +155,8 @@ simd fn Subject.draw_cluster(
   (on_a, on_b, on_c) = (OnScreen(a), OnScreen(b), OnScreen(c))
   boxes = Boxes(on_a.corner, on_b.corner, on_c.corner, canvas)
   plain = wanted & ~awkward & boxes.with_pixels()
+  awkward &= wanted
+  proof share_the_lanes(plain, boxes.small, awkward)
   if plain != 0 {
     var faces = [[u32(0); lanes]; 8]
     for k in 0..lanes {
@@ -150,25 +172,38 @@ simd fn Subject.draw_cluster(
 
     packed = transposed(faces)
     smalls = Smalls(on_a.corner, on_b.corner, on_c.corner, boxes, canvas)
-    var pending = plain & boxes.small, winners: Mask = 0, id = Int(canvas.next_id())
+    spec later = (plain & ~boxes.small).count_ones() + awkward.count_ones()
+    var pending = plain & boxes.small, winners: Mask = 0, waiting = 0
     while pending != 0 {
+      invariant waiting == winners.count_ones() and winners & pending == 0
+      invariant canvas.has_ids_below(canvas.faces.size + waiting)
+      invariant canvas.faces.size + waiting + pending.count_ones() + later <= id_count
+
+      spec (was_pending, had_won) = (pending, winners)
       k = next_lane(edit pending)
-      shows = Int(smalls.draw(k, Face.of(packed[k]), FaceId(id), edit canvas))
+      shows = Int(smalls.draw(k, Face.of(packed[k]), canvas.next_id(waiting), edit canvas))
+      proof moves_a_lane(was_pending, had_won, k, Mask(shows))
       winners |= Mask(shows) << k
-      id += shows
+      waiting += shows
     }
 
-    while winners != 0 { canvas.faces.push(packed[next_lane(edit winners)]) }
+    while winners != 0 {
+      invariant canvas.has_ids_below(canvas.faces.size + winners.count_ones())
+      invariant canvas.faces.size + winners.count_ones() + later <= id_count
+
+      canvas.add_face(packed[next_lane(edit winners)])
+    }
 
     pending = plain & ~boxes.small
     while pending != 0 {
+      invariant canvas.has_room_for(pending.count_ones() + awkward.count_ones())
+
       k = next_lane(edit pending)
       patch = Patch(on_a.point(k), on_b.point(k), on_c.point(k))
-      if patch.draw(Face.of(packed[k]), edit canvas) { canvas.faces.push(packed[k]) }
+      if patch.draw(Face.of(packed[k]), edit canvas) { canvas.add_face(packed[k]) }
     }
   }
 
-  awkward &= wanted
   if awkward != 0 { @draw_awkward(cluster, indexes, awkward, edit canvas) }
 }
 
@@ -201,9 +236,15 @@ simd fn Subject.draw_awkward(
   which: Mask,
   edit canvas: Canvas,
 ) {
+  require cluster.size == lanes
+  proved require canvas.has_room_for(which.count_ones())
+  claim canvas.has_room_for(0)
+
   seen = Seen(cluster, @vertices, @to_view)
   var pending = which
   while pending != 0 {
+    invariant canvas.has_room_for(pending.count_ones())
+
     k = next_lane(edit pending)
     Corners { a, b, c } = seen.at(k)
     across = (b - a).cross(c - a)
@@ -223,6 +264,9 @@ fn Subject.draw_polygon(
   triangle: u32,
   edit canvas: Canvas,
 ) {
+  proved require canvas.has_room_for(1)
+  claim canvas.has_room_for(0) and canvas.faces.size <= old canvas.faces.size + 1
+
   if polygon.size < 3 { return }
 
   var nearest = polygon[0].z, farthest = polygon[0].z
@@ -235,10 +279,12 @@ fn Subject.draw_polygon(
   hub = clip.snap(@view, polygon[0])
   var last = clip.snap(@view, polygon[1]), shows = false
   for corner in polygon[2..] {
+    invariant canvas.has_ids_below(canvas.faces.size + Int(shows))
+
     next = clip.snap(@view, corner)
     shows = Patch(hub, last, next).draw(face, edit canvas) or shows
     last = next
   }
 
-  if shows { canvas.faces.push(face.packed()) }
+  if shows { canvas.add_face(face.packed()) }
 }

@@ -51,6 +51,8 @@ pub inline fn blend(mask: Mask, inside: Words, outside: Words) -> Words {
 pub inline fn next_lane(edit mask: Mask) -> Lane {
   require mask != 0
   claim has(old mask, result) and mask < old mask
+  claim mask == old mask & ~(Mask(1) << result)
+    and mask.count_ones() == (old mask).count_ones() - 1 by bits
   claim every k in 0..lanes { has(mask, k) == (has(old mask, k) and k != result) }
 
   k = mask.trailing_zeros()

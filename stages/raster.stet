@@ -1,6 +1,6 @@
 // Fills a triangle of any size into a canvas, a span of each row at a time.
 
-import ./canvas { Canvas, lane_x, lane_y, tile_side, uncovered }
+import ./canvas { Canvas, id_count, lane_x, lane_y, tile_side, uncovered }
 import ./face { Face }
 import ./lanes { Doubles, Mask, doubles, floats, has, higher, ints, lanes, lanes_where, lower }
 
@@ -38,13 +38,24 @@ const lane_numbers: Doubles = [0, 1, 2, 3, 4, 5, 6, 7, 8, 9, 10, 11, 12, 13, 14,
 // Draws the part of a patch that's in the canvas, and returns whether any of it is the nearest. A
 // center that's exactly on an edge belongs to the patch below it or to its right.
 pub simd fn Patch.draw(self, face: Face, edit canvas: Canvas) -> Bool {
+  proved require canvas.faces.size < id_count
+  spec next = old canvas.faces.size
+  claim if (old canvas).has_ids_below(next + 1) { canvas.has_ids_below(next + 1) }
+  claim if (old canvas).has_ids_below(next) and not result { canvas.has_ids_below(next) }
+
   first = max(Int(@top.y).ceil_div(subpixels), canvas.top)
   end = min(Int(@bottom.y).ceil_div(subpixels), canvas.bottom())
   if first >= end { return false }
 
   id = canvas.next_id()
   var won: Mask = 0
-  for from in first - (first - canvas.top) % tile_side..end by lanes {
+  start = first - (first - canvas.top) % tile_side
+  for group in 0..(end - start).ceil_div(lanes) {
+    invariant if (old canvas).has_ids_below(id + 1) { canvas.has_ids_below(id + 1) }
+    invariant if (old canvas).has_ids_below(id) and won == 0 { canvas.has_ids_below(id) }
+
+    from = start + group * lanes
+
     // Each lane finds the span of one row.
     ys = doubles(k => F64(from) + lane_numbers[k])
     long_side = floats(k => F32(crossing(@top, @bottom, ys[k])))
@@ -56,6 +67,9 @@ pub simd fn Patch.draw(self, face: Face, edit canvas: Canvas) -> Bool {
     lefts = floats(k => if has(in_patch, k) { lower(long_side[k], short_side[k]) } else { 32_768 })
     rights = floats(k => if has(in_patch, k) { higher(long_side[k], short_side[k]) } else { 0 })
     for quarter in 0..min((end - from).ceil_div(tile_side), lanes / tile_side) {
+      invariant if (old canvas).has_ids_below(id + 1) { canvas.has_ids_below(id + 1) }
+      invariant if (old canvas).has_ids_below(id) and won == 0 { canvas.has_ids_below(id) }
+
       y = from + quarter * tile_side
       rows = ints(k => i32(quarter * tile_side + k / tile_side))
       left = floats(k => lefts[rows[k] & 15])
@@ -67,6 +81,9 @@ pub simd fn Patch.draw(self, face: Face, edit canvas: Canvas) -> Bool {
       tile_ys = floats(k => F32(y) + lane_y[k])
       var xs = floats(k => F32(first_tile * tile_side) + lane_x[k])
       for tile in first_tile..rightmost.to_int_clamped(0, 32_768).ceil_div(tile_side) {
+        invariant if (old canvas).has_ids_below(id + 1) { canvas.has_ids_below(id + 1) }
+        invariant if (old canvas).has_ids_below(id) and won == 0 { canvas.has_ids_below(id) }
+
         here = floats(k => {
           nearness = face.nearness.at(xs[k], tile_ys[k])
           if (left[k] <= xs[k]) & (xs[k] < right[k]) { nearness } else { uncovered }

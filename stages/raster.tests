@@ -30,7 +30,7 @@ fn drawn(patches: [(Patch, Face)]) -> (List<u32>, List<F32>) {
   for (top, rows) in [(0, 3), (3, 5)] {
     var canvas = Canvas(side, top, rows), ids = List.filled(rows * side, u16(0))
     for (shape, face) in patches {
-      if shape.draw(face, edit canvas) { canvas.faces.push(face.packed()) }
+      if shape.draw(face, edit canvas) { canvas.add_face(face.packed()) }
     }
 
     canvas.copy_ids(edit ids)

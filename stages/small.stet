@@ -100,14 +100,23 @@ inline fn whole(count: F32) -> i32 { i32(count.to_int_clamped(0, 1 << 24)) }
 
 // Draws the triangle in lane k, and returns whether any of it is the nearest.
 pub inline fn Smalls.draw(self, k: Lane, face: Face, id: FaceId, edit canvas: Canvas) -> Bool {
+  claim if (old canvas).has_ids_below(id + 1) { canvas.has_ids_below(id + 1) }
+  claim if (old canvas).has_ids_below(id) and not result { canvas.has_ids_below(id) }
+
   var won: Mask = 0, down = lane_y, row_start = Int(@first_tile[k])
   for _ in 0..@rows[k] {
+    invariant if (old canvas).has_ids_below(id + 1) { canvas.has_ids_below(id + 1) }
+    invariant if (old canvas).has_ids_below(id) and won == 0 { canvas.has_ids_below(id) }
+
     first = floats(j => @edges[0].per_y[k].mul_add(down[j], @edges[0].at_first[k]))
     second = floats(j => @edges[1].per_y[k].mul_add(down[j], @edges[1].at_first[k]))
     third = floats(j => @edges[2].per_y[k].mul_add(down[j], @edges[2].at_first[k]))
     ys = floats(j => @y[k] + down[j])
     var across = lane_x
     for tile in row_start..row_start + @columns[k] {
+      invariant if (old canvas).has_ids_below(id + 1) { canvas.has_ids_below(id + 1) }
+      invariant if (old canvas).has_ids_below(id) and won == 0 { canvas.has_ids_below(id) }
+
       here = floats(j => {
         inside = lower(
           @edges[0].per_x[k].mul_add(across[j], first[j]),

@@ -188,3 +188,17 @@ pub spec fn History.giver(self, spot: Spot) -> Int {
     spot.nearest()
   }
 }
+
+pub proof fn color_is_free(
+  history: History,
+  turn: Int,
+  track: Track,
+  x: Int,
+  y: Int,
+  source: Source,
+  was: u32,
+  color: u32,
+) {
+  require history.decides(turn, track, x, y, source, was), source != :reused or color == was
+  claim history.decides(turn, track, x, y, source, color)
+}

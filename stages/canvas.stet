@@ -66,6 +66,10 @@ pub spec fn Canvas.id_at(self, x: Int, y: Int) -> FaceId {
   tile.get(y % tile_side * tile_side + x % tile_side) else 0
 }
 
+pub spec fn Canvas.face_at(self, x: Int, y: Int) -> Face {
+  Face.of(@faces.get(@id_at(x, y)) else [0; 8])
+}
+
 pub spec fn Canvas.is_id(self, at: Int, id: FaceId) -> Bool {
   opaque
   id == @id_at(at % @width, at / @width)

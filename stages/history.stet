@@ -130,7 +130,7 @@ pub spec fn History.decides(
   opaque
   if (x + y + turn) % 2 == 0 { return source == :scheduled }
 
-  spot = Spot.of(track, x, y)
+  spot = Spot.of(track.warp, x, y)
   source == @source_for(track.expects, spot) and (source != :reused or @offer(spot) == color)
 }
 

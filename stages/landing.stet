@@ -2,7 +2,7 @@
 
 import ./camera { Coordinate }
 import ./lanes { Ints, Lane, Words, lanes }
-import ./motion { Track, steps }
+import ./motion { Track, Warp, steps }
 
 // A position in each lane, in steps. The old pixels around it are its *corners*, which are numbered
 // 0 and 1 in the upper row, and 2 and 3 in the lower. On a center, they coincide.
@@ -12,9 +12,9 @@ pub data Landing { across: Ints = [0; lanes], down: Ints = [0; lanes] }
 pub spec data Spot { across: Int, down: Int }
 
 // Where the motion of the pixel at (x, y) leads.
-pub spec fn Spot.of(track: Track, x: Int, y: Int) -> Spot {
+pub spec fn Spot.of(warp: Warp, x: Int, y: Int) -> Spot {
   opaque
-  motion = track.warp.motion(F32(x), F32(y))
+  motion = warp.motion(F32(x), F32(y))
   Spot { across: x * steps + motion.dx, down: y * steps + motion.dy }
 }
 
@@ -40,13 +40,13 @@ pub spec fn Landing.spot(self, k: Lane) -> Spot { Spot { across: @across[k], dow
 // Follows the motion of every other pixel of a stretch, beginning at (x, y).
 pub inline fn Landing.new(x: Coordinate, y: Coordinate, tracks: [Words; 16]) -> Landing {
   claim every k in 0..lanes {
-    result.spot(k) == Spot.of(Track.unpack(j => tracks[j][k]), x + 2 * k, y)
+    result.spot(k) == Spot.of(Track.unpack(j => tracks[j][k]).warp, x + 2 * k, y)
   }
 
   var landing = Landing {}
   for k in 0..lanes {
     invariant every done in 0..k {
-      landing.spot(done) == Spot.of(Track.unpack(j => tracks[j][done]), x + 2 * done, y)
+      landing.spot(done) == Spot.of(Track.unpack(j => tracks[j][done]).warp, x + 2 * done, y)
     }
 
     motion = Track.unpack(j => tracks[j][k]).warp.motion(F32(i32(x) + i32(2 * k)), F32(y))

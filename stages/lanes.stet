@@ -145,15 +145,18 @@ pub inline fn stretch_at<T: Plain>(items: [T], start: Size) -> [T; stretch] {
   found
 }
 
+pub spec fn is_padded<T: Exact>(wide: [T], items: [T], width: Int) -> Bool {
+  width > 0 and wide.size == items.size / width * stretch and every at in 0..wide.size {
+    if at % stretch < width {
+      identical(wide.get(at), items.get(at / stretch * width + at % stretch))
+    }
+  }
+}
+
 // Copies rows of `width` items, and fills each out to a stretch.
 pub fn padded<T: Plain>(items: [T], width: Size) -> List<T> {
   require 1 <= width <= stretch, items.size % width == 0
-  claim result.size == items.size / width * stretch
-  claim every at in 0..result.size {
-    if at % stretch < width {
-      identical(result.get(at), items.get(at / stretch * width + at % stretch))
-    }
-  }
+  claim is_padded(result, items, width)
 
   var all = List<T>()
   all.reserve_exact(items.size / width * stretch)

@@ -25,7 +25,7 @@ pub fn Motion.is_known(self) -> Bool { -lost < @dx < lost and -lost < @dy < lost
 pub data Warp { x: Plane, y: Plane, w: Plane }
 
 // This gives no motion at all, so that no rounding error can disturb a still scene.
-const still_warp = Warp {
+pub const still_warp = Warp {
   x: Plane { per_x: 1, per_y: 0, at_origin: 0 },
   y: Plane { per_x: 0, per_y: 1, at_origin: 0 },
   w: Plane.flat(1),

@@ -1,18 +1,24 @@
 // Draws one frame after another, and keeps what the next one needs.
 
+part proofs/renderer
+
 import parallel
 import ./camera { Camera, Side, View }
-import ./canvas { band_rows }
-import ./describe { Details }
+import ./canvas { FaceId, band_rows, is_in_row }
+import ./describe { Details, facet_of, is_described, track_of }
 import ./draw
-import ./face { PackedFace }
+import ./face { Face, PackedFace }
 import ./frame { Frame }
 import ./geometry { Geometry, Pose }
-import ./history { History, Tolerance }
-import ./lanes { padded, stretch }
-import ./paint { Painter }
+import ./history { History, Source, Tolerance, corners_are_near, near_is_a_corner }
+import ./landing { Spot }
+import ./lanes { is_padded, padded, stretch }
+import ./motion { Expectation, Track, Warp, steps }
+import ./paint { Painter, are_counted, counts_one_more, is_rows_later, reused_in_chunk, total }
 import ./pixel { Pixel, Rays }
 import ./resolve { Turn }
+import ./rules { is_drawn, is_its_color, shows_depth, shows_object, source_for, was_shaded }
+import ./shade as shading { is_shaded, pixel_at }
 import ./scene { Object, SceneError }
 import ./visibility { Visibility }
 
@@ -25,10 +31,24 @@ pub type Renderer {
   pose: Pose? = none,
   turn: Turn = 0,
 }
+  claim @latest.has_size(@latest.width(), @latest.height())
+    and @spare.has_size(@latest.width(), @latest.height())
+  claim @latest.visibility.first_faces.size >= @latest.height()
+  // The pixels that the last frame reused are all among those that the next will shade.
+  claim reuses_only(@latest.value, @turn)
+
+spec fn reuses_only(frame: Frame, turn: Turn) -> Bool {
+  every y in 0..frame.height() {
+    every x in 0..frame.width() { frame.source_at(x, y) != :reused or (x + y + turn) % 2 == 0 }
+  }
+}
 
 // History is rejected if its depth is off by more than `depth_tolerance`, as a fraction of the
 // depth.
 pub fn Renderer.new(width: Side, height: Side, depth_tolerance: Tolerance = 0.005) -> Renderer {
+  claim result.pose is none and result.latest.has_size(width, height)
+  claim identical(result.depth_tolerance, depth_tolerance)
+
   Renderer {
     depth_tolerance,
     latest: Frozen.of(Frame.blank(width, height)),
@@ -37,7 +57,11 @@ pub fn Renderer.new(width: Side, height: Side, depth_tolerance: Tolerance = 0.00
 }
 
 // Has the next frame shaded in full. Call it at a cut, or when the lighting changes all at once.
-pub fn Renderer.forget_history(edit self) { @pose = none }
+pub fn Renderer.forget_history(edit self) {
+  claim identical(self, Renderer { ..old self, pose: none })
+
+  @pose = none
+}
 
 // Draws the next frame. `shade` returns a pixel's color, as any 32 bits that you like, and is
 // called on all cores, in no fixed order. The frame never changes, so keep it as long as you like.
@@ -48,14 +72,99 @@ pub fn Renderer.render<E>(
   objects: [Object],
   shade: pure fn(Pixel) -> u32 fails E,
 ) -> Frozen<Frame> fails SceneError | E {
+  spec was = old self
+  spec last = was.latest.value
+  spec seen = View(camera, last.width(), last.height())
+
+  // A frame that fails leaves the history as it was, and one that succeeds is the next history.
+  claim if fails { identical(self, Renderer { ..was, spare: @spare }) }
+  claim if succeeds {
+    identical(@latest, result)
+      and identical(@pose, Pose(seen, objects))
+      and @turn == 1 - was.turn
+      and identical(@depth_tolerance, was.depth_tolerance)
+  }
+
+  claim if succeeds { result.has_size(last.width(), last.height()) }
+
+  // Just the pixels of one checkerboard are scheduled. The turn changes, so it alternates.
+  claim if succeeds {
+    every y in 0..last.height() {
+      every x in 0..last.width() {
+        (result.source_at(x, y) == :scheduled) == ((x + y + was.turn) % 2 == 0)
+      }
+    }
+  }
+
+  // A pixel that isn't marked as reused holds what `shade` returns for it.
+  claim if succeeds {
+    every y in 0..last.height() {
+      every x in 0..last.width() {
+        result.source_at(x, y) == :reused
+          or is_its_color(seen, objects, result.face_at(x, y), x, y, result.color_at(x, y), shade)
+      }
+    }
+  }
+
+  // A reused color was shaded in the last frame, less than a pixel from where motion leads. Every
+  // old pixel that close showed the same object, at a depth that agrees.
+  claim if succeeds {
+    every y in 0..last.height() {
+      every x in 0..last.width() {
+        face = result.face_at(x, y)
+        spot = Spot.of(result.warp_at(x, y), x, y)
+        if result.source_at(x, y) == :reused {
+          was.pose is not none
+            and was_shaded(last, spot, result.color_at(x, y))
+            and shows_object(last, spot, face.object)
+            and shows_depth(
+              last,
+              spot,
+              track_of(seen, objects, was.pose, face).expects,
+              was.depth_tolerance,
+            )
+        }
+      }
+    }
+  }
+
+  // A pixel that isn't scheduled is reused if its history is usable, and otherwise the map says why
+  // it isn't.
+  claim if succeeds {
+    every y in 0..last.height() {
+      every x in 0..last.width() {
+        track = track_of(seen, objects, was.pose, result.face_at(x, y))
+        identical(result.warp_at(x, y), track.warp)
+          and (result.source_at(x, y) == :scheduled
+            or result.source_at(x, y)
+              == source_for(last, Spot.of(track.warp, x, y), track.expects, was.depth_tolerance))
+      }
+    }
+  }
+
+  // What a pixel shows doesn't depend on earlier frames.
+  claim if succeeds {
+    every y in 0..last.height() {
+      every x in 0..last.width() { is_drawn(seen, objects, x, y, result.face_at(x, y)) }
+    }
+  }
+
+  claim if succeeds {
+    result.shaded_count() == result.sources.size - result.sources.count_of(:reused)
+  }
+
   scene.check_objects(objects)
   view = View(camera, @latest.width(), @latest.height())
   geometry = Geometry(view, objects)
-  @spare.edit_value(next => {
-    with_history(@latest.value, @depth_tolerance, history => {
-      draw_frame(edit next, geometry, @pose, history, @turn, shade)
-    })
-  })
+  padding = Padding(@latest.value)
+  history = padding.history(@latest.value, @depth_tolerance)
+  job = Job { geometry, before: @pose, history, turn: @turn, rays: Rays(view) }
+  @spare.edit_value(next => job.draw(edit next, shade))
+  prove every y in 0..view.height {
+    every x in 0..view.width { was.is_next(view, objects, @spare.value, x, y, shade) }
+  } by {
+    follows_the_rule(was, job, @spare.value, x, y, shade)
+  }
 
   swap(edit @latest, edit @spare)
   @pose = Pose(view, objects)
@@ -63,58 +172,230 @@ pub fn Renderer.render<E>(
   @latest
 }
 
-fn with_history<E>(previous: Frame, tolerance: Tolerance, use: fn(History) fails E) fails E {
-  Visibility { width, height, ids, faces, first_faces, .. } = previous.visibility
+// The rows of a frame that's narrower than a stretch, filled out to one. For any other, it's empty.
+data Padding { ids: List<FaceId> = [], sources: List<Source> = [], colors: List<u32> = [] }
+
+fn Padding.new(frame: Frame) -> Padding {
+  proved require frame.has_size(frame.width(), frame.height())
+  claim result.is_of(frame)
+
+  width = frame.width()
+  if width >= stretch { return Padding {} }
+
+  Padding {
+    ids: padded(frame.visibility.ids, width),
+    sources: padded(frame.sources, width),
+    colors: padded(frame.colors, width),
+  }
+}
+
+fn Padding.history(self, frame: Frame, tolerance: Tolerance) -> History {
+  from self, frame
+  proved require frame.has_size(frame.width(), frame.height()), @is_of(frame)
+  claim identical(result.tolerance, tolerance) and mirrors(result, frame)
+
+  Visibility { width, height, ids, faces, first_faces, .. } = frame.visibility
   is_narrow = width < stretch
-  wide_ids = if is_narrow { padded(ids, width) } else { List() }
-  wide_sources = if is_narrow { padded(previous.sources, width) } else { List() }
-  wide_colors = if is_narrow { padded(previous.colors, width) } else { List() }
-  use(History {
+  history = History {
     width,
     height,
     stride: max(width, stretch),
-    ids: if is_narrow { wide_ids[..] } else { ids[..] },
-    sources: if is_narrow { wide_sources[..] } else { previous.sources[..] },
-    colors: if is_narrow { wide_colors[..] } else { previous.colors[..] },
+    ids: if is_narrow { @ids[..] } else { ids[..] },
+    sources: if is_narrow { @sources[..] } else { frame.sources[..] },
+    colors: if is_narrow { @colors[..] } else { frame.colors[..] },
     faces,
     first_faces,
     tolerance,
-  })
+  }
+
+  prove every y in 0..height {
+    every x in 0..width { mirrors_at(history, frame, x, y) }
+  } by {
+    prove y * width + x < width * height
+    prove history.ids.get(y * history.stride + x) == ids.get(y * width + x)
+    prove history.sources.get(y * history.stride + x) == frame.sources.get(y * width + x)
+    prove history.colors.get(y * history.stride + x) == frame.colors.get(y * width + x)
+    unfold mirrors_at(history, frame, x, y)
+  }
+
+  history
 }
 
-// A band is painted as soon as it has been rasterized, while its faces are still in the cache.
-fn draw_frame<E>(
-  edit next: Frame,
-  geometry: Geometry,
-  before: Pose?,
-  history: History,
-  turn: Turn,
-  shade: pure fn(Pixel) -> u32 fails E,
-) fails E {
-  rays = Rays(geometry.view)
-  width = geometry.view.width
-  band_size = band_rows(width) * width
-  var reused = List.filled(geometry.bands.size, 0)
-  var band_faces = List.filled(reused.size, List<PackedFace>())
+// What's the same for all of a frame's bands.
+data Job { geometry: read Geometry, before: read Pose?, history: History, turn: Turn, rays: Rays }
+
+fn Job.draw<E>(self, edit next: Frame, shade: pure fn(Pixel) -> u32 fails E) fails E {
+  spec view = @geometry.view
+  proved require @is_whole(), next.has_size(view.width, view.height)
+  claim next.has_size(view.width, view.height)
+  claim if succeeds { next.visibility.first_faces.size >= view.height }
+  claim if succeeds {
+    next.shaded == next.sources.size - next.sources.count_of(:reused)
+  }
+
+  claim if succeeds {
+    every y in 0..view.height {
+      every x in 0..view.width {
+        @is_right(
+          x,
+          y,
+          next.face_at(x, y),
+          next.warp_at(x, y),
+          next.source_at(x, y),
+          next.color_at(x, y),
+          shade,
+        )
+      }
+    }
+  }
+
+  rows = band_rows(@geometry.view.width)
+  size = rows * @geometry.view.width
+  var reused: List<Size?> = List.filled(@geometry.bands.size, none)
+  var faces = List.filled(reused.size, List<PackedFace>())
+  proof bands_cover(view.width, view.height, rows, reused.size)
   next.visibility.warps.grow_to(reused.size, [])
   edit warps = next.visibility.warps[..]
   edit ids = next.visibility.ids[..]
   edit sources = next.sources[..]
   edit colors = next.colors[..]
   parallel.each_index(reused.size, band => {
-    edit band_ids = ids.chunk_up_to(band, band_size)
-    edit band_sources = sources.chunk_up_to(band, band_size)
-    edit band_colors = colors.chunk_up_to(band, band_size)
-    top = band * band_rows(width)
-    faces = draw.draw_band(geometry, band).finish(edit band_ids)
-    details = Details(geometry, before, faces)
-    history.prefetch_faces(top, top + band_rows(width))
-    painter = Painter { rays, history, turn, width, faces, details }
-    reused[band] = painter.paint(top, band_ids, edit band_sources, edit band_colors, shade)
-    details.copy_warps(edit warps[band])
-    band_faces[band] = faces
+    invariant every later in band..reused.size { reused[later] is none }
+    invariant are_counted(reused, sources, size)
+    invariant every at in 0..ids.size {
+      reused[at / size] is none
+        or @is_right_at(
+          at,
+          ids[at],
+          faces[at / size],
+          warps[at / size],
+          sources[at],
+          colors[at],
+          shade,
+        )
+    }
+
+    spec (counts, was) = (reused, sources)
+    proof band_is_rows(view.width, view.height, rows, band)
+    edit band_ids = ids.chunk_up_to(band, size)
+    edit band_sources = sources.chunk_up_to(band, size)
+    edit band_colors = colors.chunk_up_to(band, size)
+    reused[band] = @draw_band(
+      band,
+      edit band_ids,
+      edit faces[band],
+      edit warps[band],
+      edit band_sources,
+      edit band_colors,
+      shade,
+    ) catch failure {
+      proof counts_one_more(counts, was, sources, band, size)
+      fail failure
+    }
+
+    proof counts_one_more(counts, was, sources, band, size)
+    prove reused[band] == reused_in_chunk(sources, band, size) by {
+      unfold reused_in_chunk(sources, band, size)
+    }
+
+    prove every at in band * size..band * size + band_ids.size {
+      @is_right_at(at, ids[at], faces[band], warps[band], sources[at], colors[at], shade)
+    } by {
+      prove ids[at] == band_ids[at - band * size]
+        and sources[at] == band_sources[at - band * size]
+        and colors[at] == band_colors[at - band * size]
+    }
   })
 
-  next.shaded = next.colors.size - reused.sum()
-  next.visibility.set_faces(band_faces)
+  next.shaded = next.colors.size - total(reused, next.sources, size)
+  next.visibility.set_faces(faces)
+  prove every y in 0..view.height {
+    every x in 0..view.width {
+      @is_right(
+        x,
+        y,
+        next.face_at(x, y),
+        next.warp_at(x, y),
+        next.source_at(x, y),
+        next.color_at(x, y),
+        shade,
+      )
+    }
+  } by {
+    (at, band) = (y * view.width + x, y / rows)
+    is_in_band(view.width, view.height, rows, x, y)
+    prove reused[band] is not none
+    prove @is_right_at(
+      at,
+      next.visibility.ids[at],
+      faces[band],
+      next.visibility.warps[band],
+      next.sources[at],
+      next.colors[at],
+      shade,
+    )
+    unfold @is_right_at(
+      at,
+      next.visibility.ids[at],
+      faces[band],
+      next.visibility.warps[band],
+      next.sources[at],
+      next.colors[at],
+      shade,
+    )
+    prove identical(next.face_at(x, y), Face.of(faces[band][next.visibility.ids[at]]))
+    prove identical(next.warp_at(x, y), next.visibility.warps[band][next.visibility.ids[at]])
+  }
+}
+
+// A band is painted as soon as it has been rasterized, while its faces are still in the cache.
+// Returns how many of its pixels were reused.
+fn Job.draw_band<E>(
+  self,
+  band: Size,
+  edit ids: [FaceId],
+  edit faces: List<PackedFace>,
+  edit warps: List<Warp>,
+  edit sources: [Source],
+  edit colors: [u32],
+  shade: pure fn(Pixel) -> u32 fails E,
+) -> Size fails E {
+  require sources.size == ids.size, colors.size == ids.size
+  spec size = band_rows(@geometry.view.width) * @geometry.view.width
+  proved require @is_whole()
+  claim if succeeds { result == sources.count_of(:reused) }
+  claim if succeeds {
+    every at in 0..ids.size {
+      @is_right_at(band * size + at, ids[at], faces, warps, sources[at], colors[at], shade)
+    }
+  }
+
+  width = @geometry.view.width
+  top = band * band_rows(width)
+  canvas = draw.draw_band(@geometry, band)
+  spec drawn = canvas
+  faces = canvas.finish(edit ids)
+  details = Details(@geometry, @before, faces)
+  @history.prefetch_faces(top, top + band_rows(width))
+  painter = Painter { rays: @rays, history: @history, turn: @turn, width, faces, details }
+  reused = painter.paint(top, ids, edit sources, edit colors, shade)
+  details.copy_warps(edit warps)
+  prove every at in 0..ids.size {
+    @is_right_at(band * size + at, ids[at], faces, warps, sources[at], colors[at], shade)
+  } by {
+    (x, y, id) = (at % width, top + at / width, ids[at])
+    is_rows_later(band * size + at, width, top)
+    prove at / width < drawn.rows
+    is_in_row(y, band_rows(width), band)
+    prove id == drawn.id_at(x, y % band_rows(width)) by { unfold drawn.is_id(at, id) }
+    prove is_drawn(@geometry.view, @geometry.objects, x, y, Face.of(faces[id])) by {
+      unfold is_drawn(@geometry.view, @geometry.objects, x, y, Face.of(faces[id]))
+    }
+
+    prove details.describes(@geometry, @before, faces, id)
+    painted_is_right(self, painter, top, at, id, warps[id], sources[at], colors[at], shade)
+    unfold @is_right_at(band * size + at, ids[at], faces, warps, sources[at], colors[at], shade)
+  }
+
+  reused
 }

@@ -14,9 +14,9 @@ proof fn decided_pixel_keeps_rules(
   claim source != :reused or (row.is_fresh(history, x, color) and row.was_seen(history, x))
   claim row.stays_put(history, x, source, color)
 
-  (expects, spot) = (row.track(x).expects, Spot.of(row.track(x), x, row.y))
+  (expects, spot) = (row.track(x).expects, Spot.of(row.track(x).warp, x, row.y))
   unfold history.decides(turn, row.track(x), x, row.y, source, color)
-  unfold Spot.of(row.track(x), x, row.y)
+  unfold Spot.of(row.track(x).warp, x, row.y)
   if source == :reused {
     corners_are_near(history, spot)
     (column, line) = (spot.column(history.giver(spot)), spot.row(history.giver(spot)))
@@ -89,7 +89,7 @@ proof fn lane_is_pixel(
     prove part.pixel(i, k) == at
     prove source == part.source(history, i, k) by { unfold part.is_decided(history, i, found) }
     prove identical(part.expects(i, k), part.track_at(at).expects)
-    prove part.spot(i, k) == Spot.of(part.track_at(at), part.x - part.x % 2 + at, part.y)
+    prove part.spot(i, k) == Spot.of(part.track_at(at).warp, part.x - part.x % 2 + at, part.y)
     unfold part.is_offered(history, i, k, color)
   }
 }
@@ -108,7 +108,7 @@ spec fn Part.expects(self, i: Int, k: Int) -> Expectation {
 
 spec fn Part.spot(self, i: Int, k: Int) -> Spot {
   opaque
-  Spot.of(@track_at(@pixel(i, k)), @x + i * stretch + 2 * k, @y)
+  Spot.of(@track_at(@pixel(i, k)).warp, @x + i * stretch + 2 * k, @y)
 }
 
 // What's known of stretch i once its motion has been followed. The later passes leave this alone.

@@ -96,14 +96,14 @@ pub fn Canvas.new(width: Side, top: Coordinate, rows: BandRows) -> Canvas {
 pub inline fn Canvas.bottom(self) -> Int { @top + @rows }
 
 // The id of the next face, if `waiting` faces have been painted and are yet to be added.
-pub inline fn Canvas.next_id(self, waiting: Size = 0) -> FaceId {
+internal inline fn Canvas.next_id(self, waiting: Size = 0) -> FaceId {
   // A band never runs out of ids.
   proved require @faces.size + waiting < id_count
 
   FaceId(@faces.size + waiting)
 }
 
-pub inline fn Canvas.add_face(edit self, face: PackedFace) {
+internal inline fn Canvas.add_face(edit self, face: PackedFace) {
   proved require @faces.size < id_count
 
   @faces.push(face)
@@ -186,7 +186,7 @@ pub inline fn Canvas.hides(self, outline: Outline) -> Bool {
 }
 
 // Makes sure that there are ids for a cluster's faces.
-pub inline fn Canvas.make_room(edit self) {
+internal inline fn Canvas.make_room(edit self) {
   proved require @has_room_for(0)
   claim @has_room_for(lanes)
 
@@ -233,7 +233,7 @@ fn Canvas.drop_hidden_faces(edit self) {
 }
 
 // Writes each pixel's id, row by row, and returns the faces.
-pub fn Canvas.finish(take self, edit ids: [FaceId]) -> List<PackedFace> {
+internal fn Canvas.finish(take self, edit ids: [FaceId]) -> List<PackedFace> {
   require ids.size == @width * @rows
   proved require @has_room_for(0)
   claim identical(result, @faces)

@@ -4,12 +4,13 @@
 part proofs/describe
 
 import extra/space { Affine }
-import ./camera { Corners, View, ViewPoint }
+import ./camera { Coordinate, Corners, View, ViewPoint }
 import ./cluster { PackedVertex, Seen, seen_triangle }
 import ./face { Face, PackedFace, backdrop }
 import ./geometry { Geometry, Pose }
+import ./landing { Spot }
 import ./lanes { all_lanes, first_lanes, has, lanes, lanes_where, next_lane, transposed }
-import ./motion { PackedTrack, Track, Warp }
+import ./motion { PackedTrack, Track, Warp, steps, still_warp }
 import ./pixel { Facet, PackedFacet }
 import ./scene { Object, Triangle }
 

@@ -6,7 +6,7 @@ import ./camera { View }
 import ./canvas { band_rows }
 import ./cluster { PackedVertex }
 import ./outline { Outline, OutlineRow, Projection }
-import ./scene { Object, ObjectNumber }
+import ./scene { Object, ObjectNumber, have_own_numbers }
 
 // What was drawn in one frame. The next frame's motion is measured from each vertex's place in it,
 // so that follows a mesh that bends as well as one that's carried about.
@@ -14,7 +14,23 @@ pub type Pose { pub readonly view: View, objects: Map<ObjectNumber, Posed> }
 
 data Posed { vertices: Frozen<List<PackedVertex>>, placement: Affine<F32> }
 
+// Whether it has just these objects, each as it is here.
+pub spec fn Pose.is_of(self, view: View, objects: [Object]) -> Bool {
+  identical(@view, view)
+    and (every object in objects {
+      identical(
+        @objects.get(object.number),
+        some(Posed { vertices: object.mesh.packed_vertices(), placement: object.placement }),
+      )
+    })
+    and every number, _ in @objects {
+      any object in objects { object.number == number }
+    }
+}
+
 pub fn Pose.new(view: View, objects: [Object]) -> Pose {
+  claim if have_own_numbers(objects) { result.is_of(view, objects) }
+
   posed = Map.of(objects, object => {
     (object.number, Posed { vertices: object.mesh.packed_vertices(), placement: object.placement })
   })

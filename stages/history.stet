@@ -187,7 +187,7 @@ pub spec fn History.is_window(self, landing: Landing, window: Window) -> Bool {
 }
 
 // Finds the window for the first of the pending lanes, which have to be on the screen.
-pub inline fn History.window(self, landing: Landing, pending: Mask) -> Window {
+internal inline fn History.window(self, landing: Landing, pending: Mask) -> Window {
   require pending != 0
   proved require every k in 0..lanes {
     if has(pending, k) { @contains(landing.spot(k)) }
@@ -232,7 +232,7 @@ pub fn History.prefetch_faces(self, top: Coordinate, bottom: Size) {
 }
 
 // Returns the lanes that have a freshly shaded color to take, and those colors.
-pub inline fn History.fresh_colors(self, landing: Landing, window: Window) -> (Mask, Words) {
+internal inline fn History.fresh_colors(self, landing: Landing, window: Window) -> (Mask, Words) {
   proved require @is_window(landing, window)
   claim every k in 0..lanes {
     has(result.0, k) == (has(window.serves, k) and @offer(landing.spot(k)) is not none)
@@ -276,7 +276,7 @@ inline fn History.fresh_bits(self, start: Size) -> u32 {
 
 // A quick way to see that a whole window agrees: it shows one face, which has just the plane that's
 // expected, and that plane is within the face's range there.
-pub inline fn History.shows_only(self, window: Window, track: PackedTrack) -> Bool {
+internal inline fn History.shows_only(self, window: Window, track: PackedTrack) -> Bool {
   proved require @holds_window(window)
   claim if result {
     every y in window.top..window.bottom + 1 {
@@ -352,7 +352,7 @@ pub spec fn History.has_faces(self, corners: CornerFaces, k: Lane, spot: Spot) -
 }
 
 // Sets the lanes that the window serves.
-pub inline fn History.find_faces(
+internal inline fn History.find_faces(
   self,
   landing: Landing,
   window: Window,

@@ -64,7 +64,7 @@ pub inline fn after(position: i32) -> i32 { before(position) + min(past(position
 pub inline fn past(position: i32) -> i32 { position & (steps - 1) }
 inline fn gap(position: i32) -> i32 { min(past(position), steps - past(position)) }
 
-pub inline fn Landing.column(self, k: Lane, corner: Int) -> i32 {
+internal inline fn Landing.column(self, k: Lane, corner: Int) -> i32 {
   proved require 0 <= corner
   claim result == @spot(k).column(corner)
 

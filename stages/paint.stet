@@ -58,7 +58,7 @@ pub spec fn reused_in_chunk(sources: [Source], i: Size, size: Size) -> Int {
 
 // Adds up the counts from a parallel loop that succeeded. The prover can't see by itself that each
 // pass of such a loop did, so that's checked here.
-pub fn total(counts: [Size?], sources: [Source], size: Size) -> Size {
+internal fn total(counts: [Size?], sources: [Source], size: Size) -> Size {
   require counts.size * size >= sources.size
   proved require are_counted(counts, sources, size)
   claim every count in counts { count is not none }

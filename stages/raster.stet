@@ -37,7 +37,7 @@ const lane_numbers: Doubles = [0, 1, 2, 3, 4, 5, 6, 7, 8, 9, 10, 11, 12, 13, 14,
 
 // Draws the part of a patch that's in the canvas, and returns whether any of it is the nearest. A
 // center that's exactly on an edge belongs to the patch below it or to its right.
-pub simd fn Patch.draw(self, face: Face, edit canvas: Canvas) -> Bool {
+internal simd fn Patch.draw(self, face: Face, edit canvas: Canvas) -> Bool {
   proved require canvas.faces.size < id_count
   spec next = old canvas.faces.size
   claim if (old canvas).has_ids_below(next + 1) { canvas.has_ids_below(next + 1) }

@@ -1,6 +1,6 @@
 // Draws one frame after another, and keeps what the next one needs.
 
-part proofs/renderer
+part films, proofs/renderer
 
 import parallel
 import ./camera { Camera, Side, View }
@@ -76,11 +76,14 @@ pub fn Renderer.render<E>(
   spec last = was.latest.value
   spec seen = View(camera, last.width(), last.height())
 
+  // It only refuses a scene that's at fault. Any other failure is the shading function's.
+  claim (fails SceneError) == not scene.is_valid(objects)
+
   // A frame that fails leaves the history as it was, and one that succeeds is the next history.
   claim if fails { identical(self, Renderer { ..was, spare: @spare }) }
   claim if succeeds {
     identical(@latest, result)
-      and identical(@pose, Pose(seen, objects))
+      and (@pose is some(pose) and pose.is_of(seen, objects))
       and @turn == 1 - was.turn
       and identical(@depth_tolerance, was.depth_tolerance)
   }
@@ -298,12 +301,34 @@ fn Job.draw<E>(self, edit next: Frame, shade: pure fn(Pixel) -> u32 fails E) fai
       unfold reused_in_chunk(sources, band, size)
     }
 
+    prove every at in 0..band_ids.size {
+      @is_right_at(
+        band * size + at,
+        band_ids[at],
+        faces[band],
+        warps[band],
+        band_sources[at],
+        band_colors[at],
+        shade,
+      )
+    }
+
     prove every at in band * size..band * size + band_ids.size {
       @is_right_at(at, ids[at], faces[band], warps[band], sources[at], colors[at], shade)
     } by {
-      prove ids[at] == band_ids[at - band * size]
-        and sources[at] == band_sources[at - band * size]
-        and colors[at] == band_colors[at - band * size]
+      within = at - band * size
+      prove @is_right_at(
+        band * size + within,
+        band_ids[within],
+        faces[band],
+        warps[band],
+        band_sources[within],
+        band_colors[within],
+        shade,
+      )
+      prove ids[at] == band_ids[within]
+      prove sources[at] == band_sources[within]
+      prove colors[at] == band_colors[within]
     }
   })
 

@@ -20,13 +20,16 @@ pub spec fn is_drawn(view: View, objects: [Object], x: Int, y: Int, face: Face) 
   opaque
   rows = band_rows(view.width)
   0 <= y < view.height
-    and Geometry(view, objects) returns _
-    and draw_band(Geometry(view, objects), y / rows) returns _
-    and identical(face, draw_band(Geometry(view, objects), y / rows).face_at(x, y % rows))
+    and not (if Geometry(view, objects) returns geometry {
+      if draw_band(geometry, y / rows) returns canvas {
+        not identical(face, canvas.face_at(x, y % rows))
+      }
+    })
 }
 
 // What the shading function is told of a pixel. Earlier frames have no part in it.
 pub spec fn pixel_of(view: View, objects: [Object], face: Face, x: Place, y: Place) -> Pixel {
+  opaque
   facet = facet_of(view, objects, face) else return Rays(view).background_pixel(x, y)
   Rays(view).surface_pixel(face, facet, x, y)
 }

@@ -85,16 +85,34 @@ pub SceneError is Shown {
   }
 }
 
+pub spec fn have_own_numbers(objects: [Object]) -> Bool {
+  every j in 0..objects.size {
+    every i in 0..j { objects[i].number != objects[j].number }
+  }
+}
+
+pub spec fn is_valid(objects: [Object]) -> Bool {
+  have_own_numbers(objects) and every object in objects { object.is_placed() }
+}
+
+fn Object.is_placed(self) -> Bool {
+  Affine { linear, at } = @placement
+  linear.x.is_finite() and linear.y.is_finite() and linear.z.is_finite() and at.is_finite()
+}
+
 pub fn check_objects(objects: [Object]) fails SceneError {
+  claim succeeds == is_valid(objects)
+
   var numbers = Set<u32>()
-  for object in objects {
+  for i, object in objects {
+    invariant is_valid(objects[..i])
+    invariant every number: u32 {
+      numbers.has(number) == any j in 0..i { objects[j].number == number }
+    }
+
     // Two objects with one number would follow the same motion, and take each other's colors.
     if numbers.has(object.number) { fail :repeated_number(object.number) }
     numbers.add(object.number)
-
-    Affine { linear, at } = object.placement
-    if not [linear.x, linear.y, linear.z, at].all(column => column.is_finite()) {
-      fail :placement_not_finite(object.number)
-    }
+    if not object.is_placed() { fail :placement_not_finite(object.number) }
   }
 }

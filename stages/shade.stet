@@ -38,10 +38,14 @@ pub spec fn is_shaded<E>(
     and gives(shade, pixel_at(rays, faces, facets, id, i32(x), i32(y)), color)
 }
 
+// The call returns, and returns this color. Put this way round, it's false if the call panics.
 pub spec fn gives<E>(shade: pure fn(Pixel) -> u32 fails E, pixel: Pixel, color: u32) -> Bool {
   opaque
-  shade(pixel) returns given and given == color
+  not (if answer(shade, pixel) returns given { given != color })
 }
+
+// Without this, the proofs fail for a long shading function, such as the benchmark's.
+fn answer<E>(shade: pure fn(Pixel) -> u32 fails E, pixel: Pixel) -> u32 fails E { shade(pixel) }
 
 pub spec fn pixel_at(
   rays: Rays,

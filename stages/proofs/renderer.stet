@@ -55,8 +55,9 @@ spec fn mirrors_at(history: History, frame: Frame, x: Int, y: Int) -> Bool {
 
 spec fn Job.is_whole(self) -> Bool {
   identical(@rays, Rays(@geometry.view))
-    and Geometry(@geometry.view, @geometry.objects) returns _
-    and identical(Geometry(@geometry.view, @geometry.objects), @geometry)
+    and not (if Geometry(@geometry.view, @geometry.objects) returns made {
+      not identical(made, @geometry)
+    })
 }
 
 spec fn Job.is_right<E>(
@@ -167,6 +168,7 @@ proof fn painted_is_right<E>(
       rules.pixel_of(view, objects, face, i32(x), i32(y)),
     ) by {
       unfold pixel_at(painter.rays, painter.faces, painter.details.facets, id, i32(x), i32(y))
+      unfold rules.pixel_of(view, objects, face, i32(x), i32(y))
     }
 
     unfold is_its_color(view, objects, face, x, y, color, shade)
@@ -314,4 +316,29 @@ proof fn offers_a_color(history: History, last: Frame, turn: Turn, spot: Spot) {
   unfold mirrors_at(history, last, other_x, other_y)
   unfold history.offer(spot)
   if history.offer(spot) is some(color) { unfold was_shaded(last, spot, color) }
+}
+
+proof fn is_a_pixel(at: Size, width: Side, height: Side) {
+  require at < width * height
+  claim at / width < height and at / width * width + at % width == at
+}
+
+proof fn has_one_face(view: View, objects: [Object], x: Int, y: Int, a: Face, b: Face) {
+  require is_drawn(view, objects, x, y, a), is_drawn(view, objects, x, y, b)
+  claim identical(a, b)
+}
+
+proof fn has_one_color<E>(
+  view: View,
+  objects: [Object],
+  face: Face,
+  x: Int,
+  y: Int,
+  a: u32,
+  b: u32,
+  shade: pure fn(Pixel) -> u32 fails E,
+) {
+  require is_its_color(view, objects, face, x, y, a, shade),
+    is_its_color(view, objects, face, x, y, b, shade)
+  claim a == b
 }

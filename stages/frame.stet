@@ -25,6 +25,12 @@ internal spec fn Frame.has_size(self, width: Side, height: Side) -> Bool {
     and @visibility.ids.size == @colors.size
 }
 
+internal spec fn Frame.has_every_face(self) -> Bool {
+  @visibility.first_faces.size >= @height() and every y in 0..@height() {
+    every x in 0..@width() { @visibility.has_face(x, y) }
+  }
+}
+
 // The rules are stated in these terms, which the methods below are proved to read.
 internal spec fn Frame.color_at(self, x: Int, y: Int) -> u32 {
   @colors.get(y * @width() + x) else 0

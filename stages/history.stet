@@ -68,6 +68,13 @@ pub spec fn History.face(self, x: Int, y: Int) -> Face {
   Face.of(@faces.get(@face_index(x, y)) else [0; 8])
 }
 
+// Whether each pixel's id leads to a face.
+pub spec fn History.has_every_face(self) -> Bool {
+  every y in 0..@height {
+    every x in 0..@width { @face_index(x, y) < @faces.size }
+  }
+}
+
 pub spec fn History.has_object(self, expects: Expectation, x: Int, y: Int) -> Bool {
   opaque
   @face(x, y).object == expects.object
@@ -168,6 +175,7 @@ pub data Window {
 
 pub spec fn History.holds_window(self, window: Window) -> Bool {
   window.left + stretch <= @stride
+    and window.left < @width
     and window.top < @height
     and window.bottom == min(window.top + 1, @height - 1)
     and window.upper == window.top * @stride + window.left
@@ -193,6 +201,7 @@ internal inline fn History.window(self, landing: Landing, pending: Mask) -> Wind
     if has(pending, k) { @contains(landing.spot(k)) }
   }
 
+  claim never panics
   claim @is_window(landing, result)
   claim result.serves != 0 and result.serves & ~pending == 0
 
@@ -234,6 +243,7 @@ pub fn History.prefetch_faces(self, top: Coordinate, bottom: Size) {
 // Returns the lanes that have a freshly shaded color to take, and those colors.
 internal inline fn History.fresh_colors(self, landing: Landing, window: Window) -> (Mask, Words) {
   proved require @is_window(landing, window)
+  claim never panics
   claim every k in 0..lanes {
     has(result.0, k) == (has(window.serves, k) and @offer(landing.spot(k)) is not none)
   }
@@ -277,7 +287,8 @@ inline fn History.fresh_bits(self, start: Size) -> u32 {
 // A quick way to see that a whole window agrees: it shows one face, which has just the plane that's
 // expected, and that plane is within the face's range there.
 internal inline fn History.shows_only(self, window: Window, track: PackedTrack) -> Bool {
-  proved require @holds_window(window)
+  proved require @holds_window(window), @has_every_face()
+  claim never panics
   claim if result {
     every y in window.top..window.bottom + 1 {
       every x in window.left..window.left + stretch { @agrees(Track.of(track).expects, x, y) }
@@ -293,6 +304,7 @@ internal inline fn History.shows_only(self, window: Window, track: PackedTrack) 
   }
 
   index = Int(first_face) + id
+  prove index == @face_index(window.left, window.top)
   nearness = Nearness.unpack(j => @faces[index][j])
 
   // A track begins with the same words as a face: the plane, the range and the object.
@@ -348,6 +360,13 @@ pub type CornerFaces = [Words; 4]
 pub spec fn History.has_faces(self, corners: CornerFaces, k: Lane, spot: Spot) -> Bool {
   every corner in 0..4 {
     corners[corner][k] == @face_index(spot.column(corner), spot.row(corner))
+  }
+}
+
+// Every lane is read when corners are compared, even one that means nothing.
+pub spec fn History.are_faces(self, corners: CornerFaces) -> Bool {
+  every corner in 0..4 {
+    every k in 0..lanes { corners[corner][k] < @faces.size }
   }
 }
 
@@ -418,7 +437,7 @@ pub type Expectations = [Words; expectation_size]
 
 // Returns the lanes where one corner has the expected object, and those where it has the expected
 // depth.
-pub inline fn History.compare(
+internal inline fn History.compare(
   self,
   landing: Landing,
   expected: Expectations,
@@ -426,6 +445,8 @@ pub inline fn History.compare(
   corner: Int,
 ) -> (Mask, Mask) {
   require 0 <= corner < 4
+  proved require @are_faces(corners)
+  claim never panics
   claim every k in 0..lanes {
     spot = landing.spot(k)
     expects = Expectation.unpack(j => expected[j][k])

@@ -147,9 +147,10 @@ pub inline fn stretch_at<T: Plain>(items: [T], start: Size) -> [T; stretch] {
 
 pub spec fn is_padded<T: Exact>(wide: [T], items: [T], width: Int) -> Bool {
   width > 0 and wide.size == items.size / width * stretch and every at in 0..wide.size {
-    if at % stretch < width {
-      identical(wide.get(at), items.get(at / stretch * width + at % stretch))
-    }
+    identical(
+      wide.get(at),
+      items.get(at / stretch * width + if at % stretch < width { at % stretch } else { 0 }),
+    )
   }
 }
 
@@ -163,9 +164,10 @@ pub fn padded<T: Plain>(items: [T], width: Size) -> List<T> {
   for y in 0..items.size / width {
     invariant all.size == y * stretch
     invariant every at in 0..all.size {
-      if at % stretch < width {
-        identical(all.get(at), items.get(at / stretch * width + at % stretch))
-      }
+      identical(
+        all.get(at),
+        items.get(at / stretch * width + if at % stretch < width { at % stretch } else { 0 }),
+      )
     }
 
     items_in_row = items.chunk(y, width)

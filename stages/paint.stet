@@ -26,6 +26,16 @@ pub data Painter {
   details: read Details,
 }
 
+// Whether these are rows of a band, and every id in them or in history leads to a face.
+pub spec fn Painter.can_paint(self, top: Int, ids: [FaceId]) -> Bool {
+  ids.size <= 1 << 16
+    and top * @width + ids.size <= 32_768 * @width
+    and @history.has_every_face()
+    and @details.tracks.size == @faces.size
+    and @details.facets.size == @faces.size
+    and every id in ids { id < @faces.size }
+}
+
 spec fn Painter.decides(self, id: FaceId, x: Int, y: Int, source: Source, color: u32) -> Bool {
   @history.decides(@turn, Track.of(@details.tracks.get(id) else [0; 16]), x, y, source, color)
 }
@@ -81,7 +91,7 @@ internal fn total(counts: [Size?], sources: [Source], size: Size) -> Size {
 }
 
 // `top` is the first row of `ids`. Returns how many pixels were reused.
-pub fn Painter.paint<E>(
+internal fn Painter.paint<E>(
   self,
   top: Coordinate,
   ids: [FaceId],
@@ -90,6 +100,7 @@ pub fn Painter.paint<E>(
   shade: pure fn(Pixel) -> u32 fails E,
 ) -> Size fails E {
   require sources.size == ids.size, colors.size == ids.size, ids.size % @width == 0
+  proved require @can_paint(top, ids)
   claim if succeeds {
     every at in 0..ids.size {
       @is_painted(top, at, ids[at], sources[at], colors[at], shade)
@@ -160,7 +171,7 @@ fn Painter.paint_strip<E>(
   shade: pure fn(Pixel) -> u32 fails E,
 ) -> Size fails E {
   require sources.size == visible.ids.size, colors.size == sources.size, visible.width == @width
-  proved require visible.ids.size % @width == 0
+  proved require visible.ids.size % @width == 0, @can_paint(visible.top, visible.ids)
   proved require identical(visible.rays, @rays),
     identical(visible.faces, @faces),
     identical(visible.facets, @details.facets)
@@ -173,7 +184,9 @@ fn Painter.paint_strip<E>(
   claim if succeeds { result == sources.count_of(:reused) }
 
   var search = Search(@width), shader = Shader(), reused = 0
+  prove @history.face_index(0, 0) < @history.faces.size
   for i in 0..visible.ids.size / @width {
+    invariant search.suits(@history, @width)
     invariant reused == sources[..i * @width].count_of(:reused)
     invariant every at in shader.strays { at < i * @width and sources[at] != :reused }
     invariant every at in 0..i * @width {

@@ -33,7 +33,7 @@ pub type Renderer {
 }
   claim @latest.has_size(@latest.width(), @latest.height())
     and @spare.has_size(@latest.width(), @latest.height())
-  claim @latest.visibility.first_faces.size >= @latest.height()
+  claim @latest.has_every_face()
   // The pixels that the last frame reused are all among those that the next will shade.
   claim reuses_only(@latest.value, @turn)
 
@@ -194,7 +194,11 @@ fn Padding.new(frame: Frame) -> Padding {
 
 fn Padding.history(self, frame: Frame, tolerance: Tolerance) -> History {
   from self, frame
-  proved require frame.has_size(frame.width(), frame.height()), @is_of(frame)
+  proved require frame.has_size(frame.width(), frame.height()),
+    frame.has_every_face(),
+    @is_of(frame)
+  claim never panics
+  claim result.has_every_face()
   claim identical(result.tolerance, tolerance) and mirrors(result, frame)
 
   Visibility { width, height, ids, faces, first_faces, .. } = frame.visibility
@@ -212,7 +216,9 @@ fn Padding.history(self, frame: Frame, tolerance: Tolerance) -> History {
   }
 
   prove every y in 0..height {
-    every x in 0..width { mirrors_at(history, frame, x, y) }
+    every x in 0..width {
+      mirrors_at(history, frame, x, y) and history.face_index(x, y) < faces.size
+    }
   } by {
     prove y * width + x < width * height
     prove history.ids.get(y * history.stride + x) == ids.get(y * width + x)
@@ -231,7 +237,7 @@ fn Job.draw<E>(self, edit next: Frame, shade: pure fn(Pixel) -> u32 fails E) fai
   spec view = @geometry.view
   proved require @is_whole(), next.has_size(view.width, view.height)
   claim next.has_size(view.width, view.height)
-  claim if succeeds { next.visibility.first_faces.size >= view.height }
+  claim if succeeds { next.has_every_face() }
   claim if succeeds {
     next.shaded == next.sources.size - next.sources.count_of(:reused)
   }
@@ -336,15 +342,16 @@ fn Job.draw<E>(self, edit next: Frame, shade: pure fn(Pixel) -> u32 fails E) fai
   next.visibility.set_faces(faces)
   prove every y in 0..view.height {
     every x in 0..view.width {
-      @is_right(
-        x,
-        y,
-        next.face_at(x, y),
-        next.warp_at(x, y),
-        next.source_at(x, y),
-        next.color_at(x, y),
-        shade,
-      )
+      next.visibility.has_face(x, y)
+        and @is_right(
+          x,
+          y,
+          next.face_at(x, y),
+          next.warp_at(x, y),
+          next.source_at(x, y),
+          next.color_at(x, y),
+          shade,
+        )
     }
   } by {
     (at, band) = (y * view.width + x, y / rows)

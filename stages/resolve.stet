@@ -6,7 +6,8 @@ import masks
 import ./camera { Coordinate, Side }
 import ./canvas { FaceId }
 import ./history {
-  CornerFaces, Expectations, History, Source, Window, corners_are_near, near_pixels_agree,
+  CornerFaces, Expectations, History, Source, Window, corners_are_faces, corners_are_near,
+  near_pixels_agree,
 }
 import ./landing { Landing, Spot, past }
 import ./lanes {
@@ -72,7 +73,7 @@ spec fn Row.stays_put(self, history: History, x: Coordinate, source: Source, col
 
 // Decides each pixel's source, copies in the colors that are reused, and returns how many those
 // are. The other colors are left to be shaded.
-pub fn Row.reuse(
+internal fn Row.reuse(
   self,
   history: History,
   turn: Turn,
@@ -81,6 +82,11 @@ pub fn Row.reuse(
   edit colors: [u32],
 ) -> Size {
   require sources.size == @ids.size, colors.size == @ids.size
+  proved require history.has_every_face(), search.suits(history, @ids.size)
+  proved require every id in @ids { id < @tracks.size }
+  claim never panics
+  claim terminates
+  claim search.suits(history, @ids.size)
 
   claim every x in 0..sources.size {
     history.decides(turn, @track(x), x, @y, sources[x], colors[x])
@@ -98,6 +104,7 @@ pub fn Row.reuse(
   whole = @ids.size - @ids.size % stretch
   var reused = 0, x = 0
   while x < whole {
+    invariant search.suits(history, @ids.size)
     invariant x % stretch == 0 and 0 <= x <= whole
     invariant every at in 0..x {
       history.decides(turn, @track(at), at, @y, sources[at], colors[at])
@@ -201,8 +208,20 @@ pub type Search {
   expected: List<Expectations>,
   corners: List<CornerFaces>,
 }
+  claim @landings.size == @findings.size
+    and @expected.size == @findings.size
+    and @corners.size == @findings.size
+
+// Whether it has room for a row this wide, and only refers to faces that history has.
+pub spec fn Search.suits(self, history: History, width: Int) -> Bool {
+  @findings.size * stretch >= min(width, part_size)
+    and every corners in @corners { history.are_faces(corners) }
+}
 
 pub fn Search.new(width: Side) -> Search {
+  claim result.findings.size * stretch >= min(width, part_size)
+  claim every corners in result.corners { corners == [[u32(0); lanes]; 4] }
+
   count = min(width, part_size).ceil_div(stretch)
   Search {
     findings: List.filled(count, Findings {}),
@@ -219,6 +238,13 @@ fn Search.run(
   edit sources: [Source],
   edit colors: [u32],
 ) -> Size {
+  require sources.size == part.ids.size, colors.size == part.ids.size
+  proved require part.is_sound(),
+    history.has_every_face(),
+    @suits(history, part.ids.size),
+    part.ids.size <= part_size
+  claim never panics
+  claim @findings.size == old @findings.size and @suits(history, part.ids.size)
   claim result == sources.count_of(:reused)
   claim every at in 0..part.ids.size {
     if at % 2 != part.x % 2 or has(part.asked, at % stretch / 2) {
@@ -277,6 +303,8 @@ simd fn follow_motion(
 ) {
   require landings.size == findings.size, expected.size == findings.size
   require part.ids.size == findings.size * stretch
+  proved require part.is_sound()
+  claim never panics
   claim every i in 0..findings.size { part.is_ready_to_fetch(history, i, findings[i], landings[i]) }
   claim every i in 0..findings.size { findings[i].is_one_face or part.is_expected(i, expected[i]) }
 
@@ -300,6 +328,8 @@ inline fn Part.follow(
   edit landed: Landing,
   edit expected: Expectations,
 ) -> Findings {
+  proved require @is_sound(), (i + 1) * stretch <= @ids.size
+  claim never panics
   claim @is_ready_to_fetch(history, i, result, landed)
   claim result.is_one_face or @is_expected(i, expected)
 
@@ -375,6 +405,11 @@ simd fn fetch_colors(
     part.is_ready_to_fetch(history, i, findings[i], landings[i])
   }
 
+  proved require part.is_sound(), history.has_every_face()
+  proved require every faces in corners { history.are_faces(faces) }
+  claim never panics
+  claim every faces in corners { history.are_faces(faces) }
+
   claim every i in 0..findings.size {
     part.is_ready_to_compare(history, i, findings[i], landings[i], corners[i])
   }
@@ -386,6 +421,7 @@ simd fn fetch_colors(
 
   for i, edit found in findings {
     invariant every later in i..findings.size { findings[later] == (old findings)[later] }
+    invariant every faces in corners { history.are_faces(faces) }
     invariant every done in 0..i {
       part.is_ready_to_compare(history, done, findings[done], landings[done], corners[done])
     }
@@ -402,6 +438,7 @@ simd fn fetch_colors(
     var pending = found.on_screen, taken = [u32(0); lanes]
     proof begins_to_fetch(part, history, i, found, landings[i], corners[i], taken)
     while pending != 0 {
+      invariant every faces in corners { history.are_faces(faces) }
       invariant found == Findings { ..was, fresh: found.fresh, doubtful: found.doubtful }
       invariant every done in 0..i {
         part.is_ready_to_compare(history, done, findings[done], landings[done], corners[done])
@@ -423,6 +460,14 @@ simd fn fetch_colors(
         proof served_lanes_agree(part, history, i, was, landings[i], window)
       } else {
         history.find_faces(landings[i], window, edit corners[i])
+        prove every k in 0..lanes {
+          every corner in 0..4 { corners[i][corner][k] < history.faces.size }
+        } by {
+          if has(window.serves, k) {
+            corners_are_faces(history, corners[i], k, landings[i].spot(k))
+          }
+        }
+
         found.doubtful |= window.serves
       }
 
@@ -465,6 +510,9 @@ simd fn compare_corners(
     findings[i].is_one_face or part.is_expected(i, expected[i])
   }
 
+  proved require part.is_sound(), part.ids.size == findings.size * stretch
+  proved require every faces in corners { history.are_faces(faces) }
+  claim never panics
   claim every i in 0..findings.size { part.is_decided(history, i, findings[i]) }
 
   for i, edit found in findings {
@@ -488,6 +536,8 @@ inline fn Part.compare(
   edit found: Findings,
 ) {
   require i < expected.size
+  proved require @is_sound(), i * stretch < @ids.size, history.are_faces(corners)
+  claim never panics
   proved require @is_ready_to_compare(history, i, found, landing, corners)
   proved require found.is_one_face or @is_expected(i, expected[i])
   claim every other in i + 1..expected.size { expected[other] == (old expected)[other] }

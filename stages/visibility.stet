@@ -4,7 +4,7 @@
 import parallel
 import ./camera { Coordinate, Side }
 import ./canvas { FaceId, band_rows }
-import ./face { Face, PackedFace }
+import ./face { Face, PackedFace, backdrop }
 import ./motion { Motion, Warp, still_warp }
 
 // A frame has at most 2^15 bands, each with at most 2^16 faces.
@@ -16,7 +16,7 @@ pub data Visibility {
   // For each pixel, row by row from the top, an index among the faces of its band.
   ids: List<FaceId>,
   // The faces of all of the bands, one band after another.
-  faces: List<PackedFace> = [],
+  faces: List<PackedFace> = [backdrop.packed()],
   // For each row, where its band's faces begin.
   first_faces: List<FirstFace> = [],
   // For each band, how each of its faces has moved.
@@ -27,6 +27,10 @@ pub spec fn Visibility.id_at(self, x: Int, y: Int) -> FaceId { @ids.get(y * @wid
 
 pub spec fn Visibility.face_at(self, x: Int, y: Int) -> Face {
   Face.of(@faces.get(Int(@first_faces.get(y) else 0) + @id_at(x, y)) else [0; 8])
+}
+
+pub spec fn Visibility.has_face(self, x: Int, y: Int) -> Bool {
+  Int(@first_faces.get(y) else 0) + @id_at(x, y) < @faces.size
 }
 
 pub spec fn Visibility.warp_at(self, x: Int, y: Int) -> Warp {

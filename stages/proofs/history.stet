@@ -202,3 +202,10 @@ pub proof fn color_is_free(
   require history.decides(turn, track, x, y, source, was), source != :reused or color == was
   claim history.decides(turn, track, x, y, source, color)
 }
+
+pub proof fn corners_are_faces(history: History, corners: CornerFaces, k: Lane, spot: Spot) {
+  require history.has_every_face(), history.contains(spot), history.has_faces(corners, k, spot)
+  claim every corner in 0..4 { corners[corner][k] < history.faces.size }
+
+  corners_are_near(history, spot)
+}

@@ -55,6 +55,7 @@ spec fn mirrors_at(history: History, frame: Frame, x: Int, y: Int) -> Bool {
 
 spec fn Job.is_whole(self) -> Bool {
   identical(@rays, Rays(@geometry.view))
+    and @history.has_every_face()
     and not (if Geometry(@geometry.view, @geometry.objects) returns made {
       not identical(made, @geometry)
     })

@@ -94,6 +94,12 @@ proof fn lane_is_pixel(
   }
 }
 
+spec fn Part.is_sound(self) -> Bool {
+  @ids.size % stretch == 0
+    and @x - @x % 2 + @ids.size <= 32_768
+    and every id in @ids { id < @tracks.size }
+}
+
 spec fn Part.track_at(self, at: Int) -> Track {
   Track.of(@tracks.get(@ids.get(at) else 0) else [0; 16])
 }

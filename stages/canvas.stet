@@ -188,6 +188,7 @@ pub inline fn Canvas.hides(self, outline: Outline) -> Bool {
 // Makes sure that there are ids for a cluster's faces.
 internal inline fn Canvas.make_room(edit self) {
   proved require @has_room_for(0)
+  claim never panics
   claim @has_room_for(lanes)
 
   if @faces.size > id_count - lanes { @drop_hidden_faces() }
@@ -197,6 +198,7 @@ internal inline fn Canvas.make_room(edit self) {
 // there are ids.
 fn Canvas.drop_hidden_faces(edit self) {
   proved require @has_room_for(0)
+  claim never panics
   claim @has_room_for(id_count - most_pixels - 1)
 
   var pixels = List.filled(@width * @rows, FaceId(0))
@@ -236,6 +238,7 @@ fn Canvas.drop_hidden_faces(edit self) {
 internal fn Canvas.finish(take self, edit ids: [FaceId]) -> List<PackedFace> {
   require ids.size == @width * @rows
   proved require @has_room_for(0)
+  claim never panics
   claim identical(result, @faces)
   claim every at in 0..ids.size { @is_id(at, ids[at]) and ids[at] < result.size }
 
@@ -250,6 +253,7 @@ internal fn Canvas.finish(take self, edit ids: [FaceId]) -> List<PackedFace> {
 
 pub simd fn Canvas.copy_ids(self, edit out: [FaceId]) {
   require out.size == @width * @rows
+  claim never panics
   claim every at in 0..out.size { @is_id(at, out[at]) }
 
   whole = @width - @width % lanes

@@ -20,6 +20,16 @@ pub data Visible {
   facets: [PackedFacet],
 }
 
+// Whether each of these ids leads to a face.
+pub spec fn Visible.has_faces(self, ids: [FaceId]) -> Bool {
+  @facets.size == @faces.size and every id in ids { id < @faces.size }
+}
+
+// Whether the strip is small enough to number its pixels, and each has a face.
+pub spec fn Visible.is_sound(self) -> Bool {
+  @ids.size <= 1 << 16 and @top * @width + @ids.size <= 32_768 * @width and @has_faces(@ids)
+}
+
 // Whether the shading function gives this color for the pixel at (x, y), which shows the face with
 // this id.
 pub spec fn is_shaded<E>(
@@ -102,6 +112,7 @@ pub type Shader {
   pixels: List<Pixels> = List.filled(batch_size, Pixels {}),
   shaded: List<Words> = List.filled(batch_size, [u32(0); lanes]),
 }
+  claim @pixels.size == batch_size and @shaded.size == batch_size
 
 pub fn Shader.new() -> Shader {
   claim result.strays.is_empty()
@@ -110,7 +121,7 @@ pub fn Shader.new() -> Shader {
 }
 
 // Shades the pixels of the strip's row `i` that weren't reused, or leaves them for `shade_strays`.
-pub fn Shader.shade_row<E>(
+internal fn Shader.shade_row<E>(
   edit self,
   visible: Visible,
   i: Coordinate,
@@ -119,6 +130,7 @@ pub fn Shader.shade_row<E>(
   shade: pure fn(Pixel) -> u32 fails E,
 ) fails E {
   require sources.size == visible.width, colors.size == visible.width
+  proved require visible.is_sound(), (i + 1) * visible.width <= visible.ids.size
   claim every x in 0..colors.size {
     if sources[x] == :reused { colors[x] == (old colors)[x] }
   }
@@ -171,6 +183,7 @@ fn Shader.shade_surface_halves<E>(
   shade: pure fn(Pixel) -> u32 fails E,
 ) fails E {
   require colors.size == ids.size
+  proved require ids.size <= 32_768, visible.has_faces(ids)
   proved require every half in @surfaces { half.fits(ids, false) }
   claim every x in 0..colors.size { covers(@surfaces, x) or colors[x] == (old colors)[x] }
   claim if succeeds {
@@ -266,6 +279,8 @@ const even_pixels: u32 = 0x5555_5555
 // `start` is the number of the row's first pixel.
 simd fn Shader.sort_out(edit self, ids: [FaceId], sources: [Source], start: Size) {
   require sources.size == ids.size, start + ids.size <= 1 << 16, ids.size <= 32_768
+  proved require start + ids.size <= 1 << 16
+  claim never panics
   claim @is_sorted_out(ids, sources, start, ids.size)
   claim adds_strays(old @strays, @strays, sources, start)
 
@@ -330,6 +345,7 @@ simd fn Shader.sort_out(edit self, ids: [FaceId], sources: [Source], start: Size
 }
 
 fn add_strays(start: Size, which: u32, edit strays: List<u16>) {
+  proved require start + stretch <= 1 << 16
   claim (old strays).size <= strays.size
     and every j in 0..(old strays).size { strays[j] == (old strays)[j] }
   claim every j in (old strays).size..strays.size { has_bit32(which, strays[j] - start) }
@@ -360,6 +376,8 @@ simd fn Visible.describe_halves(
 ) {
   require halves.size <= pixels.size
   proved require every half in halves { half.fits(row, false) }
+  proved require row.size <= 32_768, @has_faces(row)
+  claim never panics
   claim every i, half in halves {
     every k in 0..lanes {
       @describes(row[half.x + 2 * k], half.x + 2 * k, y, pixels[i].at(k))
@@ -466,7 +484,11 @@ simd fn Visible.shade_background<E>(
 // Puts each half's colors in their places, between those of the other half.
 simd fn weave(halves: [Half], shaded: [Words], edit colors: [u32]) {
   require shaded.size == halves.size
-  proved require every half in halves { half.x % stretch < 2 }
+  proved require every half in halves {
+    half.x % stretch < 2 and half.x - half.x % 2 + stretch <= colors.size
+  }
+
+  claim never panics
   claim every x in 0..colors.size {
     is_woven(halves, shaded, halves.size, x, (old colors)[x], colors[x])
   }
@@ -498,12 +520,14 @@ simd fn weave(halves: [Half], shaded: [Words], edit colors: [u32]) {
 }
 
 // Shades the pixels that `shade_row` left. `colors` are those of the whole strip.
-pub fn Shader.shade_strays<E>(
+internal fn Shader.shade_strays<E>(
   edit self,
   visible: Visible,
   edit colors: [u32],
   shade: pure fn(Pixel) -> u32 fails E,
 ) fails E {
+  proved require visible.is_sound(), colors.size == visible.ids.size
+  proved require every at in @strays { at < colors.size }
   claim every at in 0..colors.size { has_stray(@strays, at) or colors[at] == (old colors)[at] }
   claim if succeeds {
     every at in @strays {
@@ -557,6 +581,7 @@ fn Shader.shade_group<E>(
   shade: pure fn(Pixel) -> u32 fails E,
 ) fails E {
   require group.size <= lanes
+  proved require visible.is_sound(), group.size > 0
   proved require every at in group { (visible.ids.get(at) else 0) != 0 }
   claim every at in 0..colors.size {
     colors[at] == (old colors)[at]
@@ -595,8 +620,9 @@ fn Shader.shade_group<E>(
   }
 }
 
-pub inline fn Visible.shade_one<E>(self, at: u16, shade: pure fn(Pixel) -> u32 fails E) -> u32
+internal inline fn Visible.shade_one<E>(self, at: u16, shade: pure fn(Pixel) -> u32 fails E) -> u32
     fails E {
+  proved require @is_sound(), at < @ids.size
   claim if succeeds and (@ids.get(at) else 0) == 0 { @has_color_at(at, result, shade) }
 
   if @ids[at] == 0 {
@@ -611,6 +637,9 @@ pub inline fn Visible.shade_one<E>(self, at: u16, shade: pure fn(Pixel) -> u32 f
 
 simd fn Visible.describe_strays(self, group: [u16], edit pixels: Pixels) {
   require group.size <= lanes
+  proved require @is_sound(), group.size > 0
+  proved require every at in group { at < @ids.size }
+  claim never panics
   claim every k, at in group {
     at < @ids.size
       and (@ids[at] == 0 or @describes(@ids[at], at % @width, @top + at / @width, pixels.at(k)))
@@ -618,6 +647,7 @@ simd fn Visible.describe_strays(self, group: [u16], edit pixels: Pixels) {
 
   var places = Places {}, ids = [FaceId(0); lanes]
   for k, at in group {
+    invariant every lane in 0..lanes { ids[lane] < @faces.size }
     invariant every done in 0..k {
       group[done] < @ids.size
         and ids[done] == @ids[group[done]]

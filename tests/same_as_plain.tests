@@ -120,6 +120,55 @@ test "on huge and tiny scenes" {
   }
 }
 
+// Any finite number. Most are small, and many are on a pixel's center or edge.
+fn wild_number(edit rng: random.Rng) -> F32 {
+  sign = if rng.below(2) == 0 { F32(1) } else { -1 }
+  sign * match rng.below(8) {
+    0 => F32.from_bits(u32(rng.below(0x7f80_0000)))
+    1 => [F32(0), F32.smallest_normal(), F32.max_value(), 1e-7, 1e7][rng.below(5)]
+    2 | 3 | 4 => F32(rng.below(24)) / 2
+    else => F32(rng.float()) * 10
+  }
+}
+
+fn wild_point(edit rng: random.Rng) -> Vec3 {
+  vec3(wild_number(edit rng), wild_number(edit rng), wild_number(edit rng))
+}
+
+fn wild_object(edit rng: random.Rng, number: Int) -> Object {
+  vertices = List.filled_by(3 + rng.below(9), _ => wild_point(edit rng))
+  triangles: List<Triangle> = List.filled_by(rng.below(40), _ => {
+    [u32(rng.below(vertices.size)), u32(rng.below(vertices.size)), u32(rng.below(vertices.size))]
+  })
+
+  var object = Object { ..square(u32(number), vec3(0, 0, -10), 1), mesh: Mesh(vertices, triangles) }
+  if rng.below(3) == 0 { object.placement.linear.x = wild_point(edit rng) }
+  if rng.below(3) == 0 { object.placement.linear.z = wild_point(edit rng) }
+  if rng.below(3) == 0 { object.placement.at = wild_point(edit rng) }
+  if rng.below(3) == 0 { object.sides = :front }
+  object
+}
+
+// The rasterizer's indexes come from floats, and aren't proved to be in range.
+test "on scenes that mix numbers of every size" (seed: u32, width: Width, height: Height) {
+  var rng = random.new(seed), pair = Pair(width, height), camera = camera_at(0)
+  var objects = List.filled_by(3, number => wild_object(edit rng, number))
+  for _ in 0..3 {
+    pair.expect_the_same(camera, objects)
+    objects[rng.below(3)].placement.at = wild_point(edit rng)
+    field_of_view = if rng.below(2) == 0 { 1 } else { wild_number(edit rng).abs() }
+    near = if rng.below(2) == 0 { 0.05 } else { wild_number(edit rng).abs() }
+    camera = Camera(
+      wild_point(edit rng),
+      vec3(0, 0, -10),
+      field_of_view: field_of_view,
+      near: near,
+    ) catch _ {
+      camera
+    }
+  }
+}
+
 data Refused { x: Int, y: Int }
 
 fn refuse_some(pixel: Pixel, seed: u32) -> u32 {

@@ -153,16 +153,10 @@ inline fn Canvas.break_ties(edit self, tile: Size, tied: Mask, face: Face, id: F
     rival = ids[pending.trailing_zeros()]
     theirs = pending & lanes_where(k => ids[k] == rival)
     if rival < @faces.size and face.comes_before(Face.of(@faces[rival])) { won |= theirs }
-    prove has(theirs, pending.trailing_zeros())
     pending &= ~theirs
   }
 
-  spec before = ids
   for k in 0..lanes {
-    invariant every j in 0..lanes {
-      ids[j] == if j < k and has(won, j) { id } else { before[j] }
-    }
-
     ids[k] = if has(won, k) { id } else { ids[k] }
   }
 
@@ -214,7 +208,6 @@ fn Canvas.drop_hidden_faces(edit self) {
 
   for id, shown in is_shown {
     invariant kept == is_shown[..id].count_of(true) and kept <= id and (id == 0 or kept > 0)
-    invariant @faces[0] == backdrop.packed()
     invariant every new in new_ids { new < kept }
 
     new_ids.push(if shown { FaceId(kept) } else { 0 })
@@ -243,10 +236,6 @@ internal fn Canvas.finish(take self, edit ids: [FaceId]) -> List<PackedFace> {
   claim every at in 0..ids.size { @is_id(at, ids[at]) and ids[at] < result.size }
 
   @copy_ids(edit ids)
-  prove every at in 0..ids.size { ids[at] < @faces.size } by {
-    unfold @is_id(at, ids[at])
-    unfold @id_at(at % @width, at / @width)
-  }
 
   take @faces
 }
@@ -258,8 +247,6 @@ pub simd fn Canvas.copy_ids(self, edit out: [FaceId]) {
 
   whole = @width - @width % lanes
   for tile_row in 0..@rows.ceil_div(tile_side) {
-    invariant @has_copied(out, 0, min(tile_row * tile_side, @rows), @width)
-
     tiles = @ids.chunk(tile_row, @tiles_across)
     first = tile_row * tile_side
     end = min(first + tile_side, @rows)
@@ -270,8 +257,6 @@ pub simd fn Canvas.copy_ids(self, edit out: [FaceId]) {
       four = tiles[x / tile_side..x / tile_side + 4]
       var strip = [FaceId(0); 4 * lanes]
       for tile in 0..4 {
-        invariant every j in 0..tile * lanes { strip[j] == four[j / lanes][j % lanes] }
-
         for k in 0..lanes {
           invariant every j in 0..tile * lanes + k { strip[j] == four[j / lanes][j % lanes] }
 
@@ -293,7 +278,6 @@ pub simd fn Canvas.copy_ids(self, edit out: [FaceId]) {
 
           row[k] = strip[k / tile_side * lanes + down * tile_side + k % tile_side]
           prove row[k] == four[k / tile_side][down * tile_side + k % tile_side]
-          proof is_in_tile(self, tile_row, down, x + k)
         }
 
         proof copies_more(self, was, out, first + down, x, x + lanes)

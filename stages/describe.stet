@@ -105,13 +105,9 @@ pub fn Details.new(geometry: Geometry, before: Pose?, faces: [PackedFace]) -> De
   details.facets.reserve_exact(faces.size + lanes)
   details.tracks.push(sky.packed())
   details.facets.push([0; 16])
-  prove identical(Face.of(faces[0]), backdrop)
-  prove identical(sky, track_of(geometry.view, geometry.objects, before, backdrop))
   prove facet_of(geometry.view, geometry.objects, backdrop) is none
   prove details.describes(geometry, before, faces, 0)
   while details.tracks.size < faces.size {
-    invariant 1 <= details.tracks.size <= faces.size and details.facets.size == details.tracks.size
-    invariant every i in 0..details.tracks.size { details.describes(geometry, before, faces, i) }
     decreases faces.size - details.tracks.size
 
     details.add_run(geometry, before, faces, end_of_run(faces, details.tracks.size))
@@ -126,8 +122,6 @@ fn end_of_run(faces: [PackedFace], start: Size) -> Size {
 
   first = Face.of(faces[start])
   for i in start + 1..faces.size {
-    invariant are_of_one_object(faces, start, i)
-
     if Face.of(faces[i]).rank != first.rank or Face.of(faces[i]).object != first.object { return i }
   }
 
@@ -148,7 +142,6 @@ fn Details.add_run(edit self, geometry: Geometry, before: Pose?, faces: [PackedF
   earlier = if before is some(pose) { pose.earlier(object) } else { none }
   while @tracks.size < end {
     invariant old @tracks.size <= @tracks.size <= end and @facets.size == @tracks.size
-    invariant every i in 0..@tracks.size { @describes(geometry, before, faces, i) }
     decreases end - @tracks.size
 
     start = @tracks.size
@@ -169,7 +162,6 @@ fn Details.add_run(edit self, geometry: Geometry, before: Pose?, faces: [PackedF
       identical(now.at(k), corners_of(geometry.view, object, Face.of(group[k])))
     }
 
-    spec was = self
     add_facets(geometry.view, now, group.size, edit @facets)
     if earlier is some(then) {
       add_tracks(group, now, seen(triangles, then.vertices, then.to_view), edit @tracks)
@@ -187,21 +179,10 @@ fn Details.add_run(edit self, geometry: Geometry, before: Pose?, faces: [PackedF
     }
 
     prove every i in start..start + group.size { @describes(geometry, before, faces, i) } by {
-      prove group[i - start] == faces[i]
       prove identical(
         facet_of(geometry.view, geometry.objects, Face.of(faces[i])),
         some(Facet(geometry.view, now.at(i - start))),
-      ) by {
-        unfold facet_of(geometry.view, geometry.objects, Face.of(faces[i]))
-      }
-
-      unfold is_described(geometry, before, faces[i], false, @tracks[i], @facets[i])
-    }
-
-    prove every i in 0..start {
-      was.describes(geometry, before, faces, i)
-        and identical(@tracks[i], was.tracks[i])
-        and identical(@facets[i], was.facets[i])
+      )
     }
   }
 }
@@ -213,7 +194,6 @@ fn add_unseen(faces: [PackedFace], edit tracks: List<PackedTrack>) {
   }
 
   for k, packed in faces {
-    invariant grew_by(old tracks, tracks, k)
     invariant every done in 0..k {
       identical(Track.of(tracks[(old tracks).size + done]), Track.unseen(Face.of(faces[done])))
     }
@@ -311,11 +291,9 @@ simd fn add_tracks(faces: [PackedFace], now: Seen, before: Seen, edit tracks: Li
     has(unusual, k) or is_track(tracks[start + k], faces[k], now.at(k), before.at(k))
   } by {
     prove identical(Track.of(tracks[start + k]), Track.unpack(j => columns[j][k]))
-    unfold track_between(Face.of(faces[k]), now.at(k), before.at(k))
   }
 
   while unusual != 0 {
-    invariant grew_by(old tracks, tracks, faces.size)
     invariant every k in 0..lanes {
       not has(unusual, k) or (k < faces.size and (has(still, k) or has(turned, k)))
     }

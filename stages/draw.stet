@@ -29,8 +29,6 @@ pub fn draw_band(geometry: Geometry, band: Size) -> Canvas {
   var canvas = Canvas(view.width, top, min(band_rows(view.width), view.height - top))
   indexes = geometry.bands[band][..]
   for i, index in indexes {
-    invariant canvas.has_room_for(0)
-
     if indexes.get(i + 4) is some(ahead) {
       geometry.objects.prefetch(ahead)
       geometry.models.prefetch(ahead)
@@ -93,11 +91,7 @@ simd fn draw_object(geometry: Geometry, index: u32, edit canvas: Canvas) {
 
   // The nearer half goes first, since it's likely to hide the rest.
   for wants_nearer in [true, false] {
-    invariant canvas.has_room_for(0)
-
     for row, outlines in model.clusters {
-      invariant canvas.has_room_for(0)
-
       var in_band = lanes_where(k => {
         outline = outlines.at(k)
         (outline.top < bottom) & (outline.bottom > top) & (not outline.is_empty())
@@ -106,8 +100,6 @@ simd fn draw_object(geometry: Geometry, index: u32, edit canvas: Canvas) {
       nearer = lanes_where(k => outlines.most[k] > model.middle)
       in_band &= if wants_nearer { nearer } else { ~nearer }
       while in_band != 0 {
-        invariant canvas.has_room_for(0)
-
         k = next_lane(edit in_band)
         at = row * lanes + k
         if at * lanes >= triangles.size { break }

@@ -95,7 +95,6 @@ pub fn still_scene_matches(
   full = fresh.render(camera, objects, shade)
   prove full.shaded_count() == full.colors.size by {
     prove every at in 0..full.sources.size { full.sources[at] != :reused } by {
-      is_a_pixel(at, full.width(), full.height())
       prove full.source_at(at % full.width(), at / full.width()) != :reused
     }
   }

@@ -304,7 +304,6 @@ internal inline fn History.shows_only(self, window: Window, track: PackedTrack) 
   }
 
   index = Int(first_face) + id
-  prove index == @face_index(window.left, window.top)
   nearness = Nearness.unpack(j => @faces[index][j])
 
   // A track begins with the same words as a face: the plane, the range and the object.
@@ -321,7 +320,6 @@ internal inline fn History.shows_only(self, window: Window, track: PackedTrack) 
   in_range = lanes_where(k => (least <= ends[k]) & (ends[k] <= most))
   is_plain = (differences & matters) | ~in_range == 0
   proof if is_plain {
-    prove every k in 0..4 { has(in_range, k) }
     prove every j in 0..6 {
       if has(matters, j) { not has(differences, j) }
     }
@@ -333,7 +331,6 @@ internal inline fn History.shows_only(self, window: Window, track: PackedTrack) 
     prove every y in window.top..window.bottom + 1 {
       every x in window.left..window.left + stretch { @face_index(x, y) == index }
     } by {
-      cases y == window.top
       prove above[x - window.left] == id and below[x - window.left] == id
     }
 
@@ -341,7 +338,6 @@ internal inline fn History.shows_only(self, window: Window, track: PackedTrack) 
       every x in window.left..window.left + stretch { @agrees(Track.of(track).expects, x, y) }
     } by {
       prove least <= nearness.plane.at(F32(window.left), F32(y)) <= most
-      prove least <= nearness.plane.at(F32(window.left + 31), F32(y)) <= most
       stays_between(nearness.plane, window.left, x, window.left + 31, F32(y), least, most)
       prove identical(@face(x, y), Face.of(@faces[index]))
       agrees_in_range(self, Track.of(track).expects, x, y)
@@ -411,7 +407,6 @@ internal inline fn History.find_faces(
           and under[k] == @face_index(spot.column(side + 2), spot.row(side + 2))
       }
     } by {
-      corner_in_window(self, window, landing.spot(k), side)
       corner_in_window(self, window, landing.spot(k), side + 2)
     }
 
@@ -471,11 +466,6 @@ internal inline fn History.compare(
   }
 
   prove every k in 0..lanes {
-    identical(xs[k], F32(landing.spot(k).column(corner)))
-      and identical(ys[k], F32(landing.spot(k).row(corner)))
-  }
-
-  prove every k in 0..lanes {
     if @has_faces(corners, k, landing.spot(k)) {
       ((found[k] - wanted[k]).abs() <= @tolerance * found[k]) == @has_depth(
         Expectation.unpack(j => expected[j][k]),
@@ -483,12 +473,6 @@ internal inline fn History.compare(
         landing.spot(k).row(corner),
       )
     }
-  } by {
-    unfold @has_depth(
-      Expectation.unpack(j => expected[j][k]),
-      landing.spot(k).column(corner),
-      landing.spot(k).row(corner),
-    )
   }
 
   (

@@ -45,10 +45,6 @@ pub inline fn Landing.new(x: Coordinate, y: Coordinate, tracks: [Words; 16]) -> 
 
   var landing = Landing {}
   for k in 0..lanes {
-    invariant every done in 0..k {
-      landing.spot(done) == Spot.of(Track.unpack(j => tracks[j][done]).warp, x + 2 * done, y)
-    }
-
     motion = Track.unpack(j => tracks[j][k]).warp.motion(F32(i32(x) + i32(2 * k)), F32(y))
     landing.across[k] = i32(x * steps) + i32(2 * k * steps) + motion.dx
     landing.down[k] = i32(y * steps) + motion.dy

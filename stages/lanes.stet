@@ -162,14 +162,6 @@ pub fn padded<T: Plain>(items: [T], width: Size) -> List<T> {
   var all = List<T>()
   all.reserve_exact(items.size / width * stretch)
   for y in 0..items.size / width {
-    invariant all.size == y * stretch
-    invariant every at in 0..all.size {
-      identical(
-        all.get(at),
-        items.get(at / stretch * width + if at % stretch < width { at % stretch } else { 0 }),
-      )
-    }
-
     items_in_row = items.chunk(y, width)
     all.extend(items_in_row)
     all.grow_by(stretch - width, items_in_row[0])

@@ -76,15 +76,9 @@ internal fn total(counts: [Size?], sources: [Source], size: Size) -> Size {
 
   var sum = 0
   for i, count in counts {
-    invariant every done in 0..i { counts[done] is not none }
-    invariant sum == sources[..min(i * size, sources.size)].count_of(:reused)
-
     sum += count else panic("a loop that succeeded has made every pass")
     spec (from, to) = (min(i * size, sources.size), min(i * size + size, sources.size))
-    prove sources[..to] == sources[..from] + sources[from..to]
-    prove count == sources[from..to].count_of(:reused) by {
-      unfold reused_in_chunk(sources, i, size)
-    }
+    prove count == sources[from..to].count_of(:reused)
   }
 
   sum
@@ -148,14 +142,11 @@ internal fn Painter.paint<E>(
     }
 
     proof counts_one_more(counts, was, sources, strip, size)
-    prove reused[strip] == reused_in_chunk(sources, strip, size) by {
-      unfold reused_in_chunk(sources, strip, size)
-    }
+    prove reused[strip] == reused_in_chunk(sources, strip, size)
 
     prove every at in strip * size..strip * size + strip_sources.size {
       @is_painted(top, at, ids[at], sources[at], colors[at], shade)
     } by {
-      prove @is_painted(visible.top, at - strip * size, ids[at], sources[at], colors[at], shade)
       is_the_same_pixel(self, top, strip * strip_rows, at, ids[at], sources[at], colors[at], shade)
     }
   })
@@ -184,10 +175,7 @@ fn Painter.paint_strip<E>(
   claim if succeeds { result == sources.count_of(:reused) }
 
   var search = Search(@width), shader = Shader(), reused = 0
-  prove @history.face_index(0, 0) < @history.faces.size
   for i in 0..visible.ids.size / @width {
-    invariant search.suits(@history, @width)
-    invariant reused == sources[..i * @width].count_of(:reused)
     invariant every at in shader.strays { at < i * @width and sources[at] != :reused }
     invariant every at in 0..i * @width {
       @is_begun(visible, at, sources[at], colors[at], has_stray(shader.strays, at), shade)
@@ -200,8 +188,6 @@ fn Painter.paint_strip<E>(
     reused += row.reuse(@history, @turn, edit search, edit row_sources, edit row_colors)
     spec found = row_colors
     shader.shade_row(visible, i, row_sources, edit row_colors, shade)
-    prove sources[..start + @width] == done + row_sources
-    prove every at in 0..start { not has_stray(strays, at) or has_stray(shader.strays, at) }
     prove every at in start..start + @width {
       @is_begun(visible, at, sources[at], colors[at], has_stray(shader.strays, at), shade)
     } by {
@@ -230,7 +216,6 @@ fn Painter.paint_strip<E>(
       begun[at],
       colors[at],
     )
-    unfold @is_painted(visible.top, at, id, sources[at], colors[at], shade)
   }
 
   reused

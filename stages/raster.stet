@@ -51,9 +51,6 @@ internal simd fn Patch.draw(self, face: Face, edit canvas: Canvas) -> Bool {
   var won: Mask = 0
   start = first - (first - canvas.top) % tile_side
   for group in 0..(end - start).ceil_div(lanes) {
-    invariant if (old canvas).has_ids_below(id + 1) { canvas.has_ids_below(id + 1) }
-    invariant if (old canvas).has_ids_below(id) and won == 0 { canvas.has_ids_below(id) }
-
     from = start + group * lanes
 
     // Each lane finds the span of one row.
@@ -67,7 +64,6 @@ internal simd fn Patch.draw(self, face: Face, edit canvas: Canvas) -> Bool {
     lefts = floats(k => if has(in_patch, k) { lower(long_side[k], short_side[k]) } else { 32_768 })
     rights = floats(k => if has(in_patch, k) { higher(long_side[k], short_side[k]) } else { 0 })
     for quarter in 0..min((end - from).ceil_div(tile_side), lanes / tile_side) {
-      invariant if (old canvas).has_ids_below(id + 1) { canvas.has_ids_below(id + 1) }
       invariant if (old canvas).has_ids_below(id) and won == 0 { canvas.has_ids_below(id) }
 
       y = from + quarter * tile_side
@@ -81,7 +77,6 @@ internal simd fn Patch.draw(self, face: Face, edit canvas: Canvas) -> Bool {
       tile_ys = floats(k => F32(y) + lane_y[k])
       var xs = floats(k => F32(first_tile * tile_side) + lane_x[k])
       for tile in first_tile..rightmost.to_int_clamped(0, 32_768).ceil_div(tile_side) {
-        invariant if (old canvas).has_ids_below(id + 1) { canvas.has_ids_below(id + 1) }
         invariant if (old canvas).has_ids_below(id) and won == 0 { canvas.has_ids_below(id) }
 
         here = floats(k => {

@@ -215,18 +215,6 @@ fn Padding.history(self, frame: Frame, tolerance: Tolerance) -> History {
     tolerance,
   }
 
-  prove every y in 0..height {
-    every x in 0..width {
-      mirrors_at(history, frame, x, y) and history.face_index(x, y) < faces.size
-    }
-  } by {
-    prove y * width + x < width * height
-    prove history.ids.get(y * history.stride + x) == ids.get(y * width + x)
-    prove history.sources.get(y * history.stride + x) == frame.sources.get(y * width + x)
-    prove history.colors.get(y * history.stride + x) == frame.colors.get(y * width + x)
-    unfold mirrors_at(history, frame, x, y)
-  }
-
   history
 }
 
@@ -269,8 +257,6 @@ fn Job.draw<E>(self, edit next: Frame, shade: pure fn(Pixel) -> u32 fails E) fai
   edit sources = next.sources[..]
   edit colors = next.colors[..]
   parallel.each_index(reused.size, band => {
-    invariant every later in band..reused.size { reused[later] is none }
-    invariant are_counted(reused, sources, size)
     invariant every at in 0..ids.size {
       reused[at / size] is none
         or @is_right_at(
@@ -298,44 +284,11 @@ fn Job.draw<E>(self, edit next: Frame, shade: pure fn(Pixel) -> u32 fails E) fai
       edit band_colors,
       shade,
     ) catch failure {
-      proof counts_one_more(counts, was, sources, band, size)
       fail failure
     }
 
     proof counts_one_more(counts, was, sources, band, size)
-    prove reused[band] == reused_in_chunk(sources, band, size) by {
-      unfold reused_in_chunk(sources, band, size)
-    }
-
-    prove every at in 0..band_ids.size {
-      @is_right_at(
-        band * size + at,
-        band_ids[at],
-        faces[band],
-        warps[band],
-        band_sources[at],
-        band_colors[at],
-        shade,
-      )
-    }
-
-    prove every at in band * size..band * size + band_ids.size {
-      @is_right_at(at, ids[at], faces[band], warps[band], sources[at], colors[at], shade)
-    } by {
-      within = at - band * size
-      prove @is_right_at(
-        band * size + within,
-        band_ids[within],
-        faces[band],
-        warps[band],
-        band_sources[within],
-        band_colors[within],
-        shade,
-      )
-      prove ids[at] == band_ids[within]
-      prove sources[at] == band_sources[within]
-      prove colors[at] == band_colors[within]
-    }
+    prove reused[band] == reused_in_chunk(sources, band, size)
   })
 
   next.shaded = next.colors.size - total(reused, next.sources, size)
@@ -356,7 +309,6 @@ fn Job.draw<E>(self, edit next: Frame, shade: pure fn(Pixel) -> u32 fails E) fai
   } by {
     (at, band) = (y * view.width + x, y / rows)
     is_in_band(view.width, view.height, rows, x, y)
-    prove reused[band] is not none
     prove @is_right_at(
       at,
       next.visibility.ids[at],
@@ -366,17 +318,7 @@ fn Job.draw<E>(self, edit next: Frame, shade: pure fn(Pixel) -> u32 fails E) fai
       next.colors[at],
       shade,
     )
-    unfold @is_right_at(
-      at,
-      next.visibility.ids[at],
-      faces[band],
-      next.visibility.warps[band],
-      next.sources[at],
-      next.colors[at],
-      shade,
-    )
     prove identical(next.face_at(x, y), Face.of(faces[band][next.visibility.ids[at]]))
-    prove identical(next.warp_at(x, y), next.visibility.warps[band][next.visibility.ids[at]])
   }
 }
 
@@ -416,17 +358,13 @@ fn Job.draw_band<E>(
     @is_right_at(band * size + at, ids[at], faces, warps, sources[at], colors[at], shade)
   } by {
     (x, y, id) = (at % width, top + at / width, ids[at])
-    is_rows_later(band * size + at, width, top)
     prove at / width < drawn.rows
     is_in_row(y, band_rows(width), band)
-    prove id == drawn.id_at(x, y % band_rows(width)) by { unfold drawn.is_id(at, id) }
-    prove is_drawn(@geometry.view, @geometry.objects, x, y, Face.of(faces[id])) by {
-      unfold is_drawn(@geometry.view, @geometry.objects, x, y, Face.of(faces[id]))
-    }
+    prove id == drawn.id_at(x, y % band_rows(width))
+    prove is_drawn(@geometry.view, @geometry.objects, x, y, Face.of(faces[id]))
 
     prove details.describes(@geometry, @before, faces, id)
     painted_is_right(self, painter, top, at, id, warps[id], sources[at], colors[at], shade)
-    unfold @is_right_at(band * size + at, ids[at], faces, warps, sources[at], colors[at], shade)
   }
 
   reused

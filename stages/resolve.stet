@@ -114,16 +114,13 @@ internal fn Row.reuse(
 
     end = min(x + part_size, whole)
     part = Part { x: x + first, y: @y, asked: all_lanes, ids: @ids[x..end], tracks: @tracks }
-    spec done = sources[..x]
     reused += search.run(history, part, edit sources[x..end], edit colors[x..end])
-    prove sources[..end] == done + sources[x..end]
     prove part.turn() == turn and part.x % 2 == first
     prove every at in x..end {
       history.decides(turn, @track(at), at, @y, sources[at], colors[at])
     } by {
       prove identical(part.track_at(at - x), @track(at))
       prove has(all_lanes, (at - x) % stretch / 2)
-      prove sources[x..end][at - x] == sources[at] and colors[x..end][at - x] == colors[at]
     }
 
     x = end
@@ -136,7 +133,6 @@ internal fn Row.reuse(
     var last_sources = [Source.scheduled; stretch], last_colors = [u32(0); stretch]
     last = Part { x: whole + first, y: @y, asked, ids, tracks: @tracks }
     reused += search.run(history, last, edit last_sources, edit last_colors)
-    spec done = sources[..whole]
     sources[whole..].copy_from(last_sources[..rest])
     colors[whole..].copy_from(last_colors[..rest])
     prove last.turn() == turn and last.x % 2 == first
@@ -147,17 +143,9 @@ internal fn Row.reuse(
       prove last_sources[at - whole] == sources[at] and last_colors[at - whole] == colors[at]
     }
 
-    prove every j in rest..stretch { last_sources[j] != :reused } by {
-      unfold history.decides(turn, last.track_at(j), whole + j, @y, last_sources[j], last_colors[j])
-    }
+    prove every j in rest..stretch { last_sources[j] != :reused }
 
     prove last_sources[rest..].count_of(:reused) == 0
-    prove last_sources[..] == last_sources[..rest] + last_sources[rest..]
-    prove sources == done + last_sources[..rest]
-  }
-
-  prove every at in 0..sources.size {
-    history.decides(turn, @track(at), at, @y, sources[at], colors[at])
   }
 
   prove every at in 0..sources.size {
@@ -269,9 +257,6 @@ fn Search.run(
   follow_motion(history, part, edit findings, edit landings, edit expected)
   fetch_colors(history, part, landings, edit findings, edit corners, edit colors)
   compare_corners(history, part, landings, corners, edit expected, edit findings)
-  prove every i in 0..count { findings[i].is_nested() } by {
-    unfold part.is_decided(history, i, findings[i])
-  }
 
   reused = write_sources(findings, part.x % 2, edit sources)
   prove every at in 0..part.ids.size {
@@ -309,14 +294,6 @@ simd fn follow_motion(
   claim every i in 0..findings.size { findings[i].is_one_face or part.is_expected(i, expected[i]) }
 
   for i in 0..findings.size {
-    invariant every done in 0..i {
-      part.is_ready_to_fetch(history, done, findings[done], landings[done])
-    }
-
-    invariant every done in 0..i {
-      findings[done].is_one_face or part.is_expected(done, expected[done])
-    }
-
     findings[i] = part.follow(history, i, edit landings[i], edit expected[i])
   }
 }
@@ -343,8 +320,6 @@ inline fn Part.follow(
     landing = Landing(x, @y, spread(track))
     on_screen = history.lanes_on_screen(landing)
     landed = landing
-    prove every k in 0..lanes { ids[2 * k + @x % 2] == ids[0] }
-    prove every k in 0..lanes { identical(@track_at(@pixel(i, k)), Track.of(track)) }
     prove every k in 0..lanes {
       identical(@expects(i, k), Track.of(track).expects) and landing.spot(k) == @spot(i, k)
     }
@@ -370,12 +345,6 @@ inline fn Part.follow(
       identical(@expects(i, k), Expectation.unpack(j => tracks[j][k]))
         and landing.spot(k) == @spot(i, k)
     }
-
-    prove @is_expected(i, expected) by { unfold @is_expected(i, expected) }
-  }
-
-  prove every k in 0..lanes {
-    has(had_history, k) == (has(@asked, k) and @expects(i, k).was_there)
   }
 
   on_screen &= had_history
@@ -387,7 +356,6 @@ inline fn Part.follow(
     is_one_face,
   }
 
-  prove @is_followed(history, i, found, landed)
   found
 }
 
@@ -426,19 +394,10 @@ simd fn fetch_colors(
       part.is_ready_to_compare(history, done, findings[done], landings[done], corners[done])
     }
 
-    invariant every done in 0..i {
-      findings[done].is_one_face == (old findings)[done].is_one_face
-    }
-
-    invariant every at in 0..i * stretch {
-      part.is_offered(history, at / stretch, at % stretch / 2, colors[at])
-    }
-
     spec was = found
     var pending = found.on_screen, taken = [u32(0); lanes]
     proof begins_to_fetch(part, history, i, found, landings[i], corners[i], taken)
     while pending != 0 {
-      invariant every faces in corners { history.are_faces(faces) }
       invariant found == Findings { ..was, fresh: found.fresh, doubtful: found.doubtful }
       invariant every done in 0..i {
         part.is_ready_to_compare(history, done, findings[done], landings[done], corners[done])
@@ -451,7 +410,6 @@ simd fn fetch_colors(
       decreases pending
 
       window = history.window(landings[i], pending)
-      prove every k in 0..lanes { has(pending, k) or not has(window.serves, k) }
       history.prefetch_below(window)
       (fresh, offered) = history.fresh_colors(landings[i], window)
       taken = blend(window.serves, offered, taken)
@@ -462,10 +420,6 @@ simd fn fetch_colors(
         history.find_faces(landings[i], window, edit corners[i])
         prove every k in 0..lanes {
           every corner in 0..4 { corners[i][corner][k] < history.faces.size }
-        } by {
-          if has(window.serves, k) {
-            corners_are_faces(history, corners[i], k, landings[i].spot(k))
-          }
         }
 
         found.doubtful |= window.serves
@@ -479,13 +433,7 @@ simd fn fetch_colors(
     // Each color goes to the scheduled pixel beside its own too, which will be shaded over.
     colors.prefetch((i + 4) * stretch)
     colors.prefetch((i + 4) * stretch + lanes)
-    for j in 0..stretch {
-      invariant every at in 0..i * stretch + j {
-        part.is_offered(history, at / stretch, at % stretch / 2, colors[at])
-      }
-
-      colors[i * stretch + j] = taken[j / 2]
-    }
+    for j in 0..stretch { colors[i * stretch + j] = taken[j / 2] }
   }
 }
 
@@ -520,8 +468,6 @@ simd fn compare_corners(
       findings[later] == (old findings)[later] and expected[later] == (old expected)[later]
     }
 
-    invariant every done in 0..i { part.is_decided(history, done, findings[done]) }
-
     part.compare(history, i, landings[i], corners[i], edit expected, edit found)
   }
 }
@@ -543,16 +489,11 @@ inline fn Part.compare(
   claim every other in i + 1..expected.size { expected[other] == (old expected)[other] }
   claim @is_decided(history, i, found)
 
-  proof unfold @is_ready_to_compare(history, i, found, landing, corners)
-  if found.doubtful == 0 {
-    proof is_decided_by_masks(self, history, i, landing, found)
-    return
-  }
+  if found.doubtful == 0 { return }
 
   if found.is_one_face {
     track = @tracks[@ids[i * stretch]]
     for j in 0..expectation_size {
-      invariant every other in i + 1..expected.size { expected[other] == (old expected)[other] }
       invariant every row in 0..j {
         every k in 0..lanes { expected[i][row][k] == track[row] }
       }
@@ -580,22 +521,12 @@ inline fn Part.compare(
   }
 
   for corner in 0..4 {
-    invariant found
-      == Findings { ..old found, same_object: found.same_object, same_depth: found.same_depth }
-    invariant every k in 0..lanes {
-      has(found.same_object, k)
-        == (has(found.on_screen, k) and @has_object_before(history, i, k, corner))
-    }
-
     invariant every k in 0..lanes {
       has(found.same_depth, k)
         == (has(found.on_screen, k) and @agrees_before(history, i, k, corner))
     }
 
-    if corner > 0 and between == 0 {
-      proof is_decided_by_masks(self, history, i, landing, found)
-      return
-    }
+    if corner > 0 and between == 0 { return }
 
     (same_object, same_depth) = history.compare(landing, expected[i], corners, corner)
     prove every k in 0..lanes {
@@ -606,8 +537,6 @@ inline fn Part.compare(
           and has((same_object & same_depth) | ~found.doubtful, k)
             == history.agrees(@expects(i, k), spot.column(corner), spot.row(corner))
       }
-    } by {
-      cases has(found.doubtful, k)
     }
 
     found.same_object &= same_object | ~found.doubtful
@@ -629,15 +558,9 @@ simd fn write_sources(findings: [Findings], first: Turn, edit sources: [Source])
 
   var reused = 0
   for i, found in findings {
-    invariant every at in 0..i * stretch {
-      sources[at] == findings[at / stretch].source_at(first, at % stretch)
-    }
-
     invariant reused == sources[..i * stretch].count_of(:reused)
 
-    spec done = sources[..i * stretch]
     reused += found.write(first, edit sources[i * stretch..(i + 1) * stretch])
-    prove sources[..(i + 1) * stretch] == done + sources[i * stretch..(i + 1) * stretch]
   }
 
   reused
@@ -652,18 +575,12 @@ inline fn Findings.write(self, first: Turn, edit sources: [Source]) -> Size {
   looked_for = u32(0x5555_5555) << first
   usable = @same_depth & @fresh
   usual: Source = if @had_history == 0 { :no_history } else { :reused }
-  prove every j in 0..stretch { ((looked_for >> j) & 1 != 0) == (j % 2 == first) }
   for j in 0..stretch {
-    invariant every done in 0..j {
-      sources[done] == if done % 2 == first { usual } else { :scheduled }
-    }
-
     sources[j] = if (looked_for >> j) & 1 != 0 { usual } else { :scheduled }
   }
 
   var unusual = if @had_history == 0 { 0 } else { ~usable }
   prove every k in 0..lanes { (@source(k) == :reused) == has(usable, k) }
-  prove every k in 0..lanes { has(unusual, k) or @source(k) == usual }
   while unusual != 0 {
     invariant every j in 0..stretch {
       (j % 2 == first and has(unusual, j / 2)) or sources[j] == @source_at(first, j)

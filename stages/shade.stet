@@ -154,12 +154,6 @@ internal fn Shader.shade_row<E>(
 
   ids = visible.ids.chunk(i, visible.width)
   @sort_out(ids, sources, i * visible.width)
-  prove every x in 0..colors.size {
-    if covers(@surfaces, x) or covers(@background, x) { sources[x] != :reused }
-  } by {
-    covered_is_wanted(@surfaces, sources, x)
-    covered_is_wanted(@background, sources, x)
-  }
 
   @shade_surface_halves(visible, visible.top + i, ids, edit colors, shade)
   @shade_background_halves(visible, visible.top + i, ids, edit colors, shade)
@@ -193,7 +187,6 @@ fn Shader.shade_surface_halves<E>(
   }
 
   for batch in 0..@surfaces.size.ceil_div(batch_size) {
-    invariant every x in 0..colors.size { covers(@surfaces, x) or colors[x] == (old colors)[x] }
     invariant every x in 0..colors.size {
       every j in 0..min(batch * batch_size, @surfaces.size) {
         if @surfaces[j].covers(x) { visible.has_color(ids[x], x, y, colors[x], shade) }
@@ -210,7 +203,6 @@ fn Shader.shade_surface_halves<E>(
         }
       }
     } by {
-      prove half.x + 2 * (x % stretch / 2) == x
       described_is_shaded(
         visible,
         ids[x],
@@ -223,9 +215,6 @@ fn Shader.shade_surface_halves<E>(
     }
 
     weave(halves, @shaded[..halves.size], edit colors)
-    prove every j in batch * batch_size..batch * batch_size + halves.size {
-      @surfaces[j] == halves[j - batch * batch_size]
-    }
   }
 }
 
@@ -256,21 +245,8 @@ fn Shader.shade_background_halves<E>(
 
     halves = @background.chunk_up_to(batch, batch_size)
     visible.shade_background(halves, y, edit @shaded[..halves.size], shade)
-    prove every j, half in halves {
-      every x in 0..colors.size {
-        if half.covers(x) {
-          visible.has_color(ids[x], x, y, @shaded[j][x % stretch / 2], shade)
-        }
-      }
-    } by {
-      prove half.x + 2 * (x % stretch / 2) == x
-      prove ids[x] == 0
-    }
 
     weave(halves, @shaded[..halves.size], edit colors)
-    prove every j in batch * batch_size..batch * batch_size + halves.size {
-      @background[j] == halves[j - batch * batch_size]
-    }
   }
 }
 
@@ -287,15 +263,10 @@ simd fn Shader.sort_out(edit self, ids: [FaceId], sources: [Source], start: Size
   @surfaces.clear()
   @background.clear()
   for i in 0..ids.size / stretch {
-    invariant @is_sorted_out(ids, sources, start, i * stretch)
-    invariant adds_strays(old @strays, @strays, sources, start)
-
     x = i * stretch
     var wanted = masks.bitmask_x32(j => sources[x + j] != :reused)
     has_background = masks.bitmask_x32(j => ids[x + j] == 0) != 0
     is_one_face = masks.bitmask_x32(j => ids[x + j] != ids[x]) == 0
-    prove every j in 0..stretch { not is_one_face or ids[x + j] == ids[x] }
-    prove has_background == any j in 0..stretch { ids[x + j] == 0 }
     for first in 0..2 {
       invariant @is_sorted_out(ids, sources, start, x)
       invariant every j in 0..stretch { not has_bit32(wanted, j) or sources[x + j] != :reused }
@@ -310,36 +281,17 @@ simd fn Shader.sort_out(edit self, ids: [FaceId], sources: [Source], start: Size
       proof picks_every_other(first, wanted)
       if wanted & bits == bits and (is_one_face | (not has_background)) {
         half = Half { x: u16(x + first), is_one_face }
-        prove half.fits(ids, has_background) and half.is_wanted(sources) by {
-          prove every k in 0..lanes { has_bit32(wanted, first + 2 * k) }
-        }
+        prove half.fits(ids, has_background) and half.is_wanted(sources)
 
         if has_background { @background.push(half) } else { @surfaces.push(half) }
         wanted &= ~bits
       }
     }
 
-    spec was = @strays
     if wanted != 0 { add_strays(start + x, wanted, edit @strays) }
-    prove every at in x..x + stretch {
-      sources[at] == :reused
-        or has_stray(@strays, start + at)
-        or covers(@surfaces, at)
-        or covers(@background, at)
-    } by {
-      prove sources[x + (at - x)] == sources[at]
-      cases has_bit32(wanted, at - x)
-    }
-
-    prove every at in 0..x {
-      not has_stray(was, start + at) or has_stray(@strays, start + at)
-    }
   }
 
   for x in ids.size - ids.size % stretch..ids.size {
-    invariant @is_sorted_out(ids, sources, start, x)
-    invariant adds_strays(old @strays, @strays, sources, start)
-
     if sources[x] != :reused { @strays.push(u16(start + x)) }
   }
 }
@@ -353,15 +305,11 @@ fn add_strays(start: Size, which: u32, edit strays: List<u16>) {
 
   var pending = which
   while pending != 0 {
-    invariant (old strays).size <= strays.size
-      and every j in 0..(old strays).size { strays[j] == (old strays)[j] }
-    invariant every j in (old strays).size..strays.size { has_bit32(which, strays[j] - start) }
     invariant every j in 0..stretch { not has_bit32(pending, j) or has_bit32(which, j) }
     invariant every j in 0..stretch {
       not has_bit32(which, j) or has_bit32(pending, j) or has_stray(strays, start + j)
     }
 
-    proof lowest_bit(pending)
     strays.push(u16(start + pending.trailing_zeros()))
     pending &= pending - 1
   }
@@ -385,12 +333,6 @@ simd fn Visible.describe_halves(
   }
 
   for i, half in halves {
-    invariant every done in 0..i {
-      every k in 0..lanes {
-        @describes(row[halves[done].x + 2 * k], halves[done].x + 2 * k, y, pixels[done].at(k))
-      }
-    }
-
     places = Places.of_stretch(half.x, y)
     ids = row[half.x..Int(half.x) + stretch - 1]
     (faces, facets) = if half.is_one_face {
@@ -403,7 +345,6 @@ simd fn Visible.describe_halves(
     prove every k in 0..lanes {
       @describes(row[half.x + 2 * k], half.x + 2 * k, y, pixels[i].at(k))
     } by {
-      prove ids[2 * k] == row[half.x + 2 * k]
       lane_is_described(self, row[half.x + 2 * k], faces, facets, k, places.x[k], places.y[k])
     }
   }
@@ -424,16 +365,8 @@ simd fn shade_surfaces<E>(
   }
 
   for i in 0..pixels.size {
-    invariant every done in 0..i {
-      every k in 0..lanes { gives(shade, pixels[done].at(k), colors[done][k]) }
-    }
-
     var shaded = [u32(0); lanes]
-    for k in 0..lanes {
-      invariant every done in 0..k { gives(shade, pixels[i].at(done), shaded[done]) }
-
-      shaded[k] = shade(pixels[i].at(k))
-    }
+    for k in 0..lanes { shaded[k] = shade(pixels[i].at(k)) }
 
     colors[i] = shaded
   }
@@ -454,12 +387,6 @@ simd fn Visible.shade_background<E>(
   }
 
   for i, half in halves {
-    invariant every done in 0..i {
-      every k in 0..lanes {
-        @has_color(0, halves[done].x + 2 * k, y, colors[done][k], shade)
-      }
-    }
-
     places = Places.of_stretch(half.x, y)
     var shaded = [u32(0); lanes]
     for k in 0..lanes {
@@ -494,10 +421,6 @@ simd fn weave(halves: [Half], shaded: [Words], edit colors: [u32]) {
   }
 
   for i, half in halves {
-    invariant every x in 0..colors.size {
-      is_woven(halves, shaded, i, x, (old colors)[x], colors[x])
-    }
-
     first = half.x % 2
     start = Int(half.x - first)
     bits = even_pixels << first
@@ -506,10 +429,6 @@ simd fn weave(halves: [Half], shaded: [Words], edit colors: [u32]) {
     edit both = colors[start..start + stretch]
     new = words(k => shaded[i][k])
     for j in 0..stretch {
-      invariant every at in 0..stretch {
-        both[at] == if at < j and at % 2 == first { new[at / 2] } else { was[start + at] }
-      }
-
       both[j] = if (bits >> j) & 1 != 0 { new[j / 2] } else { both[j] }
     }
 
@@ -537,10 +456,6 @@ internal fn Shader.shade_strays<E>(
 
   var surfaces = List<u16>()
   for i, at in @strays {
-    invariant every other in 0..colors.size {
-      has_stray(@strays, other) or colors[other] == (old colors)[other]
-    }
-
     invariant every stray in surfaces {
       has_stray(@strays, stray) and (visible.ids.get(stray) else 0) != 0
     }
@@ -567,9 +482,6 @@ internal fn Shader.shade_strays<E>(
 
     group = surfaces.chunk_up_to(number, lanes)
     @shade_group(visible, group, edit colors, shade)
-    prove every j in number * lanes..number * lanes + group.size {
-      surfaces[j] == group[j - number * lanes]
-    }
   }
 }
 
@@ -598,15 +510,6 @@ fn Shader.shade_group<E>(
   is_full = group.size == lanes
   if is_full { shade_surfaces(@pixels[..1], edit @shaded[..1], shade) }
   for k, at in group {
-    invariant every other in 0..colors.size {
-      colors[other] == (old colors)[other]
-        or (has_stray(group, other) and visible.has_color_at(other, colors[other], shade))
-    }
-
-    invariant every j in 0..k {
-      group[j] < colors.size and visible.has_color_at(group[j], colors[group[j]], shade)
-    }
-
     colors[at] = if is_full { @shaded[0][k] } else { shade(@pixels[0].at(k)) }
     proof described_is_shaded(
       visible,
@@ -647,14 +550,6 @@ simd fn Visible.describe_strays(self, group: [u16], edit pixels: Pixels) {
 
   var places = Places {}, ids = [FaceId(0); lanes]
   for k, at in group {
-    invariant every lane in 0..lanes { ids[lane] < @faces.size }
-    invariant every done in 0..k {
-      group[done] < @ids.size
-        and ids[done] == @ids[group[done]]
-        and places.x[done] == group[done] % @width
-        and places.y[done] == @top + group[done] / @width
-    }
-
     (places.x[k], places.y[k]) = @place_of(at)
     ids[k] = @ids[at]
   }

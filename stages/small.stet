@@ -114,9 +114,6 @@ pub inline fn Smalls.draw(self, k: Lane, face: Face, id: FaceId, edit canvas: Ca
     ys = floats(j => @y[k] + down[j])
     var across = lane_x
     for tile in row_start..row_start + @columns[k] {
-      invariant if (old canvas).has_ids_below(id + 1) { canvas.has_ids_below(id + 1) }
-      invariant if (old canvas).has_ids_below(id) and won == 0 { canvas.has_ids_below(id) }
-
       here = floats(j => {
         inside = lower(
           @edges[0].per_x[k].mul_add(across[j], first[j]),

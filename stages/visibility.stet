@@ -56,7 +56,6 @@ pub fn Visibility.set_faces(edit self, bands: [List<PackedFace>]) {
   for i, band in bands {
     invariant starts.size == i + 1 and @first_faces.size == i * rows
     invariant every done in 0..i { starts[done + 1] == starts[done] + bands[done].size }
-    invariant every done in 0..i + 1 { 0 <= starts[done] <= starts[i] }
     invariant every later in 0..i + 1 {
       every done in 0..later { starts[done + 1] <= starts[later] }
     }

@@ -32,9 +32,6 @@ proof fn is_in_tile(canvas: Canvas, tile_row: Size, down: Size, x: Size) {
   claim tile < canvas.ids.size
     and canvas.id_at(x, tile_row * tile_side + down)
       == canvas.ids[tile][down * tile_side + x % tile_side]
-
-  prove (tile_row * tile_side + down) / tile_side == tile_row
-  unfold canvas.id_at(x, tile_row * tile_side + down)
 }
 
 proof fn copies_more(
@@ -60,11 +57,5 @@ proof fn copies_more(
     } else {
       out[at] == was[at]
     }
-  } by {
-    unfold canvas.row_of(at)
-    unfold canvas.column_of(at)
-    unfold canvas.is_id(at, out[at])
-    if start <= at < start + canvas.width { is_in_row(at, canvas.width, y) }
-    prove at == at / canvas.width * canvas.width + at % canvas.width
   }
 }

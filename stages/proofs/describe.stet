@@ -40,7 +40,6 @@ pub proof fn stands_still(
     or spot == Spot { across: x * steps, down: y * steps }
 
   still_is_no_motion(x, y)
-  unfold track_of(view, objects, before, face)
   if objects.get(Int(face.rank) - 1) is some(object) {
     corners = corners_of(view, object, face)
     is_still_or_unseen(face, corners)

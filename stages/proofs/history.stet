@@ -2,14 +2,6 @@
 
 part of history
 
-proof fn corner_bits(upper: u32, lower: u32, place: Int, corner: Int) {
-  require 0 <= place < stretch, 0 <= corner < 4
-  claim has_bit(((upper >> place) & 0b11) | ((lower >> place) <<% 2), corner)
-      == has_bit32(if corner < 2 { upper } else { lower }, place + corner % 2) by {
-    cases corner
-  }
-}
-
 proof fn chooses_offer(
   history: History,
   window: Window,
@@ -52,38 +44,15 @@ proof fn chooses_offer(
           none
         }
     }
-  } by {
-    corner_bits(upper_fresh, lower_fresh, place, corner)
-    corner_in_window(history, window, spot, corner)
-    chosen_is_distinct(spot, corner)
-    prove spot.row(corner) * history.stride + spot.column(corner)
-      == (if corner < 2 { window.upper } else { window.lower }) + place + corner % 2
   }
 
   taken = if has_bit(fresh, spot.nearest()) { spot.nearest() } else { spot.second() }
-  chosen_is_distinct(spot, taken)
   corner_in_window(history, window, spot, taken)
   prove chosen == if has_bit(fresh, taken) { 1 << taken } else { 0 }
   prove if chosen != 0 {
     (chosen & lower_corners != 0) == (taken >= 2)
       and (chosen & right_corners != 0) == (taken % 2 == 1)
-  } by {
-    cases taken
   }
-
-  prove (chosen != 0) == has_bit(fresh, taken)
-  chosen_is_distinct(spot, spot.nearest())
-  corner_in_window(history, window, spot, spot.nearest())
-  prove history.offer(spot) == history.fresh_color(spot.column(taken), spot.row(taken)) by {
-    unfold history.offer(spot)
-  }
-}
-
-// A corner on the right or below is only chosen if it's another pixel than the first.
-proof fn chosen_is_distinct(spot: Spot, corner: Int) {
-  require corner == spot.nearest() or corner == spot.second()
-  claim spot.column(corner) == spot.column(0) + corner % 2
-  claim corner < 2 or spot.down.floor_mod(steps) != 0
 }
 
 proof fn corner_in_window(history: History, window: Window, spot: Spot, corner: Int) {
@@ -100,8 +69,6 @@ proof fn stays_between(plane: Plane, left: Int, x: Int, right: Int, y: F32, leas
   require 0 <= left <= x <= right < 65_536
   require least <= plane.at(F32(left), y) <= most, least <= plane.at(F32(right), y) <= most
   claim least <= plane.at(F32(x), y) <= most
-
-  prove 0 <= F32(left) <= F32(x) <= F32(right) <= 70_000
 
   line_stays_between(
     plane.per_x,
@@ -140,8 +107,6 @@ proof fn agrees_in_range(history: History, expects: Expectation, x: Int, y: Int)
   claim history.agrees(expects, x, y)
 
   agrees_with_itself(face.nearness, F32(x), F32(y), history.tolerance)
-  unfold history.has_depth(expects, x, y)
-  unfold history.has_object(expects, x, y)
 }
 
 proof fn agrees_with_itself(nearness: Nearness, x: F32, y: F32, tolerance: Tolerance) {
@@ -173,8 +138,6 @@ pub proof fn near_pixels_agree(history: History, expects: Expectation, spot: Spo
   require spot.is_by(x, y)
   claim if history.has_object_around(expects, spot) { history.has_object(expects, x, y) }
   claim if history.agrees_around(expects, spot) { history.agrees(expects, x, y) }
-
-  near_is_a_corner(spot, x, y)
 }
 
 // The corner whose color is taken.
@@ -206,6 +169,4 @@ pub proof fn color_is_free(
 pub proof fn corners_are_faces(history: History, corners: CornerFaces, k: Lane, spot: Spot) {
   require history.has_every_face(), history.contains(spot), history.has_faces(corners, k, spot)
   claim every corner in 0..4 { corners[corner][k] < history.faces.size }
-
-  corners_are_near(history, spot)
 }

@@ -14,12 +14,8 @@ pub proof fn counts_one_more(
   claim every other, count in counts {
     other == i or count is none or count == reused_in_chunk(sources, other, size)
   } by {
-    (from, to) = (min(other * size, was.size), min(other * size + size, was.size))
     if other != i {
       prove other * size + size <= i * size or i * size + size <= other * size
-      prove sources[from..to] == was[from..to]
-      unfold reused_in_chunk(sources, other, size)
-      unfold reused_in_chunk(was, other, size)
     }
   }
 }
@@ -27,16 +23,12 @@ pub proof fn counts_one_more(
 proof fn is_whole_rows(size: Size, width: Side, first: Size, rows: Size) {
   require size % width == 0, first * width <= size
   claim (min(first * width + rows * width, size) - first * width) % width == 0
-
-  prove size - first * width == (size / width - first) * width
 }
 
 pub proof fn is_rows_later(at: Int, width: Side, rows: Size) {
   require at >= rows * width
   claim (at - rows * width) % width == at % width
     and (at - rows * width) / width == at / width - rows
-
-  is_in_row(at - rows * width, width, at / width - rows)
 }
 
 proof fn is_the_same_pixel<E>(
@@ -52,10 +44,6 @@ proof fn is_the_same_pixel<E>(
   require at >= rows * painter.width
   require painter.is_painted(top + rows, at - rows * painter.width, id, source, color, shade)
   claim painter.is_painted(top, at, id, source, color, shade)
-
-  is_rows_later(at, painter.width, rows)
-  unfold painter.is_painted(top + rows, at - rows * painter.width, id, source, color, shade)
-  unfold painter.is_painted(top, at, id, source, color, shade)
 }
 
 // A pixel that has been decided, and is shaded unless it's left for `shade_strays`.

@@ -120,11 +120,6 @@ proof fn is_in_band(width: Side, height: Side, rows: Side, x: Size, y: Size) {
   spec at = y * width + x
   claim at < width * height and at % width == x and at / width == y
   claim at / (rows * width) == y / rows and y / rows < height.ceil_div(rows)
-
-  is_in_row(at, width, y)
-  prove y / rows * rows <= y < y / rows * rows + rows
-  prove y / rows * rows * width <= y * width and (y + 1) * width <= (y / rows * rows + rows) * width
-  is_in_row(at, rows * width, y / rows)
 }
 
 proof fn painted_is_right<E>(
@@ -153,29 +148,12 @@ proof fn painted_is_right<E>(
 
   (view, objects, face) = (job.geometry.view, job.geometry.objects, Face.of(painter.faces[id]))
   unfold painter.is_painted(top, at, id, source, color, shade)
-  unfold is_described(
-    job.geometry,
-    job.before,
-    painter.faces[id],
-    id == 0,
-    painter.details.tracks[id],
-    painter.details.facets[id],
-  )
   if source != :reused {
-    unfold is_shaded(painter.rays, painter.faces, painter.details.facets, id, x, y, color, shade)
-    prove 0 <= x < 32_768 and 0 <= y < 32_768
     prove identical(
       pixel_at(painter.rays, painter.faces, painter.details.facets, id, i32(x), i32(y)),
       rules.pixel_of(view, objects, face, i32(x), i32(y)),
-    ) by {
-      unfold pixel_at(painter.rays, painter.faces, painter.details.facets, id, i32(x), i32(y))
-      unfold rules.pixel_of(view, objects, face, i32(x), i32(y))
-    }
-
-    unfold is_its_color(view, objects, face, x, y, color, shade)
+    )
   }
-
-  unfold job.is_right(x, y, face, warp, source, color, shade)
 }
 
 proof fn follows_the_rule<E>(
@@ -211,7 +189,6 @@ proof fn follows_the_rule<E>(
     frame.color_at(x, y),
     shade,
   )
-  unfold job.history.decides(job.turn, track, x, y, frame.source_at(x, y), frame.color_at(x, y))
   sources_are_the_same(
     job.history,
     was.latest.value,
@@ -219,8 +196,6 @@ proof fn follows_the_rule<E>(
     track.expects,
     Spot.of(track.warp, x, y),
   )
-  unfold source_for(was.latest.value, Spot.of(track.warp, x, y), track.expects, was.depth_tolerance)
-  prove was.pose is not none or not track.expects.was_there
 }
 
 proof fn sources_are_the_same(
@@ -236,7 +211,6 @@ proof fn sources_are_the_same(
     was_shaded(last, spot, color)
   }
 
-  unfold source_for(last, spot, expects, history.tolerance)
   if history.contains(spot) {
     objects_are_the_same(history, last, expects, spot)
     depths_are_the_same(history, last, expects, spot)
@@ -247,25 +221,6 @@ proof fn sources_are_the_same(
 proof fn objects_are_the_same(history: History, last: Frame, expects: Expectation, spot: Spot) {
   require mirrors(history, last), history.contains(spot)
   claim history.has_object_around(expects, spot) == shows_object(last, spot, expects.object)
-
-  corners_are_near(history, spot)
-  prove every y in 0..last.height() {
-    every x in 0..last.width() {
-      history.has_object(expects, x, y) == (last.face_at(x, y).object == expects.object)
-    }
-  } by {
-    unfold mirrors_at(history, last, x, y)
-    unfold history.has_object(expects, x, y)
-  }
-
-  unfold shows_object(last, spot, expects.object)
-  if history.has_object_around(expects, spot) {
-    prove every y in 0..last.height() {
-      every x in 0..last.width() { not spot.is_by(x, y) or history.has_object(expects, x, y) }
-    } by {
-      near_is_a_corner(spot, x, y)
-    }
-  }
 }
 
 proof fn depths_are_the_same(history: History, last: Frame, expects: Expectation, spot: Spot) {
@@ -307,16 +262,9 @@ proof fn offers_a_color(history: History, last: Frame, turn: Turn, spot: Spot) {
   corners_are_near(history, spot)
   (x, y) = (spot.column(spot.nearest()), spot.row(spot.nearest()))
   (other_x, other_y) = (spot.column(spot.second()), spot.row(spot.second()))
-  prove if spot.is_on_center() {
-    x == spot.column(0) and y == spot.row(0) and other_x == x and other_y == y
-  }
 
   prove spot.is_on_center() or (other_x - x).abs() + (other_y - y).abs() == 1
   prove mirrors_at(history, last, x, y) and mirrors_at(history, last, other_x, other_y)
-  unfold mirrors_at(history, last, x, y)
-  unfold mirrors_at(history, last, other_x, other_y)
-  unfold history.offer(spot)
-  if history.offer(spot) is some(color) { unfold was_shaded(last, spot, color) }
 }
 
 proof fn is_a_pixel(at: Size, width: Side, height: Side) {

@@ -15,37 +15,18 @@ proof fn decided_pixel_keeps_rules(
   claim row.stays_put(history, x, source, color)
 
   (expects, spot) = (row.track(x).expects, Spot.of(row.track(x).warp, x, row.y))
-  unfold history.decides(turn, row.track(x), x, row.y, source, color)
   unfold Spot.of(row.track(x).warp, x, row.y)
   if source == :reused {
     corners_are_near(history, spot)
     (column, line) = (spot.column(history.giver(spot)), spot.row(history.giver(spot)))
-    prove history.shaded(column, line, color)
-      and row.lands_by(x, column, line)
-      and 0 <= column < history.width
-      and 0 <= line < history.height
     prove history.has_object(expects, column, line)
-    prove history.face(column, line).object == expects.object
-    unfold row.is_fresh(history, x, color)
-    unfold row.was_seen(history, x)
     prove row.is_fresh(history, x, color)
-    prove every y in 0..history.height {
-      every near in 0..history.width {
-        if row.lands_by(x, near, y) { history.agrees(expects, near, y) }
-      }
-    } by {
-      near_pixels_agree(history, expects, spot, near, y)
-    }
   }
 
   if row.is_still(x) {
-    prove every corner in 0..4 { spot.column(corner) == x and spot.row(corner) == row.y }
     prove history.offer(spot)
       == history.fresh_color(spot.column(history.giver(spot)), spot.row(history.giver(spot)))
-    prove history.agrees_around(expects, spot) == history.agrees(expects, x, row.y)
   }
-
-  unfold row.stays_put(history, x, source, color)
 }
 
 spec fn Findings.is_nested(self) -> Bool {
@@ -76,21 +57,10 @@ proof fn lane_is_pixel(
   }
 
   (i, k) = (at / stretch, at % stretch / 2)
-  unfold found.source_at(part.x % 2, at % stretch)
-  unfold history.decides(
-    part.turn(),
-    part.track_at(at),
-    part.x - part.x % 2 + at,
-    part.y,
-    source,
-    color,
-  )
   if at % 2 == part.x % 2 {
     prove part.pixel(i, k) == at
-    prove source == part.source(history, i, k) by { unfold part.is_decided(history, i, found) }
-    prove identical(part.expects(i, k), part.track_at(at).expects)
+    prove source == part.source(history, i, k)
     prove part.spot(i, k) == Spot.of(part.track_at(at).warp, part.x - part.x % 2 + at, part.y)
-    unfold part.is_offered(history, i, k, color)
   }
 }
 
@@ -225,31 +195,9 @@ spec fn Part.is_offered(self, history: History, i: Int, k: Lane, color: u32) -> 
   if @source(history, i, k) == :reused { history.offer(@spot(i, k)) == color }
 }
 
-spec fn Part.has_object_before(self, history: History, i: Int, k: Int, end: Int) -> Bool {
-  every corner in 0..end {
-    history.has_object(@expects(i, k), @spot(i, k).column(corner), @spot(i, k).row(corner))
-  }
-}
-
 spec fn Part.agrees_before(self, history: History, i: Int, k: Int, end: Int) -> Bool {
   every corner in 0..end {
     history.agrees(@expects(i, k), @spot(i, k).column(corner), @spot(i, k).row(corner))
-  }
-}
-
-proof fn agrees_in_window(history: History, window: Window, expects: Expectation, spot: Spot) {
-  require window.has_corners(spot)
-  require every y in window.top..window.bottom + 1 {
-    every x in window.left..window.left + stretch { history.agrees(expects, x, y) }
-  }
-
-  claim history.agrees_around(expects, spot)
-
-  prove every corner in 0..4 {
-    history.agrees(expects, spot.column(corner), spot.row(corner))
-  } by {
-    prove window.left <= spot.column(corner) < window.left + stretch
-    prove window.top <= spot.row(corner) <= window.bottom
   }
 }
 
@@ -283,9 +231,6 @@ proof fn is_decided_by_masks(
   }
 
   claim part.is_decided(history, i, found)
-
-  prove found.is_nested()
-  prove every k in 0..lanes { found.source(k) == part.source(history, i, k) }
 }
 
 spec fn Findings.source_at(self, first: Turn, j: Int) -> Source {
@@ -350,10 +295,6 @@ proof fn served_lanes_agree(
 
   claim every k in 0..lanes {
     if has(window.serves, k) { history.agrees_around(part.expects(i, k), part.spot(i, k)) }
-  } by {
-    prove identical(part.expects(i, k), part.track_at(i * stretch).expects)
-    prove window.has_corners(part.spot(i, k))
-    agrees_in_window(history, window, part.expects(i, k), part.spot(i, k))
   }
 }
 
@@ -374,7 +315,4 @@ proof fn has_fetched(
   claim every k in 0..lanes { part.is_offered(history, i, k, taken[k]) } by {
     unfold part.is_offered(history, i, k, taken[k])
   }
-
-  unfold part.is_ready_to_fetch(history, i, was, landing)
-  unfold part.is_ready_to_compare(history, i, found, landing, corners)
 }

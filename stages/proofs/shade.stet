@@ -25,17 +25,6 @@ spec fn Half.is_wanted(self, sources: [Source]) -> Bool {
   every k in 0..lanes { @x + 2 * k < sources.size and sources[@x + 2 * k] != :reused }
 }
 
-proof fn covered_is_wanted(halves: [Half], sources: [Source], x: Size) {
-  require every half in halves { half.is_wanted(sources) }
-  claim if covers(halves, x) { x < sources.size and sources[x] != :reused }
-
-  prove every half in halves {
-    if half.covers(x) { x < sources.size and sources[x] != :reused }
-  } by {
-    prove half.x + 2 * (x % stretch / 2) == x
-  }
-}
-
 proof fn described_is_shaded<E>(
   visible: Visible,
   id: FaceId,
@@ -76,14 +65,6 @@ proof fn picks_every_other(first: Int, wanted: u32) {
   }
 }
 
-proof fn lowest_bit(mask: u32) {
-  require mask != 0
-  claim has_bit32(mask, mask.trailing_zeros())
-  claim every j in 0..stretch {
-    has_bit32(mask & (mask - 1), j) == (has_bit32(mask, j) and j != mask.trailing_zeros())
-  }
-}
-
 proof fn lane_is_described(
   visible: Visible,
   id: FaceId,
@@ -107,11 +88,6 @@ proof fn lane_is_described(
       y,
     ),
   )
-
-  prove identical(Face.unpack(j => faces[j][k]), Face.of(visible.faces[id]))
-  prove identical(Facet.unpack(j => facets[j][k]), Facet.unpack(j => visible.facets[id][j]))
-
-  unfold pixel_at(visible.rays, visible.faces, visible.facets, id, x, y)
 }
 
 // Column x has its color from one of the first `count` halves, or else is in none and is as it was.

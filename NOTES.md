@@ -23,6 +23,7 @@
    reused, and they hold what it returned.
 6. Each pixel shows the nearest surface, with no cracks between triangles that share an edge.
 7. A frame that fails leaves the history as it was.
+8. No valid scene makes the renderer panic.
 
 ## Other rules
 - All of the old pixels around the landing point, up to four, have to agree in object and depth. So a

@@ -82,34 +82,52 @@ Looking up history costs a few nanoseconds of one core for each pixel, so a shad
 quicker than that gains nothing.
 
 ## What's proved and what's tested
-Only the choice among the four old pixels around the place where motion leads is proved. Given which
-of them were shaded in the frame before:
-- At most one is chosen, and never one that was itself reused.
-- It's less than a pixel away, across and down.
-- On a pixel's center, that pixel is chosen exactly when it was shaded. Anywhere else, one is always
-  found if the shaded ones make a checkerboard.
-
-Finding those four pixels, and copying the chosen one's color, is only tested. So are these, which
-are claims that are checked as the tests run:
-- Just the pixels of one checkerboard are scheduled for shading, and none of those is reused.
-- A reused color comes from a pixel that showed the same object in the frame before, that was marked
-  there as shaded, and that's less than a pixel from where the motion leads.
-- Nothing is reused if any old pixel that close shows another object, or a depth that's further from
+### Proved
+These hold for each call of `render` that comes to an end, with any scene, frame size and shading
+function, and whatever came before. The claims are on `render` in stages/renderer.stet, and in
+stages/films.stet.
+- Just the pixels of one checkerboard are scheduled, and the next frame schedules the others.
+- History is the last frame that succeeded. A frame that fails leaves it as it was, and nothing is
+  reused in a first frame or after `forget_history`.
+- A pixel that isn't marked as reused holds what the shading function returns for it, and
+  `shaded_count` is the number of those pixels.
+- No color is more than one frame old. A reused one was shaded in the last frame, less than a pixel
+  from where its motion leads.
+- Nothing is reused if any old pixel that close showed another object, or a depth that's further from
   the expected one than the tolerance allows.
-- With no motion, a pixel gets its own old color exactly when that was shaded and its object and depth
-  agree.
-- Reused pixels are counted rightly, and shading a row leaves their colors alone.
+- A pixel that isn't scheduled is reused, whether or not it moved, unless one of the map's five reasons
+  applies. The map then gives the first that does. It's only `:too_old` if its motion lands dead on a
+  pixel that was reused.
+- A still, unchanged scene exactly matches full shading by its second frame.
+- `render` refuses a scene only if two objects share a number or a placement isn't finite.
 
-The rest is tested too, mostly on random films and against a plain ray caster:
+### Where the proofs stop
+They take the geometry as they find it. A pixel's triangle is whichever the rasterizer picked. Its
+motion, its expected depth and what the shading function is told are proved to come from that
+triangle's own corners, but by formulas that the claims share with the code. So "newly uncovered
+ground is always shaded" is proved only as far as those depths and motions are right. That, and the
+rest of this list, is only tested, mostly on random films and against a plain ray caster:
+- Each pixel shows the nearest surface, and meshes have no cracks.
+- Depths, motions, positions, weights and normals are right, and newly uncovered ground is shaded.
+- A still scene reuses all of the pixels that aren't scheduled.
+- The shading function isn't called for a reused pixel, and its failure is that of the first pixel.
 - Every color, source, object, depth and motion is exactly that of the plain renderer in
   tests/plain.stet, which draws every triangle in order and takes one pixel at a time.
-- The depths, object numbers and motions are right, the search is given them, and meshes have no
-  cracks. So it's tested, and not proved, that newly uncovered ground is shaded.
-- The renderer alternates the checkerboard and hands on the right frame, and the shading function is
-  called for just the pixels that aren't reused. So the same goes for the whole of "no reused color is
-  more than one frame old".
-- A still, unchanged scene exactly matches full shading by its second frame.
-- A frame that fails leaves the history as it was.
 
-Meshes, cameras and object numbers are checked as they come in, and a bad one is a failure. Many
-indexes are checked as the code runs, and asking a Frame for a pixel outside it panics.
+The tests of the rules use frames of several bands and stretches, and scripts try the main ones at 4K
+and at the longest sides allowed.
+
+### Panics
+It's proved that a band never runs out of face ids, that each pixel's id leads to a face, and that
+searching history never panics and always ends. Nor does sorting pixels for shading, describing them
+or putting whole vectors of their colors in place.
+
+`render` as a whole isn't proved not to panic. These are the main things that are checked as it
+runs, and they're tested on scenes that mix numbers of every size:
+- The rasterizer's tile and band indexes, which come from floats, and the object and triangle that a
+  face names.
+- The indexes into a mesh's clusters, and the sizes of the slices that one stage hands to the next.
+- That each band and strip of a frame that succeeded was painted. The proofs rely on this check.
+
+Meshes, cameras and object numbers are checked as they come in, and a bad one is a failure. Asking a
+Frame for a pixel outside it panics.

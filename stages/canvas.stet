@@ -236,7 +236,6 @@ internal fn Canvas.finish(take self, edit ids: [FaceId]) -> List<PackedFace> {
   claim every at in 0..ids.size { @is_id(at, ids[at]) and ids[at] < result.size }
 
   @copy_ids(edit ids)
-
   take @faces
 }
 

@@ -89,6 +89,7 @@ pub spec fn is_described(
     )
 }
 
+// The first face has to be the backdrop.
 pub fn Details.new(geometry: Geometry, before: Pose?, faces: [PackedFace]) -> Details {
   require faces.size > 0 and faces[0] == backdrop.packed()
   claim result.tracks.size == faces.size and result.facets.size == faces.size

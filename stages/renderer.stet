@@ -18,8 +18,8 @@ import ./paint { Painter, are_counted, counts_one_more, is_rows_later, reused_in
 import ./pixel { Pixel, Rays }
 import ./resolve { Turn }
 import ./rules { is_drawn, is_its_color, shows_depth, shows_object, source_for, was_shaded }
-import ./shade as shading { is_shaded, pixel_at }
 import ./scene { Object, SceneError }
+import ./shade as shading { is_shaded, pixel_at }
 import ./visibility { Visibility }
 
 pub type Renderer {
@@ -152,6 +152,7 @@ pub fn Renderer.render<E>(
     }
   }
 
+  // The count agrees with the map.
   claim if succeeds {
     result.shaded_count() == result.sources.size - result.sources.count_of(:reused)
   }
@@ -221,6 +222,7 @@ fn Padding.history(self, frame: Frame, tolerance: Tolerance) -> History {
 // What's the same for all of a frame's bands.
 data Job { geometry: read Geometry, before: read Pose?, history: History, turn: Turn, rays: Rays }
 
+// Draws the bands on all cores. If this fails, `next` may be partly drawn.
 fn Job.draw<E>(self, edit next: Frame, shade: pure fn(Pixel) -> u32 fails E) fails E {
   spec view = @geometry.view
   proved require @is_whole(), next.has_size(view.width, view.height)
@@ -283,9 +285,7 @@ fn Job.draw<E>(self, edit next: Frame, shade: pure fn(Pixel) -> u32 fails E) fai
       edit band_sources,
       edit band_colors,
       shade,
-    ) catch failure {
-      fail failure
-    }
+    )
 
     proof counts_one_more(counts, was, sources, band, size)
     prove reused[band] == reused_in_chunk(sources, band, size)

@@ -88,6 +88,7 @@ internal fn Row.reuse(
   claim terminates
   claim search.suits(history, @ids.size)
 
+  // Each pixel gets just what a search for that pixel alone would find. The rest follows from this.
   claim every x in 0..sources.size {
     history.decides(turn, @track(x), x, @y, sources[x], colors[x])
   }
@@ -298,6 +299,7 @@ simd fn follow_motion(
   }
 }
 
+// Follows the motion of stretch i. `expected` is left for later if the stretch shows one face.
 inline fn Part.follow(
   self,
   history: History,
@@ -472,6 +474,8 @@ simd fn compare_corners(
   }
 }
 
+// Compares the corners of stretch i. An item of a list would be copied in and out if it were passed
+// by itself, which is slow for one as large as an item of `expected`.
 inline fn Part.compare(
   self,
   history: History,

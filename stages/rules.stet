@@ -1,5 +1,5 @@
-// The words in which `Renderer.render` claims its rules. They're about whole frames, and know
-// nothing of bands, vectors or padding.
+// The terms in which `Renderer.render` claims its rules. They're about whole frames, a pixel at a
+// time, and know nothing of vectors or padding.
 
 import ./camera { View }
 import ./canvas { band_rows }
@@ -15,7 +15,8 @@ import ./pixel { Pixel, Place, Rays }
 import ./scene { Object }
 import ./shade as shading { gives }
 
-// Whether the rasterizer gives the pixel this face. That depends on nothing but the scene.
+// Whether the rasterizer gives the pixel this face. That depends on nothing but the scene. It
+// doesn't say that the face is the nearest, which is only tested.
 pub spec fn is_drawn(view: View, objects: [Object], x: Int, y: Int, face: Face) -> Bool {
   opaque
   rows = band_rows(view.width)

@@ -154,7 +154,6 @@ internal fn Shader.shade_row<E>(
 
   ids = visible.ids.chunk(i, visible.width)
   @sort_out(ids, sources, i * visible.width)
-
   @shade_surface_halves(visible, visible.top + i, ids, edit colors, shade)
   @shade_background_halves(visible, visible.top + i, ids, edit colors, shade)
 }
@@ -245,7 +244,6 @@ fn Shader.shade_background_halves<E>(
 
     halves = @background.chunk_up_to(batch, batch_size)
     visible.shade_background(halves, y, edit @shaded[..halves.size], shade)
-
     weave(halves, @shaded[..halves.size], edit colors)
   }
 }
@@ -367,7 +365,6 @@ simd fn shade_surfaces<E>(
   for i in 0..pixels.size {
     var shaded = [u32(0); lanes]
     for k in 0..lanes { shaded[k] = shade(pixels[i].at(k)) }
-
     colors[i] = shaded
   }
 }
@@ -485,6 +482,7 @@ internal fn Shader.shade_strays<E>(
   }
 }
 
+// Shades up to a vector of strays, none of which is background.
 fn Shader.shade_group<E>(
   edit self,
   visible: Visible,

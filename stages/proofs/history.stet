@@ -164,6 +164,12 @@ pub proof fn color_is_free(
 ) {
   require history.decides(turn, track, x, y, source, was), source != :reused or color == was
   claim history.decides(turn, track, x, y, source, color)
+
+  // The rule only reads the color of a pixel that's reused.
+  unfold history.decides(turn, track, x, y, source, was)
+
+  // The same goes for the new color.
+  unfold history.decides(turn, track, x, y, source, color)
 }
 
 pub proof fn corners_are_faces(history: History, corners: CornerFaces, k: Lane, spot: Spot) {

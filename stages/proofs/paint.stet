@@ -44,6 +44,15 @@ proof fn is_the_same_pixel<E>(
   require at >= rows * painter.width
   require painter.is_painted(top + rows, at - rows * painter.width, id, source, color, shade)
   claim painter.is_painted(top, at, id, source, color, shade)
+
+  // Both numbers lead to the same column and row.
+  is_rows_later(at, painter.width, rows)
+
+  // That's all that the rule uses a pixel's number for, in the strip...
+  unfold painter.is_painted(top + rows, at - rows * painter.width, id, source, color, shade)
+
+  // ...and in the band.
+  unfold painter.is_painted(top, at, id, source, color, shade)
 }
 
 // A pixel that has been decided, and is shaded unless it's left for `shade_strays`.

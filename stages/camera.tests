@@ -28,6 +28,11 @@ test "a camera that can't see is refused" {
   expect Camera(origin, ahead, up: vec3(F32.nan(), 1, 0)) fails :no_direction
 }
 
+test "so is one that looks straight down at a planet, away from any axis" {
+  eye: Vec3 = vec3(1, 3, 5)
+  expect Camera(eye, origin, up: eye) fails :no_direction
+}
+
 test "a bad angle or near distance is refused" {
   bad = each(F32(0), F32(-1), F32.nan(), F32.infinity())
   expect Camera(origin, ahead, field_of_view: bad) fails :bad_field_of_view

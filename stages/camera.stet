@@ -59,9 +59,13 @@ pub fn Camera.new(
   if not (smallest <= near <= F32.max_value()) { fail :bad_near_distance }
   if not (smallest <= field_of_view < F32(pi)) { fail :bad_field_of_view }
 
-  forward = (target.to_f64() - eye.to_f64()).normalize() else fail :no_direction
-  right = forward.cross(up.to_f64()).normalize() else fail :no_direction
-  Camera { eye: eye.to_f64(), right, down: forward.cross(right), forward, field_of_view, near }
+  way = target.to_f64() - eye.to_f64()
+  forward = way.normalize() else fail :no_direction
+
+  // `forward` has been rounded, so only `way` can be seen to be in line with up. If they're almost
+  // in line, their product is mostly rounding, and it takes a second one to make the axes square.
+  down = forward.cross(way.cross(up.to_f64())).normalize() else fail :no_direction
+  Camera { eye: eye.to_f64(), right: down.cross(forward), down, forward, field_of_view, near }
 }
 
 // A camera that's been fitted to a frame's size.

@@ -41,6 +41,12 @@ test "a one-sided object shows only its front, even in a mirror" {
   expect seen([turned]).is_empty()
 }
 
+test "that holds for a mesh in units so small that their cube is no F32" {
+  var giant = Object { ..triangle_object(left * 1e16, right * 1e16, peak * 1e16), sides: :front }
+  giant.placement.linear = space.Mat3.from_scale(vec3(-1e-16, 1e-16, 1e-16))
+  expect seen([giant]).size == 1
+}
+
 test "a triangle that's behind the eye, edge-on or without area isn't drawn" {
   expect seen([triangle_object(-left, -right, -peak)]).is_empty()
   expect seen([triangle_object(vec3(0, -1, -4), peak, vec3(0, 0, -6))]).is_empty()

@@ -1,6 +1,6 @@
 // Each pixel shows the nearest surface, and the shading function is told the truth about it.
 
-import checkerboard { Camera, Coordinate, Frame, Mesh, Object, Pixel, Renderer, Triangle }
+import checkerboard { Camera, Coordinate, Frame, Mesh, Object, Pixel, Renderer, Sides, Triangle }
 import shading { Vec3, vec3 }
 import extra/space/shapes { Ray }
 import ./helpers { Scene, camera_at, ground, height, jumble, speckle, square, wall, width }
@@ -115,6 +115,29 @@ test "colors run row by row from the top, at any size" {
   expect frame.width() == across and frame.height() == down
   expect frame.colors == List.filled_by(across * down, i => u32(i))
   expect frame.color(across - 1, down - 1) == across * down - 1
+}
+
+type Doublings = Int where -100 <= it <= 100
+
+// The same object, with its mesh in other units. Scaling by a power of two rounds nothing.
+fn in_other_units(object: Object, doublings: Doublings) -> Object {
+  scale = F32(2).powi(doublings)
+  vertices = object.mesh.vertices().map(vertex => vertex * scale)
+  var same = Object { ..object, mesh: Mesh(vertices, object.mesh.triangles()) }
+  same.placement.linear = object.placement.linear / scale
+  same
+}
+
+test "a mesh's units make no difference" (seed: u32, doublings: Doublings, sides: Sides) {
+  var scene = jumble(seed, 1), renderer = Renderer(width, height), other = Renderer(width, height)
+  for i, edit object in scene.objects {
+    object.sides = sides
+    if i % 2 == 1 { object.placement.linear.x = -object.placement.linear.x }
+  }
+
+  rescaled = scene.objects.map(object => in_other_units(object, doublings))
+  expect other.render(scene.lens.camera(), rescaled, speckle).colors
+    == renderer.render(scene.lens.camera(), scene.objects, speckle).colors
 }
 
 test "huge and tiny scenes are drawn without a panic" {

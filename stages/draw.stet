@@ -15,7 +15,7 @@ import ./lanes {
 }
 import ./plane { Plane }
 import ./raster { Patch, Point, subpixels }
-import ./scene { Triangle }
+import ./scene { Triangle, is_mirrored }
 import ./small { Boxes, Corner, Smalls }
 
 pub fn draw_band(geometry: Geometry, band: Size) -> Canvas {
@@ -69,7 +69,7 @@ simd fn draw_object(geometry: Geometry, index: u32, edit canvas: Canvas) {
     number: object.number,
     rank: index + 1,
     is_one_sided: object.sides is :front,
-    is_mirrored: object.placement.linear.determinant() < 0,
+    is_mirrored: is_mirrored(object.placement),
     // No part of a cross product is over 8 times the square of `largest`.
     safe_volume: 16 * largest * largest / F64(F32.max_value()) + 1e-300,
   }

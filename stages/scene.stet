@@ -1,7 +1,7 @@
 // What the caller asks to have drawn.
 
 import shading { Vec3 }
-import extra/space { Affine }
+import extra/space { Affine, Mat3 }
 import ./cluster { BadTriangle, Clusters, PackedVertex, packed_vertices }
 import ./lanes { lanes }
 
@@ -71,6 +71,12 @@ pub data Object {
   // Takes the mesh's coordinates to the world's.
   placement: Affine<F32> = Affine.identity(),
   sides: Sides = :both,
+}
+
+// The determinant is the cube of the scale, which may be too small or too large for an F32.
+pub fn is_mirrored(placement: Affine<F32>) -> Bool {
+  Mat3 { x, y, z } = placement.linear
+  x.to_f64().dot(y.to_f64().cross(z.to_f64())) < 0
 }
 
 // Each case holds the number of the object that's at fault.

@@ -115,7 +115,8 @@ fn Picture.draw(edit self, object: Object, before: Picture?) {
     []
   }
 
-  is_mirrored = object.placement.linear.determinant() < 0
+  axes = object.placement.linear
+  is_mirrored = axes.x.to_f64().dot(axes.y.to_f64().cross(axes.z.to_f64())) < 0
   for triangle, [i, j, k] in object.mesh.triangles() {
     (a, b, c) = (points[i], points[j], points[k])
     across = (b - a).cross(c - a)

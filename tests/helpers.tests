@@ -29,6 +29,12 @@ pub fn ground(number: ObjectNumber, level: F32) -> Object {
   Object { number, mesh }
 }
 
+// Its front is triangle 0, and its back is triangle 1.
+pub fn card() -> Object {
+  corners = [vec3(-9, -9, 0), vec3(9, -9, 0), vec3(0, 9, 0)]
+  Object { number: 0, mesh: Mesh(corners, [[0, 1, 2], [0, 2, 1]]), sides: :front }
+}
+
 // Gives almost every point of every surface its own color.
 pub fn speckle(pixel: Pixel) -> u32 {
   surface = pixel.surface else return pixel.ray.x.bits() ^ pixel.ray.y.bits().rotate_left(9)

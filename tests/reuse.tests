@@ -2,7 +2,7 @@
 
 import checkerboard { Camera, Frame, Object, Pixel, Renderer, Source }
 import shading { vec3 }
-import ./helpers { camera_at, ground, height, speckle, square, wall, width }
+import ./helpers { camera_at, card, ground, height, speckle, square, wall, width }
 
 const half = width * height / 2
 
@@ -60,6 +60,13 @@ test "an object that's replaced at the same depth isn't reused" {
   frame =
     second_frame(camera_at(0), [wall(0), square(1, vec3(0, 0, -9.999), 4)], camera_at(0), [wall(0)])
   expect map_row(frame.value, 10) == ".#.#.#.#.#.#o#o#o#o#.#.#.#.#.#.#"
+}
+
+test "a card that's mirrored to show its back has no history" {
+  var mirrored = card()
+  mirrored.placement.linear.z.z = -1
+  frame = second_frame(camera_at(0, 0, 2), [card()], camera_at(0, 0, 2), [mirrored])
+  expect map_row(frame.value, 10) == "n#".repeat(16)
 }
 
 // A wall with a panel in front of it, as one object.

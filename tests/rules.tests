@@ -1,10 +1,12 @@
 // The rules in NOTES.md, tried on random films. These look only at colors and at the map, and take
 // the truth about the scene from the ray caster.
 
-import checkerboard { Mesh, Object, Pixel, Renderer, Side, Source }
+import arrays
+import checkerboard { Camera, Mesh, Object, Pixel, Renderer, Side, Source }
 import random
 import shading { vec3 }
-import ./helpers { Scene, jumble, scatter, speckle }
+import extra/space { Affine, Quat }
+import ./helpers { Scene, card, jumble, scatter, speckle }
 import ./ray_caster { Lens, Point }
 
 // A film can stand still, creep, jump, or cut to another that uses the same object numbers.
@@ -171,6 +173,27 @@ test "newly uncovered ground is always shaded" (seed: u32, format: Format) {
       expect not (is_hidden and was_seen)
     }
   }
+}
+
+// A card can be turned over, mirrored along any of its axes, and moved a little.
+data Lay { is_turned_over: Bool, mirrors: [Bool; 3], nudge: [i8; 3] }
+
+fn Lay.card(self) -> Object {
+  [x, y, z] = arrays.map(@mirrors, is_mirrored => if is_mirrored { F32(-1) } else { 1 })
+  turn = Quat.from_rotation_vector(vec3(0, if @is_turned_over { 3.14 } else { 0 }, 0))
+  at = vec3(F32(@nudge[0]), F32(@nudge[1]), F32(@nudge[2])) / 100
+  Object { ..card(), placement: Affine.from_scale_rotation_translation(vec3(x, y, z), turn, at) }
+}
+
+fn triangle_shown(pixel: Pixel) -> u32 { u32(pixel.surface?.triangle else 2) }
+
+// A card's two sides are of one object and at one depth.
+test "a side never takes the colors of the other" (before: Lay, after: Lay, format: Format) {
+  camera = Camera(vec3(0, 0, 9), vec3(0, 0, 0))
+  var renderer = format.renderer(), fresh = format.renderer()
+  _ = renderer.render(camera, [before.card()], triangle_shown)
+  expect renderer.render(camera, [after.card()], triangle_shown).colors
+    == fresh.render(camera, [after.card()], triangle_shown).colors
 }
 
 // In the films above, a cover is seldom that close to what it hides, and on the same object.

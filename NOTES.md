@@ -30,9 +30,9 @@
   moving outline is shaded afresh on both of its sides.
 - Motion is rounded to a sixteenth of a pixel.
 - The background is shaded and reused like an object that's infinitely far away.
-- An object has no history if it wasn't in the last frame's list, or if its mesh has another number of
-  vertices now. If the number is the same, vertices are matched by index, so an unrelated mesh should
-  get a new object number.
+- An object has no history if it wasn't in the last frame's list, if it was mirrored in just one of the
+  two frames, or if its mesh has another number of vertices now. If the number is the same, vertices
+  are matched by index, so an unrelated mesh should get a new object number.
 - A side of a triangle that has just turned toward the eye has no history.
 - Of two surfaces that are equally near, the one that comes first in the list is shown.
 - If the shading function fails for several pixels, the failure is that of the first in reading order.

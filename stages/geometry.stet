@@ -6,7 +6,7 @@ import ./camera { View }
 import ./canvas { band_rows }
 import ./cluster { PackedVertex }
 import ./outline { Outline, OutlineRow, Projection }
-import ./scene { Object, ObjectNumber, have_own_numbers }
+import ./scene { Object, ObjectNumber, have_own_numbers, is_mirrored }
 
 // What was drawn in one frame. The next frame's motion is measured from each vertex's place in it,
 // so that follows a mesh that bends as well as one that's carried about.
@@ -41,12 +41,14 @@ pub fn Pose.new(view: View, objects: [Object]) -> Pose {
 // An object's vertices in the frame before, and how that frame saw them.
 pub data Earlier { vertices: [PackedVertex], to_view: Affine<F64> }
 
-// Vertices are matched by index, so a mesh with another number of them has no history.
+// Vertices are matched by index, so a mesh with another number of them has no history. Nor has an
+// object whose mirroring has changed, since that swaps the sides of a triangle that stays in place.
 pub fn Pose.earlier(self, object: Object) -> Earlier? {
   from self
 
   then = try @objects.get(object.number)
   if then.vertices.size != object.mesh.vertices().size { return none }
+  if is_mirrored(then.placement) != is_mirrored(object.placement) { return none }
   Earlier { vertices: then.vertices[..], to_view: @view.of_object(then.placement) }
 }
 

@@ -22,7 +22,7 @@ pub type Source =
   | scheduled
   // Its color was shaded in the frame before.
   | reused
-  // There's no frame before, or this object or this side of it wasn't in that frame's scene.
+  // There's no frame before, or this object or this side of it can't be traced to that frame.
   | no_history
   // Its motion leads out of the frame before.
   | off_screen

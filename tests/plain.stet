@@ -30,7 +30,8 @@ data Sample { face: Size = 0, nearness: F32 = 0, source: Source = :no_history, c
 
 pub type Picture {
   view: View,
-  points: Map<u32, List<ViewPoint>> = Map(),
+  // Each object's vertices, by its number and whether it's mirrored.
+  points: Map<(u32, Bool), List<ViewPoint>> = Map(),
   faces: List<Face> = [],
   samples: List<Sample>,
 }
@@ -109,14 +110,15 @@ fn stir_in(point: Vec3) -> u32 { stir(stir(point.x.bits(), point.y.bits()), poin
 fn Picture.draw(edit self, object: Object, before: Picture?) {
   to_view = @view.of_object(object.placement)
   points = object.mesh.vertices().map(vertex => to_view.transform_point(vertex.to_f64()))
-  earlier = if before is some(known) and known.points.get(object.number) is some(list) {
+  axes = object.placement.linear
+  is_mirrored = axes.x.to_f64().dot(axes.y.to_f64().cross(axes.z.to_f64())) < 0
+  key = (object.number, is_mirrored)
+  earlier = if before is some(known) and known.points.get(key) is some(list) {
     list[..]
   } else {
     []
   }
 
-  axes = object.placement.linear
-  is_mirrored = axes.x.to_f64().dot(axes.y.to_f64().cross(axes.z.to_f64())) < 0
   for triangle, [i, j, k] in object.mesh.triangles() {
     (a, b, c) = (points[i], points[j], points[k])
     across = (b - a).cross(c - a)
@@ -139,7 +141,7 @@ fn Picture.draw(edit self, object: Object, before: Picture?) {
     @faces.push(Face { object: object.number, triangle, normal, weights, past })
   }
 
-  @points[object.number] = points
+  @points[key] = points
 }
 
 // These are negative beyond the near, left, right, top and bottom boundaries.

@@ -34,6 +34,8 @@
   two frames, or if its mesh has another number of vertices now. If the number is the same, vertices
   are matched by index, so an unrelated mesh should get a new object number.
 - A side of a triangle that has just turned toward the eye has no history.
+- A triangle that's under 1/256 of a pixel thick on the screen shows the points of its longest edge.
+  It has no history, unless it's still.
 - Of two surfaces that are equally near, the one that comes first in the list is shown.
 - If the shading function fails for several pixels, the failure is that of the first in reading order.
   In a frame that fails, it may be called twice for a pixel.

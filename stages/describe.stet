@@ -13,6 +13,7 @@ import ./lanes { all_lanes, first_lanes, has, lanes, lanes_where, next_lane, tra
 import ./motion { PackedTrack, Track, Warp, steps, still_warp }
 import ./pixel { Facet, PackedFacet }
 import ./scene { Object, Triangle }
+import ./sliver { is_sliver }
 
 // Each list has an item for each face.
 pub data Details { tracks: List<PackedTrack>, facets: List<PackedFacet> }
@@ -40,16 +41,17 @@ pub spec fn track_of(view: View, objects: [Object], before: Pose?, face: Face) -
     face,
     corners_of(view, object, face),
     seen_triangle(then.vertices, triangle_of(object, face), then.to_view),
+    view.near,
   )
 }
 
-spec fn track_between(face: Face, now: Corners, before: Corners) -> Track {
+spec fn track_between(face: Face, now: Corners, before: Corners, near: F64) -> Track {
   opaque
   if is_same(now.a, before.a) and is_same(now.b, before.b) and is_same(now.c, before.c) {
     return Track.still(face)
   }
 
-  if now.volume().sign() != before.volume().sign() { return Track.unseen(face) }
+  if is_untraceable(now, before, near) { return Track.unseen(face) }
   Track.of_triangle(face.object, now, before)
 }
 
@@ -165,7 +167,8 @@ fn Details.add_run(edit self, geometry: Geometry, before: Pose?, faces: [PackedF
 
     add_facets(geometry.view, now, group.size, edit @facets)
     if earlier is some(then) {
-      add_tracks(group, now, seen(triangles, then.vertices, then.to_view), edit @tracks)
+      past = seen(triangles, then.vertices, then.to_view)
+      add_tracks(group, now, past, geometry.view.near, edit @tracks)
     } else {
       add_unseen(group, edit @tracks)
     }
@@ -242,12 +245,18 @@ simd fn add_facets(view: View, now: Seen, count: Size, edit facets: List<PackedF
 }
 
 // The faces are all of one object.
-simd fn add_tracks(faces: [PackedFace], now: Seen, before: Seen, edit tracks: List<PackedTrack>) {
+simd fn add_tracks(
+  faces: [PackedFace],
+  now: Seen,
+  before: Seen,
+  near: F64,
+  edit tracks: List<PackedTrack>,
+) {
   require 1 <= faces.size <= lanes
   proved require every packed in faces { Face.of(packed).object == Face.of(faces[0]).object }
   claim grew_by(old tracks, tracks, faces.size)
   claim every k in 0..faces.size {
-    is_track(tracks[(old tracks).size + k], faces[k], now.at(k), before.at(k))
+    is_track(tracks[(old tracks).size + k], faces[k], now.at(k), before.at(k), near)
   }
 
   start = tracks.size
@@ -261,7 +270,7 @@ simd fn add_tracks(faces: [PackedFace], now: Seen, before: Seen, edit tracks: Li
     for k, packed in faces {
       invariant grew_by(old tracks, tracks, k)
       invariant every done in 0..k {
-        is_track(tracks[start + done], faces[done], now.at(done), before.at(done))
+        is_track(tracks[start + done], faces[done], now.at(done), before.at(done), near)
       }
 
       prove has(still, k)
@@ -284,31 +293,36 @@ simd fn add_tracks(faces: [PackedFace], now: Seen, before: Seen, edit tracks: Li
     Track.of_triangle(object, now.at(k), before.at(k)).pack((j, word) => { columns[j][k] = word })
   }
 
-  // If the other side was showing then this one is newly uncovered, though its depth would agree.
-  turned = lanes_where(k => now.at(k).volume().sign() != before.at(k).volume().sign())
+  lost = lanes_where(k => is_untraceable(now.at(k), before.at(k), near))
   tracks.extend(transposed(columns)[..faces.size])
-  var unusual = (still | turned) & first_lanes(faces.size)
+  var unusual = (still | lost) & first_lanes(faces.size)
   prove every k in 0..faces.size {
-    has(unusual, k) or is_track(tracks[start + k], faces[k], now.at(k), before.at(k))
+    has(unusual, k) or is_track(tracks[start + k], faces[k], now.at(k), before.at(k), near)
   } by {
     prove identical(Track.of(tracks[start + k]), Track.unpack(j => columns[j][k]))
   }
 
   while unusual != 0 {
     invariant every k in 0..lanes {
-      not has(unusual, k) or (k < faces.size and (has(still, k) or has(turned, k)))
+      not has(unusual, k) or (k < faces.size and (has(still, k) or has(lost, k)))
     }
 
     invariant every k in 0..faces.size {
-      has(unusual, k) or is_track(tracks[start + k], faces[k], now.at(k), before.at(k))
+      has(unusual, k) or is_track(tracks[start + k], faces[k], now.at(k), before.at(k), near)
     }
 
     k = next_lane(edit unusual)
     face = Face.of(faces[k])
     track = if has(still, k) { Track.still(face) } else { Track.unseen(face) }
-    prove identical(track, track_between(face, now.at(k), before.at(k)))
+    prove identical(track, track_between(face, now.at(k), before.at(k), near))
     tracks[start + k] = track.packed()
   }
+}
+
+// If the other side was showing then this one is newly uncovered, though its depth would agree. A
+// sliver has no plane to follow its pixels back by.
+inline fn is_untraceable(now: Corners, before: Corners, near: F64) -> Bool {
+  (now.volume().sign() != before.volume().sign()) | is_sliver(now, near)
 }
 
 inline fn is_same(a: ViewPoint, b: ViewPoint) -> Bool { (a.x == b.x) & (a.y == b.y) & (a.z == b.z) }

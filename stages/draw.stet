@@ -3,7 +3,7 @@
 part proofs/draw
 
 import extra/space { Affine }
-import ./camera { Corners, View, ViewPoint }
+import ./camera { View, ViewPoint }
 import ./canvas { Canvas, band_rows, id_count }
 import ./clip
 import ./cluster { PackedVertex, Seen }
@@ -16,6 +16,7 @@ import ./lanes {
 import ./plane { Plane }
 import ./raster { Patch, Point, subpixels }
 import ./scene { Triangle, is_mirrored }
+import ./sliver { Rows, is_sliver }
 import ./small { Boxes, Corner, Smalls }
 
 pub fn draw_band(geometry: Geometry, band: Size) -> Canvas {
@@ -146,6 +147,7 @@ simd fn Subject.draw_cluster(
   canvas.make_room()
   (on_a, on_b, on_c) = (OnScreen(a), OnScreen(b), OnScreen(c))
   boxes = Boxes(on_a.corner, on_b.corner, on_c.corner, canvas)
+  awkward |= boxes.with_pixels() & lanes_where(k => is_sliver(seen.at(k), @view.near))
   plain = wanted & ~awkward & boxes.with_pixels()
   awkward &= wanted
   proof share_the_lanes(plain, boxes.small, awkward)
@@ -220,7 +222,7 @@ inline fn OnScreen.point(self, k: Lane) -> Point {
   }
 }
 
-// Draws the triangles that need clipping, or are so thin that their planes might not be finite.
+// Draws the triangles that need clipping, are slivers, or have planes that might not be finite.
 simd fn Subject.draw_awkward(
   self,
   cluster: [Triangle],
@@ -238,13 +240,11 @@ simd fn Subject.draw_awkward(
     invariant canvas.has_room_for(pending.count_ones())
 
     k = next_lane(edit pending)
-    Corners { a, b, c } = seen.at(k)
-    across = (b - a).cross(c - a)
-    scale = 1 / across.dot(a)
-    rows = [across, b.cross(c), c.cross(a), a.cross(b)]
-    if rows.all(row => Plane.of_row(row * scale).is_finite()) {
-      polygon = clip.visible_part(@view, [a, b, c])
-      @draw_polygon(polygon, Plane.of_row(across * scale), indexes[k], edit canvas)
+    corners = seen.at(k)
+    Rows { first, second, third, nearness } = Rows(corners, @view.near)
+    if [first, second, third, nearness].all(row => Plane.of_row(row).is_finite()) {
+      polygon = clip.visible_part(@view, [corners.a, corners.b, corners.c])
+      @draw_polygon(polygon, Plane.of_row(nearness), indexes[k], edit canvas)
     }
   }
 }

@@ -6,6 +6,7 @@ import ./cluster { Spots, no_spots }
 import ./face { Face }
 import ./lanes { Floats, Lane, Words, lanes, words }
 import ./plane { Plane }
+import ./sliver { Rows, away_from_eye }
 
 // Nothing here depends on earlier frames, so a still scene is shaded the same way each time.
 pub data Pixel {
@@ -26,7 +27,8 @@ pub data Surface {
   weights: [F32; 3],
   // In the world's coordinates.
   position: Vec3,
-  // The triangle's unit normal in the world, on the side that faces the eye.
+  // The triangle's unit normal in the world, on the side that faces the eye. For a triangle with no
+  // area, it's only square to the line that the corners are on.
   normal: Vec3,
   // The distance from the eye, along the direction that the camera points in.
   depth: F32,
@@ -50,13 +52,13 @@ pub data Facet {
 }
 
 pub inline fn Facet.new(view: View, corners: Corners) -> Facet {
-  Corners { a, b, c } = corners
-  scale = 1 / corners.volume()
+  rows = Rows(corners, view.near)
+  normal = view.to_view.transpose().apply(-away_from_eye(corners, rows))
   Facet {
-    first: Plane.of_row(b.cross(c) * scale),
-    second: Plane.of_row(c.cross(a) * scale),
-    third: Plane.of_row(a.cross(b) * scale),
-    normal: view.to_view.transpose().apply(corners.across() * -scale).normalize_or_zero().to_f32(),
+    first: Plane.of_row(rows.first),
+    second: Plane.of_row(rows.second),
+    third: Plane.of_row(rows.third),
+    normal: normal.normalize_or_zero().to_f32(),
   }
 }
 

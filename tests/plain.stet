@@ -4,6 +4,7 @@
 
 import checkerboard { Camera, Frame, Object, Pixel, Side, Source, Surface }
 import shading { Vec2, Vec3, vec2, vec3 }
+import vectors
 import extra/space { Mat3 }
 import ../stages/camera { View, ViewPoint }
 
@@ -125,15 +126,26 @@ fn Picture.draw(edit self, object: Object, before: Picture?) {
     volume = across.dot(a)
     if object.sides is :front and (volume < 0) == is_mirrored { continue }
 
-    scale = 1 / volume
-    nearness = plane(across * scale)
-    weights = [plane(b.cross(c) * scale), plane(c.cross(a) * scale), plane(a.cross(b) * scale)]
-    if not (nearness.is_finite() and weights.all(weight => weight.is_finite())) { continue }
-    if not @fill(visible_part(@view, [a, b, c]), nearness) { continue }
+    if volume == 0 { continue }
 
-    normal = @view.to_view.transpose().apply(across * -scale).normalize_or_zero().to_f32()
+    scale = 1 / volume
+    var rows = [b.cross(c), c.cross(a), a.cross(b)].map(row => row * scale), sum = across * scale
+    is_thin = is_sliver([a, b, c], @view.near)
+    if is_thin {
+      rows = rows_of_longest_edge([a, b, c])
+      sum = rows[0] + rows[1] + rows[2]
+    }
+
+    weights = [plane(rows[0]), plane(rows[1]), plane(rows[2])]
+    if not (plane(sum).is_finite() and weights.all(weight => weight.is_finite())) { continue }
+    if not @fill(visible_part(@view, [a, b, c]), plane(sum)) { continue }
+
+    has_area =
+      across.max_abs_component() > (b - a).max_abs_component() * (c - a).max_abs_component() * 1e-10
+    away = if not has_area { sum } else if volume < 0 { -across } else { across }
+    normal = @view.to_view.transpose().apply(-away).normalize_or_zero().to_f32()
     past = if earlier.size == points.size {
-      past_of_triangle([a, b, c], [earlier[i], earlier[j], earlier[k]])
+      past_of_triangle([a, b, c], [earlier[i], earlier[j], earlier[k]], is_thin)
     } else {
       Past.unseen
     }
@@ -142,6 +154,42 @@ fn Picture.draw(edit self, object: Object, before: Picture?) {
   }
 
   @points[key] = points
+}
+
+// The edge that's opposite a corner, turned a quarter and scaled by the depths of its ends.
+fn opposite(triangle: [ViewPoint; 3], corner: Int) -> vectors.Vec2<F64> {
+  triangle[(corner + 1) % 3].cross(triangle[(corner + 2) % 3]).xy()
+}
+
+// Whether all of the triangle that can show is within a step of snapping from one of its edges.
+fn is_sliver(triangle: [ViewPoint; 3], near: F64) -> Bool {
+  [a, b, c] = triangle
+  [0, 1, 2].any(corner => {
+    depth = if triangle.all(point => point.z > 0) { triangle[corner].z } else { near }
+    edge = opposite(triangle, corner)
+    (b - a).cross(c - a).dot(a).abs() * subpixels <= max(edge.x.abs(), edge.y.abs()) * depth
+  })
+}
+
+fn rows_of_longest_edge(triangle: [ViewPoint; 3]) -> List<ViewPoint> {
+  [at_a, at_b, at_c] = [0, 1, 2].map(corner => {
+    opposite(triangle, (corner + 1) % 3).dot(opposite(triangle, (corner + 2) % 3))
+  }) else panic("there are three")
+
+  (from, to) = if at_a > at_b and at_a > at_c {
+    (1, 2)
+  } else if at_c > at_b {
+    (0, 1)
+  } else {
+    (0, 2)
+  }
+
+  line = triangle[from].cross(triangle[to]).xy()
+  aside = ViewPoint.of(line, 0) * (1 / line.dot(line))
+  var rows = List.filled(3, ViewPoint.zero())
+  rows[from] = triangle[to].cross(aside)
+  rows[to] = aside.cross(triangle[from])
+  rows
 }
 
 // These are negative beyond the near, left, right, top and bottom boundaries.
@@ -223,14 +271,14 @@ fn crossing(upper: (Int, Int), lower: (Int, Int), y: Int) -> Int {
   (upper.0 * drop + (y * subpixels - upper.1) * run).ceil_div(drop * subpixels)
 }
 
-fn past_of_triangle(now: [ViewPoint; 3], before: [ViewPoint; 3]) -> Past {
+fn past_of_triangle(now: [ViewPoint; 3], before: [ViewPoint; 3], is_thin: Bool) -> Past {
   if now == before { return :still }
 
   across = (now[1] - now[0]).cross(now[2] - now[0])
   across_before = (before[1] - before[0]).cross(before[2] - before[0])
   volume = across.dot(now[0])
   volume_before = across_before.dot(before[0])
-  if volume.sign() != volume_before.sign() { return :unseen }
+  if is_thin or volume.sign() != volume_before.sign() { return :unseen }
 
   to_weights = Mat3 { x: across, y: now[2].cross(now[0]), z: now[0].cross(now[1]) } / volume
   from_weights = Mat3 { x: before[0], y: before[1] - before[0], z: before[2] - before[0] }

@@ -15,8 +15,14 @@ spec fn grew_by(before: [[u32; 16]], after: [[u32; 16]], count: Int) -> Bool {
     and every i in 0..before.size { identical(after[i], before[i]) }
 }
 
-spec fn is_track(track: PackedTrack, face: PackedFace, now: Corners, before: Corners) -> Bool {
-  identical(Track.of(track), track_between(Face.of(face), now, before))
+spec fn is_track(
+  track: PackedTrack,
+  face: PackedFace,
+  now: Corners,
+  before: Corners,
+  near: F64,
+) -> Bool {
+  identical(Track.of(track), track_between(Face.of(face), now, before, near))
     and Track.of(track).expects.object == Face.of(face).object
 }
 
@@ -42,8 +48,9 @@ pub proof fn stands_still(
   still_is_no_motion(x, y)
   if objects.get(Int(face.rank) - 1) is some(object) {
     corners = corners_of(view, object, face)
-    is_still_or_unseen(face, corners)
-    prove not track.expects.was_there or identical(track, track_between(face, corners, corners))
+    is_still_or_unseen(face, corners, view.near)
+    prove not track.expects.was_there
+      or identical(track, track_between(face, corners, corners, view.near))
   } else {
     sky_stands_still(view, x, y)
   }
@@ -55,11 +62,11 @@ proof fn still_is_no_motion(x: Coordinate, y: Coordinate) {
   unfold Spot.of(still_warp, x, y)
 }
 
-proof fn is_still_or_unseen(face: Face, corners: Corners) {
-  spec track = track_between(face, corners, corners)
+proof fn is_still_or_unseen(face: Face, corners: Corners, near: F64) {
+  spec track = track_between(face, corners, corners, near)
   claim not track.expects.was_there or identical(track.warp, still_warp)
 
-  unfold track_between(face, corners, corners)
+  unfold track_between(face, corners, corners, near)
   prove corners.volume().is_nan()
     or (is_same(corners.a, corners.a)
       and is_same(corners.b, corners.b)

@@ -29,6 +29,13 @@ test "a stitch doesn't show through a carpet" {
   expect frames.count(colors => colors.has(0)) == 0
 }
 
+test "a stitched floor has no holes" {
+  frames = walk([stitched_floor(each(Sides.all))])
+
+  // The top two rows see past the floor's far edge.
+  expect frames.count(colors => colors[2 * 9..].has(99)) == 0
+}
+
 type Join = stitch | step
 
 // A sheet in two halves, and a view of it whose middle pixel is on the seam.

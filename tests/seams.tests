@@ -74,6 +74,17 @@ fn Seam.new(seed: u32, join: Join, sides: Sides) -> Seam {
   }
 }
 
+// Each end of the second half slips by up to about a hundredth of a pixel. The triangles that join
+// the halves then have a little area, and may face either way.
+test "a seam has no cracks" (seed: u32, join: Join, sides: Sides, slips: [i8; 2]) {
+  Seam { lens, sheet } = Seam(seed, join, sides)
+  one_down = (lens.through(0, 1) - lens.through(0, 0)).to_f32() * (lens.target - lens.eye).length()
+  var vertices = sheet.mesh.vertices().list(), renderer = Renderer(side, side)
+  for i, slip in slips { vertices[3 + i] += one_down * (F32(slip) / 12_800) }
+  slipped = Object { ..sheet, mesh: Mesh(vertices, sheet.mesh.triangles()) }
+  expect renderer.render(lens.camera(), [slipped], object_shown).object(middle, middle) == 0
+}
+
 // A triangle that faces the eye, a tenth of the way from the seam to it.
 fn Seam.cover(self) -> Object {
   depth = F64((@lens.target - @lens.eye).length()) * 0.9

@@ -36,6 +36,8 @@
 - A side of a triangle that has just turned toward the eye has no history.
 - A triangle that's under 1/256 of a pixel thick on the screen shows the points of its longest edge.
   It has no history, unless it's still.
+- Corners are snapped to 1/256 of a pixel, and `sides: :front` goes by the way that they run after
+  that, as on a GPU. So the back of a triangle that's about that thin can show.
 - Of two surfaces that are equally near, the one that comes first in the list is shown.
 - If the shading function fails for several pixels, the failure is that of the first in reading order.
   In a frame that fails, it may be called twice for a pixel.

@@ -10,14 +10,14 @@ import ./cluster { PackedVertex, Seen }
 import ./face { Face, Nearness }
 import ./geometry { Geometry }
 import ./lanes {
-  Floats, Lane, Mask, Points, Words, all_lanes, doubles, floats, higher, lanes, lanes_where, lower,
-  next_lane, points, transposed,
+  Floats, Lane, Mask, Points, Words, doubles, floats, higher, lanes, lanes_where, lower, next_lane,
+  points, transposed,
 }
 import ./plane { Plane }
-import ./raster { Patch, Point, subpixels }
+import ./raster { Patch, Point, area, subpixels }
 import ./scene { Triangle, is_mirrored }
 import ./sliver { Rows, is_sliver }
-import ./small { Boxes, Corner, Smalls }
+import ./small { Boxes, Corner, Smalls, area_of }
 
 pub fn draw_band(geometry: Geometry, band: Size) -> Canvas {
   spec rows = band_rows(geometry.view.width)
@@ -48,10 +48,17 @@ data Subject {
   to_view: Affine<F64>,
   number: u32,
   rank: u32,
-  is_one_sided: Bool,
-  is_mirrored: Bool,
+  shows_clockwise: Bool,
+  shows_counterclockwise: Bool,
   // A triangle whose volume is larger than this is sure to have finite planes.
   safe_volume: F64,
+}
+
+// Whether a triangle with this signed area faces the right way. That has to be its area once it's
+// snapped, since snapping can open up or turn over a thin one, which then fills a gap between its
+// neighbors.
+inline fn Subject.shows(self, snapped_area: F32) -> Bool {
+  (@shows_clockwise & (snapped_area > 0)) | (@shows_counterclockwise & (snapped_area < 0))
 }
 
 simd fn draw_object(geometry: Geometry, index: u32, edit canvas: Canvas) {
@@ -69,8 +76,9 @@ simd fn draw_object(geometry: Geometry, index: u32, edit canvas: Canvas) {
     to_view: model.projection.to_view,
     number: object.number,
     rank: index + 1,
-    is_one_sided: object.sides is :front,
-    is_mirrored: is_mirrored(object.placement),
+    // A mirrored object's triangles wind the other way.
+    shows_clockwise: object.sides is :both or is_mirrored(object.placement),
+    shows_counterclockwise: object.sides is :both or not is_mirrored(object.placement),
     // No part of a cross product is over 8 times the square of `largest`.
     safe_volume: 16 * largest * largest / F64(F32.max_value()) + 1e-300,
   }
@@ -128,28 +136,21 @@ simd fn Subject.draw_cluster(
 
   seen = Seen(cluster, @vertices, @to_view)
   Seen { a, b, c } = seen
-
-  // A mirrored object's triangles wind the other way. One with no volume hides nothing.
-  across = points(k => seen.at(k).across())
-  volume = doubles(k => across.at(k).dot(a.at(k)))
-  negative = lanes_where(k => volume[k] < 0)
-  facing = if not @is_one_sided { all_lanes } else if @is_mirrored { ~negative } else { negative }
-  var wanted = facing & lanes_where(k => volume[k] != 0)
+  (crossing, beyond) = if is_inside { (Mask(0), Mask(0)) } else { clip.sort_out(@view, a, b, c) }
+  (on_a, on_b, on_c) = (OnScreen(a), OnScreen(b), OnScreen(c))
+  facing = lanes_where(k => @shows(area_of(on_a.corner, on_b.corner, on_c.corner, k)))
+  boxes = Boxes(on_a.corner, on_b.corner, on_c.corner, canvas)
+  wanted = (crossing & ~beyond) | (~crossing & facing & boxes.with_pixels())
   if wanted == 0 { return }
 
-  var awkward = ~lanes_where(k => volume[k].abs() > @safe_volume)
-  if not is_inside {
-    (crossing, beyond) = clip.sort_out(@view, a, b, c)
-    wanted &= ~beyond
-    awkward |= crossing
-  }
-
   canvas.make_room()
-  (on_a, on_b, on_c) = (OnScreen(a), OnScreen(b), OnScreen(c))
-  boxes = Boxes(on_a.corner, on_b.corner, on_c.corner, canvas)
-  awkward |= boxes.with_pixels() & lanes_where(k => is_sliver(seen.at(k), @view.near))
-  plain = wanted & ~awkward & boxes.with_pixels()
-  awkward &= wanted
+  across = points(k => seen.at(k).across())
+  volume = doubles(k => across.at(k).dot(a.at(k)))
+  plain = wanted & ~crossing & lanes_where(k => {
+    (volume[k].abs() > @safe_volume) & (not is_sliver(seen.at(k), @view.near))
+  })
+
+  awkward = wanted & ~plain
   proof share_the_lanes(plain, boxes.small, awkward)
   if plain != 0 {
     var faces = [[u32(0); lanes]; 8]
@@ -274,7 +275,10 @@ fn Subject.draw_polygon(
     invariant canvas.has_ids_below(canvas.faces.size + Int(shows))
 
     next = clip.snap(@view, corner)
-    shows = Patch(hub, last, next).draw(face, edit canvas) or shows
+    if @shows(F32(area(hub, last, next))) {
+      shows = Patch(hub, last, next).draw(face, edit canvas) or shows
+    }
+
     last = next
   }
 

@@ -11,6 +11,11 @@ pub const subpixels = 256
 pub type Snapped = i32 where -subpixels <= it <= 32_768 * subpixels
 pub data Point { x: Snapped, y: Snapped }
 
+// Twice a triangle's area, which is negative if its corners run counterclockwise.
+pub fn area(a: Point, b: Point, c: Point) -> Int {
+  Int(b.x - a.x) * (c.y - a.y) - Int(c.x - a.x) * (b.y - a.y)
+}
+
 // A triangle on the screen, which is all or part of one face.
 pub type Patch { top: Point, middle: Point, bottom: Point } where top.y <= middle.y <= bottom.y
 

@@ -56,14 +56,13 @@ inline fn Edge.new(from: Corner, to: Corner, winding: Floats, x: Floats, y: Floa
   Edge { per_x, per_y, at_first }
 }
 
-// 1 or -1, by which way the corners run. The two products may not be exact, so this is Kahan's way
-// to subtract them, which always gets the sign right. A triangle with no area covers nothing either
-// way.
-inline fn winding_of(a: Corner, b: Corner, c: Corner, k: Lane) -> F32 {
+// Twice the triangle's area, which is negative if its corners run counterclockwise. The two
+// products may not be exact, so this is Kahan's way to subtract them, which always gets the sign
+// right.
+pub inline fn area_of(a: Corner, b: Corner, c: Corner, k: Lane) -> F32 {
   (across, down) = (c.x[k] - a.x[k], b.y[k] - a.y[k])
   product = across * down
-  area = (b.x[k] - a.x[k]).mul_add(c.y[k] - a.y[k], -product) - across.mul_add(down, -product)
-  if area < 0 { -1 } else { 1 }
+  (b.x[k] - a.x[k]).mul_add(c.y[k] - a.y[k], -product) - across.mul_add(down, -product)
 }
 
 pub type Smalls {
@@ -84,7 +83,7 @@ pub inline fn Smalls.new(a: Corner, b: Corner, c: Corner, boxes: Boxes, canvas: 
   row = floats(k => ((boxes.top[k] - top) * per_pixel).floor())
   x = floats(k => column[k] * tile_side)
   y = floats(k => row[k] * tile_side + top)
-  winding = floats(k => winding_of(a, b, c, k))
+  winding = floats(k => if area_of(a, b, c, k) < 0 { -1 } else { 1 })
   Smalls {
     edges: [Edge(a, b, winding, x, y), Edge(b, c, winding, x, y), Edge(c, a, winding, x, y)],
     x,

@@ -120,14 +120,11 @@ fn Picture.draw(edit self, object: Object, before: Picture?) {
     []
   }
 
+  back = if object.sides is :both { 0 } else if is_mirrored { -1 } else { 1 }
   for triangle, [i, j, k] in object.mesh.triangles() {
     (a, b, c) = (points[i], points[j], points[k])
     across = (b - a).cross(c - a)
     volume = across.dot(a)
-    if object.sides is :front and (volume < 0) == is_mirrored { continue }
-
-    if volume == 0 { continue }
-
     scale = 1 / volume
     var rows = [b.cross(c), c.cross(a), a.cross(b)].map(row => row * scale), sum = across * scale
     is_thin = is_sliver([a, b, c], @view.near)
@@ -138,7 +135,7 @@ fn Picture.draw(edit self, object: Object, before: Picture?) {
 
     weights = [plane(rows[0]), plane(rows[1]), plane(rows[2])]
     if not (plane(sum).is_finite() and weights.all(weight => weight.is_finite())) { continue }
-    if not @fill(visible_part(@view, [a, b, c]), plane(sum)) { continue }
+    if not @fill(visible_part(@view, [a, b, c]), plane(sum), back) { continue }
 
     has_area =
       across.max_abs_component() > (b - a).max_abs_component() * (c - a).max_abs_component() * 1e-10
@@ -232,8 +229,9 @@ fn snap(position: F64, depth: F64, side: Side) -> Int {
   (position * (subpixels / depth)).round_half_even().to_int_clamped(-half, side * subpixels - half)
 }
 
-// Draws the face that's about to be added, and returns whether any pixel now shows it.
-fn Picture.fill(edit self, polygon: [ViewPoint], nearness: Plane) -> Bool {
+// Draws the face that's about to be added, and returns whether any pixel now shows it. A part is
+// left out if its area, once it's snapped, has the sign `back`.
+fn Picture.fill(edit self, polygon: [ViewPoint], nearness: Plane, back: Int) -> Bool {
   depths = polygon.map(corner => corner.z)
   least = F32(1 / (depths.max() else return false))
   most = F32(1 / (depths.min() else return false))
@@ -241,6 +239,9 @@ fn Picture.fill(edit self, polygon: [ViewPoint], nearness: Plane) -> Bool {
   var shows = false
   for blade in 2..corners.size {
     var three = [corners[0], corners[blade - 1], corners[blade]]
+    [a, b, c] = three
+    if ((b.0 - a.0) * (c.1 - a.1) - (c.0 - a.0) * (b.1 - a.1)).sign() == back { continue }
+
     three.sort_by(corner => corner.1)
     [top, middle, bottom] = three
     for y in top.1.ceil_div(subpixels)..bottom.1.ceil_div(subpixels) {

@@ -135,6 +135,15 @@ test "a seam's weights, position and normal agree with its mesh" (
   expect renderer.render(lens.camera(), [sheet], pixel => check_surface(pixel, sheet)) succeeds
 }
 
+test "they agree on a stitch that's been rounded, and runs under the eye" {
+  way = vec3(F32(317) / 997, 0, -0.93)
+  corners = [way * -9, vec3(-90, 0, 0), way * 20, vec3(90, 0, 0), way * 7.3]
+  sheet = Object { number: 0, mesh: Mesh(corners, [[0, 2, 1], [0, 4, 2], [0, 3, 4], [4, 3, 2]]) }
+  camera = Camera(vec3(0.3, 1.7, 0), way * 4, field_of_view: 0.01)
+  var renderer = Renderer(side, side)
+  expect renderer.render(camera, [sheet], pixel => check_surface(pixel, sheet)) succeeds
+}
+
 test "a seam's motion is right, if it's known" (seed: u32, join: Join, sides: Sides) {
   Seam { lens, sheet } = Seam(seed, join, sides)
   before = Lens { ..lens, target: lens.target + vec3(0.3, 0.2, 0.1) }

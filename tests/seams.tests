@@ -57,8 +57,11 @@ fn Seam.new(seed: u32, join: Join, sides: Sides) -> Seam {
   unit = [F32(1), 0.37][rng.below(2)]
   above = aside.cross(along).normalize_or_zero() * F32(12 + rng.below(30))
   eye = (above + along * F32(rng.below(21) - 10)).map(part => part.round()) * unit
-  target = along * (F32(rng.float()) * 6 - 3) * unit + scatter(edit rng, 0.001)
-  field_of_view = 0.2 + 2 * F32(rng.float())
+
+  // Through a long lens, pixels are as fine as those of a large frame.
+  zoom = [F32(1), 0.01][rng.below(2)]
+  field_of_view = (0.2 + 2 * F32(rng.float())) * zoom
+  target = along * (F32(rng.float()) * 6 - 3) * unit + scatter(edit rng, 0.001 * zoom)
 
   // Beyond a step, the second half is twice as far along the same lines of sight.
   first = [along * -9, along * 9, aside * -30].map(corner => corner * unit)

@@ -9,7 +9,9 @@ import ./cluster { PackedVertex, Seen, seen_triangle }
 import ./face { Face, PackedFace, backdrop }
 import ./geometry { Geometry, Pose }
 import ./landing { Spot }
-import ./lanes { all_lanes, first_lanes, has, lanes, lanes_where, next_lane, transposed }
+import ./lanes {
+  Floats, all_lanes, first_lanes, floats, has, lanes, lanes_where, next_lane, transposed,
+}
 import ./motion { PackedTrack, Track, Warp, steps, still_warp }
 import ./pixel { Facet, PackedFacet }
 import ./scene { Object, Triangle }
@@ -41,24 +43,23 @@ pub spec fn track_of(view: View, objects: [Object], before: Pose?, face: Face) -
     face,
     corners_of(view, object, face),
     seen_triangle(then.vertices, triangle_of(object, face), then.to_view),
-    view.near,
   )
 }
 
-spec fn track_between(face: Face, now: Corners, before: Corners, near: F64) -> Track {
+spec fn track_between(face: Face, now: Corners, before: Corners) -> Track {
   opaque
   if is_same(now.a, before.a) and is_same(now.b, before.b) and is_same(now.c, before.c) {
     return Track.still(face)
   }
 
-  if is_untraceable(now, before, near) { return Track.unseen(face) }
+  if is_untraceable(now, before, face.nearness.most) { return Track.unseen(face) }
   Track.of_triangle(face.object, now, before)
 }
 
 // This is none for the backdrop.
 pub spec fn facet_of(view: View, objects: [Object], face: Face) -> Facet? {
   opaque
-  Facet(view, corners_of(view, try objects.get(Int(face.rank) - 1), face))
+  Facet(view, corners_of(view, try objects.get(Int(face.rank) - 1), face), face.nearness.most)
 }
 
 // Whether item i of each list is right for face i.
@@ -165,10 +166,9 @@ fn Details.add_run(edit self, geometry: Geometry, before: Pose?, faces: [PackedF
       identical(now.at(k), corners_of(geometry.view, object, Face.of(group[k])))
     }
 
-    add_facets(geometry.view, now, group.size, edit @facets)
+    add_facets(geometry.view, group, now, edit @facets)
     if earlier is some(then) {
-      past = seen(triangles, then.vertices, then.to_view)
-      add_tracks(group, now, past, geometry.view.near, edit @tracks)
+      add_tracks(group, now, seen(triangles, then.vertices, then.to_view), edit @tracks)
     } else {
       add_unseen(group, edit @tracks)
     }
@@ -185,7 +185,7 @@ fn Details.add_run(edit self, geometry: Geometry, before: Pose?, faces: [PackedF
     prove every i in start..start + group.size { @describes(geometry, before, faces, i) } by {
       prove identical(
         facet_of(geometry.view, geometry.objects, Face.of(faces[i])),
-        some(Facet(geometry.view, now.at(i - start))),
+        some(Facet(geometry.view, now.at(i - start), Face.of(faces[i]).nearness.most)),
       )
     }
   }
@@ -225,38 +225,44 @@ simd fn seen(triangles: [Triangle; lanes], vertices: [PackedVertex], to_view: Af
   Seen(triangles, vertices, to_view)
 }
 
-simd fn add_facets(view: View, now: Seen, count: Size, edit facets: List<PackedFacet>) {
-  require count <= lanes
-  claim grew_by(old facets, facets, count)
-  claim every k in 0..count {
-    identical(Facet.unpack(j => facets[(old facets).size + k][j]), Facet(view, now.at(k)))
+// Each face's greatest nearness.
+inline fn most_of(faces: [PackedFace]) -> Floats {
+  require 1 <= faces.size <= lanes
+  claim every k in 0..faces.size { identical(result[k], Face.of(faces[k]).nearness.most) }
+
+  floats(k => Face.of(faces[min(k, faces.size - 1)]).nearness.most)
+}
+
+simd fn add_facets(view: View, faces: [PackedFace], now: Seen, edit facets: List<PackedFacet>) {
+  require 1 <= faces.size <= lanes
+  claim grew_by(old facets, facets, faces.size)
+  claim every k in 0..faces.size {
+    identical(
+      Facet.unpack(j => facets[(old facets).size + k][j]),
+      Facet(view, now.at(k), Face.of(faces[k]).nearness.most),
+    )
   }
 
+  most = most_of(faces)
   var columns = [[u32(0); lanes]; 16]
   for k in 0..lanes {
     invariant every done in 0..k {
-      identical(Facet.unpack(j => columns[j][done]), Facet(view, now.at(done)))
+      identical(Facet.unpack(j => columns[j][done]), Facet(view, now.at(done), most[done]))
     }
 
-    Facet(view, now.at(k)).pack((j, word) => { columns[j][k] = word })
+    Facet(view, now.at(k), most[k]).pack((j, word) => { columns[j][k] = word })
   }
 
-  facets.extend(transposed(columns)[..count])
+  facets.extend(transposed(columns)[..faces.size])
 }
 
 // The faces are all of one object.
-simd fn add_tracks(
-  faces: [PackedFace],
-  now: Seen,
-  before: Seen,
-  near: F64,
-  edit tracks: List<PackedTrack>,
-) {
+simd fn add_tracks(faces: [PackedFace], now: Seen, before: Seen, edit tracks: List<PackedTrack>) {
   require 1 <= faces.size <= lanes
   proved require every packed in faces { Face.of(packed).object == Face.of(faces[0]).object }
   claim grew_by(old tracks, tracks, faces.size)
   claim every k in 0..faces.size {
-    is_track(tracks[(old tracks).size + k], faces[k], now.at(k), before.at(k), near)
+    is_track(tracks[(old tracks).size + k], faces[k], now.at(k), before.at(k))
   }
 
   start = tracks.size
@@ -270,7 +276,7 @@ simd fn add_tracks(
     for k, packed in faces {
       invariant grew_by(old tracks, tracks, k)
       invariant every done in 0..k {
-        is_track(tracks[start + done], faces[done], now.at(done), before.at(done), near)
+        is_track(tracks[start + done], faces[done], now.at(done), before.at(done))
       }
 
       prove has(still, k)
@@ -293,11 +299,12 @@ simd fn add_tracks(
     Track.of_triangle(object, now.at(k), before.at(k)).pack((j, word) => { columns[j][k] = word })
   }
 
-  lost = lanes_where(k => is_untraceable(now.at(k), before.at(k), near))
+  most = most_of(faces)
+  lost = lanes_where(k => is_untraceable(now.at(k), before.at(k), most[k]))
   tracks.extend(transposed(columns)[..faces.size])
   var unusual = (still | lost) & first_lanes(faces.size)
   prove every k in 0..faces.size {
-    has(unusual, k) or is_track(tracks[start + k], faces[k], now.at(k), before.at(k), near)
+    has(unusual, k) or is_track(tracks[start + k], faces[k], now.at(k), before.at(k))
   } by {
     prove identical(Track.of(tracks[start + k]), Track.unpack(j => columns[j][k]))
   }
@@ -308,21 +315,21 @@ simd fn add_tracks(
     }
 
     invariant every k in 0..faces.size {
-      has(unusual, k) or is_track(tracks[start + k], faces[k], now.at(k), before.at(k), near)
+      has(unusual, k) or is_track(tracks[start + k], faces[k], now.at(k), before.at(k))
     }
 
     k = next_lane(edit unusual)
     face = Face.of(faces[k])
     track = if has(still, k) { Track.still(face) } else { Track.unseen(face) }
-    prove identical(track, track_between(face, now.at(k), before.at(k), near))
+    prove identical(track, track_between(face, now.at(k), before.at(k)))
     tracks[start + k] = track.packed()
   }
 }
 
 // If the other side was showing then this one is newly uncovered, though its depth would agree. A
 // sliver has no plane to follow its pixels back by.
-inline fn is_untraceable(now: Corners, before: Corners, near: F64) -> Bool {
-  (now.volume().sign() != before.volume().sign()) | is_sliver(now, near)
+inline fn is_untraceable(now: Corners, before: Corners, most: F32) -> Bool {
+  (now.volume().sign() != before.volume().sign()) | is_sliver(now, most)
 }
 
 inline fn is_same(a: ViewPoint, b: ViewPoint) -> Bool { (a.x == b.x) & (a.y == b.y) & (a.z == b.z) }

@@ -3,7 +3,7 @@
 part proofs/draw
 
 import extra/space { Affine }
-import ./camera { View, ViewPoint }
+import ./camera { Corners, View }
 import ./canvas { Canvas, band_rows, id_count }
 import ./clip
 import ./cluster { PackedVertex, Seen }
@@ -146,8 +146,9 @@ simd fn Subject.draw_cluster(
   canvas.make_room()
   across = points(k => seen.at(k).across())
   volume = doubles(k => across.at(k).dot(a.at(k)))
+  most = floats(k => higher(higher(on_a.nearness[k], on_b.nearness[k]), on_c.nearness[k]))
   plain = wanted & ~crossing & lanes_where(k => {
-    (volume[k].abs() > @safe_volume) & (not is_sliver(seen.at(k), @view.near))
+    (volume[k].abs() > @safe_volume) & (not is_sliver(seen.at(k), most[k]))
   })
 
   awkward = wanted & ~plain
@@ -158,7 +159,7 @@ simd fn Subject.draw_cluster(
       nearness = Nearness {
         plane: Plane.of_row(across.at(k) * (1 / volume[k])),
         least: lower(lower(on_a.nearness[k], on_b.nearness[k]), on_c.nearness[k]),
-        most: higher(higher(on_a.nearness[k], on_b.nearness[k]), on_c.nearness[k]),
+        most: most[k],
       }
 
       face = Face { nearness, object: @number, rank: @rank, triangle: indexes[k] }
@@ -241,25 +242,15 @@ simd fn Subject.draw_awkward(
     invariant canvas.has_room_for(pending.count_ones())
 
     k = next_lane(edit pending)
-    corners = seen.at(k)
-    Rows { first, second, third, nearness } = Rows(corners, @view.near)
-    if [first, second, third, nearness].all(row => Plane.of_row(row).is_finite()) {
-      polygon = clip.visible_part(@view, [corners.a, corners.b, corners.c])
-      @draw_polygon(polygon, Plane.of_row(nearness), indexes[k], edit canvas)
-    }
+    @draw_clipped(seen.at(k), indexes[k], edit canvas)
   }
 }
 
-fn Subject.draw_polygon(
-  self,
-  polygon: [ViewPoint],
-  plane: Plane,
-  triangle: u32,
-  edit canvas: Canvas,
-) {
+fn Subject.draw_clipped(self, corners: Corners, triangle: u32, edit canvas: Canvas) {
   proved require canvas.has_room_for(1)
   claim canvas.has_room_for(0) and canvas.faces.size <= old canvas.faces.size + 1
 
+  polygon = clip.visible_part(@view, [corners.a, corners.b, corners.c])
   if polygon.size < 3 { return }
 
   var nearest = polygon[0].z, farthest = polygon[0].z
@@ -267,7 +258,11 @@ fn Subject.draw_polygon(
     (nearest, farthest) = (min(nearest, corner.z), max(farthest, corner.z))
   }
 
-  nearness = Nearness { plane, least: F32(1 / farthest), most: F32(1 / nearest) }
+  (least, most) = (F32(1 / farthest), F32(1 / nearest))
+  rows = Rows(corners, most)
+  if not rows.are_finite() { return }
+
+  nearness = Nearness { plane: Plane.of_row(rows.nearness), least, most }
   face = Face { nearness, object: @number, rank: @rank, triangle }
   hub = clip.snap(@view, polygon[0])
   var last = clip.snap(@view, polygon[1]), shows = false

@@ -51,8 +51,9 @@ pub data Facet {
   normal: Vec3,
 }
 
-pub inline fn Facet.new(view: View, corners: Corners) -> Facet {
-  rows = Rows(corners, view.near)
+// `most` is the face's greatest nearness.
+pub inline fn Facet.new(view: View, corners: Corners, most: F32) -> Facet {
+  rows = Rows(corners, most)
   normal = view.to_view.transpose().apply(-away_from_eye(corners, rows))
   Facet {
     first: Plane.of_row(rows.first),

@@ -9,20 +9,19 @@ import ./raster { subpixels }
 
 // These functions have no branches, so that they can be run in each lane of a vector.
 
-pub inline fn is_sliver(corners: Corners, near: F64) -> Bool {
+// `most` is the nearness of the nearest point that's in view.
+pub inline fn is_sliver(corners: Corners, most: F32) -> Bool {
   Corners { a, b, c } = corners
+  (bc, ca, ab) = (span(b, c), span(c, a), span(a, b))
+  volume = corners.volume().abs() * subpixels
 
-  // A triangle that reaches behind the eye can fill the screen, though its corners seem in line.
-  // It's widest where it's nearest.
-  depths = if lower(lower(a.z, b.z), c.z) > 0 {
-    vec3(a.z, b.z, c.z)
-  } else {
-    vec3(near, near, near)
-  }
+  // No point is further from an edge than the volume, divided by the span and the point's depth.
+  is_thin_in_view = volume * F64(most) <= higher(higher(bc, ca), ab)
 
-  // A corner's distance from the opposite edge is the volume, divided by one of these.
-  longest = higher(higher(span(b, c) * depths.x, span(c, a) * depths.y), span(a, b) * depths.z)
-  corners.volume().abs() * subpixels <= longest
+  // The opposite corner is the furthest, but only if all three are in front. A triangle that
+  // reaches behind the eye can fill the screen, though its corners seem in line.
+  is_in_front = lower(lower(a.z, b.z), c.z) > 0
+  is_thin_in_view | (is_in_front & (volume <= higher(higher(bc * a.z, ca * b.z), ab * c.z)))
 }
 
 // An edge's width or height on the screen, whichever is more, times the depths of its ends.
@@ -34,7 +33,7 @@ inline fn span(from: ViewPoint, to: ViewPoint) -> F64 {
 // The rows of a triangle's planes: each corner's weight divided by depth, and the sum of those.
 pub data Rows { first: ViewPoint, second: ViewPoint, third: ViewPoint, nearness: ViewPoint }
 
-pub inline fn Rows.new(corners: Corners, near: F64) -> Rows {
+pub inline fn Rows.new(corners: Corners, most: F32) -> Rows {
   Corners { a, b, c } = corners
   scale = 1 / corners.volume()
   own = Rows {
@@ -45,7 +44,12 @@ pub inline fn Rows.new(corners: Corners, near: F64) -> Rows {
   }
 
   edge = Rows.of_longest_edge(corners)
-  if is_sliver(corners, near) { edge } else { own }
+  if is_sliver(corners, most) { edge } else { own }
+}
+
+// Whether they will be, once they're rounded.
+pub fn Rows.are_finite(self) -> Bool {
+  [@first, @second, @third, @nearness].all(row => row.to_f32().is_finite())
 }
 
 inline fn Rows.of_longest_edge(corners: Corners) -> Rows {

@@ -1,22 +1,20 @@
-const near = 0.05
-
 fn at(x: F64, y: F64, depth: F64) -> ViewPoint { vec3(x, y, 1) * depth }
 
 test "a sliver is under 1/256 of a pixel thick, whichever corner is in the middle" {
   (rise, expected) = each((0.0, true), (0.0039, true), (-0.0039, true), (0.004, false))
   (left, peak, right) = (at(3, 5, 1), at(7, 5 + rise, 2), at(90, 5, 30))
   (a, b, c) = each((left, peak, right), (peak, right, left), (right, left, peak))
-  expect is_sliver(Corners { a, b, c }, near) == expected
+  expect is_sliver(Corners { a, b, c }, most: 1) == expected
 }
 
 test "ground that's all around the eye is no sliver, though its corners are on the horizon" {
   corners = Corners { a: vec3(-1e9, 1, 1e9), b: vec3(1e9, 1, 1e9), c: vec3(0, 1, -1e9) }
-  expect not is_sliver(corners, near)
+  expect not is_sliver(corners, most: 0.1)
 }
 
 test "a sliver's weights are those of its ends, even if one is behind the eye" {
   (back, middle, front) = (vec3(0.0, 8, -4), vec3(0.0, 8, 1), vec3(0.0, 8, 4))
-  rows = Rows(Corners { a: back, b: middle, c: front }, near)
+  rows = Rows(Corners { a: back, b: middle, c: front }, most: 1)
   pixel = vec3(0.001, 4, 1)
   expect [rows.first, rows.second, rows.third].map(row => row.dot(pixel)) == [0.125, 0, 0.375]
   expect rows.nearness.dot(pixel) == 0.5

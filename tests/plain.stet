@@ -125,9 +125,11 @@ fn Picture.draw(edit self, object: Object, before: Picture?) {
     (a, b, c) = (points[i], points[j], points[k])
     across = (b - a).cross(c - a)
     volume = across.dot(a)
+    polygon = visible_part(@view, [a, b, c])
+    nearest = polygon.map(corner => corner.z).min() else continue
     scale = 1 / volume
     var rows = [b.cross(c), c.cross(a), a.cross(b)].map(row => row * scale), sum = across * scale
-    is_thin = is_sliver([a, b, c], @view.near)
+    is_thin = is_sliver([a, b, c], F32(1 / nearest))
     if is_thin {
       rows = rows_of_longest_edge([a, b, c])
       sum = rows[0] + rows[1] + rows[2]
@@ -135,7 +137,7 @@ fn Picture.draw(edit self, object: Object, before: Picture?) {
 
     weights = [plane(rows[0]), plane(rows[1]), plane(rows[2])]
     if not (plane(sum).is_finite() and weights.all(weight => weight.is_finite())) { continue }
-    if not @fill(visible_part(@view, [a, b, c]), plane(sum), back) { continue }
+    if not @fill(polygon, plane(sum), back) { continue }
 
     has_area =
       across.max_abs_component() > (b - a).max_abs_component() * (c - a).max_abs_component() * 1e-10
@@ -158,13 +160,15 @@ fn opposite(triangle: [ViewPoint; 3], corner: Int) -> vectors.Vec2<F64> {
   triangle[(corner + 1) % 3].cross(triangle[(corner + 2) % 3]).xy()
 }
 
-// Whether all of the triangle that can show is within a step of snapping from one of its edges.
-fn is_sliver(triangle: [ViewPoint; 3], near: F64) -> Bool {
+// Whether all of the triangle that's in view is within a step of snapping from one of its edges.
+fn is_sliver(triangle: [ViewPoint; 3], most: F32) -> Bool {
   [a, b, c] = triangle
+  volume = (b - a).cross(c - a).dot(a).abs() * subpixels
   [0, 1, 2].any(corner => {
-    depth = if triangle.all(point => point.z > 0) { triangle[corner].z } else { near }
     edge = opposite(triangle, corner)
-    (b - a).cross(c - a).dot(a).abs() * subpixels <= max(edge.x.abs(), edge.y.abs()) * depth
+    span = max(edge.x.abs(), edge.y.abs())
+    volume * F64(most) <= span
+      or (triangle.all(point => point.z > 0) and volume <= span * triangle[corner].z)
   })
 }
 

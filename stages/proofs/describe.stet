@@ -15,14 +15,8 @@ spec fn grew_by(before: [[u32; 16]], after: [[u32; 16]], count: Int) -> Bool {
     and every i in 0..before.size { identical(after[i], before[i]) }
 }
 
-spec fn is_track(
-  track: PackedTrack,
-  face: PackedFace,
-  now: Corners,
-  before: Corners,
-  near: F64,
-) -> Bool {
-  identical(Track.of(track), track_between(Face.of(face), now, before, near))
+spec fn is_track(track: PackedTrack, face: PackedFace, now: Corners, before: Corners) -> Bool {
+  identical(Track.of(track), track_between(Face.of(face), now, before))
     and Track.of(track).expects.object == Face.of(face).object
 }
 
@@ -48,9 +42,8 @@ pub proof fn stands_still(
   still_is_no_motion(x, y)
   if objects.get(Int(face.rank) - 1) is some(object) {
     corners = corners_of(view, object, face)
-    is_still_or_unseen(face, corners, view.near)
-    prove not track.expects.was_there
-      or identical(track, track_between(face, corners, corners, view.near))
+    is_still_or_unseen(face, corners)
+    prove not track.expects.was_there or identical(track, track_between(face, corners, corners))
   } else {
     sky_stands_still(view, x, y)
   }
@@ -62,11 +55,11 @@ proof fn still_is_no_motion(x: Coordinate, y: Coordinate) {
   unfold Spot.of(still_warp, x, y)
 }
 
-proof fn is_still_or_unseen(face: Face, corners: Corners, near: F64) {
-  spec track = track_between(face, corners, corners, near)
+proof fn is_still_or_unseen(face: Face, corners: Corners) {
+  spec track = track_between(face, corners, corners)
   claim not track.expects.was_there or identical(track.warp, still_warp)
 
-  unfold track_between(face, corners, corners, near)
+  unfold track_between(face, corners, corners)
   prove corners.volume().is_nan()
     or (is_same(corners.a, corners.a)
       and is_same(corners.b, corners.b)

@@ -130,10 +130,7 @@ fn Picture.draw(edit self, object: Object, before: Picture?) {
     scale = 1 / volume
     var rows = [b.cross(c), c.cross(a), a.cross(b)].map(row => row * scale), sum = across * scale
     is_thin = is_sliver([a, b, c], F32(1 / nearest))
-    if is_thin {
-      rows = rows_of_longest_edge([a, b, c])
-      sum = rows[0] + rows[1] + rows[2]
-    }
+    if is_thin { (rows, sum) = rows_of_longest_edge([a, b, c]) }
 
     weights = [plane(rows[0]), plane(rows[1]), plane(rows[2])]
     if not (plane(sum).is_finite() and weights.all(weight => weight.is_finite())) { continue }
@@ -172,7 +169,8 @@ fn is_sliver(triangle: [ViewPoint; 3], most: F32) -> Bool {
   })
 }
 
-fn rows_of_longest_edge(triangle: [ViewPoint; 3]) -> List<ViewPoint> {
+// Returns each corner's row, and their sum.
+fn rows_of_longest_edge(triangle: [ViewPoint; 3]) -> (List<ViewPoint>, ViewPoint) {
   [at_a, at_b, at_c] = [0, 1, 2].map(corner => {
     opposite(triangle, (corner + 1) % 3).dot(opposite(triangle, (corner + 2) % 3))
   }) else panic("there are three")
@@ -190,7 +188,8 @@ fn rows_of_longest_edge(triangle: [ViewPoint; 3]) -> List<ViewPoint> {
   var rows = List.filled(3, ViewPoint.zero())
   rows[from] = triangle[to].cross(aside)
   rows[to] = aside.cross(triangle[from])
-  rows
+  sum = rows[from] + rows[to]
+  (rows, sum)
 }
 
 // These are negative beyond the near, left, right, top and bottom boundaries.

@@ -149,8 +149,7 @@ fn wild_object(edit rng: random.Rng, number: Int) -> Object {
   object
 }
 
-// The rasterizer's indexes come from floats, and aren't proved to be in range.
-test "on scenes that mix numbers of every size" (seed: u32, width: Width, height: Height) {
+fn expect_the_same_on_wild_scenes(seed: u32, width: Width, height: Height) {
   var rng = random.new(seed), pair = Pair(width, height), camera = camera_at(0)
   var objects = List.filled_by(3, number => wild_object(edit rng, number))
   for _ in 0..3 {
@@ -167,6 +166,15 @@ test "on scenes that mix numbers of every size" (seed: u32, width: Width, height
       camera
     }
   }
+}
+
+// The rasterizer's indexes come from floats, and aren't proved to be in range.
+test "on scenes that mix numbers of every size" (seed: u32, width: Width, height: Height) {
+  expect_the_same_on_wild_scenes(seed, width, height)
+}
+
+test "on one where a sliver's normal has a negative zero" {
+  expect_the_same_on_wild_scenes(2, 75, 1)
 }
 
 data Refused { x: Int, y: Int }

@@ -52,7 +52,8 @@ spec fn track_between(face: Face, now: Corners, before: Corners) -> Track {
     return Track.still(face)
   }
 
-  if is_untraceable(now, before, face.nearness.most) { return Track.unseen(face) }
+  if now.volume().sign() != before.volume().sign() { return Track.unseen(face) }
+  if is_sliver(now, face.nearness.most) { return Track.unseen(face) }
   Track.of_triangle(face.object, now, before)
 }
 
@@ -299,8 +300,13 @@ simd fn add_tracks(faces: [PackedFace], now: Seen, before: Seen, edit tracks: Li
     Track.of_triangle(object, now.at(k), before.at(k)).pack((j, word) => { columns[j][k] = word })
   }
 
+  // If the other side was showing then this one is newly uncovered, though its depth would agree. A
+  // sliver has no plane to follow its pixels back by.
   most = most_of(faces)
-  lost = lanes_where(k => is_untraceable(now.at(k), before.at(k), most[k]))
+  lost = lanes_where(k => {
+    (now.at(k).volume().sign() != before.at(k).volume().sign()) | is_sliver(now.at(k), most[k])
+  })
+
   tracks.extend(transposed(columns)[..faces.size])
   var unusual = (still | lost) & first_lanes(faces.size)
   prove every k in 0..faces.size {
@@ -324,12 +330,6 @@ simd fn add_tracks(faces: [PackedFace], now: Seen, before: Seen, edit tracks: Li
     prove identical(track, track_between(face, now.at(k), before.at(k)))
     tracks[start + k] = track.packed()
   }
-}
-
-// If the other side was showing then this one is newly uncovered, though its depth would agree. A
-// sliver has no plane to follow its pixels back by.
-inline fn is_untraceable(now: Corners, before: Corners, most: F32) -> Bool {
-  (now.volume().sign() != before.volume().sign()) | is_sliver(now, most)
 }
 
 inline fn is_same(a: ViewPoint, b: ViewPoint) -> Bool { (a.x == b.x) & (a.y == b.y) & (a.z == b.z) }

@@ -45,9 +45,14 @@ In the map, a pixel is `:scheduled` if it was its turn, or `:reused`. Any other 
 was rejected and the pixel was shaded: `:no_history`, `:off_screen`, `:other_object`, `:other_depth`
 or `:too_old`.
 
-While things move, a reused color can be up to a pixel out of place, so sharp edges within a texture
-get a fine comb. Outlines of objects stay sharp. Whatever changes color without moving, such as a
-shadow or a highlight, is a frame late in half of its pixels.
+While things move, a reused color can be out of place by up to one of the last frame's pixels, so
+sharp edges within a texture get a fine comb. If a surface has suddenly grown on the screen, the comb
+grows with it, so call `forget_history` when the camera jumps. Outlines of objects stay sharp.
+Whatever changes color without moving, such as a shadow or a highlight, is a frame late in half of its
+pixels.
+
+Give a part that moves close over another, such as a sliding door, its own object number. Within one
+object, ground is only seen to be uncovered if the depths differ by more than `depth_tolerance`.
 
 ## The demo
 It walks through a courtyard with both a checkerboard and full shading, and saves the last frame of
@@ -78,6 +83,10 @@ triangle it shows, and its depth, object and motion are worked out from that. Tr
 are both taken sixteen at a time, so a few large meshes are quicker than very many tiny ones, and a
 frame that's under 32 pixels wide costs about as much as one that's 32 wide.
 
+A mesh whose triangles are in no useful order is sorted by place, unless they fill only a small part
+of its bounds. A frame can then take over ten times as long, so keep a vast ground in a mesh of its
+own.
+
 Looking up history costs a few nanoseconds of one core for each pixel, so a shading function that's
 quicker than that gains nothing.
 
@@ -104,12 +113,16 @@ stages/films.stet.
 ### Where the proofs stop
 They take the geometry as they find it. A pixel's triangle is whichever the rasterizer picked. Its
 motion, its expected depth and what the shading function is told are proved to come from that
-triangle's own corners, but by formulas that the claims share with the code. So "newly uncovered
-ground is always shaded" is proved only as far as those depths and motions are right. That, and the
-rest of this list, is only tested, mostly on random films and against a plain ray caster:
-- Each pixel shows the nearest surface, and meshes have no cracks.
+triangle's own corners, but by formulas that the claims share with the code. The same goes for whether
+it has any history. So "newly uncovered ground is always shaded" is proved only as far as those are
+right, and it isn't proved that anything is ever reused. This list is only tested, mostly on random
+films and against a plain ray caster:
+- Each pixel shows the nearest surface. Meshes have no cracks, even where they're stitched by
+  triangles with no area.
 - Depths, motions, positions, weights and normals are right, and newly uncovered ground is shaded.
-- A still scene reuses all of the pixels that aren't scheduled.
+- A side of a triangle never takes the colors of its other side.
+- A still scene reuses all of the pixels that aren't scheduled, and a moving one most of them.
+- A bad mesh or camera is refused, and a good one isn't.
 - The shading function isn't called for a reused pixel, and its failure is that of the first pixel.
 - Every color, source, object, depth and motion is exactly that of the plain renderer in
   tests/plain.stet, which draws every triangle in order and takes one pixel at a time.

@@ -12,7 +12,8 @@ import ./sliver { Rows, away_from_eye }
 pub data Pixel {
   x: Coordinate,
   y: Coordinate,
-  // The direction from the eye through the pixel's center, in the world. Its length is at least 1.
+  // The direction from the eye through the pixel's center, in the world. It's one unit of depth
+  // long along the way that the camera points, so it isn't a unit vector.
   ray: Vec3,
   // This is none for the background.
   surface: Surface?,

@@ -17,7 +17,7 @@
   the normal that's square to its line and faces the eye. Flat shading may light that pixel unlike its
   neighbors. Borrowing a neighbor's normal would need each mesh to know which triangles touch.
 - **What about a cover that's thinner than a pixel?** History only knows what was at the pixels'
-  centers. Ground behind a sliver that fell between them counts as having been seen, as it was in the
+  centers. Ground behind a wire that fell between them counts as having been seen, as it was in the
   picture.
 
 ## Rules that must always hold

@@ -7,7 +7,7 @@ import ./camera { Corners, ViewPoint }
 import ./lanes { higher, lower }
 import ./raster { subpixels }
 
-// These functions have no branches, so that they can be run in each lane of a vector.
+// The inline functions have no branches, so that they can be run in each lane of a vector.
 
 // `most` is the nearness of the nearest point that's in view.
 pub inline fn is_sliver(corners: Corners, most: F32) -> Bool {
@@ -47,7 +47,7 @@ pub inline fn Rows.new(corners: Corners, most: F32) -> Rows {
   if is_sliver(corners, most) { edge } else { own }
 }
 
-// Whether they will be, once they're rounded.
+// Whether the planes are finite, once the rows are rounded.
 pub fn Rows.are_finite(self) -> Bool {
   [@first, @second, @third, @nearness].all(row => row.to_f32().is_finite())
 }

@@ -1,7 +1,6 @@
 // The rules in NOTES.md, tried on random films. These look only at colors and at the map, and take
 // the truth about the scene from the ray caster.
 
-import arrays
 import checkerboard { Camera, Mesh, Object, Pixel, Renderer, Side, Source }
 import random
 import shading { vec3 }
@@ -179,10 +178,11 @@ test "newly uncovered ground is always shaded" (seed: u32, format: Format) {
 data Lay { is_turned_over: Bool, mirrors: [Bool; 3], nudge: [i8; 3] }
 
 fn Lay.card(self) -> Object {
-  [x, y, z] = arrays.map(@mirrors, is_mirrored => if is_mirrored { F32(-1) } else { 1 })
+  signs = @mirrors.map(is_mirrored => if is_mirrored { F32(-1) } else { 1 })
+  scale = vec3(signs[0], signs[1], signs[2])
   turn = Quat.from_rotation_vector(vec3(0, if @is_turned_over { 3.14 } else { 0 }, 0))
   at = vec3(F32(@nudge[0]), F32(@nudge[1]), F32(@nudge[2])) / 100
-  Object { ..card(), placement: Affine.from_scale_rotation_translation(vec3(x, y, z), turn, at) }
+  Object { ..card(), placement: Affine.from_scale_rotation_translation(scale, turn, at) }
 }
 
 fn triangle_shown(pixel: Pixel) -> u32 { u32(pixel.surface?.triangle else 2) }

@@ -2,6 +2,8 @@
 // the camera's matrices are shared with the package.
 
 import checkerboard { Camera, Mesh, Object, Pixel, Renderer, Side, Surface }
+import math { pi, tau }
+import random
 import shading { Vec3, vec3 }
 import ../stages/camera { View, ViewPoint }
 
@@ -46,4 +48,47 @@ pub fn stitched_floor(middle: Vec3, eye: Vec3) -> Shot {
   mesh = Mesh(corners, [[0, 1, 2], [0, 2, 4], [0, 4, 3], [4, 2, 3]])
   camera = Camera(eye, vec3(-2, 0, -2))
   Shot { camera, width: 1920, height: 1080, object: Object { number: 0, mesh } }
+}
+
+// Each order of magnitude is as likely as the next.
+fn any_size(edit rng: random.Rng, low: F64, high: F64) -> F64 {
+  low * (high / low).pow(rng.float())
+}
+
+fn any_sign(edit rng: random.Rng) -> F64 { F64(2 * rng.below(2) - 1) }
+
+// A triangle of any length and thickness, with an edge that passes so close to a pixel's center
+// that snapping may move it across. It may be a needle or have a blunt corner, be thin in the world
+// or only seen edge-on, and run out of view or behind the eye.
+pub fn grazing_triangle(seed: Int) -> Shot {
+  var rng = random.new(seed)
+  sizes: [(Side, Side); 4] = [(15, 15), (91, 40), (4000, 2), (2, 1000)]
+  (width, height) = sizes[rng.below(4)]
+  lens = any_size(edit rng, 0.02, 2) * F64(height) / F64(max(width, height))
+  target = vec3(F32(rng.below(3)) * 0.37, F32(rng.below(2)) * -0.21, -1)
+  camera = Camera(vec3(0, 0, 0), target, field_of_view: F32(lens))
+
+  angle = if rng.below(3) == 0 { F64(rng.below(8)) * pi / 4 } else { rng.float() * tau }
+  along = ViewPoint { x: angle.cos(), y: angle.sin(), z: 0 }
+  across = ViewPoint { x: -along.y, y: along.x, z: 0 }
+  center = ViewPoint { x: F64(rng.below(width)), y: F64(rng.below(height)), z: 1 }
+  on_edge = center + across * ((rng.float() - 0.5) / 128)
+  depth = any_size(edit rng, 0.5, 500)
+  slope = 1 + any_size(edit rng, 1e-6, 100)
+  var a = (on_edge - along * any_size(edit rng, 0.01, 10_000)) * depth
+  var b = (on_edge + along * any_size(edit rng, 0.01, 10_000)) * (depth * slope)
+  if rng.below(4) == 0 { a += (a - b) * any_size(edit rng, 0.01, 10) }
+
+  share = [rng.float(), any_size(edit rng, 1e-5, 1), 0, 1, 3 * rng.float() - 1][rng.below(5)]
+  var c = a.mix(b, share) + across * (any_sign(edit rng) * any_size(edit rng, 1e-4, 100) * depth)
+  if rng.below(2) == 0 {
+    c *= (1 + any_size(edit rng, 1e-3, 100)).pow(any_sign(edit rng))
+  }
+
+  if rng.below(8) == 0 { c = -c }
+
+  to_ray = View(camera, width, height).to_ray
+  var corners = [a, b, c].map(corner => to_ray.apply(corner).to_f32())
+  rng.shuffle(edit corners)
+  Shot { camera, width, height, object: Object { number: 0, mesh: Mesh(corners, [[0, 1, 2]]) } }
 }

@@ -1,3 +1,7 @@
 test "a stitch that's 0.1 mm wide shows the part of itself that's at each pixel" {
   expect stitched_floor(vec3(0.0001, 0, 0), eye: vec3(5, 1.7, 7.4)).fault() == none
 }
+
+test "so does a triangle of any shape, even at a center that's just outside it" (seed: u32) {
+  for i in 0..10 { expect grazing_triangle(10 * Int(seed) + i).fault() == none }
+}

@@ -16,7 +16,7 @@ import ./lanes {
 import ./plane { Plane }
 import ./raster { Patch, Point, area, subpixels }
 import ./scene { Triangle, is_mirrored }
-import ./sliver { Rows, is_sliver }
+import ./sliver { is_sliver, nearness_row }
 import ./small { Boxes, Corner, Smalls, area_of }
 
 pub fn draw_band(geometry: Geometry, band: Size) -> Canvas {
@@ -50,7 +50,7 @@ data Subject {
   rank: u32,
   shows_clockwise: Bool,
   shows_counterclockwise: Bool,
-  // A triangle whose volume is larger than this is sure to have finite planes.
+  // A triangle whose volume is larger than this is sure to have a finite plane.
   safe_volume: F64,
 }
 
@@ -224,7 +224,7 @@ inline fn OnScreen.point(self, k: Lane) -> Point {
   }
 }
 
-// Draws the triangles that need clipping, are slivers, or have planes that might not be finite.
+// Draws the triangles that need clipping, are slivers, or have a plane that might not be finite.
 simd fn Subject.draw_awkward(
   self,
   cluster: [Triangle],
@@ -259,10 +259,9 @@ fn Subject.draw_clipped(self, corners: Corners, triangle: u32, edit canvas: Canv
   }
 
   (least, most) = (F32(1 / farthest), F32(1 / nearest))
-  rows = Rows(corners, most)
-  if not rows.are_finite() { return }
+  nearness = Nearness { plane: Plane.of_row(nearness_row(corners, most)), least, most }
+  if not nearness.plane.is_finite() { return }
 
-  nearness = Nearness { plane: Plane.of_row(rows.nearness), least, most }
   face = Face { nearness, object: @number, rank: @rank, triangle }
   hub = clip.snap(@view, polygon[0])
   var last = clip.snap(@view, polygon[1]), shows = false

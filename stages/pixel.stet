@@ -5,8 +5,8 @@ import ./camera { Coordinate, Corners, View }
 import ./cluster { Spots, no_spots }
 import ./face { Face }
 import ./lanes { Floats, Lane, Words, lanes, words }
-import ./plane { Plane }
-import ./sliver { Rows, away_from_eye }
+import ./sliver { away_from_eye }
+import ./weights { Weights }
 
 // Nothing here depends on earlier frames, so a still scene is shaded the same way each time.
 pub data Pixel {
@@ -44,44 +44,28 @@ pub fn Rays.new(view: View) -> Rays {
 }
 
 // What's needed of a face to describe its pixels, and for nothing else.
-pub data Facet {
-  // The weight of each corner, divided by depth.
-  first: Plane,
-  second: Plane,
-  third: Plane,
-  normal: Vec3,
-}
+pub data Facet { weights: Weights, normal: Vec3 }
 
 // `most` is the face's greatest nearness.
 pub inline fn Facet.new(view: View, corners: Corners, most: F32) -> Facet {
-  rows = Rows(corners, most)
-  normal = view.to_view.transpose().apply(-away_from_eye(corners, rows))
-  Facet {
-    first: Plane.of_row(rows.first),
-    second: Plane.of_row(rows.second),
-    third: Plane.of_row(rows.third),
-    normal: normal.normalize_or_zero().to_f32(),
-  }
+  normal = view.to_view.transpose().apply(-away_from_eye(corners))
+  Facet { weights: Weights(view, corners, most), normal: normal.normalize_or_zero().to_f32() }
 }
 
 pub type PackedFacet = [u32; 16]
 
 pub inline fn Facet.unpack(word: fn(Int) -> u32) -> Facet {
   Facet {
-    first: Plane.unpack(word, 0),
-    second: Plane.unpack(word, 3),
-    third: Plane.unpack(word, 6),
-    normal: vec3(F32.from_bits(word(9)), F32.from_bits(word(10)), F32.from_bits(word(11))),
+    weights: Weights.unpack(word),
+    normal: vec3(F32.from_bits(word(13)), F32.from_bits(word(14)), F32.from_bits(word(15))),
   }
 }
 
 pub inline fn Facet.pack(self, put: fn(Int, u32)) {
-  @first.pack(put, 0)
-  @second.pack(put, 3)
-  @third.pack(put, 6)
-  put(9, @normal.x.bits())
-  put(10, @normal.y.bits())
-  put(11, @normal.z.bits())
+  @weights.pack(put)
+  put(13, @normal.x.bits())
+  put(14, @normal.y.bits())
+  put(15, @normal.z.bits())
 }
 
 inline fn Rays.through(self, x: F32, y: F32) -> Vec3 { @per_x * x + (@per_y * y + @at_origin) }
@@ -95,7 +79,7 @@ pub spec fn Rays.surface_pixel(self, face: Face, facet: Facet, x: Place, y: Plac
   opaque
   ray = @through(F32(x), F32(y))
   depth = 1 / face.nearness.at(F32(x), F32(y))
-  weights = facet.weights_at(F32(x), F32(y))
+  weights = facet.weights.at(F32(x), F32(y))
   surface = Surface {
     object: face.object,
     triangle: face.triangle,
@@ -173,7 +157,7 @@ pub inline fn Pixels.set(
       @places.x[done] == places.x[done]
         and @places.y[done] == places.y[done]
         and identical(@rays.at(done), rays.through(x, y))
-        and identical(@weights.at(done), facet.weights_at(x, y))
+        and identical(@weights.at(done), facet.weights.at(x, y))
         and identical(@positions.at(done), rays.eye + rays.through(x, y) * @depths[done])
         and identical(@normals.at(done), facet.normal)
         and identical(@depths[done], 1 / Face.unpack(j => faces[j][done]).nearness.at(x, y))
@@ -187,7 +171,7 @@ pub inline fn Pixels.set(
     @places.x[k] = places.x[k]
     @places.y[k] = places.y[k]
     @rays.set(k, ray)
-    @weights.set(k, facet.weights_at(x, y))
+    @weights.set(k, facet.weights.at(x, y))
     @positions.set(k, rays.eye + ray * depth)
     @normals.set(k, facet.normal)
     @depths[k] = depth
@@ -208,17 +192,4 @@ pub inline fn Pixels.at(self, k: Lane) -> Pixel {
   }
 
   Pixel { x: @places.x[k], y: @places.y[k], ray: @rays.at(k), surface }
-}
-
-inline fn Facet.weights_at(self, x: F32, y: F32) -> Vec3 {
-  first = positive(@first.at(x, y))
-  second = positive(@second.at(x, y))
-  third = positive(@third.at(x, y))
-  total = first + second + third
-  vec3(first / total, second / total, third / total)
-}
-
-// A covered center can be just outside the true triangle, since its corners were snapped.
-inline fn positive(weight: F32) -> F32 {
-  if weight > F32.smallest_normal() { weight } else { F32.smallest_normal() }
 }

@@ -1,3 +1,7 @@
+import vectors { vec3 }
+import ./camera { Camera, View }
+import ./weights { Weights }
+
 fn at(x: F64, y: F64, depth: F64) -> ViewPoint { vec3(x, y, 1) * depth }
 
 test "a sliver is under 1/256 of a pixel thick, whichever corner is in the middle" {
@@ -14,8 +18,8 @@ test "ground that's all around the eye is no sliver, though its corners are on t
 
 test "a sliver's weights are those of its ends, even if one is behind the eye" {
   (back, middle, front) = (vec3(0.0, 8, -4), vec3(0.0, 8, 1), vec3(0.0, 8, 4))
-  rows = Rows(Corners { a: back, b: middle, c: front }, most: 1)
-  pixel = vec3(0.001, 4, 1)
-  expect [rows.first, rows.second, rows.third].map(row => row.dot(pixel)) == [0.125, 0, 0.375]
-  expect rows.nearness.dot(pixel) == 0.5
+  corners = Corners { a: back, b: middle, c: front }
+  view = View(Camera(vec3(0, 0, 0), vec3(0, 0, -1)), 8, 8)
+  expect Weights(view, corners, most: 1).at(0.001, 4) == vec3(0.25, F32.smallest_normal() * 2, 0.75)
+  expect nearness_row(corners, most: 1).dot(vec3(0.001, 4, 1)) == 0.5
 }

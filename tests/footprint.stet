@@ -34,11 +34,16 @@ fn from(pixel: Pixel, point: ViewPoint) -> ViewPoint {
   point - vec3(F32(pixel.x), F32(pixel.y), 0).to_f64() * point.z
 }
 
-// Whether they give a point of the triangle that's within one pixel.
+// Whether they give a point of the triangle that's within one pixel. If the corners are millions of
+// times further off than a pixel is wide there, F32s can't do that, and it's within their rounding.
 fn has_true_weights(surface: Surface, corners: [ViewPoint; 3]) -> Bool {
   [a, b, c] = surface.weights
-  point = corners[0] * F64(a) + corners[1] * F64(b) + corners[2] * F64(c)
-  min(a, min(b, c)) >= 0 and (a + b + c - 1).abs() < 1e-6 and point.xy().length() <= point.z
+  parts = [corners[0] * F64(a), corners[1] * F64(b), corners[2] * F64(c)]
+  point = parts[0] + parts[1] + parts[2]
+  rounding = parts.sum(part => part.xy().length()) * 4 * F64(F32.epsilon())
+  min(a, min(b, c)) >= 0
+    and (a + b + c - 1).abs() < 1e-6
+    and point.xy().length() <= max(point.z, rounding)
 }
 
 // One half of this floor has a corner that's almost in the middle of the other's edge, and triangle

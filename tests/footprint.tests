@@ -5,3 +5,7 @@ test "a stitch that's 0.1 mm wide shows the part of itself that's at each pixel"
 test "so does a triangle of any shape, even at a center that's just outside it" (seed: u32) {
   for i in 0..10 { expect grazing_triangle(10 * Int(seed) + i).fault() == none }
 }
+
+test "so does a long needle that passes within a hair of the eye" {
+  expect grazing_triangle(each(50_189, 163_092, 230_477)).fault() == none
+}

@@ -24,7 +24,16 @@ fn Plane.is_finite(self) -> Bool { [@per_x, @per_y, @at_origin].all(part => part
 
 type Past = unseen | still | moved(rows: [Plane; 3], nearness: Plane)
 
-data Face { object: u32?, triangle: Size, normal: Vec3, weights: [Plane; 3], past: Past }
+data Face { object: u32?, triangle: Size, normal: Vec3, weights: Weights, past: Past }
+
+// As in stages/weights.stet. The ends are the two corners after the apex.
+data Weights {
+  apex: Int = 0,
+  origin: (Int, Int) = (0, 0),
+  of_apex: Plane = flat(0),
+  of_ends: List<Plane> = [],
+  shares: List<F32> = [],
+}
 
 // All that's known of one pixel.
 data Sample { face: Size = 0, nearness: F32 = 0, source: Source = :no_history, color: u32 = 0 }
@@ -58,7 +67,7 @@ pub fn Plain.render<E>(
     object: none,
     triangle: 0,
     normal: vec3(0, 0, 0),
-    weights: [flat(0); 3],
+    weights: Weights {},
     past,
   })
 
@@ -123,22 +132,18 @@ fn Picture.draw(edit self, object: Object, before: Picture?) {
   back = if object.sides is :both { 0 } else if is_mirrored { -1 } else { 1 }
   for triangle, [i, j, k] in object.mesh.triangles() {
     (a, b, c) = (points[i], points[j], points[k])
-    across = (b - a).cross(c - a)
-    volume = across.dot(a)
+    (across, volume) = ((b - a).cross(c - a), volume_of([a, b, c]))
     polygon = visible_part(@view, [a, b, c])
     nearest = polygon.map(corner => corner.z).min() else continue
-    scale = 1 / volume
-    var rows = [b.cross(c), c.cross(a), a.cross(b)].map(row => row * scale), sum = across * scale
     is_thin = is_sliver([a, b, c], F32(1 / nearest))
-    if is_thin { (rows, sum) = rows_of_longest_edge([a, b, c]) }
+    of_edge = nearness_of_longest_edge([a, b, c])
+    nearness = plane(if is_thin { of_edge } else { across * (1 / volume) })
+    if not (nearness.is_finite() and @fill(polygon, nearness, back)) { continue }
 
-    weights = [plane(rows[0]), plane(rows[1]), plane(rows[2])]
-    if not (plane(sum).is_finite() and weights.all(weight => weight.is_finite())) { continue }
-    if not @fill(polygon, plane(sum), back) { continue }
-
+    weights = Weights(@view, [a, b, c], F32(1 / nearest))
     has_area =
       across.max_abs_component() > (b - a).max_abs_component() * (c - a).max_abs_component() * 1e-10
-    away = if not has_area { sum } else if volume < 0 { -across } else { across }
+    away = if not has_area { of_edge } else if volume < 0 { -across } else { across }
     normal = @view.to_view.transpose().apply(-away).normalize_or_zero().to_f32()
     past = if earlier.size == points.size {
       past_of_triangle([a, b, c], [earlier[i], earlier[j], earlier[k]], is_thin)
@@ -157,39 +162,90 @@ fn opposite(triangle: [ViewPoint; 3], corner: Int) -> vectors.Vec2<F64> {
   triangle[(corner + 1) % 3].cross(triangle[(corner + 2) % 3]).xy()
 }
 
-// Whether all of the triangle that's in view is within a step of snapping from one of its edges.
-fn is_sliver(triangle: [ViewPoint; 3], most: F32) -> Bool {
-  [a, b, c] = triangle
-  volume = (b - a).cross(c - a).dot(a).abs() * subpixels
-  [0, 1, 2].any(corner => {
-    edge = opposite(triangle, corner)
-    span = max(edge.x.abs(), edge.y.abs())
-    volume * F64(most) <= span
-      or (triangle.all(point => point.z > 0) and volume <= span * triangle[corner].z)
-  })
+fn span(way: vectors.Vec2<F64>) -> F64 { max(way.x.abs(), way.y.abs()) }
+
+fn best_corner(score: fn(Int) -> F64) -> Int {
+  if score(0) > score(1) and score(0) > score(2) { 0 } else if score(2) > score(1) { 2 } else { 1 }
 }
 
-// Returns each corner's row, and their sum.
-fn rows_of_longest_edge(triangle: [ViewPoint; 3]) -> (List<ViewPoint>, ViewPoint) {
-  [at_a, at_b, at_c] = [0, 1, 2].map(corner => {
-    opposite(triangle, (corner + 1) % 3).dot(opposite(triangle, (corner + 2) % 3))
-  }) else panic("there are three")
+fn middle_corner(triangle: [ViewPoint; 3]) -> Int {
+  best_corner(at => opposite(triangle, (at + 1) % 3).dot(opposite(triangle, (at + 2) % 3)))
+}
 
-  (from, to) = if at_a > at_b and at_a > at_c {
-    (1, 2)
-  } else if at_c > at_b {
-    (0, 1)
-  } else {
-    (0, 2)
+fn volume_of(triangle: [ViewPoint; 3]) -> F64 {
+  [a, b, c] = triangle
+  (b - a).cross(c - a).dot(a)
+}
+
+// Whether all of the triangle that's in view is within a step of snapping from its longest edge.
+fn is_sliver(triangle: [ViewPoint; 3], most: F32) -> Bool {
+  middle = middle_corner(triangle)
+  (volume, length) = (volume_of(triangle).abs() * subpixels, span(opposite(triangle, middle)))
+  volume * F64(most) <= length
+    or (triangle.all(point => point.z > 0) and volume <= length * triangle[middle].z)
+}
+
+// The rows for the ends of the edge that's opposite the apex. They don't change along `way`.
+fn rows_of_edge(triangle: [ViewPoint; 3], apex: Int, way: vectors.Vec2<F64>) -> [ViewPoint; 2] {
+  aside = ViewPoint.of(way, 0) * (1 / opposite(triangle, apex).dot(way))
+  [triangle[(apex + 2) % 3].cross(aside), aside.cross(triangle[(apex + 1) % 3])]
+}
+
+fn nearness_of_longest_edge(triangle: [ViewPoint; 3]) -> ViewPoint {
+  middle = middle_corner(triangle)
+  [from, to] = rows_of_edge(triangle, middle, opposite(triangle, middle))
+  from + to
+}
+
+fn Weights.new(view: View, triangle: [ViewPoint; 3], most: F32) -> Weights {
+  var apex = middle_corner(triangle), way = opposite(triangle, apex), per_volume = 0.0
+  if not is_sliver(triangle, most) {
+    per_volume = 1 / volume_of(triangle)
+    apex = best_corner(at => {
+      reach = span(triangle[at].xy()) * (1 / F64(max(view.width, view.height)))
+      span(opposite(triangle, at)) * max(triangle[at].z.abs(), reach)
+    })
+
+    edges = [0, 1, 2].map(corner => opposite(triangle, corner))
+    way = [vec2(1, 0), vec2(0, 1), vec2(1, 1)].map(each => each.to_f64()).first_where(each => {
+      edges.all(edge => 4 * edge.dot(each).abs() >= edge.x.abs() + edge.y.abs())
+    }) else vectors.vec2(1.0, -1.0)
   }
 
-  line = triangle[from].cross(triangle[to]).xy()
-  aside = ViewPoint.of(line, 0) * (1 / line.dot(line))
-  var rows = List.filled(3, ViewPoint.zero())
-  rows[from] = triangle[to].cross(aside)
-  rows[to] = aside.cross(triangle[from])
-  sum = rows[from] + rows[to]
-  (rows, sum)
+  (from, to) = (triangle[(apex + 1) % 3], triangle[(apex + 2) % 3])
+  start = (from.xy() * (1 / from.z)).to_f32()
+  origin = (start.x.to_int_clamped(0, 32_767), start.y.to_int_clamped(0, 32_767))
+  (ends, scale) = (rows_of_edge(triangle, apex, way), 1 / F64(most))
+  Weights {
+    apex,
+    origin,
+    of_apex: plane_from(origin, from.cross(to) * per_volume * scale),
+    of_ends: ends.map(row => plane_from(origin, row * scale)),
+    shares: ends.map(row => F32(row.dot(triangle[apex]))),
+  }
+}
+
+fn plane_from(origin: (Int, Int), row: ViewPoint) -> Plane {
+  plane(ViewPoint { ..row, z: row.dot(ViewPoint { x: F64(origin.0), y: F64(origin.1), z: 1 }) })
+}
+
+fn positive(weight: F32) -> F32 {
+  if weight > F32.smallest_normal() { weight } else { F32.smallest_normal() }
+}
+
+fn Weights.at(self, column: Int, row: Int) -> [F32; 3] {
+  (x, y) = (column - @origin.0, row - @origin.1)
+  var apex = positive(@of_apex.at(x, y)), weights = [F32(0); 3]
+  for i, share in @shares {
+    end = @of_ends[i].at(x, y)
+    if end < share * apex and end / share < F32.infinity() { apex = end / share }
+  }
+
+  apex = positive(apex)
+  [from, to] =
+    [0, 1].map(i => positive(@of_ends[i].at(x, y) - @shares[i] * apex)) else panic("there are two")
+  for i, part in [apex, from, to] { weights[(@apex + i) % 3] = part / (from + to + apex) }
+  weights
 }
 
 // These are negative beyond the near, left, right, top and bottom boundaries.
@@ -366,16 +422,11 @@ fn Picture.pixel(self, x: Int, y: Int) -> Pixel {
   ray = to_ray.x * F32(x) + (to_ray.y * F32(y) + to_ray.z)
   face = @face(x, y)
   object = face.object else return Pixel { x, y, ray, surface: none }
-  parts = face.weights.map(weight => {
-    if weight.at(x, y) > F32.smallest_normal() { weight.at(x, y) } else { F32.smallest_normal() }
-  })
-
-  total = parts[0] + parts[1] + parts[2]
   depth = 1 / @at(x, y).nearness
   surface = Surface {
     object,
     triangle: face.triangle,
-    weights: [parts[0] / total, parts[1] / total, parts[2] / total],
+    weights: face.weights.at(x, y),
     position: @view.eye.to_f32() + ray * depth,
     normal: face.normal,
     depth,

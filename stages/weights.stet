@@ -1,0 +1,141 @@
+// How much each of a triangle's corners counts at a pixel.
+//
+// A plane for each corner won't do. Snapping can cover a center that's just outside the triangle,
+// and an F32's rounding shifts each plane a little. If the triangle is thin, either error is a
+// large share of a weight, and would move the point far along it. So a point is first found on a
+// long edge, and then moved straight across toward the pixel, as far as the triangle reaches.
+
+import shading { Vec3, vec3 }
+import vectors { Vec2, vec2 }
+import ./camera { Corners, View, ViewPoint }
+import ./lanes { higher }
+import ./plane { Plane }
+import ./sliver { Base, edge_normals, is_sliver, span }
+
+// The three planes give weights that have yet to be divided by their total.
+pub data Weights {
+  // The ends' weights at the point on the base.
+  from: Plane,
+  to: Plane,
+  // The apex's weight at the pixel.
+  apex: Plane,
+  // What each end loses on the way across, as a share of what the apex gains.
+  from_share: F32,
+  to_share: F32,
+  apex_number: u32,
+  // The planes count from the pixel where the base begins, since a long edge that passes close to
+  // the eye would magnify the rounding of larger numbers. Its column is in the lower 16 bits.
+  origin: u32,
+}
+
+// `most` is the face's greatest nearness. This has no branches, so that it can be run in each lane
+// of a vector.
+pub inline fn Weights.new(view: View, corners: Corners, most: F32) -> Weights {
+  is_thin = is_sliver(corners, most)
+  (of_sliver, long) = (Base.of_sliver(corners), long_edge(view, corners))
+  base = if is_thin { of_sliver } else { long }
+  (square, slanted) = (base.line().xy(), way_across(corners))
+  (from, to) = base.ends(if is_thin { square } else { slanted })
+  apex = base.line() * (if is_thin { 0 } else { 1 / corners.volume() })
+
+  // The total is then at most 1 in view, whatever the scene's scale.
+  scale = 1 / F64(most)
+  start = base.from.xy() * (1 / base.from.z)
+  (x, y) = (place(start.x), place(start.y))
+  origin = ViewPoint { x: F64(x), y: F64(y), z: 1 }
+  Weights {
+    from: counted_from(origin, from * scale),
+    to: counted_from(origin, to * scale),
+    apex: counted_from(origin, apex * scale),
+    from_share: F32(from.dot(base.apex)),
+    to_share: F32(to.dot(base.apex)),
+    apex_number: base.apex_number,
+    origin: u32(x) | (u32(y) << 16),
+  }
+}
+
+inline fn place(position: F64) -> i32 { i32(F32(position).to_int_clamped(0, 32_767)) }
+
+inline fn counted_from(origin: ViewPoint, row: ViewPoint) -> Plane {
+  Plane.of_row(ViewPoint { ..row, z: row.dot(origin) })
+}
+
+// The longest edge on the screen, except that a corner that's far outside the frame counts as being
+// close to it. Planes that were based out there would lose their precision.
+inline fn long_edge(view: View, corners: Corners) -> Base {
+  (bc, ca, ab) = edge_normals(corners)
+  per_side = 1 / F64(max(view.width, view.height))
+  Base.by_score(
+    corners,
+    span(bc) * size(corners.a, per_side),
+    span(ca) * size(corners.b, per_side),
+    span(ab) * size(corners.c, per_side),
+  )
+}
+
+// For a point that's in view, this is its depth.
+inline fn size(point: ViewPoint, per_side: F64) -> F64 {
+  higher(point.z.abs(), span(point.xy()) * per_side)
+}
+
+// A way on the screen that's well out of line with all three edges, so that a center that's just
+// outside any of them is soon brought in. Each edge rules out at most one of the four.
+inline fn way_across(corners: Corners) -> Vec2<F64> {
+  (bc, ca, ab) = edge_normals(corners)
+  var found = vec2(1.0, -1.0)
+  for way in [vec2(1.0, 1.0), vec2(0.0, 1.0), vec2(1.0, 0.0)] {
+    found = if crosses(way, bc) & crosses(way, ca) & crosses(way, ab) { way } else { found }
+  }
+
+  found
+}
+
+inline fn crosses(way: Vec2<F64>, normal: Vec2<F64>) -> Bool {
+  4 * normal.dot(way).abs() >= normal.x.abs() + normal.y.abs()
+}
+
+pub inline fn Weights.at(self, x: F32, y: F32) -> Vec3 {
+  (across, down) = (x - F32(i32(@origin & 0xffff)), y - F32(i32(@origin >> 16)))
+  (on_from, on_to) = (@from.at(across, down), @to.at(across, down))
+  within_from = held(positive(@apex.at(across, down)), on_from, @from_share)
+  apex = positive(held(within_from, on_to, @to_share))
+  (from, to) = (positive(on_from - @from_share * apex), positive(on_to - @to_share * apex))
+  (is_a, is_b) = (@apex_number == 0, @apex_number == 1)
+  total = from + to + apex
+  vec3(
+    (if is_a { apex } else if is_b { to } else { from }) / total,
+    (if is_a { from } else if is_b { apex } else { to }) / total,
+    (if is_a { to } else if is_b { from } else { apex }) / total,
+  )
+}
+
+// The apex's weight, or if that would leave an end with less than none, what leaves it just none.
+inline fn held(apex: F32, end: F32, share: F32) -> F32 {
+  limit = end / share
+  if (end < share * apex) & (limit < F32.infinity()) { limit } else { apex }
+}
+
+// This keeps the total above 0.
+inline fn positive(weight: F32) -> F32 { higher(weight, F32.smallest_normal()) }
+
+pub inline fn Weights.unpack(word: fn(Int) -> u32) -> Weights {
+  Weights {
+    from: Plane.unpack(word, 0),
+    to: Plane.unpack(word, 3),
+    apex: Plane.unpack(word, 6),
+    from_share: F32.from_bits(word(9)),
+    to_share: F32.from_bits(word(10)),
+    apex_number: word(11),
+    origin: word(12),
+  }
+}
+
+pub inline fn Weights.pack(self, put: fn(Int, u32)) {
+  @from.pack(put, 0)
+  @to.pack(put, 3)
+  @apex.pack(put, 6)
+  put(9, @from_share.bits())
+  put(10, @to_share.bits())
+  put(11, @apex_number)
+  put(12, @origin)
+}

@@ -9,7 +9,7 @@ import ../stages/camera { View, ViewPoint }
 
 pub data Shot { camera: Camera, width: Side, height: Side, object: Object }
 
-pub type Fault = weights(x: Int, y: Int)
+pub type Fault = weights(x: Int, y: Int) | depth(x: Int, y: Int)
 
 // The fault of the first pixel that has one.
 pub fn Shot.fault(self) -> Fault? {
@@ -21,6 +21,7 @@ pub fn Shot.fault(self) -> Fault? {
     [a, b, c] = @object.mesh.triangles()[surface.triangle]
     corners = [from(pixel, points[a]), from(pixel, points[b]), from(pixel, points[c])]
     if not has_true_weights(surface, corners) { fail Fault.weights(pixel.x, pixel.y) }
+    if not has_true_depth(surface, corners) { fail Fault.depth(pixel.x, pixel.y) }
     1
   }) catch Fault(fault) {
     return fault
@@ -44,6 +45,41 @@ fn has_true_weights(surface: Surface, corners: [ViewPoint; 3]) -> Bool {
   min(a, min(b, c)) >= 0
     and (a + b + c - 1).abs() < 1e-6
     and point.xy().length() <= max(point.z, rounding)
+}
+
+// Whether the triangle has this depth within one pixel, but for rounding.
+fn has_true_depth(surface: Surface, corners: [ViewPoint; 3]) -> Bool {
+  // The weights usually lead to such a point, which is much quicker than a search.
+  [a, b, c] = surface.weights
+  guess = corners[0] * F64(a) + corners[1] * F64(b) + corners[2] * F64(c)
+  if guess.xy().length() <= guess.z and (guess.z / F64(surface.depth) - 1).abs() <= depth_rounding {
+    return true
+  }
+
+  var part = copy corners[..]
+  for (x, y) in [(1.0, 0.0), (-1.0, 0.0), (0.0, 1.0), (0.0, -1.0)] {
+    // These four sides make a square that fits in a circle of one pixel.
+    part = within(ViewPoint { x, y, z: 0.7 }, part)
+  }
+
+  part.any(point => point.z <= F64(surface.depth) * (1 + depth_rounding))
+    and part.any(point => point.z >= F64(surface.depth) * (1 - depth_rounding))
+}
+
+// As a share of the depth.
+const depth_rounding = 2e-5
+
+// The part of a polygon whose dot product with `side` isn't negative.
+fn within(side: ViewPoint, polygon: [ViewPoint]) -> List<ViewPoint> {
+  var kept = List<ViewPoint>()
+  for i, start in polygon {
+    end = polygon[(i + 1) % polygon.size]
+    (here, there) = (side.dot(start), side.dot(end))
+    if here >= 0 { kept.push(start) }
+    if (here >= 0) != (there >= 0) { kept.push(start.mix(end, here / (here - there))) }
+  }
+
+  kept
 }
 
 // One half of this floor has a corner that's almost in the middle of the other's edge, and triangle

@@ -33,7 +33,7 @@
 7. A frame that fails leaves the history as it was.
 8. No valid scene makes the renderer panic.
 9. However thin a triangle is, a pixel's weights give a point of it that's within one pixel on the
-   screen.
+   screen. The pixel's depth is one that the triangle has within that distance, but for rounding.
 
 ## Other rules
 - All of the old pixels around the landing point, up to four, have to agree in object and depth. So a
@@ -48,8 +48,7 @@
   It has no history, unless it's still.
 - Corners are snapped to 1/256 of a pixel, and `sides: :front` goes by the way that they run after
   that, as on a GPU. So the back of a triangle that's about that thin can show. Snapping can also
-  cover a center that's just outside a triangle. If that's only a little thicker, the pixel's depth
-  may be that of another part of it.
+  cover a center that's just outside a triangle.
 - Of two surfaces that are equally near, the one that comes first in the list is shown.
 - If the shading function fails for several pixels, the failure is that of the first in reading order.
   In a frame that fails, it may be called twice for a pixel.

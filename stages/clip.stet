@@ -68,6 +68,16 @@ fn cut(view: View, boundary: Boundary, inner: ViewPoint, outer: ViewPoint) -> Vi
   ViewPoint { ..point, z: max(point.z, view.near) }
 }
 
+// The least and the most nearness of a part that's in view, unless it's empty.
+pub fn nearness_range(polygon: [ViewPoint]) -> (F32, F32)? {
+  var nearest = (try polygon.first()).z, farthest = nearest
+  for corner in polygon[1..] {
+    (nearest, farthest) = (min(nearest, corner.z), max(farthest, corner.z))
+  }
+
+  (F32(1 / farthest), F32(1 / nearest))
+}
+
 // Where a point that's in view falls on the screen.
 pub inline fn snap(view: View, point: ViewPoint) -> Point {
   scale = subpixels / point.z

@@ -10,14 +10,15 @@ import ./cluster { PackedVertex, Seen }
 import ./face { Face, Nearness }
 import ./geometry { Geometry }
 import ./lanes {
-  Floats, Lane, Mask, Points, Words, doubles, floats, higher, lanes, lanes_where, lower, next_lane,
-  points, transposed,
+  Floats, Lane, Mask, Points, Words, doubles, floats, has, higher, lanes, lanes_where, lower,
+  next_lane, points, transposed,
 }
 import ./plane { Plane }
-import ./raster { Patch, Point, area, subpixels }
+import ./raster { Cursor, Patch, Point, Run, area, subpixels }
 import ./scene { Triangle, is_mirrored }
 import ./sliver { is_sliver, nearness_row }
 import ./small { Boxes, Corner, Smalls, area_of }
+import ./stray { End, edge_may_have_strays, outline_may_have_strays, rim_width }
 
 pub fn draw_band(geometry: Geometry, band: Size) -> Canvas {
   spec rows = band_rows(geometry.view.width)
@@ -151,8 +152,7 @@ simd fn Subject.draw_cluster(
     (volume[k].abs() > @safe_volume) & (not is_sliver(seen.at(k), most[k]))
   })
 
-  awkward = wanted & ~plain
-  proof share_the_lanes(plain, boxes.small, awkward)
+  var awkward = wanted & ~plain
   if plain != 0 {
     var faces = [[u32(0); lanes]; 8]
     for k in 0..lanes {
@@ -166,9 +166,22 @@ simd fn Subject.draw_cluster(
       face.pack((j, word) => { faces[j][k] = word })
     }
 
+    doubtful = lanes_where(k => {
+      plane = Face.unpack(j => faces[j][k]).nearness.plane
+      edge_may_have_strays(@view, plane, on_a.end(k), on_b.end(k))
+        | edge_may_have_strays(@view, plane, on_b.end(k), on_c.end(k))
+        | edge_may_have_strays(@view, plane, on_c.end(k), on_a.end(k))
+    })
+
+    // A small triangle that may have strays seldom has a pixel on its rim. If it has, it's drawn
+    // again with the awkward ones.
+    rims = floats(k => if has(doubtful, k) { rim_width(@view) } else { 0 })
+    smalls = Smalls(on_a.corner, on_b.corner, on_c.corner, boxes, canvas, rims)
     packed = transposed(faces)
-    smalls = Smalls(on_a.corner, on_b.corner, on_c.corner, boxes, canvas)
-    spec later = (plain & ~boxes.small).count_ones() + awkward.count_ones()
+    large = plain & ~boxes.small & ~doubtful
+    awkward |= plain & ~boxes.small & doubtful
+    proof share_the_lanes(plain & boxes.small, large)
+    spec later = large.count_ones()
     var pending = plain & boxes.small, winners: Mask = 0, waiting = 0
     while pending != 0 {
       invariant waiting == winners.count_ones() and winners & pending == 0
@@ -177,7 +190,9 @@ simd fn Subject.draw_cluster(
 
       spec (was_pending, had_won) = (pending, winners)
       k = next_lane(edit pending)
-      shows = Int(smalls.draw(k, Face.of(packed[k]), canvas.next_id(waiting), edit canvas))
+      (won, has_rim) = smalls.draw(k, Face.of(packed[k]), canvas.next_id(waiting), edit canvas)
+      awkward |= Mask(Int(has_rim)) << k
+      shows = Int(won)
       proof moves_a_lane(was_pending, had_won, k, Mask(shows))
       winners |= Mask(shows) << k
       waiting += shows
@@ -190,9 +205,9 @@ simd fn Subject.draw_cluster(
       canvas.add_face(packed[next_lane(edit winners)])
     }
 
-    pending = plain & ~boxes.small
+    pending = large
     while pending != 0 {
-      invariant canvas.has_room_for(pending.count_ones() + awkward.count_ones())
+      invariant canvas.has_room_for(pending.count_ones())
 
       k = next_lane(edit pending)
       patch = Patch(on_a.point(k), on_b.point(k), on_c.point(k))
@@ -217,6 +232,10 @@ inline fn OnScreen.new(seen: Points) -> OnScreen {
   }
 }
 
+inline fn OnScreen.end(self, k: Lane) -> End {
+  End { x: @corner.x[k], y: @corner.y[k], nearness: @nearness[k] }
+}
+
 inline fn OnScreen.point(self, k: Lane) -> Point {
   Point {
     x: i32(@corner.x[k].to_int() else panic("it's in view")),
@@ -224,7 +243,8 @@ inline fn OnScreen.point(self, k: Lane) -> Point {
   }
 }
 
-// Draws the triangles that need clipping, are slivers, or have a plane that might not be finite.
+// Draws the triangles that need clipping, are slivers, may have strays, or have a plane that might
+// not be finite.
 simd fn Subject.draw_awkward(
   self,
   cluster: [Triangle],
@@ -233,13 +253,13 @@ simd fn Subject.draw_awkward(
   edit canvas: Canvas,
 ) {
   require cluster.size == lanes
-  proved require canvas.has_room_for(which.count_ones())
+  proved require canvas.has_room_for(0)
   claim canvas.has_room_for(0)
 
   seen = Seen(cluster, @vertices, @to_view)
   var pending = which
   while pending != 0 {
-    invariant canvas.has_room_for(pending.count_ones())
+    invariant canvas.has_room_for(0)
 
     k = next_lane(edit pending)
     @draw_clipped(seen.at(k), indexes[k], edit canvas)
@@ -247,33 +267,52 @@ simd fn Subject.draw_awkward(
 }
 
 fn Subject.draw_clipped(self, corners: Corners, triangle: u32, edit canvas: Canvas) {
-  proved require canvas.has_room_for(1)
-  claim canvas.has_room_for(0) and canvas.faces.size <= old canvas.faces.size + 1
+  proved require canvas.has_room_for(0)
+  claim canvas.has_room_for(0)
 
   polygon = clip.visible_part(@view, [corners.a, corners.b, corners.c])
-  if polygon.size < 3 { return }
-
-  var nearest = polygon[0].z, farthest = polygon[0].z
-  for corner in polygon[1..] {
-    (nearest, farthest) = (min(nearest, corner.z), max(farthest, corner.z))
-  }
-
-  (least, most) = (F32(1 / farthest), F32(1 / nearest))
+  (least, most) = clip.nearness_range(polygon) else return
   nearness = Nearness { plane: Plane.of_row(nearness_row(corners, most)), least, most }
   if not nearness.plane.is_finite() { return }
 
+  snapped = polygon.map(corner => clip.snap(@view, corner))
+  var patches = List<Patch>(), rim = List<Cursor>()
+  for i in 2..snapped.size {
+    (hub, last, next) = (snapped[0], snapped[i - 1], snapped[i])
+    if @shows(F32(area(hub, last, next))) { patches.push(Patch(hub, last, next)) }
+  }
+
+  if is_sliver(corners, most) or outline_may_have_strays(@view, nearness.plane, polygon, snapped) {
+    for patch in patches { patch.add_rim(canvas, rim_width(@view), edit rim) }
+    rim.sort()
+    rim.dedup()
+  }
+
   face = Face { nearness, object: @number, rank: @rank, triangle }
-  hub = clip.snap(@view, polygon[0])
-  var last = clip.snap(@view, polygon[1]), shows = false
-  for corner in polygon[2..] {
+  var rest = Run {}
+  for at in rim {
+    invariant canvas.has_room_for(0)
+
+    held = stray.nearness_at(@view, corners, nearness, at) else continue
+    next = Cursor { ..at, x: at.x + 1 }
+    draw_run(patches, face, Run { ..rest, to: at }, edit canvas)
+    draw_run(patches, Face { ..face, nearness: held }, Run { from: at, to: next }, edit canvas)
+    rest.from = next
+  }
+
+  draw_run(patches, face, rest, edit canvas)
+}
+
+fn draw_run(patches: [Patch], face: Face, run: Run, edit canvas: Canvas) {
+  proved require canvas.has_room_for(0)
+  claim canvas.has_room_for(0)
+
+  canvas.make_room()
+  var shows = false
+  for patch in patches {
     invariant canvas.has_ids_below(canvas.faces.size + Int(shows))
 
-    next = clip.snap(@view, corner)
-    if @shows(F32(area(hub, last, next))) {
-      shows = Patch(hub, last, next).draw(face, edit canvas) or shows
-    }
-
-    last = next
+    shows = patch.draw(face, edit canvas, run) or shows
   }
 
   if shows { canvas.add_face(face.packed()) }

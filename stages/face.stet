@@ -10,12 +10,11 @@ import ./scene { background }
 
 // A triangle's nearness. Snapping can cover a pixel that's just outside the true triangle, where
 // the plane of one that's seen almost edge-on may be wildly off, so it's held to the corners'
-// range.
+// range. Where that isn't enough, the pixel is a stray, and its face has a narrower one.
 pub data Nearness { plane: Plane, least: F32, most: F32 }
 
-pub inline fn Nearness.at(self, x: F32, y: F32) -> F32 {
-  higher(lower(@plane.at(x, y), @most), @least)
-}
+pub inline fn Nearness.at(self, x: F32, y: F32) -> F32 { @held(@plane.at(x, y)) }
+pub inline fn Nearness.held(self, value: F32) -> F32 { higher(lower(value, @most), @least) }
 
 pub inline fn Nearness.unpack(word: fn(Int) -> u32) -> Nearness {
   Nearness {

@@ -20,6 +20,6 @@ test "a sliver's weights are those of its ends, even if one is behind the eye" {
   (back, middle, front) = (vec3(0.0, 8, -4), vec3(0.0, 8, 1), vec3(0.0, 8, 4))
   corners = Corners { a: back, b: middle, c: front }
   view = View(Camera(vec3(0, 0, 0), vec3(0, 0, -1)), 8, 8)
-  expect Weights(view, corners, most: 1).at(0.001, 4) == vec3(0.25, F32.smallest_normal() * 2, 0.75)
+  expect Weights(view, corners, most: 1).at(0.001, 4) == vec3(0.25, 0, 0.75)
   expect nearness_row(corners, most: 1).dot(vec3(0.001, 4, 1)) == 0.5
 }

@@ -3,7 +3,7 @@
 
 import ./canvas { Canvas, FaceId, lane_x, lane_y, tile_side, uncovered }
 import ./face { Face }
-import ./lanes { Floats, Ints, Lane, Mask, floats, higher, ints, lanes_where, lower }
+import ./lanes { Floats, Ints, Lane, Mask, floats, higher, ints, lanes, lanes_where, lower }
 import ./raster { subpixels }
 
 // The widest and tallest that a small triangle can be, in pixels.
@@ -56,6 +56,9 @@ inline fn Edge.new(from: Corner, to: Corner, winding: Floats, x: Floats, y: Floa
   Edge { per_x, per_y, at_first }
 }
 
+// Its width and height together, in steps.
+inline fn Edge.length(self, k: Lane) -> F32 { @per_x[k].abs() + @per_y[k].abs() }
+
 // Twice the triangle's area, which is negative if its corners run counterclockwise. The two
 // products may not be exact, so this is Kahan's way to subtract them, which always gets the sign
 // right.
@@ -67,6 +70,8 @@ pub inline fn area_of(a: Corner, b: Corner, c: Corner, k: Lane) -> F32 {
 
 pub type Smalls {
   edges: [Edge; 3],
+  // A pixel is left out if it's inside an edge by less than this.
+  margin: Floats,
   // The first tile's corner, and its index.
   x: Floats,
   y: Floats,
@@ -76,16 +81,27 @@ pub type Smalls {
   rows: Ints,
 }
 
-// This only means anything in the lanes whose boxes are small and have pixels.
-pub inline fn Smalls.new(a: Corner, b: Corner, c: Corner, boxes: Boxes, canvas: Canvas) -> Smalls {
+// This only means anything in the lanes whose boxes are small and have pixels. `rims` says how many
+// steps inside its edges each triangle is to be left undrawn, at least.
+pub inline fn Smalls.new(
+  a: Corner,
+  b: Corner,
+  c: Corner,
+  boxes: Boxes,
+  canvas: Canvas,
+  rims: Floats = [0; lanes],
+) -> Smalls {
   (top, per_pixel) = (F32(canvas.top), F32(1.0 / tile_side))
   column = floats(k => (boxes.left[k] * per_pixel).floor())
   row = floats(k => ((boxes.top[k] - top) * per_pixel).floor())
   x = floats(k => column[k] * tile_side)
   y = floats(k => row[k] * tile_side + top)
   winding = floats(k => if area_of(a, b, c, k) < 0 { -1 } else { 1 })
+  edges = [Edge(a, b, winding, x, y), Edge(b, c, winding, x, y), Edge(c, a, winding, x, y)]
+  longest = floats(k => higher(higher(edges[0].length(k), edges[1].length(k)), edges[2].length(k)))
   Smalls {
-    edges: [Edge(a, b, winding, x, y), Edge(b, c, winding, x, y), Edge(c, a, winding, x, y)],
+    edges,
+    margin: floats(k => rims[k] * (longest[k] + 1) * (1.0 / subpixels)),
     x,
     y,
     first_tile: ints(k => whole(row[k] * F32(canvas.tiles_across) + column[k])),
@@ -97,12 +113,19 @@ pub inline fn Smalls.new(a: Corner, b: Corner, c: Corner, boxes: Boxes, canvas: 
 // No canvas has this many tiles, so only a lane that means nothing is clamped.
 inline fn whole(count: F32) -> i32 { i32(count.to_int_clamped(0, 1 << 24)) }
 
-// Draws the triangle in lane k, and returns whether any of it is the nearest.
-pub inline fn Smalls.draw(self, k: Lane, face: Face, id: FaceId, edit canvas: Canvas) -> Bool {
+// Draws the triangle in lane k, and returns whether any of it is the nearest, and whether a pixel
+// on its rim was left out.
+pub inline fn Smalls.draw(
+  self,
+  k: Lane,
+  face: Face,
+  id: FaceId,
+  edit canvas: Canvas,
+) -> (Bool, Bool) {
   claim if (old canvas).has_ids_below(id + 1) { canvas.has_ids_below(id + 1) }
-  claim if (old canvas).has_ids_below(id) and not result { canvas.has_ids_below(id) }
+  claim if (old canvas).has_ids_below(id) and not result.0 { canvas.has_ids_below(id) }
 
-  var won: Mask = 0, down = lane_y, row_start = Int(@first_tile[k])
+  var won: Mask = 0, left_out: Mask = 0, down = lane_y, row_start = Int(@first_tile[k])
   for _ in 0..@rows[k] {
     invariant if (old canvas).has_ids_below(id + 1) { canvas.has_ids_below(id + 1) }
     invariant if (old canvas).has_ids_below(id) and won == 0 { canvas.has_ids_below(id) }
@@ -113,18 +136,22 @@ pub inline fn Smalls.draw(self, k: Lane, face: Face, id: FaceId, edit canvas: Ca
     ys = floats(j => @y[k] + down[j])
     var across = lane_x
     for tile in row_start..row_start + @columns[k] {
-      here = floats(j => {
-        inside = lower(
+      inside = floats(j => {
+        lower(
           @edges[0].per_x[k].mul_add(across[j], first[j]),
           lower(
             @edges[1].per_x[k].mul_add(across[j], second[j]),
             @edges[2].per_x[k].mul_add(across[j], third[j]),
           ),
         )
-        nearness = face.nearness.at(@x[k] + across[j], ys[j])
-        if inside >= 0 { nearness } else { uncovered }
       })
 
+      here = floats(j => {
+        nearness = face.nearness.at(@x[k] + across[j], ys[j])
+        if inside[j] >= @margin[k] { nearness } else { uncovered }
+      })
+
+      left_out |= lanes_where(j => (0 <= inside[j]) & (inside[j] < @margin[k]))
       won |= canvas.paint(tile, here, face, id)
       across = floats(j => across[j] + tile_side)
     }
@@ -133,5 +160,5 @@ pub inline fn Smalls.draw(self, k: Lane, face: Face, id: FaceId, edit canvas: Ca
     row_start += canvas.tiles_across
   }
 
-  won != 0
+  (won != 0, left_out != 0)
 }

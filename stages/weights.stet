@@ -14,15 +14,16 @@ import ./sliver { Base, edge_normals, is_sliver, span }
 
 // The three planes give weights that have yet to be divided by their total.
 pub data Weights {
-  // The ends' weights at the point on the base.
-  from: Plane,
-  to: Plane,
+  // The weights of the base's deeper end and its other, at the point on the base.
+  deep: Plane,
+  shallow: Plane,
   // The apex's weight at the pixel.
   apex: Plane,
   // What each end loses on the way across, as a share of what the apex gains.
-  from_share: F32,
-  to_share: F32,
-  apex_number: u32,
+  deep_share: F32,
+  shallow_share: F32,
+  // The apex's number, plus 4 if the shallow end is the corner after it.
+  order: u32,
   // The planes count from the pixel where the base begins, since a long edge that passes close to
   // the eye would magnify the rounding of larger numbers. Its column is in the lower 16 bits.
   origin: u32,
@@ -33,9 +34,15 @@ pub data Weights {
 pub inline fn Weights.new(view: View, corners: Corners, most: F32) -> Weights {
   is_thin = is_sliver(corners, most)
   (of_sliver, long) = (Base.of_sliver(corners), long_edge(view, corners))
-  base = if is_thin { of_sliver } else { long }
+
+  // An edge is no use if it's behind the eye, or all but passes through it.
+  is_useful = (higher(of_sliver.from.z, of_sliver.to.z) > 0)
+    & (span(of_sliver.line().xy()) > 0.01 * span(long.line().xy()))
+  base = if is_thin & is_useful { of_sliver } else { long }
   (square, slanted) = (base.line().xy(), way_across(corners))
   (from, to) = base.ends(if is_thin { square } else { slanted })
+  is_reversed = base.to.z > base.from.z
+  (deep, shallow) = (if is_reversed { to } else { from }, if is_reversed { from } else { to })
   apex = base.line() * (if is_thin { 0 } else { 1 / corners.volume() })
 
   // The total is then at most 1 in view, whatever the scene's scale.
@@ -44,12 +51,12 @@ pub inline fn Weights.new(view: View, corners: Corners, most: F32) -> Weights {
   (x, y) = (place(start.x), place(start.y))
   origin = ViewPoint { x: F64(x), y: F64(y), z: 1 }
   Weights {
-    from: counted_from(origin, from * scale),
-    to: counted_from(origin, to * scale),
+    deep: counted_from(origin, deep * scale),
+    shallow: counted_from(origin, shallow * scale),
     apex: counted_from(origin, apex * scale),
-    from_share: F32(from.dot(base.apex)),
-    to_share: F32(to.dot(base.apex)),
-    apex_number: base.apex_number,
+    deep_share: F32(deep.dot(base.apex)),
+    shallow_share: F32(shallow.dot(base.apex)),
+    order: base.apex_number | (if is_reversed { 4 } else { 0 }),
     origin: u32(x) | (u32(y) << 16),
   }
 }
@@ -60,16 +67,17 @@ inline fn counted_from(origin: ViewPoint, row: ViewPoint) -> Plane {
   Plane.of_row(ViewPoint { ..row, z: row.dot(origin) })
 }
 
-// The longest edge on the screen, except that a corner that's far outside the frame counts as being
-// close to it. Planes that were based out there would lose their precision.
+// The longest edge on the screen that isn't behind the eye. A corner that's far outside the frame
+// counts as being close to it, since planes that were based out there would lose their precision.
 inline fn long_edge(view: View, corners: Corners) -> Base {
+  Corners { a, b, c } = corners
   (bc, ca, ab) = edge_normals(corners)
   per_side = 1 / F64(max(view.width, view.height))
   Base.by_score(
     corners,
-    span(bc) * size(corners.a, per_side),
-    span(ca) * size(corners.b, per_side),
-    span(ab) * size(corners.c, per_side),
+    if higher(b.z, c.z) > 0 { span(bc) * size(a, per_side) } else { -1 },
+    if higher(c.z, a.z) > 0 { span(ca) * size(b, per_side) } else { -1 },
+    if higher(a.z, b.z) > 0 { span(ab) * size(c, per_side) } else { -1 },
   )
 }
 
@@ -96,17 +104,22 @@ inline fn crosses(way: Vec2<F64>, normal: Vec2<F64>) -> Bool {
 
 pub inline fn Weights.at(self, x: F32, y: F32) -> Vec3 {
   (across, down) = (x - F32(i32(@origin & 0xffff)), y - F32(i32(@origin >> 16)))
-  (on_from, on_to) = (@from.at(across, down), @to.at(across, down))
-  within_from = held(positive(@apex.at(across, down)), on_from, @from_share)
-  apex = positive(held(within_from, on_to, @to_share))
-  (from, to) = (positive(on_from - @from_share * apex), positive(on_to - @to_share * apex))
-  (is_a, is_b) = (@apex_number == 0, @apex_number == 1)
-  total = from + to + apex
+  (on_deep, on_shallow) = (@deep.at(across, down), @shallow.at(across, down))
+
+  // Past a corner, the way across misses the triangle, and this finds that corner. The deeper end
+  // goes first, and never has quite no weight, so that it isn't a corner that's behind the eye.
+  within_deep = held(higher(@apex.at(across, down), 0), on_deep, @deep_share)
+  apex = higher(held(within_deep, on_shallow, @shallow_share), 0)
+  deep = higher(on_deep - @deep_share * apex, F32.smallest_normal())
+  shallow = higher(on_shallow - @shallow_share * apex, 0)
+
+  (is_a, is_b, is_reversed) = (@order & 3 == 0, @order & 3 == 1, @order & 4 != 0)
+  (from, to) = (if is_reversed { shallow } else { deep }, if is_reversed { deep } else { shallow })
   vec3(
-    (if is_a { apex } else if is_b { to } else { from }) / total,
-    (if is_a { from } else if is_b { apex } else { to }) / total,
-    (if is_a { to } else if is_b { from } else { apex }) / total,
-  )
+    if is_a { apex } else if is_b { to } else { from },
+    if is_a { from } else if is_b { apex } else { to },
+    if is_a { to } else if is_b { from } else { apex },
+  ) * (1 / (deep + shallow + apex))
 }
 
 // The apex's weight, or if that would leave an end with less than none, what leaves it just none.
@@ -115,27 +128,24 @@ inline fn held(apex: F32, end: F32, share: F32) -> F32 {
   if (end < share * apex) & (limit < F32.infinity()) { limit } else { apex }
 }
 
-// This keeps the total above 0.
-inline fn positive(weight: F32) -> F32 { higher(weight, F32.smallest_normal()) }
-
 pub inline fn Weights.unpack(word: fn(Int) -> u32) -> Weights {
   Weights {
-    from: Plane.unpack(word, 0),
-    to: Plane.unpack(word, 3),
+    deep: Plane.unpack(word, 0),
+    shallow: Plane.unpack(word, 3),
     apex: Plane.unpack(word, 6),
-    from_share: F32.from_bits(word(9)),
-    to_share: F32.from_bits(word(10)),
-    apex_number: word(11),
+    deep_share: F32.from_bits(word(9)),
+    shallow_share: F32.from_bits(word(10)),
+    order: word(11),
     origin: word(12),
   }
 }
 
 pub inline fn Weights.pack(self, put: fn(Int, u32)) {
-  @from.pack(put, 0)
-  @to.pack(put, 3)
+  @deep.pack(put, 0)
+  @shallow.pack(put, 3)
   @apex.pack(put, 6)
-  put(9, @from_share.bits())
-  put(10, @to_share.bits())
-  put(11, @apex_number)
+  put(9, @deep_share.bits())
+  put(10, @shallow_share.bits())
+  put(11, @order)
   put(12, @origin)
 }

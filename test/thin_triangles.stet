@@ -2,7 +2,7 @@
 // tests have time for.
 
 import shading { vec3 }
-import ../tests/footprint { Shot, grazing_triangle, stitched_floor }
+import ../tests/footprint { Shot, edge_on_triangle, grazing_triangle, stitched_floor }
 
 fn are_all_true<E>(what: Str, count: Int, shot: fn(Int) -> Shot fails E) -> Bool {
   faulty = List.filled_by(count, i => i).filter(i => shot(i).fault() is not none)
@@ -18,6 +18,7 @@ fn main() -> u8 {
     are_all_true("frames", 100, n => stitched_floor(middle, eye: vec3(5, 1.7, 14 - F32(n) / 10)))
   })
 
-  triangles = are_all_true("triangles", 100_000, grazing_triangle)
-  if triangles and not walks.has(false) { 0 } else { 1 }
+  grazing = are_all_true("grazing triangles", 100_000, grazing_triangle)
+  edge_on = are_all_true("edge-on triangles", 100_000, edge_on_triangle)
+  if grazing and edge_on and not walks.has(false) { 0 } else { 1 }
 }

@@ -91,6 +91,42 @@ pub fn stitched_floor(middle: Vec3, eye: Vec3) -> Shot {
   Shot { camera, width: 1920, height: 1080, object: Object { number: 0, mesh } }
 }
 
+fn whole_point(edit rng: random.Rng, reach: Int) -> Vec3 {
+  side = 2 * reach + 1
+  vec3(F32(rng.below(side) - reach), F32(rng.below(side) - reach), F32(rng.below(side) - reach))
+}
+
+fn blend(edit rng: random.Rng, u: Vec3, v: Vec3) -> Vec3 {
+  u * F32(rng.below(9) - 4) + v * F32(rng.below(9) - 4)
+}
+
+// A triangle whose plane passes through the eye, or almost. Its corners are on a coarse grid, so
+// the eye is often inside it, on an edge or at a corner.
+pub fn edge_on_triangle(seed: Int) -> Shot {
+  var rng = random.new(seed)
+  (u, v) = (whole_point(edit rng, 3), whole_point(edit rng, 3))
+  unit = [F32(1), 0.37, 10][rng.below(3)]
+  jitter = [F32(0), 1e-7, 1e-6, 1e-5, 1e-4, 1e-3, 1e-2][rng.below(7)]
+  corners = List.filled_by(3, _ => blend(edit rng, u, v) * unit + whole_point(edit rng, 2) * jitter)
+  target = blend(edit rng, u, v) + whole_point(edit rng, 1) * [F32(0), 1e-4, 1][rng.below(3)]
+  (field_of_view, near) = ([F32(1), 0.1, 2.5][rng.below(3)], [F32(0.05), 1][rng.below(2)])
+  camera = Camera(
+    vec3(0, 0, 0),
+    target,
+    field_of_view: field_of_view,
+    near: near,
+  ) catch :no_direction {
+    Camera(vec3(0, 0, 0), vec3(0, 0, -1))
+  }
+
+  Shot {
+    camera,
+    width: 41,
+    height: 21,
+    object: Object { number: 0, mesh: Mesh(corners, [[0, 1, 2]]) },
+  }
+}
+
 // Each order of magnitude is as likely as the next.
 fn any_size(edit rng: random.Rng, low: F64, high: F64) -> F64 {
   low * (high / low).pow(rng.float())

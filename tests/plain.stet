@@ -26,14 +26,16 @@ type Past = unseen | still | moved(rows: [Plane; 3], nearness: Plane)
 
 data Face { object: u32?, triangle: Size, normal: Vec3, weights: Weights, past: Past }
 
-// As in stages/weights.stet. The ends are the two corners after the apex.
+// As in stages/weights.stet.
 data Weights {
   apex: Int = 0,
-  origin: (Int, Int) = (0, 0),
+  origin: Point = (0, 0),
   of_apex: Plane = flat(0),
-  of_ends: List<Plane> = [],
-  shares: List<F32> = [],
+  // The deeper one is first.
+  ends: List<End> = [],
 }
+
+data End { corner: Int, on_base: Plane, share: F32 }
 
 // All that's known of one pixel.
 data Sample { face: Size = 0, nearness: F32 = 0, source: Source = :no_history, color: u32 = 0 }
@@ -133,25 +135,36 @@ fn Picture.draw(edit self, object: Object, before: Picture?) {
   for triangle, [i, j, k] in object.mesh.triangles() {
     (a, b, c) = (points[i], points[j], points[k])
     (across, volume) = ((b - a).cross(c - a), volume_of([a, b, c]))
+    if is_out_of_view(@view, [a, b, c]) { continue }
+
     polygon = visible_part(@view, [a, b, c])
-    nearest = polygon.map(corner => corner.z).min() else continue
-    is_thin = is_sliver([a, b, c], F32(1 / nearest))
+    whole = range_of(polygon) else continue
     of_edge = nearness_of_longest_edge([a, b, c])
-    nearness = plane(if is_thin { of_edge } else { across * (1 / volume) })
-    if not (nearness.is_finite() and @fill(polygon, nearness, back)) { continue }
+    nearness = plane(if is_sliver([a, b, c], whole.most) { of_edge } else { across * (1 / volume) })
+    if not nearness.is_finite() { continue }
 
-    weights = Weights(@view, [a, b, c], F32(1 / nearest))
-    has_area =
-      across.max_abs_component() > (b - a).max_abs_component() * (c - a).max_abs_component() * 1e-10
-    away = if not has_area { of_edge } else if volume < 0 { -across } else { across }
-    normal = @view.to_view.transpose().apply(-away).normalize_or_zero().to_f32()
-    past = if earlier.size == points.size {
-      past_of_triangle([a, b, c], [earlier[i], earlier[j], earlier[k]], is_thin)
-    } else {
-      Past.unseen
+    blades = blades_of(@view, polygon, back)
+    strays = strays_of(@view, [a, b, c], polygon, blades, nearness)
+    var parts = List<(Range, List<Point>)>()
+    parts.push((whole, blades.flat_map(covered).filter(pixel => not strays.has(pixel))))
+    for pixel, range in strays { parts.push((range, [pixel])) }
+    for (range, pixels) in parts {
+      if not @fill(pixels, nearness, range) { continue }
+
+      weights = Weights(@view, [a, b, c], range.most)
+      has_area = across.max_abs_component()
+        > (b - a).max_abs_component() * (c - a).max_abs_component() * 1e-10
+      away = if not has_area { of_edge } else if volume < 0 { -across } else { across }
+      normal = @view.to_view.transpose().apply(-away).normalize_or_zero().to_f32()
+      past = if earlier.size == points.size {
+        is_thin = is_sliver([a, b, c], range.most)
+        past_of_triangle([a, b, c], [earlier[i], earlier[j], earlier[k]], is_thin)
+      } else {
+        Past.unseen
+      }
+
+      @faces.push(Face { object: object.number, triangle, normal, weights, past })
     }
-
-    @faces.push(Face { object: object.number, triangle, normal, weights, past })
   }
 
   @points[key] = points
@@ -197,15 +210,26 @@ fn nearness_of_longest_edge(triangle: [ViewPoint; 3]) -> ViewPoint {
   from + to
 }
 
-fn Weights.new(view: View, triangle: [ViewPoint; 3], most: F32) -> Weights {
-  var apex = middle_corner(triangle), way = opposite(triangle, apex), per_volume = 0.0
-  if not is_sliver(triangle, most) {
-    per_volume = 1 / volume_of(triangle)
-    apex = best_corner(at => {
-      reach = span(triangle[at].xy()) * (1 / F64(max(view.width, view.height)))
-      span(opposite(triangle, at)) * max(triangle[at].z.abs(), reach)
-    })
+// Whether the edge that's opposite a corner is behind the eye.
+fn is_behind(triangle: [ViewPoint; 3], corner: Int) -> Bool {
+  triangle[(corner + 1) % 3].z <= 0 and triangle[(corner + 2) % 3].z <= 0
+}
 
+fn Weights.new(view: View, triangle: [ViewPoint; 3], most: F32) -> Weights {
+  (is_thin, middle) = (is_sliver(triangle, most), middle_corner(triangle))
+  long = best_corner(at => {
+    if is_behind(triangle, at) { return -1 }
+
+    reach = span(triangle[at].xy()) * (1 / F64(max(view.width, view.height)))
+    span(opposite(triangle, at)) * max(triangle[at].z.abs(), reach)
+  })
+
+  is_useful = not is_behind(triangle, middle)
+    and span(opposite(triangle, middle)) > 0.01 * span(opposite(triangle, long))
+  apex = if is_thin and is_useful { middle } else { long }
+  var way = opposite(triangle, apex), per_volume = 0.0
+  if not is_thin {
+    per_volume = 1 / volume_of(triangle)
     edges = [0, 1, 2].map(corner => opposite(triangle, corner))
     way = [vec2(1, 0), vec2(0, 1), vec2(1, 1)].map(each => each.to_f64()).first_where(each => {
       edges.all(edge => 4 * edge.dot(each).abs() >= edge.x.abs() + edge.y.abs())
@@ -215,37 +239,43 @@ fn Weights.new(view: View, triangle: [ViewPoint; 3], most: F32) -> Weights {
   (from, to) = (triangle[(apex + 1) % 3], triangle[(apex + 2) % 3])
   start = (from.xy() * (1 / from.z)).to_f32()
   origin = (start.x.to_int_clamped(0, 32_767), start.y.to_int_clamped(0, 32_767))
-  (ends, scale) = (rows_of_edge(triangle, apex, way), 1 / F64(most))
-  Weights {
-    apex,
-    origin,
-    of_apex: plane_from(origin, from.cross(to) * per_volume * scale),
-    of_ends: ends.map(row => plane_from(origin, row * scale)),
-    shares: ends.map(row => F32(row.dot(triangle[apex]))),
-  }
+  (rows, scale) = (rows_of_edge(triangle, apex, way), 1 / F64(most))
+  ends = (if to.z > from.z { [1, 0] } else { [0, 1] }).map(i => End {
+    corner: (apex + 1 + i) % 3,
+    on_base: plane_from(origin, rows[i] * scale),
+    share: F32(rows[i].dot(triangle[apex])),
+  })
+
+  Weights { apex, origin, of_apex: plane_from(origin, from.cross(to) * per_volume * scale), ends }
 }
 
-fn plane_from(origin: (Int, Int), row: ViewPoint) -> Plane {
+fn plane_from(origin: Point, row: ViewPoint) -> Plane {
   plane(ViewPoint { ..row, z: row.dot(ViewPoint { x: F64(origin.0), y: F64(origin.1), z: 1 }) })
 }
 
-fn positive(weight: F32) -> F32 {
-  if weight > F32.smallest_normal() { weight } else { F32.smallest_normal() }
+fn at_least(least: F32, weight: F32) -> F32 {
+  if weight > least { weight } else { least }
 }
 
 fn Weights.at(self, column: Int, row: Int) -> [F32; 3] {
   (x, y) = (column - @origin.0, row - @origin.1)
-  var apex = positive(@of_apex.at(x, y)), weights = [F32(0); 3]
-  for i, share in @shares {
-    end = @of_ends[i].at(x, y)
-    if end < share * apex and end / share < F32.infinity() { apex = end / share }
+  var apex = at_least(0, @of_apex.at(x, y)), weights = [F32(0); 3]
+  for end in @ends {
+    weight = end.on_base.at(x, y)
+    if weight < end.share * apex and weight / end.share < F32.infinity() {
+      apex = weight / end.share
+    }
   }
 
-  apex = positive(apex)
-  [from, to] =
-    [0, 1].map(i => positive(@of_ends[i].at(x, y) - @shares[i] * apex)) else panic("there are two")
-  for i, part in [apex, from, to] { weights[(@apex + i) % 3] = part / (from + to + apex) }
-  weights
+  apex = at_least(0, apex)
+  weights[@apex] = apex
+  for i, end in @ends {
+    least = if i == 0 { F32.smallest_normal() } else { 0 }
+    weights[end.corner] = at_least(least, end.on_base.at(x, y) - end.share * apex)
+  }
+
+  per_total = 1 / (weights[@ends[0].corner] + weights[@ends[1].corner] + apex)
+  [weights[0] * per_total, weights[1] * per_total, weights[2] * per_total]
 }
 
 // These are negative beyond the near, left, right, top and bottom boundaries.
@@ -259,11 +289,13 @@ fn clearances(view: View, point: ViewPoint) -> [F64; 5] {
   ]
 }
 
+fn is_out_of_view(view: View, triangle: [ViewPoint; 3]) -> Bool {
+  [0, 1, 2, 3, 4].any(boundary => triangle.all(corner => clearances(view, corner)[boundary] < 0))
+}
+
 fn visible_part(view: View, triangle: [ViewPoint; 3]) -> List<ViewPoint> {
   var polygon = copy triangle[..]
   for boundary in 0..5 {
-    if triangle.all(corner => clearances(view, corner)[boundary] < 0) { return [] }
-
     var kept = List<ViewPoint>()
     for i, from in polygon {
       to = polygon[(i + 1) % polygon.size]
@@ -283,42 +315,122 @@ fn visible_part(view: View, triangle: [ViewPoint; 3]) -> List<ViewPoint> {
   polygon
 }
 
+// Of nearness.
+data Range { least: F32, most: F32 }
+
+fn range_of(polygon: [ViewPoint]) -> Range? {
+  depths = polygon.map(corner => corner.z)
+  Range { least: F32(1 / (try depths.max())), most: F32(1 / (try depths.min())) }
+}
+
+fn Range.hold(self, value: F32) -> F32 {
+  capped = if value < @most { value } else { @most }
+  if capped > @least { capped } else { @least }
+}
+
+// A pixel, or a snapped corner.
+type Point = (Int, Int)
+
 fn snap(position: F64, depth: F64, side: Side) -> Int {
   half = subpixels / 2
   (position * (subpixels / depth)).round_half_even().to_int_clamped(-half, side * subpixels - half)
 }
 
-// Draws the face that's about to be added, and returns whether any pixel now shows it. A part is
-// left out if its area, once it's snapped, has the sign `back`.
-fn Picture.fill(edit self, polygon: [ViewPoint], nearness: Plane, back: Int) -> Bool {
-  depths = polygon.map(corner => corner.z)
-  least = F32(1 / (depths.max() else return false))
-  most = F32(1 / (depths.min() else return false))
-  corners = polygon.map(at => (snap(at.x, at.z, @view.width), snap(at.y, at.z, @view.height)))
+fn snapped(view: View, point: ViewPoint) -> Point {
+  (snap(point.x, point.z, view.width), snap(point.y, point.z, view.height))
+}
+
+fn area(a: Point, b: Point, c: Point) -> Int {
+  (b.0 - a.0) * (c.1 - a.1) - (c.0 - a.0) * (b.1 - a.1)
+}
+
+// Cuts a polygon into a fan. A blade is left out if its area, once it's snapped, has the sign
+// `back`.
+fn blades_of(view: View, polygon: [ViewPoint], back: Int) -> List<[Point; 3]> {
+  corners = polygon.map(corner => snapped(view, corner))
+  var blades = List<[Point; 3]>()
+  for i in 2..corners.size {
+    (a, b, c) = (corners[0], corners[i - 1], corners[i])
+    if area(a, b, c).sign() != back { blades.push([a, b, c]) }
+  }
+
+  blades
+}
+
+fn covered(blade: [Point; 3]) -> List<Point> {
+  var three = blade, pixels = List<Point>()
+  three.sort_by(corner => corner.1)
+  [top, middle, bottom] = three
+  for y in top.1.ceil_div(subpixels)..bottom.1.ceil_div(subpixels) {
+    long_side = crossing(top, bottom, y)
+    short_side = if y * subpixels < middle.1 {
+      crossing(top, middle, y)
+    } else {
+      crossing(middle, bottom, y)
+    }
+
+    for x in min(long_side, short_side)..max(long_side, short_side) { pixels.push((x, y)) }
+  }
+
+  pixels
+}
+
+// The pixels whose nearness has to be held to a range of their own, as in stages/stray.stet.
+fn strays_of(
+  view: View,
+  triangle: [ViewPoint; 3],
+  polygon: [ViewPoint],
+  blades: [[Point; 3]],
+  nearness: Plane,
+) -> Map<Point, Range> {
+  var strays = Map<Point, Range>()
+  whole = range_of(polygon) else return strays
+  rim = 0.5 + F32(max(view.width, view.height)) / 8192
+  error = (nearness.per_x.abs() + nearness.per_y.abs()) * (rim / subpixels)
+  var is_doubtful = is_sliver(triangle, whole.most)
+  for i, from in polygon {
+    to = polygon[(i + 1) % polygon.size]
+    (start, end, here, there) =
+      (snapped(view, from), snapped(view, to), F32(1 / from.z), F32(1 / to.z))
+    length = F32(max((end.0 - start.0).abs(), (end.1 - start.1).abs())) / subpixels
+    rise = (there - here).abs()
+    if rise < error * (2 * length) and min(rise, error) > 1.5e-5 * min(here, there) {
+      is_doubtful = true
+    }
+  }
+
+  if not is_doubtful { return strays }
+
+  for blade in blades {
+    for (x, y) in covered(blade) {
+      if not is_on_rim(blade, (x * subpixels, y * subpixels), rim) { continue }
+
+      moved = triangle.map(at => at - ViewPoint { x: F64(x), y: F64(y), z: 0 } * at.z)
+      square = View { ..view, width: 1, height: 1 }
+      local = range_of(visible_part(square, [moved[0], moved[1], moved[2]])) else continue
+      range = Range { least: whole.hold(local.least), most: whole.hold(local.most) }
+      if range.hold(nearness.at(x, y)) != whole.hold(nearness.at(x, y)) { strays[(x, y)] = range }
+    }
+  }
+
+  strays
+}
+
+fn is_on_rim(blade: [Point; 3], center: Point, rim: F32) -> Bool {
+  [0, 1, 2].any(i => {
+    (a, b) = (blade[i], blade[(i + 1) % 3])
+    F64(area(a, b, center).abs()) <= F64(rim) * F64((b.0 - a.0).abs() + (b.1 - a.1).abs())
+  })
+}
+
+// Draws the face that's about to be added, and returns whether any pixel now shows it.
+fn Picture.fill(edit self, pixels: [Point], nearness: Plane, range: Range) -> Bool {
   var shows = false
-  for blade in 2..corners.size {
-    var three = [corners[0], corners[blade - 1], corners[blade]]
-    [a, b, c] = three
-    if ((b.0 - a.0) * (c.1 - a.1) - (c.0 - a.0) * (b.1 - a.1)).sign() == back { continue }
-
-    three.sort_by(corner => corner.1)
-    [top, middle, bottom] = three
-    for y in top.1.ceil_div(subpixels)..bottom.1.ceil_div(subpixels) {
-      long_side = crossing(top, bottom, y)
-      short_side = if y * subpixels < middle.1 {
-        crossing(top, middle, y)
-      } else {
-        crossing(middle, bottom, y)
-      }
-
-      for x in min(long_side, short_side)..max(long_side, short_side) {
-        capped = if nearness.at(x, y) < most { nearness.at(x, y) } else { most }
-        here = if capped > least { capped } else { least }
-        if here > @at(x, y).nearness {
-          @samples[y * @view.width + x] = Sample { face: @faces.size, nearness: here }
-          shows = true
-        }
-      }
+  for (x, y) in pixels {
+    here = range.hold(nearness.at(x, y))
+    if here > @at(x, y).nearness {
+      @samples[y * @view.width + x] = Sample { face: @faces.size, nearness: here }
+      shows = true
     }
   }
 
@@ -326,7 +438,7 @@ fn Picture.fill(edit self, polygon: [ViewPoint], nearness: Plane, back: Int) -> 
 }
 
 // The first column whose center is on or right of the edge, in row y.
-fn crossing(upper: (Int, Int), lower: (Int, Int), y: Int) -> Int {
+fn crossing(upper: Point, lower: Point, y: Int) -> Int {
   (run, drop) = (lower.0 - upper.0, lower.1 - upper.1)
   (upper.0 * drop + (y * subpixels - upper.1) * run).ceil_div(drop * subpixels)
 }

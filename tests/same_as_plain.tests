@@ -4,6 +4,7 @@ import checkerboard { Camera, Mesh, Object, Pixel, Renderer, Side, Triangle }
 import random
 import shading { Vec3, vec3 }
 import extra/space { Affine, Quat }
+import ./footprint { grazing_triangle }
 import ./helpers { camera_at, ground, jumble, scatter, square, wall }
 import ./plain { Plain, fingerprint }
 
@@ -80,6 +81,19 @@ test "on films of meshes" (seed: u32, width: Width, height: Height, strictness: 
     target += scatter(edit rng, pace)
     pair.expect_the_same(Camera(eye, target, near: 0.5), crowd(seed, F32(time)))
   }
+}
+
+fn expect_the_same_on_grazing_triangle(seed: Int) {
+  shot = grazing_triangle(seed)
+  var pair = Pair(shot.width, shot.height), nudged = shot.object
+  nudged.placement.at = vec3(0, 1e-6, 0)
+  for object in [nudged, shot.object, shot.object] { pair.expect_the_same(shot.camera, [object]) }
+}
+
+test "on triangles that graze a center" (seed: u32) { expect_the_same_on_grazing_triangle(seed) }
+
+test "on some of those that have strays" {
+  expect_the_same_on_grazing_triangle(each(513, 868, 1048, 1231, 1423, 1559, 2075, 2518))
 }
 
 test "when corners are on pixels' centers, and surfaces tie" {

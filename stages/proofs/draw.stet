@@ -2,10 +2,9 @@
 
 part of draw
 
-proof fn share_the_lanes(plain: Mask, small: Mask, awkward: Mask) {
-  require plain & awkward == 0
-  claim (plain & small).count_ones() + (plain & ~small).count_ones() + awkward.count_ones()
-    <= lanes by bits
+proof fn share_the_lanes(small: Mask, large: Mask) {
+  require small & large == 0
+  claim small.count_ones() + large.count_ones() <= lanes by bits
 }
 
 proof fn moves_a_lane(from: Mask, to: Mask, k: Lane, bit: Mask) {

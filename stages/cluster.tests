@@ -55,3 +55,61 @@ test "bounds are no larger than they have to be" {
   expect clusters.whole == Bounds { low: vec3(1, 4, 2), high: vec3(3, 6, 3) }
   expect Clusters([], []).bounds.is_empty()
 }
+
+type Part = List<[Vec3; 3]>
+
+// Squares on a grid, row by row, each of which fills this share of its cell's side.
+fn tiles(corner: Vec3, count: Int, cell: F32, fill: F32 = 1) -> Part {
+  (across, along) = (vec3(cell * fill, 0, 0), vec3(0, 0, cell * fill))
+  List.filled_by(2 * count * count, i => {
+    at = corner + vec3(F32(i / 2 % count), 0, F32(i / 2 / count)) * cell
+    [at, at + across + along, at + if i % 2 == 0 { across } else { along }]
+  })
+}
+
+fn shuffled(take part: Part, edit rng: random.Rng) -> Part {
+  var all = part
+  rng.shuffle(edit all)
+  all
+}
+
+fn clusters_of(part: Part) -> Clusters {
+  vertices = packed_vertices(part.flat_map(corners => corners[..].list()))
+  Clusters(vertices, List.filled_by(part.size, i => [u32(3 * i), u32(3 * i + 1), u32(3 * i + 2)]))
+}
+
+// What else a mesh might hold.
+type Company = ground | tiled_ground | far_speck | far_island
+type Zeros = Int where 2 <= it <= 30
+
+fn Company.part(self, zeros: Zeros, edit rng: random.Rng) -> Part {
+  reach = F32(10).powi(zeros)
+  match self {
+    :ground => tiles(vec3(-reach, -6, -reach), 1, 2 * reach)
+    :tiled_ground => tiles(vec3(-reach, -6, -reach), 8, reach / 4)
+    :far_speck => tiles(vec3(0, reach, 0), 1, 1)
+    :far_island => shuffled(tiles(vec3(0, reach, 0), 48, 1), edit rng)
+  }
+}
+
+test "shuffled triangles end up with their neighbors, whatever else is in the mesh" (
+  seed: u32,
+  company: Company,
+  zeros: Zeros,
+  is_mixed_in: Bool,
+) {
+  var rng = random.new(seed)
+  var all = shuffled(tiles(vec3(0, 0, 0), 64, 1), edit rng) + company.part(zeros, edit rng)
+  if is_mixed_in { rng.shuffle(edit all) }
+
+  (clusters, count) = (clusters_of(all), all.size.ceil_div(lanes))
+  sides = List.filled_by(count, i => clusters.bounds[i / lanes].at(i % lanes).longest_side())
+  expect sides.count(side => side <= 12) >= count * 3 / 4
+}
+
+// A mesh that bends is made again in each frame, and has no time to be sorted for nothing.
+test "triangles that are listed in order stay so, however small they are for their spacing" {
+  (count, fill) = (each(31, 64, 100), each(F32(1), F32(0.01)))
+  ground = tiles(vec3(-1000, -6, -1000), each(0, 1), 2000)
+  expect clusters_of(tiles(vec3(0, 0, 0), count, 1, fill) + ground).order.is_empty()
+}

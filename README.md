@@ -83,9 +83,7 @@ triangle it shows, and its depth, object and motion are worked out from that. Tr
 are both taken sixteen at a time, so a few large meshes are quicker than very many tiny ones, and a
 frame that's under 32 pixels wide costs about as much as one that's 32 wide.
 
-A mesh whose triangles are in no useful order is sorted by place, unless they fill only a small part
-of its bounds. A frame can then take over ten times as long, so keep a vast ground in a mesh of its
-own.
+A mesh whose triangles are in no useful order is sorted by place when it's made.
 
 Looking up history costs a few nanoseconds of one core for each pixel, so a shading function that's
 quicker than that gains nothing.

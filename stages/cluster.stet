@@ -13,6 +13,10 @@ pub simd fn packed_vertices(vertices: [Vec3]) -> List<PackedVertex> {
   vertices.map(vertex => [vertex.x.bits(), vertex.y.bits(), vertex.z.bits(), 0])
 }
 
+fn position(vertex: PackedVertex) -> Vec3 {
+  vec3(F32.from_bits(vertex[0]), F32.from_bits(vertex[1]), F32.from_bits(vertex[2]))
+}
+
 // A point in each lane.
 pub data Spots { x: Floats, y: Floats, z: Floats }
 
@@ -93,6 +97,10 @@ pub inline fn Seen.at(self, k: Lane) -> Corners {
 
 pub data Bounds { low: Vec3, high: Vec3 }
 
+fn Bounds.join(self, other: Bounds) -> Bounds {
+  Bounds { low: @low.min(other.low), high: @high.max(other.high) }
+}
+
 fn Bounds.longest_side(self) -> F64 { (@high.to_f64() - @low.to_f64()).max_abs_component() }
 
 // The bounds of sixteen clusters.
@@ -121,9 +129,9 @@ const row_size = lanes * lanes
 
 pub fn Clusters.new(vertices: [PackedVertex], triangles: [[u32; 3]]) -> Clusters fails BadTriangle {
   runs = Clusters.of_runs(vertices, triangles)
-  if not runs.are_scattered(triangles.size.ceil_div(lanes)) { return runs }
+  if not runs.are_scattered(vertices, triangles) { return runs }
 
-  order = by_place(vertices, triangles, runs.whole)
+  order = by_place(vertices, triangles)
   regrouped = parallel.map(order, index => triangles[index])
   Clusters { ..Clusters.of_runs(vertices, regrouped), regrouped, order }
 }
@@ -139,33 +147,81 @@ fn Clusters.of_runs(vertices: [PackedVertex], triangles: [[u32; 3]]) -> Clusters
   Clusters { last, whole: bounds_around(bounds), bounds }
 }
 
+fn Clusters.bounds_at(self, index: Size) -> Bounds { @bounds[index / lanes].at(index % lanes) }
+
 // Whether the clusters are much larger than they'd be if each held neighbors. Every band that a
 // cluster reaches has to set up all of its triangles.
-fn Clusters.are_scattered(self, count: Size) -> Bool {
+fn Clusters.are_scattered(self, vertices: [PackedVertex], triangles: [[u32; 3]]) -> Bool {
+  (count, whole) = (triangles.size.ceil_div(lanes), @whole.longest_side())
   var total = 0.0
   for index in 0..count {
-    total += @bounds[index / lanes].at(index % lanes).longest_side()
+    is_spread = @spans_its_part(index, vertices, triangles)
+    total += if is_spread { whole } else { @bounds_at(index).longest_side() }
   }
 
-  total > F64(count) * 3 * @whole.longest_side() / F64(count).cbrt()
+  total > F64(count) * 3 * whole / F64(count).cbrt()
 }
 
-// Sorts the triangles' indexes along a Z-order curve, which keeps neighbors together.
-fn by_place(vertices: [PackedVertex], triangles: [[u32; 3]], whole: Bounds) -> List<u32> {
-  scale = 1024 / whole.longest_side()
-  places = parallel.map(triangles, triangle => {
-    [x, y, z, _] = vertices[triangle[0]]
-    corner = vec3(F32.from_bits(x), F32.from_bits(y), F32.from_bits(z))
-    cell = (corner.to_f64() - whole.low.to_f64()) * scale
-    spaced_bits(cell.x) | (spaced_bits(cell.y) << 1) | (spaced_bits(cell.z) << 2)
-  })
+// Whether a cluster is spread over all of its part of the mesh, however small that part is beside
+// the whole. It's then in much the same place as one that's a good way later in the list, and
+// longer than sixteen of its triangles would be end to end.
+fn Clusters.spans_its_part(
+  self,
+  index: Size,
+  vertices: [PackedVertex],
+  triangles: [[u32; 3]],
+) -> Bool {
+  // The gap varies, since a fixed one could be just the length of a grid's row.
+  later = index + 64 + index % 64
+  if later * lanes >= triangles.size { return false }
 
+  side = @bounds_at(index).longest_side()
+  if @bounds_at(index).join(@bounds_at(later)).longest_side() > 1.5 * side { return false }
+
+  [i, j, k] = triangles[index * lanes]
+  (a, b, c) = (position(vertices[i]), position(vertices[j]), position(vertices[k]))
+  side > lanes * Bounds { low: a.min(b).min(c), high: a.max(b).max(c) }.longest_side()
+}
+
+// Sorts the triangles' indexes by their first corners, so that neighbors are together.
+fn by_place(vertices: [PackedVertex], triangles: [[u32; 3]]) -> List<u32> {
+  corners = parallel.map(triangles, triangle => position(vertices[triangle[0]]))
   var order = List.filled_by(triangles.size, index => u32(index))
-  parallel.sort_by_int(edit order, index => Int(places[index]))
+  sort_along_curve(edit order, corners)
 
   // Within a cluster, a tie goes to the triangle that's drawn first.
   for first in 0..order.size by lanes { order[first..min(first + lanes, order.size)].sort() }
   order
+}
+
+// Sorts indexes of points along a Z-order curve, through a grid over those points. A few that are
+// far off can leave the rest in one cell, so a crowded cell is then sorted by a grid of its own.
+fn sort_along_curve(edit order: [u32], points: [Vec3]) {
+  decreases order.size
+
+  if order.size <= lanes { return }
+
+  var bounds = Bounds { low: points[order[0]], high: points[order[0]] }
+  for index in order {
+    bounds = bounds.join(Bounds { low: points[index], high: points[index] })
+  }
+
+  scale = 1024 / bounds.longest_side()
+  var placed = parallel.map(order, index => {
+    cell = (points[index].to_f64() - bounds.low.to_f64()) * scale
+    (spaced_bits(cell.x) | (spaced_bits(cell.y) << 1) | (spaced_bits(cell.z) << 2), index)
+  })
+
+  parallel.sort_by_int(edit placed, ((cell, _)) => Int(cell))
+  var start = 0
+  for i, (cell, index) in placed {
+    order[i] = index
+    if placed.get(i + 1)?.0 == cell { continue }
+
+    // If one cell has them all, they're all in the same place.
+    if i + 1 - start < order.size { sort_along_curve(edit order[start..i + 1], points) }
+    start = i + 1
+  }
 }
 
 // Moves bit i of a cell's number to bit 3 * i.
@@ -236,10 +292,7 @@ simd fn bounds_around(rows: [BoundsRow]) -> Bounds {
   }
 
   var whole = around.at(0)
-  for k in 1..lanes {
-    whole = Bounds { low: whole.low.min(around.low.at(k)), high: whole.high.max(around.high.at(k)) }
-  }
-
+  for k in 1..lanes { whole = whole.join(around.at(k)) }
   whole
 }
 

@@ -103,13 +103,23 @@ test "shuffled triangles end up with their neighbors, whatever else is in the me
   if is_mixed_in { rng.shuffle(edit all) }
 
   (clusters, count) = (clusters_of(all), all.size.ceil_div(lanes))
-  sides = List.filled_by(count, i => clusters.bounds[i / lanes].at(i % lanes).longest_side())
+  sides = List.filled_by(count, i => clusters.bounds_at(i).longest_side())
   expect sides.count(side => side <= 12) >= count * 3 / 4
 }
 
 // A mesh that bends is made again in each frame, and has no time to be sorted for nothing.
 test "triangles that are listed in order stay so, however small they are for their spacing" {
-  (count, fill) = (each(31, 64, 100), each(F32(1), F32(0.01)))
+  (count, fill) = (each(31, 64, 100, 128), each(F32(1), F32(0.01)))
   ground = tiles(vec3(-1000, -6, -1000), each(0, 1), 2000)
   expect clusters_of(tiles(vec3(0, 0, 0), count, 1, fill) + ground).order.is_empty()
+}
+
+test "places of every size are sorted, with a crowd at each" {
+  sizes = List.filled_by(276, i => F32(2.0.powi(i - 149)))
+  points = (sizes + [F32(0), F32.max_value(), -F32.max_value()]).flat_map(
+    x => List.filled(17, vec3(x, 0, 0))
+  )
+  var order = List.filled_by(points.size, i => u32(i * 101 % points.size))
+  sort_along_curve(edit order, points)
+  expect order.map(index => points[index].x) == points.map(point => point.x).sorted()
 }

@@ -119,6 +119,19 @@ test "on a mesh whose triangles are scattered, and each there twice" {
   for x in [F32(0), 0, 0.1] { pair.expect_the_same(camera_at(x), objects) }
 }
 
+test "on one that also holds a vast ground" {
+  smooth = sheet(32, 0)
+  (count, first) = (smooth.triangles().size, u32(smooth.vertices().size))
+  var triangles = List.filled_by(2 * count, i => smooth.triangles()[i * 101 % count])
+  triangles.insert(count, [first, first + 1, first + 2])
+  corners = [vec3(-1, -1, 0), vec3(1, -1, 0), vec3(0, 1, 0)].map(corner => corner * 50_000)
+  mesh = Mesh(smooth.vertices() + corners, triangles)
+  var pair = Pair(64, 40)
+  for x in [F32(0), 0.1] {
+    pair.expect_the_same(camera_at(x), [Object { ..square(3, vec3(0, 0, -2), 1), mesh }])
+  }
+}
+
 test "on huge and tiny scenes" {
   scale = each(F32(1e-38), F32(1e-20), F32(1), F32(1e20), F32.max_value())
   var floor = ground(1, -1)

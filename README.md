@@ -51,8 +51,9 @@ grows with it, so call `forget_history` when the camera jumps. Outlines of objec
 Whatever changes color without moving, such as a shadow or a highlight, is a frame late in half of its
 pixels.
 
-Give a part that moves close over another, such as a sliding door, its own object number. Within one
-object, ground is only seen to be uncovered if the depths differ by more than `depth_tolerance`.
+Give a part that moves very close over another, such as a decal, its own object number. Within one
+object, ground is only seen to be uncovered if the depths differ by more than `depth_tolerance`. That's
+0.1% by default, so a cover that's closer than 1 mm for each meter of depth isn't noticed.
 
 ## The demo
 It walks through a courtyard with both a checkerboard and full shading, and saves the last frame of

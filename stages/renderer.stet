@@ -45,7 +45,7 @@ spec fn reuses_only(frame: Frame, turn: Turn) -> Bool {
 
 // History is rejected if its depth is off by more than `depth_tolerance`, as a fraction of the
 // depth.
-pub fn Renderer.new(width: Side, height: Side, depth_tolerance: Tolerance = 0.005) -> Renderer {
+pub fn Renderer.new(width: Side, height: Side, depth_tolerance: Tolerance = 0.001) -> Renderer {
   claim result.pose is none and result.latest.has_size(width, height)
   claim identical(result.depth_tolerance, depth_tolerance)
 

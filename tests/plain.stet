@@ -51,7 +51,7 @@ pub type Picture {
 pub data Plain {
   width: Side,
   height: Side,
-  tolerance: F32 = 0.005,
+  tolerance: F32 = 0.001,
   latest: Picture? = none,
   turn: Int = 0,
 }

@@ -1,6 +1,6 @@
 // Small scenes whose maps can be worked out by hand. One unit on the wall is one pixel.
 
-import checkerboard { Camera, Frame, Object, Pixel, Renderer, Source }
+import checkerboard { Camera, Frame, Mesh, Object, Pixel, Renderer, Source }
 import shading { vec3 }
 import ./helpers { camera_at, card, ground, height, speckle, square, wall, width }
 
@@ -72,8 +72,7 @@ test "a card that's mirrored to show its back has no history" {
 // A wall with a panel in front of it, as one object.
 fn paneled_wall(panel_x: F32, gap: F32) -> Object {
   panel = square(0, vec3(0, 0, 0), 4).mesh.vertices().map(corner => corner + vec3(panel_x, 0, gap))
-  mesh =
-    checkerboard.Mesh(wall().mesh.vertices() + panel, [[0, 1, 2], [0, 2, 3], [4, 5, 6], [4, 6, 7]])
+  mesh = Mesh(wall().mesh.vertices() + panel, [[0, 1, 2], [0, 2, 3], [4, 5, 6], [4, 6, 7]])
   Object { ..wall(), mesh }
 }
 
@@ -87,6 +86,33 @@ test "the caller can change how closely depths must agree" {
   var renderer = Renderer(width, height, depth_tolerance: tolerance)
   _ = renderer.render(camera_at(0), [paneled_wall(0, 0.02)], speckle)
   expect renderer.render(camera_at(0), [paneled_wall(50, 0.02)], speckle).source(16, 10) == source
+}
+
+// A wall 5 m away with a door 2 cm in front of it, as one object. The door is triangles 2 and 3.
+fn wall_with_door(door_x: F32) -> Object {
+  corners = square(0, vec3(0, 0, 0), 1).mesh.vertices().list()
+  back = corners.map(at => at * 20 + vec3(0, 0, -5))
+  door = corners.map(at => vec3(at.x / 2 + door_x, at.y, -4.98))
+  Object { number: 0, mesh: Mesh(back + door, [[0, 1, 2], [0, 2, 3], [4, 5, 6], [4, 6, 7]]) }
+}
+
+fn door_or_wall(pixel: Pixel) -> u32 { u32((pixel.surface?.triangle else 4) / 2) }
+
+fn slide_door(edit renderer: Renderer) -> Frozen<Frame> {
+  camera = Camera(vec3(0, 0, 0), vec3(0, 0, -1))
+  _ = renderer.render(camera, [wall_with_door(0)], door_or_wall)
+  renderer.render(camera, [wall_with_door(0.1)], door_or_wall)
+}
+
+test "a door that slides 2 cm in front of its own wall leaves no color on it" {
+  var strict = Renderer(640, 360), lax = Renderer(640, 360, depth_tolerance: 0.005)
+  frame = slide_door(edit strict)
+  expect frame.sources.count(source => source == :other_depth) == 528
+  expect slide_door(edit lax).sources.count(source => source == :reused) == 115_200
+
+  strict.forget_history()
+  camera = Camera(vec3(0, 0, 0), vec3(0, 0, -1))
+  expect frame.colors == strict.render(camera, [wall_with_door(0.1)], door_or_wall).colors
 }
 
 test "walking toward a wall, or over ground to the horizon, isn't mistaken for a change of depth" {

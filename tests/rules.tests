@@ -144,8 +144,8 @@ test "a reused color was shaded on the same object, within a pixel of the same p
   }
 }
 
-// The default tolerance is 0.5%. The rest allows for an F32's rounding.
-const tolerance = 0.00501
+// The default tolerance is 0.1%. The rest allows for an F32's rounding.
+const tolerance = 0.00101
 
 // Only what covered a pixel's center can be known, so a point counts as hidden if what hid it also
 // covered the nearest center.
@@ -230,7 +230,7 @@ test "ground is shaded if its own object covered it by more than the tolerance" 
     if source == :reused {
       expect widest_gap(lens, before, hit.corners, x, y, 0.96) <= tolerance
     } else if source != :too_old {
-      expect source == :other_depth and widest_gap(lens, before, hit.corners, x, y, 1.04) > 0.00499
+      expect source == :other_depth and widest_gap(lens, before, hit.corners, x, y, 1.04) > 0.00099
     }
   }
 }

@@ -10,7 +10,7 @@ import ./plain { Plain, fingerprint }
 
 type Pair { fast: Renderer, slow: Plain }
 
-fn Pair.new(width: Side, height: Side, tolerance: F32 = 0.005) -> Pair {
+fn Pair.new(width: Side, height: Side, tolerance: F32 = 0.001) -> Pair {
   Pair { fast: Renderer(width, height, tolerance), slow: Plain { width, height, tolerance } }
 }
 
@@ -74,7 +74,7 @@ test "on films of loose triangles" (seed: u32, width: Width, height: Height) {
 
 test "on films of meshes" (seed: u32, width: Width, height: Height, strictness: u8) {
   var rng = random.new(seed), eye = vec3(0, 0, 0), target = vec3(0, 0, -6)
-  var pair = Pair(width, height, [F32(0.005), 0, 0.1, F32.max_value()][strictness % 4])
+  var pair = Pair(width, height, [F32(0.001), 0.005, 0, 0.1, F32.max_value()][strictness % 5])
   for time in 0..4 {
     pace = [F32(0), 0.05, 1][rng.below(3)]
     eye += scatter(edit rng, pace)

@@ -42,14 +42,14 @@ fn main() {
 | `Frame` | `colors` and the map, `sources`, row by row from the top. For one pixel there's `color(x, y)`, `source`, `object`, `depth` and `motion`. |
 
 In the map, a pixel is `:scheduled` if it was its turn, or `:reused`. Any other case says why history
-was rejected and the pixel was shaded: `:no_history`, `:off_screen`, `:other_object`, `:other_depth`
-or `:too_old`.
+was rejected and the pixel was shaded: `:no_history`, `:off_screen`, `:other_object`, `:other_depth`,
+`:too_old` or `:too_coarse`. The last is for a surface, or the background, that has grown over twice
+as large there in some direction, as after a jump or a snap zoom.
 
 While things move, a reused color can be out of place by up to one of the last frame's pixels, so
-sharp edges within a texture get a fine comb. If a surface has suddenly grown on the screen, the comb
-grows with it, so call `forget_history` when the camera jumps. Outlines of objects stay sharp.
-Whatever changes color without moving, such as a shadow or a highlight, is a frame late in half of its
-pixels.
+sharp edges within a texture get a fine comb. Where a surface has grown, that's at most about two of
+this frame's pixels. Outlines of objects stay sharp. Whatever changes color without moving, such as
+a shadow or a highlight, is a frame late in half of its pixels.
 
 Give a part that moves very close over another, such as a decal, its own object number. Within one
 object, ground is only seen to be uncovered if the depths differ by more than `depth_tolerance`. That's
@@ -63,7 +63,7 @@ each, and the map, as BMP files.
     tmp/demo --out tmp/pictures
 
 In map.bmp, gray is scheduled and black is reused. Red is another object, yellow another depth, blue
-off the screen, green too old, and white no history.
+off the screen, green too old, magenta too coarse, and white no history.
 
 On four cores at 1280x720, the demo reuses 48% of its pixels, and is 1.8 to 1.9 times as fast as full
 shading.

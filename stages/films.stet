@@ -114,6 +114,7 @@ pub fn still_scene_matches(
         Spot.of(track.warp, x, y),
         track.expects,
         renderer.depth_tolerance,
+        is_too_coarse(track.warp, x, y),
       )
       prove Spot.of(track.warp, x, y) == Spot { across: x * steps, down: y * steps }
       unfold was_shaded(first.value, Spot.of(track.warp, x, y), second.color_at(x, y))

@@ -6,7 +6,9 @@ import masks
 import ./camera { Coordinate, Side }
 import ./canvas { FaceId }
 import ./face { Face, Nearness, PackedFace }
-import ./landing { Landing, Spot, before, choose, lower_corners, past, right_corners }
+import ./landing {
+  Landing, Spot, before, choose, is_too_coarse, lower_corners, past, right_corners,
+}
 import ./lanes {
   Ints, Lane, Mask, Words, blend, floats, gather, has, ints, lanes, lanes_where, stretch,
   stretch_at, words,
@@ -32,6 +34,8 @@ pub type Source =
   | other_depth
   // The color there had itself been reused.
   | too_old
+  // Its surface, or the background, has grown over twice as large there, in some direction.
+  | too_coarse
 
 // How far two depths may differ and still agree, as a fraction of the depth.
 pub type Tolerance = F32 where 0 <= it <= F32.max_value()
@@ -116,12 +120,13 @@ pub spec fn History.agrees_around(self, expects: Expectation, spot: Spot) -> Boo
 }
 
 // The source of a pixel that isn't scheduled.
-pub spec fn History.source_for(self, expects: Expectation, spot: Spot) -> Source {
+pub spec fn History.source_for(self, expects: Expectation, spot: Spot, is_coarse: Bool) -> Source {
   if not expects.was_there { return :no_history }
   if not @contains(spot) { return :off_screen }
   if not @has_object_around(expects, spot) { return :other_object }
   if not @agrees_around(expects, spot) { return :other_depth }
-  if @offer(spot) is none { :too_old } else { :reused }
+  if @offer(spot) is none { return :too_old }
+  if is_coarse { :too_coarse } else { :reused }
 }
 
 // Whether the pixel at (x, y) has the source that it should, and if it's reused, the color.
@@ -138,7 +143,8 @@ pub spec fn History.decides(
   if (x + y + turn) % 2 == 0 { return source == :scheduled }
 
   spot = Spot.of(track.warp, x, y)
-  source == @source_for(track.expects, spot) and (source != :reused or @offer(spot) == color)
+  source == @source_for(track.expects, spot, is_too_coarse(track.warp, x, y))
+    and (source != :reused or @offer(spot) == color)
 }
 
 // Whether the old pixel was shaded, and not reused, and got this color.

@@ -1,7 +1,7 @@
 // Where a pixel's motion leads in the frame before, and which old pixel's color it would take.
 
 import ./camera { Coordinate }
-import ./lanes { Ints, Lane, Words, lanes }
+import ./lanes { Ints, Lane, Mask, Words, has, lanes, lanes_where }
 import ./motion { Track, Warp, steps }
 
 // A position in each lane, in steps. The old pixels around it are its *corners*, which are numbered
@@ -16,6 +16,12 @@ pub spec fn Spot.of(warp: Warp, x: Int, y: Int) -> Spot {
   opaque
   motion = warp.motion(F32(x), F32(y))
   Spot { across: x * steps + motion.dx, down: y * steps + motion.dy }
+}
+
+// Whether the frame before is too coarse to give the pixel at (x, y) a color.
+pub spec fn is_too_coarse(warp: Warp, x: Int, y: Int) -> Bool {
+  opaque
+  warp.is_too_coarse(F32(x), F32(y))
 }
 
 pub spec fn Spot.column(self, corner: Int) -> Int {
@@ -51,6 +57,17 @@ pub inline fn Landing.new(x: Coordinate, y: Coordinate, tracks: [Words; 16]) -> 
   }
 
   landing
+}
+
+// The lanes of that stretch for which the frame before is too coarse.
+pub inline fn coarse_lanes(x: Coordinate, y: Coordinate, tracks: [Words; 16]) -> Mask {
+  claim every k in 0..lanes {
+    has(result, k) == is_too_coarse(Track.unpack(j => tracks[j][k]).warp, x + 2 * k, y)
+  }
+
+  lanes_where(k => {
+    Track.unpack(j => tracks[j][k]).warp.is_too_coarse(F32(i32(x) + i32(2 * k)), F32(y))
+  })
 }
 
 // The column or row on either side of a position.

@@ -1,5 +1,6 @@
 // Where each point on the screen was in the frame before.
 
+import vectors { vec2 }
 import extra/space { Mat3 }
 import ./camera { Corners, View }
 import ./face { Face, Nearness, backdrop }
@@ -39,6 +40,24 @@ pub inline fn Warp.motion(self, x: F32, y: F32) -> Motion {
   w = @w.at(x, y)
   scale = if w > 0 { 1 / w } else { F32.nan() }
   Motion { dx: offset(@x.at(x, y) * scale - x), dy: offset(@y.at(x, y) * scale - y) }
+}
+
+// Whether a step of one pixel from here, in some direction, spans less than half a pixel of the
+// frame before.
+pub inline fn Warp.is_too_coarse(self, x: F32, y: F32) -> Bool {
+  w = @w.at(x, y)
+  scale = if w > 0 { 1 / w } else { F32.nan() }
+  (old_x, old_y) = (@x.at(x, y) * scale, @y.at(x, y) * scale)
+
+  // What a step across and a step down span there.
+  across = vec2(@x.per_x - old_x * @w.per_x, @y.per_x - old_y * @w.per_x) * scale
+  down = vec2(@x.per_y - old_x * @w.per_y, @y.per_y - old_y * @w.per_y) * scale
+
+  // These are the sum and the product of the squares of the shortest and the longest span. If the
+  // sum isn't too small for both to reach 1/4, then one falls short just if they're on either side.
+  sum = across.dot(across) + down.dot(down)
+  product = across.cross(down) * across.cross(down)
+  (sum < 0.5) | (product + 0.0625 < 0.25 * sum)
 }
 
 // What the frame before should show where a face was.

@@ -11,7 +11,7 @@ import ./face { Face, PackedFace }
 import ./frame { Frame }
 import ./geometry { Geometry, Pose }
 import ./history { History, Source, Tolerance, corners_are_near, near_is_a_corner }
-import ./landing { Spot }
+import ./landing { Spot, is_too_coarse }
 import ./lanes { is_padded, padded, stretch }
 import ./motion { Expectation, Track, Warp, steps }
 import ./paint { Painter, are_counted, counts_one_more, is_rows_later, reused_in_chunk, total }
@@ -131,6 +131,16 @@ pub fn Renderer.render<E>(
     }
   }
 
+  // No color is reused where the frame's own motion says that its surface has grown over twice as
+  // large.
+  claim if succeeds {
+    every y in 0..last.height() {
+      every x in 0..last.width() {
+        result.source_at(x, y) != :reused or not is_too_coarse(result.warp_at(x, y), x, y)
+      }
+    }
+  }
+
   // A pixel that isn't scheduled is reused if its history is usable, and otherwise the map says why
   // it isn't.
   claim if succeeds {
@@ -139,8 +149,13 @@ pub fn Renderer.render<E>(
         track = track_of(seen, objects, was.pose, result.face_at(x, y))
         identical(result.warp_at(x, y), track.warp)
           and (result.source_at(x, y) == :scheduled
-            or result.source_at(x, y)
-              == source_for(last, Spot.of(track.warp, x, y), track.expects, was.depth_tolerance))
+            or result.source_at(x, y) == source_for(
+              last,
+              Spot.of(track.warp, x, y),
+              track.expects,
+              was.depth_tolerance,
+              is_too_coarse(track.warp, x, y),
+            ))
       }
     }
   }

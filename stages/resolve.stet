@@ -9,7 +9,7 @@ import ./history {
   CornerFaces, Expectations, History, Source, Window, corners_are_faces, corners_are_near,
   near_pixels_agree,
 }
-import ./landing { Landing, Spot, past }
+import ./landing { Landing, Spot, coarse_lanes, is_too_coarse, past }
 import ./lanes {
   Lane, Mask, Words, all_lanes, blend, first_lanes, gather, has, lanes, lanes_where, next_lane,
   padded, spread, stretch, words,
@@ -59,11 +59,14 @@ spec fn Row.was_seen(self, history: History, x: Coordinate) -> Bool {
   }
 }
 
-// A pixel that hasn't moved gets its own old color, if that agrees and is fresh.
+// A pixel that hasn't moved gets its own old color, if that agrees and is fresh, unless its surface
+// has grown around it.
 spec fn Row.stays_put(self, history: History, x: Coordinate, source: Source, color: u32) -> Bool {
   opaque
   if source != :scheduled and @is_still(x) and x < history.width and @y < history.height {
-    if history.agrees(@track(x).expects, x, @y) and history.fresh_color(x, @y) is some(own) {
+    if not is_too_coarse(@track(x).warp, x, @y)
+        and history.agrees(@track(x).expects, x, @y)
+        and history.fresh_color(x, @y) is some(own) {
       source == :reused and color == own
     } else {
       source != :reused
@@ -175,6 +178,8 @@ data Findings {
   same_depth: Mask = 0,
   // This test is made before those of objects and depths, but counts after them.
   fresh: Mask = 0,
+  // The lanes whose history is too coarse. That's found first, but counts last.
+  coarse: Mask = 0,
   // The lanes whose corners have yet to be compared one by one.
   doubtful: Mask = 0,
   is_one_face: Bool = false,
@@ -185,7 +190,8 @@ inline fn Findings.source(self, k: Lane) -> Source {
   if not has(@on_screen, k) { return :off_screen }
   if not has(@same_object, k) { return :other_object }
   if not has(@same_depth, k) { return :other_depth }
-  if has(@fresh, k) { :reused } else { :too_old }
+  if not has(@fresh, k) { return :too_old }
+  if has(@coarse, k) { :too_coarse } else { :reused }
 }
 
 // Room for a search along part of a row, with an item in each list for each stretch. The search is
@@ -315,20 +321,24 @@ inline fn Part.follow(
   ids = @ids[i * stretch..(i + 1) * stretch]
   x: Coordinate = @x + i * stretch
   is_one_face = masks.bitmask_x32(j => ids[j] != ids[0]) == 0
-  var had_history = @asked, on_screen: Mask = 0
+  var had_history = @asked, on_screen: Mask = 0, coarse: Mask = 0
   if is_one_face {
     track = @tracks[ids[0]]
     if not Track.of(track).expects.was_there { had_history = 0 }
     landing = Landing(x, @y, spread(track))
+    coarse = coarse_lanes(x, @y, spread(track))
     on_screen = history.lanes_on_screen(landing)
     landed = landing
     prove every k in 0..lanes {
-      identical(@expects(i, k), Track.of(track).expects) and landing.spot(k) == @spot(i, k)
+      identical(@expects(i, k), Track.of(track).expects)
+        and landing.spot(k) == @spot(i, k)
+        and has(coarse, k) == @is_coarse(i, k)
     }
   } else {
     tracks = gather(@tracks, k => ids[2 * k + @x % 2])
     had_history &= lanes_where(k => Expectation.unpack(j => tracks[j][k]).was_there)
     landing = Landing(x, @y, tracks)
+    coarse = coarse_lanes(x, @y, tracks)
     on_screen = history.lanes_on_screen(landing)
     landed = landing
     for j in 0..expectation_size {
@@ -346,6 +356,7 @@ inline fn Part.follow(
     prove every k in 0..lanes {
       identical(@expects(i, k), Expectation.unpack(j => tracks[j][k]))
         and landing.spot(k) == @spot(i, k)
+        and has(coarse, k) == @is_coarse(i, k)
     }
   }
 
@@ -355,6 +366,7 @@ inline fn Part.follow(
     on_screen,
     same_object: on_screen,
     same_depth: on_screen,
+    coarse,
     is_one_face,
   }
 
@@ -577,7 +589,7 @@ inline fn Findings.write(self, first: Turn, edit sources: [Source]) -> Size {
   claim result == sources.count_of(:reused)
 
   looked_for = u32(0x5555_5555) << first
-  usable = @same_depth & @fresh
+  usable = @same_depth & @fresh & ~@coarse
   usual: Source = if @had_history == 0 { :no_history } else { :reused }
   for j in 0..stretch {
     sources[j] = if (looked_for >> j) & 1 != 0 { usual } else { :scheduled }

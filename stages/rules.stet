@@ -104,6 +104,7 @@ pub spec fn source_for(
   spot: Spot,
   expects: Expectation,
   tolerance: Tolerance,
+  is_coarse: Bool,
 ) -> Source {
   opaque
   if not expects.was_there { return :no_history }
@@ -115,5 +116,5 @@ pub spec fn source_for(
     return :too_old
   }
 
-  :reused
+  if is_coarse { :too_coarse } else { :reused }
 }

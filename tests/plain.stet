@@ -480,6 +480,19 @@ fn Picture.motion(self, x: Int, y: Int) -> (Int, Int) {
   }
 }
 
+// Whether the motion's Jacobian has a singular value that's under a half.
+fn Picture.is_too_coarse(self, x: Int, y: Int) -> Bool {
+  :moved([old_x, old_y, w], _) = @face(x, y).past else return false
+  scale = 1 / w.at(x, y)
+  [(a, b), (c, d)] = [old_x, old_y].map(row => {
+    was = row.at(x, y) * scale
+    ((row.per_x - was * w.per_x) * scale, (row.per_y - was * w.per_y) * scale)
+  }) else panic("there are two")
+
+  (squares, determinant) = ((a * a + c * c) + (b * b + d * d), a * d - c * b)
+  squares < 0.5 or determinant * determinant + 0.0625 < 0.25 * squares
+}
+
 fn in_steps(pixels: F32) -> Int {
   (pixels * steps).round_half_even().to_int_clamped(-lost, lost)
 }
@@ -517,7 +530,13 @@ fn Picture.look_up(self, before: Picture, x: Int, y: Int, tolerance: F32) -> (So
   }
 
   for (column, row) in [around[0], if gap_x >= gap_y { around[1] } else { around[2] }] {
-    if before.at(column, row).source != :reused { return (:reused, before.at(column, row).color) }
+    if before.at(column, row).source == :reused { continue }
+
+    return if @is_too_coarse(x, y) {
+      (:too_coarse, 0)
+    } else {
+      (:reused, before.at(column, row).color)
+    }
   }
 
   (:too_old, 0)

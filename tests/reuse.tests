@@ -25,6 +25,7 @@ table letter(source: Source) -> Str {
   :other_object => "o"
   :other_depth  => "d"
   :too_old      => "t"
+  :too_coarse   => "c"
 }
 
 fn map_row(frame: Frame, y: checkerboard.Coordinate) -> Text {
@@ -116,9 +117,13 @@ test "a door that slides 2 cm in front of its own wall leaves no color on it" {
 }
 
 test "walking toward a wall, or over ground to the horizon, isn't mistaken for a change of depth" {
-  objects = [each(wall(), ground(0, -1))]
-  frame = second_frame(camera_at(0), objects, camera_at(0, 0, -1), objects)
-  expect frame.sources.count(source => source == :reused) >= half - width
+  // After a whole stride, much of this ground has doubled in size.
+  (object, stride, may_be_coarse) =
+    each((wall(), F32(1), false), (ground(0, -1), F32(0.1), false), (ground(0, -1), F32(1), true))
+  frame = second_frame(camera_at(0), [object], camera_at(0, 0, -stride), [object])
+  expect frame.sources.count(
+    source => source == :reused or (may_be_coarse and source == :too_coarse)
+  ) >= half - width
   expect not frame.sources.has(:other_depth)
 }
 

@@ -19,9 +19,16 @@ spec fn Renderer.is_next<E>(
     and identical(frame.warp_at(x, y), track.warp)
     and (source == :scheduled) == ((x + y + @turn) % 2 == 0)
     and (source == :scheduled
-      or source == source_for(@latest.value, spot, track.expects, @depth_tolerance))
+      or source == source_for(
+        @latest.value,
+        spot,
+        track.expects,
+        @depth_tolerance,
+        is_too_coarse(track.warp, x, y),
+      ))
     and if source == :reused {
       @pose is not none
+        and not is_too_coarse(track.warp, x, y)
         and was_shaded(@latest.value, spot, color)
         and shows_object(@latest.value, spot, face.object)
         and shows_depth(@latest.value, spot, track.expects, @depth_tolerance)
@@ -195,6 +202,7 @@ proof fn follows_the_rule<E>(
     was.turn,
     track.expects,
     Spot.of(track.warp, x, y),
+    is_too_coarse(track.warp, x, y),
   )
 }
 
@@ -204,9 +212,11 @@ proof fn sources_are_the_same(
   turn: Turn,
   expects: Expectation,
   spot: Spot,
+  is_coarse: Bool,
 ) {
   require mirrors(history, last), reuses_only(last, turn)
-  claim history.source_for(expects, spot) == source_for(last, spot, expects, history.tolerance)
+  claim history.source_for(expects, spot, is_coarse)
+    == source_for(last, spot, expects, history.tolerance, is_coarse)
   claim if history.contains(spot) and history.offer(spot) is some(color) {
     was_shaded(last, spot, color)
   }

@@ -61,6 +61,8 @@ proof fn lane_is_pixel(
     prove part.pixel(i, k) == at
     prove source == part.source(history, i, k)
     prove part.spot(i, k) == Spot.of(part.track_at(at).warp, part.x - part.x % 2 + at, part.y)
+    prove part.is_coarse(i, k)
+      == is_too_coarse(part.track_at(at).warp, part.x - part.x % 2 + at, part.y)
   }
 }
 
@@ -87,6 +89,11 @@ spec fn Part.spot(self, i: Int, k: Int) -> Spot {
   Spot.of(@track_at(@pixel(i, k)).warp, @x + i * stretch + 2 * k, @y)
 }
 
+spec fn Part.is_coarse(self, i: Int, k: Int) -> Bool {
+  opaque
+  is_too_coarse(@track_at(@pixel(i, k)).warp, @x + i * stretch + 2 * k, @y)
+}
+
 // What's known of stretch i once its motion has been followed. The later passes leave this alone.
 spec fn Part.is_followed(
   self,
@@ -99,6 +106,7 @@ spec fn Part.is_followed(
     landing.spot(k) == @spot(i, k)
       and has(found.had_history, k) == (has(@asked, k) and @expects(i, k).was_there)
       and has(found.on_screen, k) == (has(found.had_history, k) and history.contains(@spot(i, k)))
+      and has(found.coarse, k) == @is_coarse(i, k)
       and (not found.is_one_face or identical(@expects(i, k), @track_at(i * stretch).expects))
   }
 }
@@ -181,7 +189,11 @@ spec fn Part.is_ready_to_compare(
 }
 
 spec fn Part.source(self, history: History, i: Int, k: Lane) -> Source {
-  if has(@asked, k) { history.source_for(@expects(i, k), @spot(i, k)) } else { :no_history }
+  if has(@asked, k) {
+    history.source_for(@expects(i, k), @spot(i, k), @is_coarse(i, k))
+  } else {
+    :no_history
+  }
 }
 
 spec fn Part.is_decided(self, history: History, i: Int, found: Findings) -> Bool {

@@ -43,6 +43,8 @@ inline fn lanes_beyond(
 pub fn visible_part(view: View, triangle: [ViewPoint; 3]) -> List<ViewPoint> {
   var polygon = copy triangle[..], kept = List<ViewPoint>()
   for boundary in Boundary.all {
+    if polygon.all(corner => clearance(view, boundary, corner) >= 0) { continue }
+
     kept.clear()
     for i, from in polygon {
       to = polygon[(i + 1) % polygon.size]

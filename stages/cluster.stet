@@ -219,6 +219,7 @@ fn sort_along_curve(edit order: [u32], points: [Vec3]) {
     if placed.get(i + 1)?.0 == cell { continue }
 
     // If one cell has them all, they're all in the same place.
+    // allow(deep-input): each grid is 1,024 times as fine as the last, so F32s allow under 30.
     if i + 1 - start < order.size { sort_along_curve(edit order[start..i + 1], points) }
     start = i + 1
   }

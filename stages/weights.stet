@@ -8,7 +8,7 @@
 import shading { Vec3, vec3 }
 import vectors { Vec2, vec2 }
 import ./camera { Corners, View, ViewPoint }
-import ./lanes { higher }
+import ./lanes { higher, lower }
 import ./plane { Plane }
 import ./sliver { Base, edge_normals, is_sliver, span }
 
@@ -109,9 +109,9 @@ pub inline fn Weights.at(self, x: F32, y: F32) -> Vec3 {
   // Past a corner, the way across misses the triangle, and this finds that corner. The deeper end
   // goes first, and never has quite no weight, so that it isn't a corner that's behind the eye.
   within_deep = held(higher(@apex.at(across, down), 0), on_deep, @deep_share)
-  apex = higher(held(within_deep, on_shallow, @shallow_share), 0)
-  deep = higher(on_deep - @deep_share * apex, F32.smallest_normal())
-  shallow = higher(on_shallow - @shallow_share * apex, 0)
+  apex = at_least(0, held(within_deep, on_shallow, @shallow_share))
+  deep = at_least(F32.smallest_normal(), on_deep - @deep_share * apex)
+  shallow = at_least(0, on_shallow - @shallow_share * apex)
 
   (is_a, is_b, is_reversed) = (@order & 3 == 0, @order & 3 == 1, @order & 4 != 0)
   (from, to) = (if is_reversed { shallow } else { deep }, if is_reversed { deep } else { shallow })
@@ -127,6 +127,9 @@ inline fn held(apex: F32, end: F32, share: F32) -> F32 {
   limit = end / share
   if (end < share * apex) & (limit < F32.infinity()) { limit } else { apex }
 }
+
+// A plane can overflow in a scene that mixes numbers of every size, and the total mustn't.
+inline fn at_least(least: F32, weight: F32) -> F32 { lower(higher(weight, least), 1e30) }
 
 pub inline fn Weights.unpack(word: fn(Int) -> u32) -> Weights {
   Weights {

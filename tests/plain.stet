@@ -254,12 +254,12 @@ fn plane_from(origin: Point, row: ViewPoint) -> Plane {
 }
 
 fn at_least(least: F32, weight: F32) -> F32 {
-  if weight > least { weight } else { least }
+  if weight > least { min(weight, 1e30) } else { least }
 }
 
 fn Weights.at(self, column: Int, row: Int) -> [F32; 3] {
   (x, y) = (column - @origin.0, row - @origin.1)
-  var apex = at_least(0, @of_apex.at(x, y)), weights = [F32(0); 3]
+  var apex = if @of_apex.at(x, y) > 0 { @of_apex.at(x, y) } else { 0 }, weights = [F32(0); 3]
   for end in @ends {
     weight = end.on_base.at(x, y)
     if weight < end.share * apex and weight / end.share < F32.infinity() {

@@ -14,8 +14,20 @@ fn Pair.new(width: Side, height: Side, tolerance: F32 = 0.001) -> Pair {
   Pair { fast: Renderer(width, height, tolerance), slow: Plain { width, height, tolerance } }
 }
 
+type BadWeights { weights: [F32; 3] }
+
+// The two renderers could agree on weights that aren't numbers.
+fn checked_fingerprint(pixel: Pixel) -> u32 {
+  weights = pixel.surface?.weights else [1, 0, 0]
+  if not (weights.all(weight => 0 <= weight <= 1) and (weights.sum() - 1).abs() < 1e-6) {
+    fail BadWeights { weights }
+  }
+
+  fingerprint(pixel)
+}
+
 fn Pair.expect_the_same(edit self, camera: Camera, objects: [Object]) {
-  frame = @fast.render(camera, objects, fingerprint)
+  frame = @fast.render(camera, objects, checked_fingerprint)
   expect @slow.render(camera, objects, fingerprint).difference(frame.value) == none
 }
 
@@ -202,6 +214,10 @@ test "on scenes that mix numbers of every size" (seed: u32, width: Width, height
 
 test "on one where a sliver's normal has a negative zero" {
   expect_the_same_on_wild_scenes(2, 75, 1)
+}
+
+test "on one where a plane of weights overflows" {
+  expect_the_same_on_wild_scenes(2_357_547_040, 2, 2)
 }
 
 data Refused { x: Int, y: Int }

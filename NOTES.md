@@ -1,7 +1,9 @@
 # Notes
 
 ## Open questions
-None.
+- **What if no F32 weights give a point within a pixel?** That happens where a triangle's corners are
+  millions of times further off than a pixel is wide, as on one 50 km across that's seen from 2 m.
+  The weights are then right but for their own rounding. Doing better would need F64s in `Surface`.
 
 ## Rules that must always hold
 1. No reused color is more than one frame old: the shading function returned it in the last frame.
@@ -41,7 +43,7 @@ None.
   It has no history, unless it's still.
 - Corners are snapped to 1/256 of a pixel, and `sides: :front` goes by the way that they run after
   that, as on a GPU. So the back of a triangle that's about that thin can show. Snapping can also
-  cover a center that's just outside a triangle.
+  cover a center that's just outside a triangle. That pixel gets the weights of a point on its edge.
 - A triangle with no area gets the normal that's square to its line and faces the eye, so flat shading
   may light its odd pixel unlike the neighbors.
 - Of two surfaces that are equally near, the one that comes first in the list is shown.

@@ -47,13 +47,18 @@ was rejected and the pixel was shaded: `:no_history`, `:off_screen`, `:other_obj
 as large there in some direction, as after a jump or a snap zoom.
 
 While things move, a reused color can be out of place by up to one of the last frame's pixels, so
-sharp edges within a texture get a fine comb. Where a surface has grown, that's at most about two of
-this frame's pixels. Outlines of objects stay sharp. Whatever changes color without moving, such as
-a shadow or a highlight, is a frame late in half of its pixels.
+sharp edges within a texture get a fine comb. That's because it comes from the nearest old pixel that
+was freshly shaded, and never from one that was itself reused. Where a surface has grown, it's at most
+about two of this frame's pixels out of place. Outlines of objects stay sharp. Whatever changes color
+without moving, such as a shadow or a highlight, is a frame late in half of its pixels.
 
 Give a part that moves very close over another, such as a decal, its own object number. Within one
 object, ground is only seen to be uncovered if the depths differ by more than `depth_tolerance`. That's
 0.1% by default, so a cover that's closer than 1 mm for each meter of depth isn't noticed.
+
+History only knows what was at the pixels' centers, so a cover that's thinner than a pixel may not be
+noticed either. A triangle with no area has no true normal, so flat shading may light its odd pixel
+unlike the neighbors.
 
 ## The demo
 It walks through a courtyard with both a checkerboard and full shading, and saves the last frame of
@@ -69,14 +74,15 @@ On four cores at 1280x720, the demo reuses 48% of its pixels, and is 1.8 to 1.9 
 shading.
 
 ## Speed
-These times are for a frame at 1920x1080, on four cores with AVX-512. Without that, the walk takes a
-third longer.
+These times are for a frame at 1920x1080, on four cores with AVX-512. Without that, the walk takes
+about 40% longer.
 
 | Program | What it draws | Time |
 |-|-|-|
-| bench/walk.stet | A walk among 492 objects with 396,000 triangles, textured and lit | 7 ms, in 64 MB |
-| bench/main.stet | 2,000 triangles, with a shading function that costs nothing | 3 ms |
-| bench/main.stet | A million triangles, likewise | 16 ms |
+| bench/walk.stet | A walk among 492 objects with 396,000 triangles, textured and lit | 11 ms, in 64 MB |
+| bench/main.stet | 2,000 triangles, with a shading function that costs nothing | 4 ms |
+| bench/main.stet | A million triangles, likewise | 27 ms |
+| test/vast_ground.stet | The same million in no order, in one mesh with a vast ground | 37 ms |
 
 The frame is drawn in bands of rows, each of which stays in one core's cache. Objects, and clusters
 of sixteen triangles, are skipped where they're out of view or hidden. A pixel only records which
@@ -103,7 +109,8 @@ stages/films.stet.
   from where its motion leads.
 - Nothing is reused if any old pixel that close showed another object, or a depth that's further from
   the expected one than the tolerance allows.
-- A pixel that isn't scheduled is reused, whether or not it moved, unless one of the map's five reasons
+- Nothing is reused at a pixel whose motion is found to be too coarse.
+- A pixel that isn't scheduled is reused, whether or not it moved, unless one of the map's six reasons
   applies. The map then gives the first that does. It's only `:too_old` if its motion lands dead on a
   pixel that was reused.
 - A still, unchanged scene exactly matches full shading by its second frame.
@@ -113,12 +120,18 @@ stages/films.stet.
 They take the geometry as they find it. A pixel's triangle is whichever the rasterizer picked. Its
 motion, its expected depth and what the shading function is told are proved to come from that
 triangle's own corners, but by formulas that the claims share with the code. The same goes for whether
-it has any history. So "newly uncovered ground is always shaded" is proved only as far as those are
-right, and it isn't proved that anything is ever reused. This list is only tested, mostly on random
-films and against a plain ray caster:
+it has any history, and whether that's too coarse. So "newly uncovered ground is always shaded" is
+proved only as far as those are right, and it isn't proved that anything is ever reused. This list is
+only tested, mostly on random films and against a plain ray caster:
 - Each pixel shows the nearest surface. Meshes have no cracks, even where they're stitched by
   triangles with no area.
 - Depths, motions, positions, weights and normals are right, and newly uncovered ground is shaded.
+- However thin a triangle is, a pixel's weights give a point of it within one pixel, and its depth is
+  one that the triangle has that close, to 0.002%. Weights are F32s, so on a triangle that's millions of
+  pixels across they're only that close but for their own rounding.
+- History is too coarse just where a step of one pixel spans less than half of one in the last frame,
+  and a reused color is at most about two pixels out of place.
+- A vast ground in a shuffled mesh at most doubles a frame's time.
 - A side of a triangle never takes the colors of its other side.
 - A still scene reuses all of the pixels that aren't scheduled, and a moving one most of them.
 - A bad mesh or camera is refused, and a good one isn't.

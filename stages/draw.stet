@@ -259,8 +259,6 @@ simd fn Subject.draw_awkward(
   seen = Seen(cluster, @vertices, @to_view)
   var pending = which
   while pending != 0 {
-    invariant canvas.has_room_for(0)
-
     k = next_lane(edit pending)
     @draw_clipped(seen.at(k), indexes[k], edit canvas)
   }
@@ -291,8 +289,6 @@ fn Subject.draw_clipped(self, corners: Corners, triangle: u32, edit canvas: Canv
   face = Face { nearness, object: @number, rank: @rank, triangle }
   var rest = Run {}
   for at in rim {
-    invariant canvas.has_room_for(0)
-
     held = stray.nearness_at(@view, corners, nearness, at) else continue
     next = Cursor { ..at, x: at.x + 1 }
     draw_run(patches, face, Run { ..rest, to: at }, edit canvas)

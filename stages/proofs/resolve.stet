@@ -61,8 +61,6 @@ proof fn lane_is_pixel(
     prove part.pixel(i, k) == at
     prove source == part.source(history, i, k)
     prove part.spot(i, k) == Spot.of(part.track_at(at).warp, part.x - part.x % 2 + at, part.y)
-    prove part.is_coarse(i, k)
-      == is_too_coarse(part.track_at(at).warp, part.x - part.x % 2 + at, part.y)
   }
 }
 

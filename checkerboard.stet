@@ -6,6 +6,7 @@ pub module
 import ./stages/camera
 import ./stages/frame
 import ./stages/history
+import ./stages/neighbors
 import ./stages/pixel
 import ./stages/renderer
 import ./stages/scene
@@ -14,6 +15,7 @@ pub type Renderer = renderer.Renderer
 pub type Frame = frame.Frame
 pub type Source = history.Source
 pub type Tolerance = history.Tolerance
+pub type ColorTolerance = neighbors.ColorTolerance
 pub type Pixel = pixel.Pixel
 pub type Surface = pixel.Surface
 

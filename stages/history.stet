@@ -36,6 +36,8 @@ pub type Source =
   | too_old
   // Its surface, or the background, has grown over twice as large there, in some direction.
   | too_coarse
+  // The color there differs from a neighbor's in this frame, by more than the color tolerance.
+  | other_color
 
 // How far two depths may differ and still agree, as a fraction of the depth.
 pub type Tolerance = F32 where 0 <= it <= F32.max_value()

@@ -14,16 +14,18 @@ import ./history { History, Source, Tolerance, corners_are_near, near_is_a_corne
 import ./landing { Spot, is_too_coarse }
 import ./lanes { is_padded, padded, stretch }
 import ./motion { Expectation, Track, Warp, steps }
+import ./neighbors { ColorCheck, ColorTolerance }
 import ./paint { Painter, are_counted, counts_one_more, is_rows_later, reused_in_chunk, total }
 import ./pixel { Pixel, Rays }
 import ./resolve { Turn }
 import ./rules { is_drawn, is_its_color, shows_depth, shows_object, source_for, was_shaded }
 import ./scene { Object, SceneError }
-import ./shade as shading { is_shaded, pixel_at }
+import ./shade as shading { Shader, Visible, is_shaded, pixel_at }
 import ./visibility { Visibility }
 
 pub type Renderer {
   depth_tolerance: Tolerance,
+  color_tolerance: ColorTolerance?,
   latest: Frozen<Frame>,
   // The next frame is drawn here, and only becomes `latest` once it's complete.
   spare: Frozen<Frame>,
@@ -44,13 +46,20 @@ spec fn reuses_only(frame: Frame, turn: Turn) -> Bool {
 }
 
 // History is rejected if its depth is off by more than `depth_tolerance`, as a fraction of the
-// depth.
-pub fn Renderer.new(width: Side, height: Side, depth_tolerance: Tolerance = 0.001) -> Renderer {
+// depth. For `color_tolerance`, see `set_color_tolerance`.
+pub fn Renderer.new(
+  width: Side,
+  height: Side,
+  depth_tolerance: Tolerance = 0.001,
+  color_tolerance: ColorTolerance? = none,
+) -> Renderer {
   claim result.pose is none and result.latest.has_size(width, height)
   claim identical(result.depth_tolerance, depth_tolerance)
+  claim result.color_tolerance == color_tolerance
 
   Renderer {
     depth_tolerance,
+    color_tolerance,
     latest: Frozen.of(Frame.blank(width, height)),
     spare: Frozen.of(Frame.blank(width, height)),
   }
@@ -61,6 +70,15 @@ pub fn Renderer.forget_history(edit self) {
   claim identical(self, Renderer { ..old self, pose: none })
 
   @pose = none
+}
+
+// With a tolerance, history is also rejected if any byte of its color is further than that from a
+// neighboring pixel's, unless the pixel hasn't moved and that neighbor hasn't changed. With none,
+// colors aren't compared. Either way, history is kept.
+pub fn Renderer.set_color_tolerance(edit self, tolerance: ColorTolerance?) {
+  claim identical(self, Renderer { ..old self, color_tolerance: tolerance })
+
+  @color_tolerance = tolerance
 }
 
 // Draws the next frame. `shade` returns a pixel's color, as any 32 bits that you like, and is
@@ -178,7 +196,13 @@ pub fn Renderer.render<E>(
   padding = Padding(@latest.value)
   history = padding.history(@latest.value, @depth_tolerance)
   job = Job { geometry, before: @pose, history, turn: @turn, rays: Rays(view) }
-  @spare.edit_value(next => job.draw(edit next, shade))
+  @spare.edit_value(next => {
+    faces = job.draw(edit next, shade)
+    if @color_tolerance is some(tolerance) {
+      job.check_colors(faces, @latest.value, tolerance, edit next, shade)
+    }
+  })
+
   prove every y in 0..view.height {
     every x in 0..view.width { was.is_next(view, objects, @spare.value, x, y, shade) }
   } by {
@@ -237,8 +261,13 @@ fn Padding.history(self, frame: Frame, tolerance: Tolerance) -> History {
 // What's the same for all of a frame's bands.
 data Job { geometry: read Geometry, before: read Pose?, history: History, turn: Turn, rays: Rays }
 
-// Draws the bands on all cores. If this fails, `next` may be partly drawn.
-fn Job.draw<E>(self, edit next: Frame, shade: pure fn(Pixel) -> u32 fails E) fails E {
+// Draws the bands on all cores, and returns each one's faces. If this fails, `next` may be partly
+// drawn.
+fn Job.draw<E>(
+  self,
+  edit next: Frame,
+  shade: pure fn(Pixel) -> u32 fails E,
+) -> List<List<PackedFace>> fails E {
   spec view = @geometry.view
   proved require @is_whole(), next.has_size(view.width, view.height)
   claim next.has_size(view.width, view.height)
@@ -335,6 +364,8 @@ fn Job.draw<E>(self, edit next: Frame, shade: pure fn(Pixel) -> u32 fails E) fai
     )
     prove identical(next.face_at(x, y), Face.of(faces[band][next.visibility.ids[at]]))
   }
+
+  faces
 }
 
 // A band is painted as soon as it has been rasterized, while its faces are still in the cache.
@@ -383,4 +414,75 @@ fn Job.draw_band<E>(
   }
 
   reused
+}
+
+// Shades the pixels that the color check rejects. This waits until every band has been drawn, since
+// a neighbor may be in the next band, and since any other pixel's failure comes first.
+fn Job.check_colors<E>(
+  self,
+  faces: [List<PackedFace>],
+  last: Frame,
+  tolerance: ColorTolerance,
+  edit next: Frame,
+  shade: pure fn(Pixel) -> u32 fails E,
+) fails E {
+  (width, height) = (next.width(), next.height())
+  rows = band_rows(width)
+  size = rows * width
+  check = ColorCheck { frame: next, last, tolerance }
+  rejected = parallel.filled_by(faces.size, band => {
+    check.rejected(band * rows, min(rows, height - band * rows))
+  })
+
+  ids = next.visibility.ids[..]
+  edit sources = next.sources[..]
+  edit colors = next.colors[..]
+  parallel.each_index(faces.size, band => {
+    edit band_sources = sources.chunk_up_to(band, size)
+    edit band_colors = colors.chunk_up_to(band, size)
+    @reshade_band(
+      band,
+      rejected[band],
+      ids.chunk_up_to(band, size),
+      faces[band],
+      edit band_sources,
+      edit band_colors,
+      shade,
+    )
+  })
+
+  next.shaded += rejected.sum(pixels => pixels.size)
+}
+
+fn Job.reshade_band<E>(
+  self,
+  band: Size,
+  rejected: List<u16>,
+  ids: [FaceId],
+  faces: [PackedFace],
+  edit sources: [Source],
+  edit colors: [u32],
+  shade: pure fn(Pixel) -> u32 fails E,
+) fails E {
+  if rejected.is_empty() { return }
+
+  width = @geometry.view.width
+  details = Details(@geometry, none, faces)
+  visible = Visible {
+    rays: @rays,
+    width,
+    top: band * band_rows(width),
+    ids,
+    faces,
+    facets: details.facets,
+  }
+
+  var shader = Shader(rejected)
+  shader.shade_strays(visible, edit colors, shade) catch failure {
+    // Pixels are shaded out of order, but the failure is always that of the first.
+    for at in rejected { _ = visible.shade_one(at, shade) }
+    fail failure
+  }
+
+  for at in rejected { sources[at] = :other_color }
 }

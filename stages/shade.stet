@@ -114,10 +114,10 @@ pub type Shader {
 }
   claim @pixels.size == batch_size and @shaded.size == batch_size
 
-pub fn Shader.new() -> Shader {
-  claim result.strays.is_empty()
+pub fn Shader.new(take strays: List<u16> = []) -> Shader {
+  claim result.strays == old strays
 
-  Shader {}
+  Shader { strays }
 }
 
 // Shades the pixels of the strip's row `i` that weren't reused, or leaves them for `shade_strays`.

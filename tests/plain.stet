@@ -52,6 +52,7 @@ pub data Plain {
   width: Side,
   height: Side,
   tolerance: F32 = 0.001,
+  color_tolerance: Int? = none,
   latest: Picture? = none,
   turn: Int = 0,
 }
@@ -85,6 +86,16 @@ pub fn Plain.render<E>(
 
     picture.samples[i].source = source
     picture.samples[i].color = if source == :reused { color } else { shade(picture.pixel(x, y)) }
+  }
+
+  if @color_tolerance is some(tolerance) and @latest is some(before) {
+    for i in 0..@width * @height {
+      (x, y) = (i % @width, i / @width)
+      if picture.at(x, y).source == :reused and picture.has_other_color(before, x, y, tolerance) {
+        picture.samples[i].source = :other_color
+        picture.samples[i].color = shade(picture.pixel(x, y))
+      }
+    }
   }
 
   @latest = picture
@@ -546,6 +557,22 @@ fn Picture.look_up(self, before: Picture, x: Int, y: Int, tolerance: F32) -> (So
 fn neighbors(position: Int) -> (Int, Int, Int) {
   (before, after, past) = (position / steps, position.ceil_div(steps), position % steps)
   if past <= steps / 2 { (before, after, past) } else { (after, before, steps - past) }
+}
+
+fn Picture.has_other_color(self, before: Picture, x: Int, y: Int, tolerance: Int) -> Bool {
+  var around = [(x - 1, y), (x + 1, y), (x, y - 1), (x, y + 1)].filter(((column, row)) => {
+    0 <= column < @view.width and 0 <= row < @view.height
+  })
+
+  if @motion(x, y) == (0, 0) {
+    around.retain(((column, row)) => @at(column, row).color != before.at(column, row).color)
+  }
+
+  offered = @at(x, y).color.le_bytes()
+  around.any(((column, row)) => {
+    theirs = @at(column, row).color.le_bytes()
+    [0, 1, 2, 3].any(byte => (Int(offered[byte]) - Int(theirs[byte])).abs() > tolerance)
+  })
 }
 
 fn Picture.pixel(self, x: Int, y: Int) -> Pixel {

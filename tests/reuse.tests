@@ -26,6 +26,7 @@ table letter(source: Source) -> Str {
   :other_depth  => "d"
   :too_old      => "t"
   :too_coarse   => "c"
+  :other_color  => "x"
 }
 
 fn map_row(frame: Frame, y: checkerboard.Coordinate) -> Text {

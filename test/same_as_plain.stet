@@ -4,7 +4,7 @@
 import checkerboard { Camera, Mesh, Object, Renderer, Side, Triangle }
 import shading { Vec3, vec3 }
 import ../bench/gallery { Gallery, camera_at }
-import ../tests/plain { Plain, fingerprint }
+import ../tests/plain { Plain, fingerprint, patches }
 
 data Shot { camera: Camera, objects: List<Object> }
 
@@ -15,6 +15,23 @@ fn is_the_same(width: Side, height: Side, shots: [Shot]) -> Bool {
     picture = slow.render(shot.camera, shot.objects, fingerprint)
     if picture.difference(frame.value) is some(what) {
       Log.line("in frame {number} at {width}x{height}, {what} differs")
+      return false
+    }
+  }
+
+  true
+}
+
+// Each shot is held for a second frame, in which some colors change.
+fn is_the_same_with_check(width: Side, height: Side, shots: [Shot]) -> Bool {
+  var fast = Renderer(width, height, color_tolerance: 16)
+  var slow = Plain { width, height, color_tolerance: 16 }
+  for number in 0..2 * shots.size {
+    shot = shots[number / 2]
+    frame = fast.render(shot.camera, shot.objects, pixel => patches(pixel, number))
+    picture = slow.render(shot.camera, shot.objects, pixel => patches(pixel, number))
+    if picture.difference(frame.value) is some(what) {
+      Log.line("in frame {number} at {width}x{height}, with the color check, {what} differs")
       return false
     }
   }
@@ -66,6 +83,7 @@ fn main() -> u8 {
 
   for (width, height) in [(1920, 1080), (1001, 563), (32_768, 9), (3, 4000)] {
     if not is_the_same(width, height, walk) { return 1 }
+    if not is_the_same_with_check(width, height, walk[..2]) { return 1 }
   }
 
   objects = [Object { number: 0, mesh: layers() }]

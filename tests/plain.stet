@@ -127,6 +127,17 @@ pub fn fingerprint(pixel: Pixel) -> u32 {
   stir(stir(stir(hash, stir_in(surface.position)), stir_in(surface.normal)), surface.depth.bits())
 }
 
+// Patches of nearly equal colors, which are fixed to the surfaces. Each `time` changes some of
+// them.
+pub fn patches(pixel: Pixel, time: Int) -> u32 {
+  at = pixel.surface?.position else pixel.ray * 8
+  patch = stir(stir_in(at.map(part => (part / 3).floor())), 0).rotate_left(16)
+  is_lit = patch % 8 == time % 8
+  (patch & 0x1010_1010)
+    + (fingerprint(pixel) & 0x0101_0101)
+    + (if is_lit { u32(0xe0) << (8 * (time % 4)) } else { 0 })
+}
+
 fn stir(hash: u32, word: u32) -> u32 { (hash.rotate_left(13) *% 0x9e37_79b1) ^ word }
 fn stir_in(point: Vec3) -> u32 { stir(stir(point.x.bits(), point.y.bits()), point.z.bits()) }
 

@@ -1,11 +1,12 @@
 // The rules in NOTES.md, tried on random films. These look only at colors and at the map, and take
 // the truth about the scene from the ray caster.
 
-import checkerboard { Camera, Mesh, Object, Pixel, Renderer, Side, Source }
+import checkerboard { Camera, ColorTolerance, Frame, Mesh, Object, Pixel, Renderer, Side, Source }
 import random
-import shading { vec3 }
+import shading { vec2, vec3 }
 import extra/space { Affine, Quat }
 import ./helpers { Scene, card, jumble, scatter, speckle }
+import ./plain { patches }
 import ./ray_caster { Lens, Point }
 
 // A film can stand still, creep, jump, or cut to another that uses the same object numbers.
@@ -50,8 +51,10 @@ test "a color is from this frame, or from the last if the map says so" (
   seed: u32,
   steps: Steps,
   format: Format,
+  color_tolerance: ColorTolerance?,
 ) {
   var film = Film(format, seed)
+  film.renderer.set_color_tolerance(color_tolerance)
   for number, step in steps {
     scene = film.advance(step)
     frame = film.renderer.render(scene.lens.camera(), scene.objects, pixel => {
@@ -119,6 +122,71 @@ test "a still scene matches full shading by its second frame" (
     expect frame.shaded_count() == frame.sources.count(source => source == :scheduled)
     expect (2 * frame.shaded_count() - frame.colors.size).abs() <= 1
   }
+}
+
+// This reads only what a caller can: two frames, and what the second would be without the check.
+test "the check rejects just the pixels whose colors a neighbor gives away" (
+  seed: u32,
+  steps: Steps,
+  format: Format,
+  color_tolerance: ColorTolerance,
+) {
+  var film = Film(format, seed), scene = film.advance(:hold)
+  var last = film.renderer.render(scene.lens.camera(), scene.objects, pixel => patches(pixel, 0))
+  film.renderer.set_color_tolerance(color_tolerance)
+  for number, step in steps {
+    scene = film.advance(step)
+    (camera, light) = (scene.lens.camera(), number / 2)
+    var rehearsal = copy film.renderer, fresh = format.renderer()
+    rehearsal.set_color_tolerance(none)
+    unchecked = rehearsal.render(camera, scene.objects, pixel => patches(pixel, light))
+    full = fresh.render(camera, scene.objects, pixel => patches(pixel, light))
+    frame = film.renderer.render(camera, scene.objects, pixel => patches(pixel, light))
+    for i, source in unchecked.sources {
+      (x, y) = (i % format.width, i / format.width)
+      if source == :reused and is_given_away(unchecked.value, last.value, x, y, color_tolerance) {
+        expect frame.sources[i] == :other_color and frame.colors[i] == full.colors[i]
+      } else {
+        expect frame.sources[i] == source and frame.colors[i] == unchecked.colors[i]
+      }
+    }
+
+    expect frame.shaded_count() == frame.sources.count(source => source != :reused)
+    last = frame
+  }
+}
+
+fn is_given_away(frame: Frame, last: Frame, x: Int, y: Int, color_tolerance: Int) -> Bool {
+  [(x - 1, y), (x + 1, y), (x, y - 1), (x, y + 1)].any(((column, row)) => {
+    if not (0 <= column < frame.width() and 0 <= row < frame.height()) { return false }
+
+    (ours, theirs) = (frame.color(x, y), frame.color(column, row))
+    is_still_detail = frame.motion(x, y) == vec2(0, 0) and theirs == last.color(column, row)
+    not is_still_detail and [0, 8, 16, 24].any(shift => {
+      (Int(ours >> shift) % 256 - Int(theirs >> shift) % 256).abs() > color_tolerance
+    })
+  })
+}
+
+test "with a color tolerance, a still scene matches by its second frame, and is reused from its third" (
+  seed: u32,
+  steps: Steps,
+  format: Format,
+  color_tolerance: ColorTolerance,
+) {
+  var film = Film(format, seed), scene = format.scene(seed, 0), fresh = format.renderer()
+  film.renderer.set_color_tolerance(color_tolerance)
+  for step in steps {
+    scene = film.advance(step)
+    _ = film.renderer.render(scene.lens.camera(), scene.objects, pixel => patches(pixel, 0))
+  }
+
+  scene = film.advance(:walk)
+  full = fresh.render(scene.lens.camera(), scene.objects, speckle)
+  frames = [1, 2, 3].map(_ => film.renderer.render(scene.lens.camera(), scene.objects, speckle))
+  expect frames[1].colors == full.colors and frames[2].colors == full.colors
+  expect frames[1].sources.all(source => source is :scheduled | :reused | :other_color)
+  expect frames[2].sources.all(source => source is :scheduled | :reused)
 }
 
 test "a reused color was shaded on the same object, within a pixel of the same point" (

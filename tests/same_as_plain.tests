@@ -1,12 +1,12 @@
 // The package gives just the answers that plain.stet does.
 
-import checkerboard { Camera, Mesh, Object, Pixel, Renderer, Side, Triangle }
+import checkerboard { Camera, ColorTolerance, Frame, Mesh, Object, Pixel, Renderer, Side, Triangle }
 import random
 import shading { Vec3, vec3 }
 import extra/space { Affine, Quat }
 import ./footprint { grazing_triangle }
-import ./helpers { camera_at, ground, jumble, scatter, square, wall }
-import ./plain { Plain, fingerprint }
+import ./helpers { Scene, camera_at, ground, jumble, scatter, square, wall }
+import ./plain { Plain, fingerprint, patches }
 
 type Pair { fast: Renderer, slow: Plain }
 
@@ -29,6 +29,11 @@ fn checked_fingerprint(pixel: Pixel) -> u32 {
 fn Pair.expect_the_same(edit self, camera: Camera, objects: [Object]) {
   frame = @fast.render(camera, objects, checked_fingerprint)
   expect @slow.render(camera, objects, fingerprint).difference(frame.value) == none
+}
+
+fn Pair.set_color_tolerance(edit self, tolerance: ColorTolerance?) {
+  @fast.set_color_tolerance(tolerance)
+  @slow.color_tolerance = tolerance
 }
 
 // A bumpy sheet, two units on a side, whose bumps depend on `phase`.
@@ -92,6 +97,19 @@ test "on films of meshes" (seed: u32, width: Width, height: Height, strictness: 
     eye += scatter(edit rng, pace)
     target += scatter(edit rng, pace)
     pair.expect_the_same(Camera(eye, target, near: 0.5), crowd(seed, F32(time)))
+  }
+}
+
+test "with a color tolerance that comes and goes" (seed: u32, width: Width, height: Height) {
+  var rng = random.new(seed), pair = Pair(width, height), light = 0
+  for time in [F32(0), 0, 1, 1.02, 1.02, 1.02] {
+    tolerances: List<ColorTolerance?> = [none, 0, 1, 15, 16, 17, 224, rng.below(256)]
+    pair.set_color_tolerance(tolerances[rng.below(tolerances.size)])
+    light += rng.below(2)
+    Scene { lens, objects } = jumble(seed, time)
+    frame = pair.fast.render(lens.camera(), objects, pixel => patches(pixel, light))
+    picture = pair.slow.render(lens.camera(), objects, pixel => patches(pixel, light))
+    expect picture.difference(frame.value) == none
   }
 }
 
@@ -248,4 +266,38 @@ test "the failure is that of the first pixel, in reading order, that fails" (see
   }
 
   expect found == expected
+}
+
+// Most of the second frame's history has the wrong color. The pixels that are shaded for another
+// reason only fail in the last row, if at all.
+fn refuse_rejected(pixel: Pixel, seed: u32, unchecked: Frame) -> u32 {
+  may_fail = unchecked.source(pixel.x, pixel.y) == :reused or pixel.y == 35
+  if may_fail { refuse_some(pixel, seed) } else { 0 }
+}
+
+test "the check's pixels fail after all of the others, in reading order too" (seed: u32) {
+  var pair = Pair(70, 36), expected: Refused? = none, found: Refused? = none
+  pair.expect_the_same(jumble(seed, 0).lens.camera(), jumble(seed, 0).objects)
+  (camera, objects) = (jumble(seed, 1).lens.camera(), jumble(seed, 1).objects)
+  var rehearsal = copy pair.fast
+  unchecked = rehearsal.render(camera, objects, fingerprint)
+  pair.set_color_tolerance(16)
+  _ = pair.slow.render(
+    camera,
+    objects,
+    pixel => refuse_rejected(pixel, seed, unchecked.value),
+  ) catch Refused(e) {
+    expected = e
+  }
+
+  _ = pair.fast.render(
+    camera,
+    objects,
+    pixel => refuse_rejected(pixel, seed, unchecked.value),
+  ) catch Refused(e) {
+    found = e
+  }
+
+  expect found == expected
+  pair.expect_the_same(camera, objects)
 }

@@ -1,17 +1,20 @@
 // Walks through a courtyard twice at once, with a checkerboard and with full shading, and compares
 // their times and pictures.
 
-import checkerboard { Frame, Renderer, Side, Source }
+import checkerboard { ColorTolerance, Frame, Renderer, Side, Source }
 import cli
 import io
 import ./bmp
 import ./courtyard { Courtyard }
+import ./difference { Difference, far }
 
 // Compares checkerboard rendering with full shading, on a walk at 60 frames a second.
 data Options {
   width: Side = 1280,
   height: Side = 720,
   frames: FrameCount = 120,
+  // how far a reused color may be from a neighbor's
+  color_tolerance: ColorTolerance = 16,
   out: cli.File?,  // a folder for pictures of the last frame
 }
 
@@ -22,8 +25,8 @@ Options is cli.Cli { out as "--out FOLDER" }
 fn main() -> u8 {
   options = cli.read<Options>("demo") catch e { return cli.report(e) }
   courtyard = Courtyard()
-  var half = Renderer(options.width, options.height), full = Renderer(options.width, options.height)
-  var tally = Tally {}
+  var half = Renderer(options.width, options.height, color_tolerance: options.color_tolerance)
+  var full = Renderer(options.width, options.height), tally = Tally {}
   for number in 0..options.frames {
     shot = courtyard.at(F32(number) / 60)
     start = Clock.monotonic()
@@ -49,18 +52,12 @@ type Tally {
   full_time: Duration = 0s,
   // The number of pixels from each Source.
   counts: List<Int> = List.filled(Source.all.size, 0),
-  // The sum of each color channel's difference from full shading.
-  difference: Int = 0,
+  difference: Difference = Difference {},
 }
 
 fn Tally.add(edit self, frame: Frame, truth: Frame) {
   for source in frame.sources { @counts[Int(source)] += 1 }
-  for i, color in frame.colors {
-    (ours, theirs) = (color.le_bytes(), truth.colors[i].le_bytes())
-    for channel in 0..3 {
-      @difference += (Int(ours[channel]) - Int(theirs[channel])).abs()
-    }
-  }
+  @difference.add(frame, truth)
 }
 
 fn Tally.print(self, frames: FrameCount) {
@@ -69,7 +66,9 @@ fn Tally.print(self, frames: FrameCount) {
   }
 
   pixels = F64(@counts.sum())
-  Console.print("mean difference {(F64(@difference) / pixels / 3).to_fixed(2)} of 255")
+  Console.print("mean difference {(F64(@difference.total) / pixels / 3).to_fixed(2)} of 255")
+  far_share = (100 * F64(@difference.far_pixels) / pixels).to_fixed(3)
+  Console.print("{far_share}% of pixels are off by over {far} in a channel")
   for source in Source.all {
     share = (100 * F64(@counts[Int(source)]) / pixels).to_fixed(2)
     Console.print("{share.pad_start(6)}% {source.name}")

@@ -1,13 +1,20 @@
 // Times the package's own work, by flying over hills with a shading function that costs nothing.
 
-import checkerboard { Object, Renderer, Side }
+import checkerboard { ColorTolerance, Object, Renderer, Side }
 import ./hills { camera_at, hills }
 
 const frames = 40
 
 // Returns the quickest frame's time, in milliseconds.
-fn time(width: Side, height: Side, objects: [Object], speed: F32, reuses: Bool) -> Text {
-  var renderer = Renderer(width, height), best = 1h
+fn time(
+  width: Side,
+  height: Side,
+  objects: [Object],
+  speed: F32,
+  reuses: Bool,
+  color_tolerance: ColorTolerance? = none,
+) -> Text {
+  var renderer = Renderer(width, height, color_tolerance: color_tolerance), best = 1h
   for number in 0..frames {
     camera = camera_at(speed * F32(number))
     if not reuses { renderer.forget_history() }
@@ -21,7 +28,7 @@ fn time(width: Side, height: Side, objects: [Object], speed: F32, reuses: Bool) 
 }
 
 fn main() {
-  Console.print("ms a frame   triangles     full   moving    still")
+  Console.print("ms a frame   triangles     full   moving    still  checked")
   for (width, height, cells) in [
     (1920, 1080, 32),
     (1920, 1080, 256),
@@ -33,6 +40,7 @@ fn main() {
     full = time(width, height, objects, 1, false)
     moving = time(width, height, objects, 1, true)
     still = time(width, height, objects, 0, true)
-    Console.print(size + full + moving + still)
+    checked = time(width, height, objects, 1, true, color_tolerance: 0)
+    Console.print(size + full + moving + still + checked)
   }
 }

@@ -1,15 +1,23 @@
 // Times a walk of 300 frames through the gallery at 1920x1080. What it prints on standard output
 // depends on every color, so two builds can be compared by that.
 
-import checkerboard { Renderer }
+import checkerboard { ColorTolerance, Renderer }
+import cli
 import ./gallery { Gallery, camera_at }
 
 const frames = 300
 
+// Times a walk through a gallery.
+data Options { color_tolerance: ColorTolerance? }
+
+Options is cli.Cli
+
 fn main() {
+  options = cli.read<Options>("walk")
   start = Clock.monotonic()
   gallery = Gallery()
-  var renderer = Renderer(1920, 1080), rendering = 0s, shaded = 0, digest: u32 = 0
+  var renderer = Renderer(1920, 1080, color_tolerance: options.color_tolerance)
+  var rendering = 0s, shaded = 0, digest: u32 = 0
   for number in 0..frames {
     objects = gallery.objects_at(number)
     before = Clock.monotonic()

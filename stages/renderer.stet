@@ -426,14 +426,9 @@ fn Job.check_colors<E>(
   edit next: Frame,
   shade: pure fn(Pixel) -> u32 fails E,
 ) fails E {
-  (width, height) = (next.width(), next.height())
-  rows = band_rows(width)
-  size = rows * width
-  check = ColorCheck { frame: next, last, tolerance }
-  rejected = parallel.filled_by(faces.size, band => {
-    check.rejected(band * rows, min(rows, height - band * rows))
-  })
-
+  size = band_rows(next.width()) * next.width()
+  check = ColorCheck { frame: next, last, turn: @turn, tolerance }
+  rejected = parallel.filled_by(faces.size, band => check.rejected(band))
   ids = next.visibility.ids[..]
   edit sources = next.sources[..]
   edit colors = next.colors[..]

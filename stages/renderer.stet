@@ -1,9 +1,9 @@
 // Draws one frame after another, and keeps what the next one needs.
 
-part films, proofs/renderer
+part films, proofs/checked, proofs/renderer
 
 import parallel
-import ./camera { Camera, Side, View }
+import ./camera { Camera, Coordinate, Side, View }
 import ./canvas { FaceId, band_rows, is_in_row }
 import ./describe { Details, facet_of, is_described, track_of }
 import ./draw
@@ -14,13 +14,16 @@ import ./history { History, Source, Tolerance, corners_are_near, near_is_a_corne
 import ./landing { Spot, is_too_coarse }
 import ./lanes { is_padded, padded, stretch }
 import ./motion { Expectation, Track, Warp, steps }
-import ./neighbors { ColorCheck, ColorTolerance }
+import ./neighbors { ColorCheck, ColorTolerance, has_one_more, is_checkable, is_rejected }
 import ./paint { Painter, are_counted, counts_one_more, is_rows_later, reused_in_chunk, total }
 import ./pixel { Pixel, Rays }
 import ./resolve { Turn }
-import ./rules { is_drawn, is_its_color, shows_depth, shows_object, source_for, was_shaded }
+import ./rules {
+  color_for, fits_in, has_moved, is_drawn, is_its_color, is_other_color, shows_depth, shows_object,
+  source_for, was_shaded,
+}
 import ./scene { Object, SceneError }
-import ./shade as shading { Shader, Visible, is_shaded, pixel_at }
+import ./shade as shading { Shader, Visible, has_stray, is_shaded, pixel_at }
 import ./visibility { Visibility }
 
 pub type Renderer {
@@ -104,6 +107,7 @@ pub fn Renderer.render<E>(
       and (@pose is some(pose) and pose.is_of(seen, objects))
       and @turn == 1 - was.turn
       and identical(@depth_tolerance, was.depth_tolerance)
+      and @color_tolerance == was.color_tolerance
   }
 
   claim if succeeds { result.has_size(last.width(), last.height()) }
@@ -136,6 +140,7 @@ pub fn Renderer.render<E>(
         spot = Spot.of(result.warp_at(x, y), x, y)
         if result.source_at(x, y) == :reused {
           was.pose is not none
+            and result.color_at(x, y) == color_for(last, spot)
             and was_shaded(last, spot, result.color_at(x, y))
             and shows_object(last, spot, face.object)
             and shows_depth(
@@ -159,21 +164,36 @@ pub fn Renderer.render<E>(
     }
   }
 
+  // With a color tolerance, no reused color differs from a neighbor's, unless its pixel hasn't
+  // moved and that neighbor hasn't changed.
+  claim if succeeds and was.color_tolerance is some(tolerance) {
+    every y in 0..last.height() {
+      every x in 0..last.width() {
+        result.source_at(x, y) != :reused or fits_in(result.value, last, tolerance, x, y)
+      }
+    }
+  }
+
   // A pixel that isn't scheduled is reused if its history is usable, and otherwise the map says why
-  // it isn't.
+  // it isn't. Its color is the last reason, and only if there's a tolerance.
   claim if succeeds {
     every y in 0..last.height() {
       every x in 0..last.width() {
         track = track_of(seen, objects, was.pose, result.face_at(x, y))
+        spot = Spot.of(track.warp, x, y)
+        unchecked = source_for(
+          last,
+          spot,
+          track.expects,
+          was.depth_tolerance,
+          is_too_coarse(track.warp, x, y),
+        )
+        is_wrong = unchecked == :reused
+          and was.color_tolerance is some(tolerance)
+          and is_other_color(result.value, last, tolerance, x, y, color_for(last, spot))
         identical(result.warp_at(x, y), track.warp)
           and (result.source_at(x, y) == :scheduled
-            or result.source_at(x, y) == source_for(
-              last,
-              Spot.of(track.warp, x, y),
-              track.expects,
-              was.depth_tolerance,
-              is_too_coarse(track.warp, x, y),
-            ))
+            or result.source_at(x, y) == if is_wrong { :other_color } else { unchecked })
       }
     }
   }
@@ -196,17 +216,22 @@ pub fn Renderer.render<E>(
   padding = Padding(@latest.value)
   history = padding.history(@latest.value, @depth_tolerance)
   job = Job { geometry, before: @pose, history, turn: @turn, rays: Rays(view) }
-  @spare.edit_value(next => {
-    faces = job.draw(edit next, shade)
-    if @color_tolerance is some(tolerance) {
-      job.check_colors(faces, @latest.value, tolerance, edit next, shade)
-    }
-  })
+  faces = @spare.edit_value(next => job.draw(edit next, shade))
+  spec painted = @spare.value
+  prove every y in 0..view.height {
+    every x in 0..view.width { was.is_next(view, objects, painted, x, y, shade) }
+  } by {
+    follows_the_rule(was, job, painted, x, y, shade)
+  }
+
+  if @color_tolerance is some(tolerance) {
+    @spare.edit_value(next => job.check_colors(faces, @latest.value, tolerance, edit next, shade))
+  }
 
   prove every y in 0..view.height {
-    every x in 0..view.width { was.is_next(view, objects, @spare.value, x, y, shade) }
+    every x in 0..view.width { was.is_final(view, objects, @spare.value, x, y, shade) }
   } by {
-    follows_the_rule(was, job, @spare.value, x, y, shade)
+    follows_the_check(was, view, objects, painted, @spare.value, x, y, shade)
   }
 
   swap(edit @latest, edit @spare)
@@ -271,7 +296,7 @@ fn Job.draw<E>(
   spec view = @geometry.view
   proved require @is_whole(), next.has_size(view.width, view.height)
   claim next.has_size(view.width, view.height)
-  claim if succeeds { next.has_every_face() }
+  claim if succeeds { next.has_every_face() and has_bands(next.visibility, result) }
   claim if succeeds {
     next.shaded == next.sources.size - next.sources.count_of(:reused)
   }
@@ -365,6 +390,20 @@ fn Job.draw<E>(
     prove identical(next.face_at(x, y), Face.of(faces[band][next.visibility.ids[at]]))
   }
 
+  prove every at in 0..next.visibility.ids.size {
+    next.visibility.ids[at] < faces[at / size].size
+  } by {
+    unfold @is_right_at(
+      at,
+      next.visibility.ids[at],
+      faces[at / size],
+      next.visibility.warps[at / size],
+      next.sources[at],
+      next.colors[at],
+      shade,
+    )
+  }
+
   faces
 }
 
@@ -426,16 +465,58 @@ fn Job.check_colors<E>(
   edit next: Frame,
   shade: pure fn(Pixel) -> u32 fails E,
 ) fails E {
-  size = band_rows(next.width()) * next.width()
-  check = ColorCheck { frame: next, last, turn: @turn, tolerance }
-  rejected = parallel.filled_by(faces.size, band => check.rejected(band))
+  spec view = @geometry.view
+  spec painted = old next
+  proved require @is_whole(),
+    next.has_size(view.width, view.height),
+    has_bands(next.visibility, faces)
+  proved require is_checkable(next, last, @turn)
+  claim next.has_size(view.width, view.height) and identical(next.visibility, painted.visibility)
+  claim if succeeds {
+    next.shaded == next.sources.size - next.sources.count_of(:reused)
+  }
+
+  claim if succeeds {
+    every y in 0..view.height {
+      every x in 0..view.width {
+        is_checked(view, @geometry.objects, painted, last, tolerance, next, x, y, shade)
+      }
+    }
+  }
+
+  rows = band_rows(@geometry.view.width)
+  size = rows * @geometry.view.width
+  rejected = ColorCheck { frame: next, last, turn: @turn, tolerance }.rejected()
+  var reused: List<Size?> = List.filled(faces.size, none)
+  proof bands_cover(view.width, view.height, rows, reused.size)
   ids = next.visibility.ids[..]
   edit sources = next.sources[..]
   edit colors = next.colors[..]
-  parallel.each_index(faces.size, band => {
+  parallel.each_index(reused.size, band => {
+    invariant every later in band..reused.size { reused[later] is none }
+    invariant are_counted(reused, sources, size)
+    invariant every at in band * size..ids.size {
+      sources[at] == painted.sources[at] and colors[at] == painted.colors[at]
+    }
+
+    invariant every at in 0..ids.size {
+      reused[at / size] is none
+        or @is_reshaded(
+          at,
+          has_stray(rejected[at / size], at % size),
+          ids[at],
+          faces[at / size],
+          (painted.sources[at], painted.colors[at]),
+          (sources[at], colors[at]),
+          shade,
+        )
+    }
+
+    spec (counts, was) = (reused, sources)
+    proof band_is_rows(view.width, view.height, rows, band)
     edit band_sources = sources.chunk_up_to(band, size)
     edit band_colors = colors.chunk_up_to(band, size)
-    @reshade_band(
+    reused[band] = @reshade_band(
       band,
       rejected[band],
       ids.chunk_up_to(band, size),
@@ -444,11 +525,23 @@ fn Job.check_colors<E>(
       edit band_colors,
       shade,
     )
+
+    proof counts_one_more(counts, was, sources, band, size)
+    prove reused[band] == reused_in_chunk(sources, band, size)
   })
 
-  next.shaded += rejected.sum(pixels => pixels.size)
+  next.shaded = next.colors.size - total(reused, next.sources, size)
+  prove every y in 0..view.height {
+    every x in 0..view.width {
+      is_checked(view, @geometry.objects, painted, last, tolerance, next, x, y, shade)
+    }
+  } by {
+    is_in_band(view.width, view.height, rows, x, y)
+    reshaded_is_checked(self, faces, rejected, painted, last, tolerance, next, x, y, shade)
+  }
 }
 
+// Returns how many of the band's pixels are still reused.
 fn Job.reshade_band<E>(
   self,
   band: Size,
@@ -458,11 +551,33 @@ fn Job.reshade_band<E>(
   edit sources: [Source],
   edit colors: [u32],
   shade: pure fn(Pixel) -> u32 fails E,
-) fails E {
-  if rejected.is_empty() { return }
+) -> Size fails E {
+  require sources.size == ids.size, colors.size == ids.size
+  spec size = band_rows(@geometry.view.width) * @geometry.view.width
+  proved require @is_whole(),
+    ids.size <= size,
+    band * size + ids.size <= 32_768 * @geometry.view.width
+  proved require (every id in ids { id < faces.size }), every at in rejected { at < ids.size }
+  claim if succeeds { result == sources.count_of(:reused) }
+  claim if succeeds {
+    every at in 0..ids.size {
+      @is_reshaded(
+        band * size + at,
+        has_stray(rejected, at),
+        ids[at],
+        faces,
+        ((old sources)[at], (old colors)[at]),
+        (sources[at], colors[at]),
+        shade,
+      )
+    }
+  }
 
-  width = @geometry.view.width
+  if rejected.is_empty() { return count_reused(sources) }
+
+  // Working these out again saves keeping every band's until the frame's end.
   details = Details(@geometry, none, faces)
+  width = @geometry.view.width
   visible = Visible {
     rays: @rays,
     width,
@@ -479,5 +594,47 @@ fn Job.reshade_band<E>(
     fail failure
   }
 
-  for at in rejected { sources[at] = :other_color }
+  for i, at in rejected {
+    invariant every j in 0..sources.size {
+      sources[j] == if has_stray(rejected[..i], j) { :other_color } else { (old sources)[j] }
+    }
+
+    sources[at] = :other_color
+    proof has_one_more(rejected[..i], rejected[..i + 1], at)
+  }
+
+  prove every at in 0..ids.size {
+    @is_reshaded(
+      band * size + at,
+      has_stray(rejected, at),
+      ids[at],
+      faces,
+      ((old sources)[at], (old colors)[at]),
+      (sources[at], colors[at]),
+      shade,
+    )
+  } by {
+    if has_stray(rejected, at) {
+      prove details.describes(@geometry, none, faces, ids[at])
+      is_rows_later(band * size + at, width, visible.top)
+      shaded_is_its_color(
+        self,
+        visible,
+        details,
+        ids[at],
+        at % width,
+        visible.top + at / width,
+        colors[at],
+        shade,
+      )
+    }
+  }
+
+  count_reused(sources)
+}
+
+simd fn count_reused(sources: [Source]) -> Size {
+  claim result == sources.count_of(:reused)
+
+  sources.count(source => source == :reused)
 }

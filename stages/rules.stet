@@ -10,7 +10,7 @@ import ./frame { Frame }
 import ./geometry { Geometry }
 import ./history { Source, Tolerance }
 import ./landing { Spot }
-import ./motion { Expectation, steps }
+import ./motion { Expectation, Warp, no_motion, steps }
 import ./pixel { Pixel, Place, Rays }
 import ./scene { Object }
 import ./shade as shading { gives }
@@ -98,7 +98,16 @@ pub spec fn was_shaded(frame: Frame, spot: Spot, color: u32) -> Bool {
   }
 }
 
-// The source of a pixel that isn't scheduled, if its motion leads to this spot in the last frame.
+// The color that history offers: that of the nearest of those, or of the next if that was reused.
+pub spec fn color_for(last: Frame, spot: Spot) -> u32 {
+  opaque
+  is_old = last.source_at(spot.column(spot.nearest()), spot.row(spot.nearest())) == :reused
+  corner = if is_old { spot.second() } else { spot.nearest() }
+  last.color_at(spot.column(corner), spot.row(corner))
+}
+
+// The source of a pixel that isn't scheduled, if its motion leads to this spot in the last frame,
+// and if colors aren't checked.
 pub spec fn source_for(
   last: Frame,
   spot: Spot,
@@ -117,4 +126,69 @@ pub spec fn source_for(
   }
 
   if is_coarse { :too_coarse } else { :reused }
+}
+
+pub spec fn byte_of(color: u32, shift: Int) -> Int { Int(color) / (1 << shift) % 256 }
+
+// Whether any one of the four bytes differs by more than the tolerance.
+pub spec fn colors_differ(a: u32, b: u32, tolerance: Int) -> Bool {
+  opaque
+  (byte_of(a, 0) - byte_of(b, 0)).abs() > tolerance
+    or (byte_of(a, 8) - byte_of(b, 8)).abs() > tolerance
+    or (byte_of(a, 16) - byte_of(b, 16)).abs() > tolerance
+    or (byte_of(a, 24) - byte_of(b, 24)).abs() > tolerance
+}
+
+// Whether the motion that's reported for the pixel at (x, y) isn't zero.
+pub spec fn has_moved(warp: Warp, x: Int, y: Int) -> Bool {
+  opaque
+  warp.motion(F32(x), F32(y)) != no_motion
+}
+
+// Whether the color check rejects this color for the pixel at (x, y).
+pub spec fn is_other_color(
+  frame: Frame,
+  last: Frame,
+  tolerance: Int,
+  x: Int,
+  y: Int,
+  color: u32,
+) -> Bool {
+  opaque
+  is_moving = has_moved(frame.warp_at(x, y), x, y)
+  gives_away(frame, last, tolerance, x - 1, y, color, is_moving)
+    or gives_away(frame, last, tolerance, x + 1, y, color, is_moving)
+    or gives_away(frame, last, tolerance, x, y - 1, color, is_moving)
+    or gives_away(frame, last, tolerance, x, y + 1, color, is_moving)
+}
+
+// Whether the neighbor at (x, y) is in the frame, isn't left out as still detail, and differs.
+pub spec fn gives_away(
+  frame: Frame,
+  last: Frame,
+  tolerance: Int,
+  x: Int,
+  y: Int,
+  color: u32,
+  is_moving: Bool,
+) -> Bool {
+  0 <= x < frame.width()
+    and 0 <= y < frame.height()
+    and (is_moving or frame.color_at(x, y) != last.color_at(x, y))
+    and colors_differ(color, frame.color_at(x, y), tolerance)
+}
+
+// Whether the pixel at (x, y) is like each pixel that's one step away, unless it hasn't moved and
+// that one hasn't changed.
+pub spec fn fits_in(frame: Frame, last: Frame, tolerance: Int, x: Int, y: Int) -> Bool {
+  opaque
+  every row in 0..frame.height() {
+    every column in 0..frame.width() {
+      theirs = frame.color_at(column, row)
+      if (column - x).abs() + (row - y).abs() == 1
+          and colors_differ(frame.color_at(x, y), theirs, tolerance) {
+        not has_moved(frame.warp_at(x, y), x, y) and theirs == last.color_at(column, row)
+      }
+    }
+  }
 }

@@ -2,7 +2,7 @@
 
 part of renderer
 
-// All that `render` claims of one pixel.
+// All that's known of one pixel before colors are checked.
 spec fn Renderer.is_next<E>(
   self,
   view: View,
@@ -29,6 +29,7 @@ spec fn Renderer.is_next<E>(
     and if source == :reused {
       @pose is not none
         and not is_too_coarse(track.warp, x, y)
+        and color == color_for(@latest.value, spot)
         and was_shaded(@latest.value, spot, color)
         and shows_object(@latest.value, spot, face.object)
         and shows_depth(@latest.value, spot, track.expects, @depth_tolerance)
@@ -218,7 +219,7 @@ proof fn sources_are_the_same(
   claim history.source_for(expects, spot, is_coarse)
     == source_for(last, spot, expects, history.tolerance, is_coarse)
   claim if history.contains(spot) and history.offer(spot) is some(color) {
-    was_shaded(last, spot, color)
+    color == color_for(last, spot) and was_shaded(last, spot, color)
   }
 
   if history.contains(spot) {
@@ -267,7 +268,9 @@ proof fn offers_a_color(history: History, last: Frame, turn: Turn, spot: Spot) {
   require mirrors(history, last), reuses_only(last, turn), history.contains(spot)
   claim (history.offer(spot) is none)
     == (spot.is_on_center() and last.source_at(spot.column(0), spot.row(0)) == :reused)
-  claim if history.offer(spot) is some(color) { was_shaded(last, spot, color) }
+  claim if history.offer(spot) is some(color) {
+    color == color_for(last, spot) and was_shaded(last, spot, color)
+  }
 
   corners_are_near(history, spot)
   (x, y) = (spot.column(spot.nearest()), spot.row(spot.nearest()))

@@ -132,3 +132,91 @@ pub fn still_scene_matches(
 
   full.shaded_count() == full.colors.size and second.colors == full.colors
 }
+
+// Still detail costs nothing: from the third frame of a still, unchanged scene, the color check
+// rejects no pixel, whatever came before.
+pub fn third_of_still_scene(
+  edit renderer: Renderer,
+  shot: Shot,
+  shade: pure fn(Pixel) -> u32 fails Refusal,
+) -> Frozen<Frame> {
+  spec view = View(shot.camera, old renderer.latest.width(), old renderer.latest.height())
+  claim if succeeds {
+    every y in 0..view.height {
+      every x in 0..view.width { result.source_at(x, y) != :other_color }
+    }
+  }
+
+  Shot { camera, objects } = shot
+  settle(edit renderer, shot, shade)
+  spec (second, pose) = (renderer.latest.value, renderer.pose)
+  third = renderer.render(camera, objects, shade)
+  prove every y in 0..view.height {
+    every x in 0..view.width {
+      third.source_at(x, y) == :reused or third.color_at(x, y) == second.color_at(x, y)
+    }
+  } by {
+    face = third.face_at(x, y)
+    has_one_face(view, objects, x, y, face, second.face_at(x, y))
+    prove is_its_color(view, objects, second.face_at(x, y), x, y, second.color_at(x, y), shade)
+    prove identical(face, second.face_at(x, y))
+    prove is_its_color(view, objects, face, x, y, second.color_at(x, y), shade)
+    if third.source_at(x, y) != :reused {
+      prove is_its_color(view, objects, face, x, y, third.color_at(x, y), shade)
+      has_one_color(view, objects, face, x, y, second.color_at(x, y), third.color_at(x, y), shade)
+    }
+  }
+
+  prove every y in 0..view.height {
+    every x in 0..view.width { third.source_at(x, y) != :other_color }
+  } by {
+    stays_in_place(view, objects, pose, third.face_at(x, y), x, y, second, renderer.depth_tolerance)
+    if renderer.color_tolerance is some(tolerance) and third.source_at(x, y) == :other_color {
+      offered = color_for(second, Spot.of(third.warp_at(x, y), x, y))
+      prove not has_moved(third.warp_at(x, y), x, y)
+      prove is_other_color(third.value, second, tolerance, x, y, offered)
+      unfold is_other_color(third.value, second, tolerance, x, y, offered)
+    }
+  }
+
+  third
+}
+
+// Draws a scene twice, after which each pixel has its own color.
+fn settle(edit renderer: Renderer, shot: Shot, shade: pure fn(Pixel) -> u32 fails Refusal) {
+  spec view = View(shot.camera, old renderer.latest.width(), old renderer.latest.height())
+  claim if succeeds {
+    renderer.latest.has_size(view.width, view.height)
+      and (renderer.pose is some(pose) and pose.is_of(view, shot.objects))
+  }
+
+  claim if succeeds {
+    every y in 0..view.height {
+      every x in 0..view.width {
+        face = renderer.latest.face_at(x, y)
+        is_drawn(view, shot.objects, x, y, face)
+          and is_its_color(view, shot.objects, face, x, y, renderer.latest.color_at(x, y), shade)
+      }
+    }
+  }
+
+  Shot { camera, objects } = shot
+  first = renderer.render(camera, objects, shade)
+  spec before = renderer.pose
+  second = renderer.render(camera, objects, shade)
+  prove every y in 0..view.height {
+    every x in 0..view.width {
+      is_its_color(view, objects, second.face_at(x, y), x, y, second.color_at(x, y), shade)
+    }
+  } by {
+    face = second.face_at(x, y)
+    has_one_face(view, objects, x, y, face, first.face_at(x, y))
+    if second.source_at(x, y) == :reused {
+      stays_in_place(view, objects, before, face, x, y, first.value, renderer.depth_tolerance)
+      spot = Spot.of(second.warp_at(x, y), x, y)
+      prove spot == Spot { across: x * steps, down: y * steps }
+      unfold was_shaded(first.value, spot, second.color_at(x, y))
+      prove first.source_at(x, y) != :reused and first.color_at(x, y) == second.color_at(x, y)
+    }
+  }
+}

@@ -273,3 +273,30 @@ proof fn has_the_same_neighbors(
   unfold is_other_color(painted, last, tolerance, x, y, color)
   unfold fits_in(frame, last, tolerance, x, y)
 }
+
+// In a still scene, a pixel whose history is usable hasn't moved.
+proof fn stays_in_place(
+  view: View,
+  objects: [Object],
+  pose: Pose?,
+  face: Face,
+  x: Coordinate,
+  y: Coordinate,
+  last: Frame,
+  tolerance: Tolerance,
+) {
+  require pose is some(before) and before.is_of(view, objects)
+
+  spec track = track_of(view, objects, pose, face)
+  spec spot = Spot.of(track.warp, x, y)
+  spec source = source_for(last, spot, track.expects, tolerance, is_too_coarse(track.warp, x, y))
+  claim source != :other_color
+  claim if source == :reused {
+    spot == Spot { across: x * steps, down: y * steps } and not has_moved(track.warp, x, y)
+  }
+
+  describe.stands_still(view, objects, pose, face, x, y)
+  unfold source_for(last, spot, track.expects, tolerance, is_too_coarse(track.warp, x, y))
+  unfold Spot.of(track.warp, x, y)
+  unfold has_moved(track.warp, x, y)
+}

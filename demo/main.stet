@@ -85,7 +85,7 @@ table map_color(source: Source) -> u32 {
   :other_depth  => 0x30_ffff
   :too_old      => 0x30_c030
   :too_coarse   => 0xff_30ff
-  :other_color  => 0x00_90ff
+  :other_color  => 0xff_ff30
 }
 
 fn save_pictures(folder: Path, frame: Frame, truth: Frame) {

@@ -13,14 +13,17 @@ fn time(
   speed: F32,
   reuses: Bool,
   color_tolerance: ColorTolerance? = none,
+  // How much every color changes from one frame to the next.
+  flicker: u32 = 0,
 ) -> Text {
   var renderer = Renderer(width, height, color_tolerance: color_tolerance), best = 1h
   for number in 0..frames {
     camera = camera_at(speed * F32(number))
     if not reuses { renderer.forget_history() }
 
+    light = flicker * u32(number)
     start = Clock.monotonic()
-    _ = renderer.render(camera, objects, pixel => pixel.surface?.object else 1)
+    _ = renderer.render(camera, objects, pixel => (pixel.surface?.object else 1) +% light)
     if number > 0 { best = min(best, Clock.monotonic() - start) }
   }
 
@@ -28,7 +31,7 @@ fn time(
 }
 
 fn main() {
-  Console.print("ms a frame   triangles     full   moving    still  checked")
+  Console.print("ms a frame   triangles     full   moving    still  checked  flicker")
   for (width, height, cells) in [
     (1920, 1080, 32),
     (1920, 1080, 256),
@@ -41,6 +44,7 @@ fn main() {
     moving = time(width, height, objects, 1, true)
     still = time(width, height, objects, 0, true)
     checked = time(width, height, objects, 1, true, color_tolerance: 0)
-    Console.print(size + full + moving + still + checked)
+    flickering = time(width, height, objects, 1, true, color_tolerance: 0, flicker: 2)
+    Console.print(size + full + moving + still + checked + flickering)
   }
 }

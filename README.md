@@ -32,9 +32,10 @@ fn main() {
 
 | Name | What it is |
 |-|-|
-| `Renderer(width, height, depth_tolerance)` | Holds the history. It takes 14 bytes a pixel, and about 140 for each triangle that shows. To change size, make a new one. |
+| `Renderer(width, height, depth_tolerance, color_tolerance)` | Holds the history. It takes 14 bytes a pixel, and about 140 for each triangle that shows. To change size, make a new one. |
 | `renderer.render(camera, objects, shade)` | Draws a frame. `shade` runs on all cores, so it has to be pure, but it may fail. |
 | `renderer.forget_history()` | Has the next frame shaded in full, as for a cut or a light that's switched on. |
+| `renderer.set_color_tolerance(tolerance)` | Turns on the color check, below, or with `none` turns it off. History is kept. |
 | `Camera(eye, target, up, field_of_view, near)` | A perspective camera. The last three have defaults, and the angle is in radians. |
 | `Mesh(vertices, triangles)` | Checks and bounds the triangles, so make it once and share it, unless it bends. |
 | `Object { number, mesh, placement, sides }` | Keep each object's number from frame to frame. Move it by its `placement`, an `Affine<F32>` from extra/space, or by moving its vertices. |
@@ -43,14 +44,15 @@ fn main() {
 
 In the map, a pixel is `:scheduled` if it was its turn, or `:reused`. Any other case says why history
 was rejected and the pixel was shaded: `:no_history`, `:off_screen`, `:other_object`, `:other_depth`,
-`:too_old` or `:too_coarse`. The last is for a surface, or the background, that has grown over twice
-as large there in some direction, as after a jump or a snap zoom.
+`:too_old`, `:too_coarse` or `:other_color`. `:too_coarse` is for a surface, or the background, that
+has grown over twice as large there in some direction, as after a jump or a snap zoom.
 
 While things move, a reused color can be out of place by up to one of the last frame's pixels, so
 sharp edges within a texture get a fine comb. That's because it comes from the nearest old pixel that
 was freshly shaded, and never from one that was itself reused. Where a surface has grown, it's at most
 about two of this frame's pixels out of place. Outlines of objects stay sharp. Whatever changes color
-without moving, such as a shadow or a highlight, is a frame late in half of its pixels.
+without moving, such as a shadow or a highlight, is a frame late in half of its pixels. The color check
+mends most of the comb, and most of what's late.
 
 Give a part that moves very close over another, such as a decal, its own object number. Within one
 object, ground is only seen to be uncovered if the depths differ by more than `depth_tolerance`. That's
@@ -58,7 +60,45 @@ object, ground is only seen to be uncovered if the depths differ by more than `d
 
 History only knows what was at the pixels' centers, so a cover that's thinner than a pixel may not be
 noticed either. A triangle with no area has no true normal, so flat shading may light its odd pixel
-unlike the neighbors.
+unlike the neighbors. Weights are F32s, so on a triangle that's millions of pixels across, they're only
+right but for their own rounding, and may give a point that's more than a pixel away.
+
+## The color check
+It's off by default. To turn it on, give the renderer a tolerance from 0 to 255:
+
+    var renderer = Renderer(640, 360, color_tolerance: 16)
+    renderer.set_color_tolerance(8)     // Change it between frames,
+    renderer.set_color_tolerance(none)  // or take it away.
+
+Each pixel that would be reused is then compared with the four freshly shaded ones beside, above and
+below it. If any byte of its color is further than the tolerance from a neighbor's, it's shaded, and
+the map says `:other_color`. A pixel that hasn't moved isn't compared with neighbors that haven't
+changed, so a still scene reuses every unscheduled pixel from its third frame. Colors are never
+blended or clamped.
+
+| Measured on four cores | No check | A tolerance of 16 |
+|-|-|-|
+| The demo's pixels that are off by over 24 of 255 | 0.63% | 0.004% |
+| Those in its sixtieth frame | about 5,750 | 53 |
+| Its pixels that are reused | 48% | 43% |
+| How many times as fast as full shading it is | 1.85 | 1.65 |
+| bench/walk.stet's pixels that are reused | 49% | 39% |
+| Its time for a frame | 5 ms | 7 ms |
+
+With a shading function that costs nothing, these are bench/main.stet's times for a moving frame at
+1920x1080:
+
+| Triangles | No check | Rejecting only along outlines | Rejecting every pixel |
+|-|-|-|-|
+| 2,000 | 2.2 ms | 2.6 ms | 4.5 ms |
+| A million | 14 ms | 15 to 17 ms | 19 ms |
+
+The check has limits:
+- A change that's within the tolerance, or that no neighbor shares, is still a frame late.
+- It only suits colors that have a byte for each channel. With packed floats or 10-bit channels, say,
+  a byte's difference says little about how a color looks.
+- It can't tell a sharp edge from a wrong color, so detail that moves is shaded even where history was
+  right. A moving texture that's all noise is shaded in full.
 
 ## The demo
 It walks through a courtyard with both a checkerboard and full shading, and saves the last frame of
@@ -67,22 +107,25 @@ each, and the map, as BMP files.
     stet build demo/main.stet -o tmp/demo
     tmp/demo --out tmp/pictures
 
-In map.bmp, gray is scheduled and black is reused. Red is another object, yellow another depth, blue
-off the screen, green too old, magenta too coarse, and white no history.
+It prints their times, and the share of pixels that are off from full shading by over 24 in any
+channel. `--color-tolerance` is 16 by default, and at 255 the check rejects nothing.
 
-On four cores at 1280x720, the demo reuses 48% of its pixels, and is 1.8 to 1.9 times as fast as full
+In map.bmp, gray is scheduled and black is reused. Red is another object, yellow another depth, blue
+off the screen, green too old, magenta too coarse, cyan another color, and white no history.
+
+On four cores at 1280x720, the demo reuses 43% of its pixels, and is 1.6 to 1.7 times as fast as full
 shading.
 
 ## Speed
-These times are for a frame at 1920x1080, on four cores with AVX-512. Without that, the walk takes
-about 40% longer.
+These times are for a frame at 1920x1080, on four cores with AVX-512, and with no color check. Without
+AVX-512, the walk takes about 40% longer.
 
 | Program | What it draws | Time |
 |-|-|-|
-| bench/walk.stet | A walk among 492 objects with 396,000 triangles, textured and lit | 11 ms, in 64 MB |
-| bench/main.stet | 2,000 triangles, with a shading function that costs nothing | 4 ms |
-| bench/main.stet | A million triangles, likewise | 27 ms |
-| test/vast_ground.stet | The same million in no order, in one mesh with a vast ground | 37 ms |
+| bench/walk.stet | A walk among 492 objects with 396,000 triangles, textured and lit | 5 ms, in 64 MB |
+| bench/main.stet | 2,000 triangles, with a shading function that costs nothing | 2.2 ms |
+| bench/main.stet | A million triangles, likewise | 14 ms |
+| test/vast_ground.stet | The same million in no order, in one mesh with a vast ground | 19 ms |
 
 The frame is drawn in bands of rows, each of which stays in one core's cache. Objects, and clusters
 of sixteen triangles, are skipped where they're out of view or hidden. A pixel only records which
@@ -98,11 +141,11 @@ quicker than that gains nothing.
 ## What's proved and what's tested
 ### Proved
 These hold for each call of `render` that comes to an end, with any scene, frame size and shading
-function, and whatever came before. The claims are on `render` in stages/renderer.stet, and in
-stages/films.stet.
+function, at any color tolerance or none, and whatever came before. The claims are on `render` in
+stages/renderer.stet, and in stages/films.stet.
 - Just the pixels of one checkerboard are scheduled, and the next frame schedules the others.
 - History is the last frame that succeeded. A frame that fails leaves it as it was, and nothing is
-  reused in a first frame or after `forget_history`.
+  reused in a first frame or after `forget_history`. Setting the color tolerance changes nothing else.
 - A pixel that isn't marked as reused holds what the shading function returns for it, and
   `shaded_count` is the number of those pixels.
 - No color is more than one frame old. A reused one was shaded in the last frame, less than a pixel
@@ -110,10 +153,14 @@ stages/films.stet.
 - Nothing is reused if any old pixel that close showed another object, or a depth that's further from
   the expected one than the tolerance allows.
 - Nothing is reused at a pixel whose motion is found to be too coarse.
-- A pixel that isn't scheduled is reused, whether or not it moved, unless one of the map's six reasons
+- With a color tolerance, no reused color differs from a neighbor's, unless its pixel's reported motion
+  is zero and that neighbor hasn't changed.
+- A pixel that isn't scheduled is reused, whether or not it moved, unless one of the map's seven reasons
   applies. The map then gives the first that does. It's only `:too_old` if its motion lands dead on a
-  pixel that was reused.
-- A still, unchanged scene exactly matches full shading by its second frame.
+  pixel that was reused. It's only `:other_color` if there's a tolerance, and reusing the color that
+  history offers would break the rule above.
+- A still, unchanged scene exactly matches full shading by its second frame. From its third, no pixel
+  is `:other_color`.
 - `render` refuses a scene only if two objects share a number or a placement isn't finite.
 
 ### Where the proofs stop
@@ -133,9 +180,13 @@ only tested, mostly on random films and against a plain ray caster:
   and a reused color is at most about two pixels out of place.
 - A vast ground in a shuffled mesh at most doubles a frame's time.
 - A side of a triangle never takes the colors of its other side.
-- A still scene reuses all of the pixels that aren't scheduled, and a moving one most of them.
+- A still scene reuses all of the pixels that aren't scheduled, from its third frame if there's a color
+  tolerance, and a moving one most of them.
+- With the color check, the demo's sixtieth frame has under 300 pixels that are off by over 24, and
+  reuses over 40% of its pixels.
 - A bad mesh or camera is refused, and a good one isn't.
-- The shading function isn't called for a reused pixel, and its failure is that of the first pixel.
+- The shading function isn't called for a reused pixel, and its failure is that of the first pixel, with
+  `:other_color` pixels after all of the others.
 - Every color, source, object, depth and motion is exactly that of the plain renderer in
   tests/plain.stet, which draws every triangle in order and takes one pixel at a time.
 
@@ -151,6 +202,7 @@ or putting whole vectors of their colors in place.
 runs, and they're tested on scenes that mix numbers of every size:
 - The rasterizer's tile and band indexes, which come from floats, and the object and triangle that a
   face names.
+- The color check's indexes into its rows and motions.
 - The indexes into a mesh's clusters, and the sizes of the slices that one stage hands to the next.
 - That each band and strip of a frame that succeeded was painted. The proofs rely on this check.
 

@@ -173,7 +173,7 @@ pub fn third_of_still_scene(
     stays_in_place(view, objects, pose, third.face_at(x, y), x, y, second, renderer.depth_tolerance)
     if renderer.color_tolerance is some(tolerance) and third.source_at(x, y) == :other_color {
       offered = color_for(second, Spot.of(third.warp_at(x, y), x, y))
-      prove not has_moved(third.warp_at(x, y), x, y)
+      prove not rules.has_moved(third.warp_at(x, y), x, y)
       prove is_other_color(third.value, second, tolerance, x, y, offered)
       unfold is_other_color(third.value, second, tolerance, x, y, offered)
     }

@@ -66,6 +66,7 @@ fn ColorCheck.rejected_in(self, band: Size) -> List<u16> {
   is_still = warps.all(warp => warp == still_warp)
   var found = List<u16>()
   for i in 0..min(rows, @frame.height() - band * rows) {
+    // The rows so far are listed, and nothing else is.
     invariant @lists(found, top, i)
 
     y = band * rows + i
@@ -176,10 +177,8 @@ simd fn Row.add_rejected(self, first: Turn, start: Size, edit found: List<u16>) 
         has_stray(found, at) == (has_stray(was, at) or has_column(all & ~pending, at - start - x))
       }
 
-      spec (before, waiting) = (found, pending)
       k = next_lane(edit pending)
       found.push(u16(start + x + 2 * k))
-      proof has_one_more(before, found, start + x + 2 * k)
     }
   }
 }
@@ -223,8 +222,6 @@ inline fn Row.rejected_lanes(self, x: Size) -> Mask {
 
   prove every k in 0..lanes {
     @rejects(x + 2 * k) == (has(suspects, k) and (has(changed, k) or @has_moved(x + 2 * k)))
-  } by {
-    unfold @rejects(x + 2 * k)
   }
 
   proof if @is_still {

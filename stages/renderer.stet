@@ -14,13 +14,13 @@ import ./history { History, Source, Tolerance, corners_are_near, near_is_a_corne
 import ./landing { Spot, is_too_coarse }
 import ./lanes { is_padded, padded, stretch }
 import ./motion { Expectation, Track, Warp, steps }
-import ./neighbors { ColorCheck, ColorTolerance, has_one_more, is_checkable, is_rejected }
+import ./neighbors { ColorCheck, ColorTolerance, is_checkable, is_rejected }
 import ./paint { Painter, are_counted, counts_one_more, is_rows_later, reused_in_chunk, total }
 import ./pixel { Pixel, Rays }
 import ./resolve { Turn }
 import ./rules {
-  color_for, fits_in, has_moved, is_drawn, is_its_color, is_other_color, shows_depth, shows_object,
-  source_for, was_shaded,
+  color_for, fits_in, is_drawn, is_its_color, is_other_color, shows_depth, shows_object, source_for,
+  was_shaded,
 }
 import ./scene { Object, SceneError }
 import ./shade as shading { Shader, Visible, has_stray, is_shaded, pixel_at }
@@ -390,20 +390,6 @@ fn Job.draw<E>(
     prove identical(next.face_at(x, y), Face.of(faces[band][next.visibility.ids[at]]))
   }
 
-  prove every at in 0..next.visibility.ids.size {
-    next.visibility.ids[at] < faces[at / size].size
-  } by {
-    unfold @is_right_at(
-      at,
-      next.visibility.ids[at],
-      faces[at / size],
-      next.visibility.warps[at / size],
-      next.sources[at],
-      next.colors[at],
-      shade,
-    )
-  }
-
   faces
 }
 
@@ -512,7 +498,6 @@ fn Job.check_colors<E>(
         )
     }
 
-    spec (counts, was) = (reused, sources)
     proof band_is_rows(view.width, view.height, rows, band)
     edit band_sources = sources.chunk_up_to(band, size)
     edit band_colors = colors.chunk_up_to(band, size)
@@ -525,9 +510,6 @@ fn Job.check_colors<E>(
       edit band_colors,
       shade,
     )
-
-    proof counts_one_more(counts, was, sources, band, size)
-    prove reused[band] == reused_in_chunk(sources, band, size)
   })
 
   next.shaded = next.colors.size - total(reused, next.sources, size)
@@ -600,7 +582,6 @@ fn Job.reshade_band<E>(
     }
 
     sources[at] = :other_color
-    proof has_one_more(rejected[..i], rejected[..i + 1], at)
   }
 
   prove every at in 0..ids.size {
@@ -615,8 +596,6 @@ fn Job.reshade_band<E>(
     )
   } by {
     if has_stray(rejected, at) {
-      prove details.describes(@geometry, none, faces, ids[at])
-      is_rows_later(band * size + at, width, visible.top)
       shaded_is_its_color(
         self,
         visible,

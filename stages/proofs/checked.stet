@@ -124,13 +124,6 @@ proof fn shaded_is_its_color<E>(
     color,
     shade,
   )
-
-  (view, objects, face) = (job.geometry.view, job.geometry.objects, Face.of(visible.faces[id]))
-  unfold is_shaded(visible.rays, visible.faces, visible.facets, id, x, y, color, shade)
-  prove identical(
-    pixel_at(visible.rays, visible.faces, visible.facets, id, i32(x), i32(y)),
-    rules.pixel_of(view, objects, face, i32(x), i32(y)),
-  )
 }
 
 proof fn reshaded_is_checked<E>(
@@ -172,30 +165,7 @@ proof fn reshaded_is_checked<E>(
   claim is_checked(view, job.geometry.objects, painted, last, tolerance, frame, x, y, shade)
 
   is_in_band(view.width, view.height, rows, x, y)
-  is_within_band(view.width, view.height, rows, x, y)
   prove has_stray(rejected[band], at % size) == is_rejected(painted, last, tolerance, x, y)
-  prove identical(painted.face_at(x, y), Face.of(faces[band][painted.visibility.ids[at]]))
-  unfold job.is_reshaded(
-    at,
-    has_stray(rejected[band], at % size),
-    painted.visibility.ids[at],
-    faces[band],
-    (painted.sources[at], painted.colors[at]),
-    (frame.sources[at], frame.colors[at]),
-    shade,
-  )
-}
-
-proof fn is_within_band(width: Side, height: Side, rows: Side, x: Size, y: Size) {
-  require x < width, y < height
-
-  spec at = (y * width + x) % (rows * width)
-  spec top = y / rows * rows
-  claim at % width == x and top + at / width == y and at < min(rows, height - top) * width
-
-  is_in_band(width, height, rows, x, y)
-  prove at == (y - top) * width + x
-  is_in_row(at, width, y - top)
 }
 
 // The neighbors of a pixel that isn't scheduled all are, so the check leaves them alone.
@@ -227,7 +197,6 @@ proof fn follows_the_check<E>(
   claim was.is_final(view, objects, frame, x, y, shade)
 
   if was.color_tolerance is some(tolerance) {
-    prove is_checked(view, objects, painted, last, tolerance, frame, x, y, shade)
     unfold is_rejected(painted, last, tolerance, x, y)
     if painted.source_at(x, y) == :reused {
       prove every row in 0..view.height {
@@ -235,8 +204,6 @@ proof fn follows_the_check<E>(
           (column + row + was.turn) % 2 == 1
             or frame.color_at(column, row) == painted.color_at(column, row)
         }
-      } by {
-        unfold is_rejected(painted, last, tolerance, column, row)
       }
 
       has_the_same_neighbors(painted, frame, last, was.turn, tolerance, x, y)
@@ -268,10 +235,6 @@ proof fn has_the_same_neighbors(
       and not is_other_color(frame, last, tolerance, x, y, color) {
     fits_in(frame, last, tolerance, x, y)
   }
-
-  unfold is_other_color(frame, last, tolerance, x, y, color)
-  unfold is_other_color(painted, last, tolerance, x, y, color)
-  unfold fits_in(frame, last, tolerance, x, y)
 }
 
 // In a still scene, a pixel whose history is usable hasn't moved.
@@ -292,11 +255,8 @@ proof fn stays_in_place(
   spec source = source_for(last, spot, track.expects, tolerance, is_too_coarse(track.warp, x, y))
   claim source != :other_color
   claim if source == :reused {
-    spot == Spot { across: x * steps, down: y * steps } and not has_moved(track.warp, x, y)
+    spot == Spot { across: x * steps, down: y * steps } and not rules.has_moved(track.warp, x, y)
   }
 
   describe.stands_still(view, objects, pose, face, x, y)
-  unfold source_for(last, spot, track.expects, tolerance, is_too_coarse(track.warp, x, y))
-  unfold Spot.of(track.warp, x, y)
-  unfold has_moved(track.warp, x, y)
 }

@@ -96,14 +96,6 @@ proof fn is_at_rest(warp: Warp, x: Coordinate, y: Coordinate) {
   unfold has_moved(warp, x, y)
 }
 
-pub proof fn has_one_more(was: [u16], found: [u16], last: Int) {
-  require 0 <= last < 1 << 16, found == was + [u16(last)]
-  claim every at in 0..1 << 16 { has_stray(found, at) == (has_stray(was, at) or at == last) }
-
-  prove found[was.size] == last
-  prove every j in 0..was.size { found[j] == was[j] }
-}
-
 proof fn row_is_the_frames(check: ColorCheck, row: Row, x: Size) {
   require is_checkable(check.frame, check.last, check.turn),
     row.y < check.frame.height(),
@@ -120,9 +112,6 @@ proof fn row_is_the_frames(check: ColorCheck, row: Row, x: Size) {
 
   color = check.frame.color_at(x, row.y)
   prove not colors_differ(color, color, check.tolerance)
-  unfold row.rejects(x)
-  unfold is_rejected(check.frame, check.last, check.tolerance, x, row.y)
-  unfold is_other_color(check.frame, check.last, check.tolerance, x, row.y, color)
 }
 
 proof fn lists_one_more_row(
@@ -146,10 +135,4 @@ proof fn lists_one_more_row(
   claim check.lists(found, top, i + 1)
 
   prove every at in found { has_stray(found, at) }
-  prove every at in i * width..i * width + width {
-    has_stray(found, at)
-      == is_rejected(check.frame, check.last, check.tolerance, at % width, top + at / width)
-  } by {
-    is_in_row(at, width, i)
-  }
 }

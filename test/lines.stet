@@ -1,5 +1,6 @@
-// Checks that a thin line that appears is caught by the color check in every row and column of a
-// large frame, whichever bands and vectors it falls between.
+// Checks that a thin line that appears is caught by the color check in a large frame, whichever
+// bands and vectors it falls between. With --every, as in slow/lines.sh, it tries every row and
+// column.
 
 import checkerboard { Camera, Frame, Renderer }
 import shading { vec3 }
@@ -35,10 +36,17 @@ simd fn Line.is_caught_in(self, frame: Frame) -> Bool {
   wrong == 0 and frame.sources.count(source => source == :other_color) == @rejected()
 }
 
+// Bands and stretches repeat every 32 pixels, so the places near each side are of every kind.
+fn places(side: Int, is_every: Bool) -> List<Int> {
+  List.filled_by(side, at => at).filter(at => is_every or at < 34 or at >= side - 34)
+}
+
 fn main() -> u8 {
+  is_every = Env.args().any(arg => arg == "--every")
+  rows = places(height, is_every).map(y => Line.row(y))
+  columns = places(width, is_every).map(x => Line.column(x))
   var renderer = Renderer(width, height, color_tolerance: 16)
-  for line in List.filled_by(height, y => Line.row(y))
-      + List.filled_by(width, x => Line.column(x)) {
+  for line in rows + columns {
     renderer.forget_history()
     _ = Line.nowhere.draw(edit renderer)
     if not line.is_caught_in(line.draw(edit renderer).value) {

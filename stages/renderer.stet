@@ -390,6 +390,21 @@ fn Job.draw<E>(
     prove identical(next.face_at(x, y), Face.of(faces[band][next.visibility.ids[at]]))
   }
 
+  // Each id is within its own band's faces. Without this step, the proof takes half as long again.
+  prove every at in 0..next.visibility.ids.size {
+    next.visibility.ids[at] < faces[at / size].size
+  } by {
+    unfold @is_right_at(
+      at,
+      next.visibility.ids[at],
+      faces[at / size],
+      next.visibility.warps[at / size],
+      next.sources[at],
+      next.colors[at],
+      shade,
+    )
+  }
+
   faces
 }
 

@@ -1,12 +1,17 @@
 # Notes
 
 ## Open questions
-None.
+- What if a pair's new number still belongs to an object that history has, and that no pair gives
+  another number? The ticket says that a renumbered object keeps its history, and that an unlisted one
+  does too, but they can't both have the number, and it doesn't refuse such a list. For now the
+  renumbered one wins, since that rule must hold, and the other's history is dropped. That suits a
+  caller that has taken the other out of the scene. Should the list be refused instead?
 
 ## Rules that must always hold
 1. No reused color is more than one frame old: the shading function returned it in the last frame.
 2. A color is never reused from another object or another depth, so newly uncovered ground is always
-   shaded. By default, depths have to agree to 0.1%.
+   shaded. By default, depths have to agree to 0.1%. A renumbered object is still the same object, and
+   the one that had its new number is another.
 3. A still, unchanged scene exactly matches full shading by its second frame, whatever came before,
    and at any color tolerance.
 4. Half of the pixels are shaded in each frame, in a checkerboard that alternates, and the others
@@ -30,6 +35,8 @@ None.
     differ if any of their four bytes do, by more than the tolerance. A pixel's neighbors are the four
     beside, above and below it, as far as they're in the frame, whatever they show.
 13. Colors are never blended or clamped. With no color tolerance, they're never compared either.
+14. An object that's been renumbered is reused wherever it would have been under its old number.
+15. A frame that's already been returned never changes.
 
 ## Other rules
 - All of the old pixels around the landing point, up to four, have to agree in object and depth. So a
@@ -48,6 +55,10 @@ None.
 - An object has no history if it wasn't in the last frame's list, if it was mirrored in just one of the
   two frames, or if its mesh has another number of vertices now. If the number is the same, vertices
   are matched by index, so an unrelated mesh should get a new object number.
+- For renumbering, history has every object of the last frame's list, even one that didn't show.
+- A list of pairs that repeats a number is refused even if those pairs would do nothing, or there's no
+  history. The failure is for the first pair that repeats one, and for its old number before its new.
+- A frame that fails doesn't undo a renumbering that came before it.
 - A side of a triangle that has just turned toward the eye has no history.
 - A triangle that's under 1/256 of a pixel thick on the screen shows the points of its longest edge.
   It has no history, unless it's still.

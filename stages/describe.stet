@@ -40,21 +40,22 @@ pub spec fn track_of(view: View, objects: [Object], before: Pose?, face: Face) -
   object = objects.get(Int(face.rank) - 1) else return Track.of_background(view, pose.view)
   then = pose.earlier(object) else return Track.unseen(face)
   track_between(
+    then.number,
     face,
     corners_of(view, object, face),
     seen_triangle(then.vertices, triangle_of(object, face), then.to_view),
   )
 }
 
-spec fn track_between(face: Face, now: Corners, before: Corners) -> Track {
+spec fn track_between(object: u32, face: Face, now: Corners, before: Corners) -> Track {
   opaque
   if is_same(now.a, before.a) and is_same(now.b, before.b) and is_same(now.c, before.c) {
-    return Track.still(face)
+    return Track.still(object, face)
   }
 
   if now.volume().sign() != before.volume().sign() { return Track.unseen(face) }
   if is_sliver(now, face.nearness.most) { return Track.unseen(face) }
-  Track.of_triangle(face.object, now, before)
+  Track.of_triangle(object, now, before)
 }
 
 // This is none for the backdrop.
@@ -169,7 +170,13 @@ fn Details.add_run(edit self, geometry: Geometry, before: Pose?, faces: [PackedF
 
     add_facets(geometry.view, group, now, edit @facets)
     if earlier is some(then) {
-      add_tracks(group, now, seen(triangles, then.vertices, then.to_view), edit @tracks)
+      add_tracks(
+        then.number,
+        group,
+        now,
+        seen(triangles, then.vertices, then.to_view),
+        edit @tracks,
+      )
     } else {
       add_unseen(group, edit @tracks)
     }
@@ -257,13 +264,18 @@ simd fn add_facets(view: View, faces: [PackedFace], now: Seen, edit facets: List
   facets.extend(transposed(columns)[..faces.size])
 }
 
-// The faces are all of one object.
-simd fn add_tracks(faces: [PackedFace], now: Seen, before: Seen, edit tracks: List<PackedTrack>) {
+// The faces are all of one object, which had this number in the frame before.
+simd fn add_tracks(
+  object: u32,
+  faces: [PackedFace],
+  now: Seen,
+  before: Seen,
+  edit tracks: List<PackedTrack>,
+) {
   require 1 <= faces.size <= lanes
-  proved require every packed in faces { Face.of(packed).object == Face.of(faces[0]).object }
   claim grew_by(old tracks, tracks, faces.size)
   claim every k in 0..faces.size {
-    is_track(tracks[(old tracks).size + k], faces[k], now.at(k), before.at(k))
+    is_track(tracks[(old tracks).size + k], object, faces[k], now.at(k), before.at(k))
   }
 
   start = tracks.size
@@ -277,17 +289,16 @@ simd fn add_tracks(faces: [PackedFace], now: Seen, before: Seen, edit tracks: Li
     for k, packed in faces {
       invariant grew_by(old tracks, tracks, k)
       invariant every done in 0..k {
-        is_track(tracks[start + done], faces[done], now.at(done), before.at(done))
+        is_track(tracks[start + done], object, faces[done], now.at(done), before.at(done))
       }
 
       prove has(still, k)
-      tracks.push(Track.still(Face.of(packed)).packed())
+      tracks.push(Track.still(object, Face.of(packed)).packed())
     }
 
     return
   }
 
-  object = Face.of(faces[0]).object
   var columns = [[u32(0); lanes]; 16]
   for k in 0..lanes {
     invariant every done in 0..k {
@@ -310,7 +321,7 @@ simd fn add_tracks(faces: [PackedFace], now: Seen, before: Seen, edit tracks: Li
   tracks.extend(transposed(columns)[..faces.size])
   var unusual = (still | lost) & first_lanes(faces.size)
   prove every k in 0..faces.size {
-    has(unusual, k) or is_track(tracks[start + k], faces[k], now.at(k), before.at(k))
+    has(unusual, k) or is_track(tracks[start + k], object, faces[k], now.at(k), before.at(k))
   } by {
     prove identical(Track.of(tracks[start + k]), Track.unpack(j => columns[j][k]))
   }
@@ -321,13 +332,13 @@ simd fn add_tracks(faces: [PackedFace], now: Seen, before: Seen, edit tracks: Li
     }
 
     invariant every k in 0..faces.size {
-      has(unusual, k) or is_track(tracks[start + k], faces[k], now.at(k), before.at(k))
+      has(unusual, k) or is_track(tracks[start + k], object, faces[k], now.at(k), before.at(k))
     }
 
     k = next_lane(edit unusual)
     face = Face.of(faces[k])
-    track = if has(still, k) { Track.still(face) } else { Track.unseen(face) }
-    prove identical(track, track_between(face, now.at(k), before.at(k)))
+    track = if has(still, k) { Track.still(object, face) } else { Track.unseen(face) }
+    prove identical(track, track_between(object, face, now.at(k), before.at(k)))
     tracks[start + k] = track.packed()
   }
 }

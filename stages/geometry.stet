@@ -12,17 +12,25 @@ import ./scene { Object, ObjectNumber, have_own_numbers, is_mirrored }
 // so that follows a mesh that bends as well as one that's carried about.
 pub type Pose { pub readonly view: View, objects: Map<ObjectNumber, Posed> }
 
-data Posed { vertices: Frozen<List<PackedVertex>>, placement: Affine<F32> }
+data Posed {
+  // The number that the frame's faces give it.
+  drawn_as: ObjectNumber,
+  vertices: Frozen<List<PackedVertex>>,
+  placement: Affine<F32>,
+}
+
+fn Posed.new(object: Object) -> Posed {
+  Posed {
+    drawn_as: object.number,
+    vertices: object.mesh.packed_vertices(),
+    placement: object.placement,
+  }
+}
 
 // Whether it has just these objects, each as it is here.
 pub spec fn Pose.is_of(self, view: View, objects: [Object]) -> Bool {
   identical(@view, view)
-    and (every object in objects {
-      identical(
-        @objects.get(object.number),
-        some(Posed { vertices: object.mesh.packed_vertices(), placement: object.placement }),
-      )
-    })
+    and (every object in objects { identical(@objects.get(object.number), some(Posed(object))) })
     and every number, _ in @objects {
       any object in objects { object.number == number }
     }
@@ -31,15 +39,11 @@ pub spec fn Pose.is_of(self, view: View, objects: [Object]) -> Bool {
 pub fn Pose.new(view: View, objects: [Object]) -> Pose {
   claim if have_own_numbers(objects) { result.is_of(view, objects) }
 
-  posed = Map.of(objects, object => {
-    (object.number, Posed { vertices: object.mesh.packed_vertices(), placement: object.placement })
-  })
-
-  Pose { view, objects: posed }
+  Pose { view, objects: Map.of(objects, object => (object.number, Posed(object))) }
 }
 
-// An object's vertices in the frame before, and how that frame saw them.
-pub data Earlier { vertices: [PackedVertex], to_view: Affine<F64> }
+// An object's number and vertices in the frame before, and how that frame saw them.
+pub data Earlier { number: ObjectNumber, vertices: [PackedVertex], to_view: Affine<F64> }
 
 // Vertices are matched by index, so a mesh with another number of them has no history. Nor has an
 // object whose mirroring has changed, since that swaps the sides of a triangle that stays in place.
@@ -49,7 +53,11 @@ pub fn Pose.earlier(self, object: Object) -> Earlier? {
   then = try @objects.get(object.number)
   if then.vertices.size != object.mesh.vertices().size { return none }
   if is_mirrored(then.placement) != is_mirrored(object.placement) { return none }
-  Earlier { vertices: then.vertices[..], to_view: @view.of_object(then.placement) }
+  Earlier {
+    number: then.drawn_as,
+    vertices: then.vertices[..],
+    to_view: @view.of_object(then.placement),
+  }
 }
 
 // An object as the camera sees it.

@@ -66,6 +66,7 @@ pub data Expectation {
   // plane, and not with one number, lets the tolerance be tight even on ground that's seen at a
   // grazing angle.
   nearness: Nearness,
+  // The number that its object had in that frame.
   object: u32,
   is_still: Bool,
   // Whether this object, and this side of it, was in the frame before.
@@ -92,14 +93,9 @@ pub inline fn Track.unseen(face: Face) -> Track {
   }
 }
 
-pub inline fn Track.still(face: Face) -> Track {
+pub inline fn Track.still(object: u32, face: Face) -> Track {
   Track {
-    expects: Expectation {
-      nearness: face.nearness,
-      object: face.object,
-      is_still: true,
-      was_there: true,
-    },
+    expects: Expectation { nearness: face.nearness, object, is_still: true, was_there: true },
     warp: still_warp,
   }
 }
@@ -124,7 +120,7 @@ pub inline fn Track.of_triangle(object: u32, now: Corners, before: Corners) -> T
 
 // The background is infinitely far away, so only a turn or a zoom moves it.
 pub fn Track.of_background(now: View, before: View) -> Track {
-  if now.to_view == before.to_view { return Track.still(backdrop) }
+  if now.to_view == before.to_view { return Track.still(backdrop.object, backdrop) }
 
   Track.moved(backdrop.object, before.to_view.times(now.to_ray).transpose(), Plane.flat(0))
 }

@@ -15,9 +15,15 @@ spec fn grew_by(before: [[u32; 16]], after: [[u32; 16]], count: Int) -> Bool {
     and every i in 0..before.size { identical(after[i], before[i]) }
 }
 
-spec fn is_track(track: PackedTrack, face: PackedFace, now: Corners, before: Corners) -> Bool {
-  identical(Track.of(track), track_between(Face.of(face), now, before))
-    and Track.of(track).expects.object == Face.of(face).object
+spec fn is_track(
+  track: PackedTrack,
+  object: u32,
+  face: PackedFace,
+  now: Corners,
+  before: Corners,
+) -> Bool {
+  identical(Track.of(track), track_between(object, Face.of(face), now, before))
+    and (not Track.of(track).expects.was_there or Track.of(track).expects.object == object)
 }
 
 // In a scene that hasn't changed, a pixel's motion leads to its own center, unless it has no
@@ -42,8 +48,9 @@ pub proof fn stands_still(
   still_is_no_motion(x, y)
   if objects.get(Int(face.rank) - 1) is some(object) {
     corners = corners_of(view, object, face)
-    is_still_or_unseen(face, corners)
-    prove not track.expects.was_there or identical(track, track_between(face, corners, corners))
+    is_still_or_unseen(object.number, face, corners)
+    prove not track.expects.was_there
+      or identical(track, track_between(object.number, face, corners, corners))
   } else {
     sky_stands_still(view, x, y)
   }
@@ -55,11 +62,11 @@ proof fn still_is_no_motion(x: Coordinate, y: Coordinate) {
   unfold Spot.of(still_warp, x, y)
 }
 
-proof fn is_still_or_unseen(face: Face, corners: Corners) {
-  spec track = track_between(face, corners, corners)
+proof fn is_still_or_unseen(object: u32, face: Face, corners: Corners) {
+  spec track = track_between(object, face, corners, corners)
   claim not track.expects.was_there or identical(track.warp, still_warp)
 
-  unfold track_between(face, corners, corners)
+  unfold track_between(object, face, corners, corners)
   prove corners.volume().is_nan()
     or (is_same(corners.a, corners.a)
       and is_same(corners.b, corners.b)

@@ -7,6 +7,7 @@ import ./stages/camera
 import ./stages/frame
 import ./stages/history
 import ./stages/neighbors
+import ./stages/numbers
 import ./stages/pixel
 import ./stages/renderer
 import ./stages/scene
@@ -30,3 +31,5 @@ pub type ObjectNumber = scene.ObjectNumber
 pub type Sides = scene.Sides
 pub type Object = scene.Object
 pub type SceneError = scene.SceneError
+pub type NumberPair = numbers.NumberPair
+pub type RenumberError = numbers.RenumberError

@@ -5,6 +5,7 @@ import extra/space { Affine }
 import ./camera { View }
 import ./canvas { band_rows }
 import ./cluster { PackedVertex }
+import ./numbers { NumberPair }
 import ./outline { Outline, OutlineRow, Projection }
 import ./scene { Object, ObjectNumber, have_own_numbers, is_mirrored }
 
@@ -13,7 +14,7 @@ import ./scene { Object, ObjectNumber, have_own_numbers, is_mirrored }
 pub type Pose { pub readonly view: View, objects: Map<ObjectNumber, Posed> }
 
 data Posed {
-  // The number that the frame's faces give it.
+  // The number that the frame's faces give it, which renumbering leaves alone.
   drawn_as: ObjectNumber,
   vertices: Frozen<List<PackedVertex>>,
   placement: Affine<F32>,
@@ -40,6 +41,18 @@ pub fn Pose.new(view: View, objects: [Object]) -> Pose {
   claim if have_own_numbers(objects) { result.is_of(view, objects) }
 
   Pose { view, objects: Map.of(objects, object => (object.number, Posed(object))) }
+}
+
+// An object that still has a pair's new number is forgotten. No track then expects the number that
+// it was drawn as, so its colors go to no other.
+pub fn Pose.renumber(edit self, pairs: [NumberPair]) {
+  // All of the old numbers are given up before any new one is taken.
+  var moved = List<Posed?>()
+  moved.reserve_exact(pairs.size)
+  for (from, _) in pairs { moved.push(@objects.swap_remove(from)) }
+  for i, posed in take moved {
+    if take posed is some(known) { @objects[pairs[i].1] = known }
+  }
 }
 
 // An object's number and vertices in the frame before, and how that frame saw them.

@@ -15,6 +15,7 @@ import ./landing { Spot, is_too_coarse }
 import ./lanes { is_padded, padded, stretch }
 import ./motion { Expectation, Track, Warp, steps }
 import ./neighbors { ColorCheck, ColorTolerance, is_checkable, is_rejected }
+import ./numbers { NumberPair, RenumberError, check_pairs }
 import ./paint { Painter, are_counted, counts_one_more, is_rows_later, reused_in_chunk, total }
 import ./pixel { Pixel, Rays }
 import ./resolve { Turn }
@@ -32,7 +33,8 @@ pub type Renderer {
   latest: Frozen<Frame>,
   // The next frame is drawn here, and only becomes `latest` once it's complete.
   spare: Frozen<Frame>,
-  // The scene as `latest` saw it. While this is none, nothing is reused.
+  // The scene as `latest` saw it, by each object's present number. While this is none, nothing is
+  // reused.
   pose: Pose? = none,
   turn: Turn = 0,
 }
@@ -82,6 +84,14 @@ pub fn Renderer.set_color_tolerance(edit self, tolerance: ColorTolerance?) {
   claim identical(self, Renderer { ..old self, color_tolerance: tolerance })
 
   @color_tolerance = tolerance
+}
+
+// Says which objects have changed their numbers since the last frame, so that they keep their
+// history. The pairs apply all at once, and one does nothing if history has no object with its old
+// number. An object whose number is taken, and that isn't given another, loses its history.
+pub fn Renderer.renumber(edit self, pairs: [NumberPair]) fails RenumberError {
+  check_pairs(pairs)
+  if edit @pose is some(pose) { pose.renumber(pairs) }
 }
 
 // Draws the next frame. `shade` returns a pixel's color, as any 32 bits that you like, and is

@@ -65,7 +65,8 @@ pub type ObjectNumber = u32 where it < background
 pub type Sides = both | front
 
 pub data Object {
-  // This is how the object is recognized in the next frame, so keep it the same.
+  // This is how the object is recognized in the next frame, so keep it the same, or else tell
+  // `Renderer.renumber`.
   number: ObjectNumber,
   mesh: Mesh,
   // Takes the mesh's coordinates to the world's.

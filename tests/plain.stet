@@ -24,7 +24,15 @@ fn Plane.is_finite(self) -> Bool { [@per_x, @per_y, @at_origin].all(part => part
 
 type Past = unseen | still | moved(rows: [Plane; 3], nearness: Plane)
 
-data Face { object: u32?, triangle: Size, normal: Vec3, weights: Weights, past: Past }
+data Face {
+  object: u32?,
+  triangle: Size,
+  normal: Vec3,
+  weights: Weights,
+  past: Past,
+  // Whether another object has since taken its number.
+  is_displaced: Bool = false,
+}
 
 // As in stages/weights.stet.
 data Weights {
@@ -101,6 +109,32 @@ pub fn Plain.render<E>(
   @latest = picture
   @turn = 1 - @turn
   picture
+}
+
+// No number may be in the pairs twice on the same side.
+pub fn Plain.renumber(edit self, pairs: [(u32, u32)]) {
+  edit picture = @latest else return
+  known = pairs.filter(((from, _)) => picture.points.any((key, _) => key.0 == from))
+  var points = Map<(u32, Bool), List<ViewPoint>>()
+  for (number, is_mirrored), vertices in picture.points {
+    if renumbered(known, number) is some(next) { points[(next, is_mirrored)] = vertices }
+  }
+
+  picture.points = points
+  for edit face in picture.faces {
+    number = face.object else continue
+    if renumbered(known, number) is some(next) {
+      face.object = next
+    } else {
+      face.is_displaced = true
+    }
+  }
+}
+
+// This is none for an object whose number is taken, and that isn't given another.
+fn renumbered(pairs: [(u32, u32)], number: u32) -> u32? {
+  if pairs.first_where(pair => pair.0 == number) is some(pair) { return pair.1 }
+  if pairs.any(pair => pair.1 == number) { none } else { number }
 }
 
 // Says how a frame differs from this picture, if it does.
@@ -540,8 +574,9 @@ fn Picture.look_up(self, before: Picture, x: Int, y: Int, tolerance: F32) -> (So
   (near_x, far_x, gap_x) = neighbors(across)
   (near_y, far_y, gap_y) = neighbors(down)
   around = [(near_x, near_y), (far_x, near_y), (near_x, far_y), (far_x, far_y)]
-  if around.any(((column, row)) => before.face(column, row).object != @face(x, y).object) {
-    return (:other_object, 0)
+  for (column, row) in around {
+    face = before.face(column, row)
+    if face.is_displaced or face.object != @face(x, y).object { return (:other_object, 0) }
   }
 
   for (column, row) in around {

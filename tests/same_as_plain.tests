@@ -1,6 +1,9 @@
 // The package gives just the answers that plain.stet does.
 
-import checkerboard { Camera, ColorTolerance, Frame, Mesh, Object, Pixel, Renderer, Side, Triangle }
+import checkerboard {
+  Camera, ColorTolerance, Frame, Mesh, NumberPair, Object, ObjectNumber, Pixel, Renderer, Side,
+  Surface, Triangle,
+}
 import random
 import shading { Vec3, vec3 }
 import extra/space { Affine, Quat }
@@ -110,6 +113,63 @@ test "with a color tolerance that comes and goes" (seed: u32, width: Width, heig
     frame = pair.fast.render(lens.camera(), objects, pixel => patches(pixel, light))
     picture = pair.slow.render(lens.camera(), objects, pixel => patches(pixel, light))
     expect picture.difference(frame.value) == none
+  }
+}
+
+fn shuffled_numbers(edit rng: random.Rng) -> List<ObjectNumber> {
+  var numbers: List<ObjectNumber> = [0, 1, 2, 3, 4, 9, 0xffff_fffe]
+  rng.shuffle(edit numbers)
+  numbers
+}
+
+// The pairs pay no heed to the scene. They name objects that aren't there, take numbers that are in
+// use, and lead objects to the history of others.
+test "with any pairs of numbers between frames" (seed: u32, width: Width, height: Height) {
+  var rng = random.new(seed), pair = Pair(width, height, [F32(0.001), F32.max_value()][seed % 2])
+  for time in [F32(0), 0, 1, 1.02, 1.02] {
+    for _ in 0..rng.below(3) {
+      (olds, news) = (shuffled_numbers(edit rng), shuffled_numbers(edit rng))
+      pairs: List<NumberPair> = List.filled_by(rng.below(8), i => (olds[i], news[i]))
+      pair.fast.renumber(pairs)
+      pair.slow.renumber(pairs.map(((from, to)) => (u32(from), u32(to))))
+    }
+
+    scene = jumble(seed, time)
+    pair.expect_the_same(scene.lens.camera(), scene.objects)
+  }
+}
+
+// The shading function isn't told the number, so that both films get the same colors.
+fn nameless_patches(pixel: Pixel, light: Int) -> u32 {
+  patches(
+    Pixel { ..pixel, surface: pixel.surface.map(surface => Surface { ..surface, object: 0 }) },
+    light,
+  )
+}
+
+test "a film is drawn just as if its objects had kept their numbers" (
+  seed: u32,
+  width: Width,
+  height: Height,
+) {
+  tolerance: ColorTolerance? = if seed % 2 == 0 { 16 } else { none }
+  var rng = random.new(seed), numbers = shuffled_numbers(edit rng)
+  var steady = Renderer(width, height, color_tolerance: tolerance), changing = copy steady
+  for light, time in [F32(0), 0, 1, 1.02, 1.02] {
+    for _ in 0..rng.below(3) {
+      next = shuffled_numbers(edit rng)
+      changing.renumber(List.filled_by(next.size, i => (numbers[i], next[i])))
+      numbers = next
+    }
+
+    Scene { lens, objects } = jumble(seed, time)
+    renumbered = List.filled_by(objects.size, i => Object { ..objects[i], number: numbers[i] })
+    expected = steady.render(lens.camera(), objects, pixel => nameless_patches(pixel, light))
+    frame = changing.render(lens.camera(), renumbered, pixel => nameless_patches(pixel, light))
+    expect frame.sources == expected.sources and frame.colors == expected.colors
+    for i in 0..width * height {
+      expect frame.motion(i % width, i / width) == expected.motion(i % width, i / width)
+    }
   }
 }
 

@@ -57,7 +57,7 @@
   are matched by index, so an unrelated mesh should get a new object number.
 - For renumbering, history has every object of the last frame's list, even one that didn't show.
 - A list of pairs that repeats a number is refused even if those pairs would do nothing, or there's no
-  history. The failure is for the first pair that repeats one, and for its old number before its new.
+  history. The failure gives the least old number that's repeated, or else the least new one.
 - A frame that fails doesn't undo a renumbering that came before it.
 - A side of a triangle that has just turned toward the eye has no history.
 - A triangle that's under 1/256 of a pixel thick on the screen shows the points of its longest edge.

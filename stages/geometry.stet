@@ -11,27 +11,26 @@ import ./scene { Object, ObjectNumber, have_own_numbers, is_mirrored }
 
 // What was drawn in one frame. The next frame's motion is measured from each vertex's place in it,
 // so that follows a mesh that bends as well as one that's carried about.
-pub type Pose { pub readonly view: View, objects: Map<ObjectNumber, Posed> }
-
-data Posed {
-  // The number that the frame's faces give it, which renumbering leaves alone.
-  drawn_as: ObjectNumber,
-  vertices: Frozen<List<PackedVertex>>,
-  placement: Affine<F32>,
+pub type Pose {
+  pub readonly view: View,
+  // These go by the numbers that they were drawn with, as the frame's faces do.
+  objects: Map<ObjectNumber, Posed>,
+  // For each number that has changed hands since, the one that its object was drawn with. That's
+  // none if it's free.
+  changes: Map<ObjectNumber, ObjectNumber?> = Map(),
 }
 
-fn Posed.new(object: Object) -> Posed {
-  Posed {
-    drawn_as: object.number,
-    vertices: object.mesh.packed_vertices(),
-    placement: object.placement,
-  }
-}
+data Posed { vertices: Frozen<List<PackedVertex>>, placement: Affine<F32> }
 
 // Whether it has just these objects, each as it is here.
 pub spec fn Pose.is_of(self, view: View, objects: [Object]) -> Bool {
   identical(@view, view)
-    and (every object in objects { identical(@objects.get(object.number), some(Posed(object))) })
+    and (every object in objects {
+      identical(
+        @objects.get(object.number),
+        some(Posed { vertices: object.mesh.packed_vertices(), placement: object.placement }),
+      )
+    })
     and every number, _ in @objects {
       any object in objects { object.number == number }
     }
@@ -40,18 +39,34 @@ pub spec fn Pose.is_of(self, view: View, objects: [Object]) -> Bool {
 pub fn Pose.new(view: View, objects: [Object]) -> Pose {
   claim if have_own_numbers(objects) { result.is_of(view, objects) }
 
-  Pose { view, objects: Map.of(objects, object => (object.number, Posed(object))) }
+  posed = Map.of(objects, object => {
+    (object.number, Posed { vertices: object.mesh.packed_vertices(), placement: object.placement })
+  })
+
+  Pose { view, objects: posed }
+}
+
+// Where to look in `objects` for the one that now has this number.
+inline fn Pose.key(self, number: ObjectNumber) -> ObjectNumber? {
+  if @changes.get(number) is some(change) { change } else { number }
+}
+
+// The number that the frame gives the object that now has this one, if it had that object.
+pub fn Pose.drawn_as(self, number: ObjectNumber) -> ObjectNumber? {
+  key = try @key(number)
+  if @objects.has(key) { key } else { none }
 }
 
 // An object that still has a pair's new number is forgotten. No track then expects the number that
-// it was drawn as, so its colors go to no other.
+// it was drawn with, so its colors go to no other.
 pub fn Pose.renumber(edit self, pairs: [NumberPair]) {
+  drawn = parallel.map(pairs, pair => @drawn_as(pair.0))
+  @changes.reserve(2 * pairs.size)
+
   // All of the old numbers are given up before any new one is taken.
-  var moved = List<Posed?>()
-  moved.reserve_exact(pairs.size)
-  for (from, _) in pairs { moved.push(@objects.swap_remove(from)) }
-  for i, posed in take moved {
-    if take posed is some(known) { @objects[pairs[i].1] = known }
+  for (from, _) in pairs { @changes[from] = none }
+  for i, (_, to) in pairs {
+    if drawn[i] is not none { @changes[to] = drawn[i] }
   }
 }
 
@@ -63,14 +78,11 @@ pub data Earlier { number: ObjectNumber, vertices: [PackedVertex], to_view: Affi
 pub fn Pose.earlier(self, object: Object) -> Earlier? {
   from self
 
-  then = try @objects.get(object.number)
+  number = try @key(object.number)
+  then = try @objects.get(number)
   if then.vertices.size != object.mesh.vertices().size { return none }
   if is_mirrored(then.placement) != is_mirrored(object.placement) { return none }
-  Earlier {
-    number: then.drawn_as,
-    vertices: then.vertices[..],
-    to_view: @view.of_object(then.placement),
-  }
+  Earlier { number, vertices: then.vertices[..], to_view: @view.of_object(then.placement) }
 }
 
 // An object as the camera sees it.

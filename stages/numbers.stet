@@ -18,11 +18,16 @@ pub RenumberError is Shown {
 }
 
 pub fn check_pairs(pairs: [NumberPair]) fails RenumberError {
-  var olds = Set<u32>(), news = Set<u32>()
-  olds.reserve(pairs.size)
-  news.reserve(pairs.size)
-  for (from, to) in pairs {
-    if not olds.add(from) { fail :repeated_old(from) }
-    if not news.add(to) { fail :repeated_new(to) }
+  if least_repeat(pairs.map(pair => pair.0)) is some(number) { fail :repeated_old(number) }
+  if least_repeat(pairs.map(pair => pair.1)) is some(number) { fail :repeated_new(number) }
+}
+
+// On a long list, sorting is a few times as quick as a Set.
+fn least_repeat(take numbers: List<ObjectNumber>) -> ObjectNumber? {
+  numbers.sort_by_int(number => Int(number))
+  for i in 1..numbers.size {
+    if numbers[i - 1] == numbers[i] { return numbers[i] }
   }
+
+  none
 }

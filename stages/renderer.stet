@@ -33,8 +33,7 @@ pub type Renderer {
   latest: Frozen<Frame>,
   // The next frame is drawn here, and only becomes `latest` once it's complete.
   spare: Frozen<Frame>,
-  // The scene as `latest` saw it, by each object's present number. While this is none, nothing is
-  // reused.
+  // The scene as `latest` saw it. While this is none, nothing is reused.
   pose: Pose? = none,
   turn: Turn = 0,
 }

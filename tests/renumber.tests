@@ -86,10 +86,11 @@ test "a list that repeats a number is refused, and changes nothing" {
   expect count(draw(edit renderer, [wall(1), panel(2)]), :reused) == 1024
 }
 
-test "the failure is for the first pair that repeats a number, whatever history has" {
+test "the failure is for the least old number that's repeated, whatever history has" {
   var renderer = if each(true, false) { after_first_frame() } else { Renderer(64, 32) }
   expect renderer.renumber([(5, 6), (5, 6)]) fails :repeated_old(5)
-  expect renderer.renumber([(5, 6), (8, 6), (5, 9)]) fails :repeated_new(6)
+  expect renderer.renumber([(8, 1), (5, 1), (8, 2), (5, 3)]) fails :repeated_old(5)
+  expect renderer.renumber([(1, 9), (2, 6), (3, 9), (4, 6)]) fails :repeated_new(6)
 }
 
 test "a list may be empty, repeat an object's own number, or name none that history has" {

@@ -7,7 +7,7 @@ import extra/space { Affine }
 import ./camera { Coordinate, Corners, View, ViewPoint }
 import ./cluster { PackedVertex, Seen, seen_triangle }
 import ./face { Face, PackedFace, backdrop }
-import ./geometry { Geometry, Pose }
+import ./geometry { Geometry, Pose, was_drawn_as }
 import ./landing { Spot }
 import ./lanes {
   Floats, all_lanes, first_lanes, floats, has, lanes, lanes_where, next_lane, transposed,
@@ -64,6 +64,11 @@ pub spec fn facet_of(view: View, objects: [Object], face: Face) -> Facet? {
   Facet(view, corners_of(view, try objects.get(Int(face.rank) - 1), face), face.nearness.most)
 }
 
+// Whether a track looks for its face's own object, by the number that it had in the frame before.
+pub spec fn expects_itself(before: Pose?, face: Face, track: Track) -> Bool {
+  not track.expects.was_there or was_drawn_as(before, face.object, track.expects.object)
+}
+
 // Whether item i of each list is right for face i.
 pub spec fn Details.describes(
   self,
@@ -87,7 +92,7 @@ pub spec fn is_described(
   opaque
   face = Face.of(packed)
   identical(Track.of(track), track_of(geometry.view, geometry.objects, before, face))
-    and Track.of(track).expects.object == face.object
+    and expects_itself(before, face, Track.of(track))
     and identical(
       facet_of(geometry.view, geometry.objects, face),
       if is_first { none } else { some(Facet.unpack(j => facet[j])) },
@@ -142,8 +147,11 @@ fn Details.add_run(edit self, geometry: Geometry, before: Pose?, faces: [PackedF
   claim @tracks.size == end and @facets.size == end
   claim every i in 0..end { @describes(geometry, before, faces, i) }
 
-  index = Face.of(faces[@tracks.size]).rank - 1
+  first = Face.of(faces[@tracks.size])
+  index = first.rank - 1
   object = geometry.objects[index]
+  if object.number != first.object { panic("a face has its object's number") }
+
   to_view = geometry.models[index].projection.to_view
   earlier = if before is some(pose) { pose.earlier(object) } else { none }
   while @tracks.size < end {

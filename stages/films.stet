@@ -37,6 +37,7 @@ pub fn second_of_two(
   }
 
   before = renderer.render(first.camera, first.objects, shade_first)
+  spec pose = renderer.pose
   after = renderer.render(second.camera, second.objects, shade_second)
   prove every y in 0..height {
     every x in 0..width {
@@ -50,6 +51,9 @@ pub fn second_of_two(
         )
     }
   } by {
+    face = after.face_at(x, y)
+    track = track_of(View(second.camera, width, height), second.objects, pose, face)
+    unfold was_drawn_as(pose, face.object, track.expects.object)
     unfold was_shaded(before.value, Spot.of(after.warp_at(x, y), x, y), after.color_at(x, y))
     unfold shows_object(
       before.value,

@@ -5,9 +5,9 @@ import extra/space { Affine }
 import ./camera { View }
 import ./canvas { band_rows }
 import ./cluster { PackedVertex }
-import ./numbers { NumberPair }
+import ./numbers { NumberPair, are_distinct, gives_up }
 import ./outline { Outline, OutlineRow, Projection }
-import ./scene { Object, ObjectNumber, have_own_numbers, is_mirrored }
+import ./scene { Object, ObjectNumber, background, have_own_numbers, is_mirrored }
 
 // What was drawn in one frame. The next frame's motion is measured from each vertex's place in it,
 // so that follows a mesh that bends as well as one that's carried about.
@@ -22,9 +22,10 @@ pub type Pose {
 
 data Posed { vertices: Frozen<List<PackedVertex>>, placement: Affine<F32> }
 
-// Whether it has just these objects, each as it is here.
+// Whether it has just these objects, each as it is here, and none has been renumbered.
 pub spec fn Pose.is_of(self, view: View, objects: [Object]) -> Bool {
   identical(@view, view)
+    and @changes.is_empty()
     and (every object in objects {
       identical(
         @objects.get(object.number),
@@ -57,9 +58,30 @@ pub fn Pose.drawn_as(self, number: ObjectNumber) -> ObjectNumber? {
   if @objects.has(key) { key } else { none }
 }
 
+// Whether the frame before gave the number `then` to what now has the number `now`.
+pub spec fn was_drawn_as(before: Pose?, now: u32, then: u32) -> Bool {
+  opaque
+  pose = before else return false
+  if now == background { then == background } else { pose.drawn_as(now) == then }
+}
+
+// Whether this is what's left of `was` once the pairs have been applied.
+pub spec fn Pose.follows(self, was: Pose, pairs: [NumberPair]) -> Bool {
+  identical(self, Pose { ..was, changes: @changes })
+    and (every pair in pairs {
+      was.drawn_as(pair.0) is none or @drawn_as(pair.1) == was.drawn_as(pair.0)
+    })
+    and every number: ObjectNumber {
+      (any pair in pairs { pair.1 == number and was.drawn_as(pair.0) is not none })
+        or @drawn_as(number) == if gives_up(pairs, number) { none } else { was.drawn_as(number) }
+    }
+}
+
 // An object that still has a pair's new number is forgotten. No track then expects the number that
 // it was drawn with, so its colors go to no other.
 pub fn Pose.renumber(edit self, pairs: [NumberPair]) {
+  claim if are_distinct(pairs) { @follows(old self, pairs) }
+
   drawn = parallel.map(pairs, pair => @drawn_as(pair.0))
   @changes.reserve(2 * pairs.size)
 

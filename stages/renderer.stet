@@ -5,17 +5,17 @@ part films, proofs/checked, proofs/renderer
 import parallel
 import ./camera { Camera, Coordinate, Side, View }
 import ./canvas { FaceId, band_rows, is_in_row }
-import ./describe { Details, facet_of, is_described, track_of }
+import ./describe { Details, expects_itself, facet_of, is_described, track_of }
 import ./draw
 import ./face { Face, PackedFace }
 import ./frame { Frame }
-import ./geometry { Geometry, Pose }
+import ./geometry { Geometry, Pose, was_drawn_as }
 import ./history { History, Source, Tolerance, corners_are_near, near_is_a_corner }
 import ./landing { Spot, is_too_coarse }
 import ./lanes { is_padded, padded, stretch }
 import ./motion { Expectation, Track, Warp, steps }
 import ./neighbors { ColorCheck, ColorTolerance, is_checkable, is_rejected }
-import ./numbers { NumberPair, RenumberError, check_pairs }
+import ./numbers { NumberPair, RenumberError, are_distinct, check_pairs, is_repeated }
 import ./paint { Painter, are_counted, counts_one_more, is_rows_later, reused_in_chunk, total }
 import ./pixel { Pixel, Rays }
 import ./resolve { Turn }
@@ -89,6 +89,18 @@ pub fn Renderer.set_color_tolerance(edit self, tolerance: ColorTolerance?) {
 // history. The pairs apply all at once, and one does nothing if history has no object with its old
 // number. An object whose number is taken, and that isn't given another, loses its history.
 pub fn Renderer.renumber(edit self, pairs: [NumberPair]) fails RenumberError {
+  spec was = old self
+
+  claim succeeds == are_distinct(pairs)
+  claim if fails failure { is_repeated(pairs, failure) and identical(self, was) }
+
+  // The last frame, the turn and the tolerances stay as they are.
+  claim identical(self, Renderer { ..was, pose: @pose })
+  claim (@pose is none) == (was.pose is none)
+  claim if succeeds and was.pose is some(before) and @pose is some(after) {
+    after.follows(before, pairs)
+  }
+
   check_pairs(pairs)
   if edit @pose is some(pose) { pose.renumber(pairs) }
 }
@@ -141,23 +153,21 @@ pub fn Renderer.render<E>(
   }
 
   // A reused color was shaded in the last frame, less than a pixel from where motion leads. Every
-  // old pixel that close showed the same object, at a depth that agrees.
+  // old pixel that close showed the same object, by the number that it had then, at a depth that
+  // agrees.
   claim if succeeds {
     every y in 0..last.height() {
       every x in 0..last.width() {
         face = result.face_at(x, y)
         spot = Spot.of(result.warp_at(x, y), x, y)
+        expects = track_of(seen, objects, was.pose, face).expects
         if result.source_at(x, y) == :reused {
           was.pose is not none
             and result.color_at(x, y) == color_for(last, spot)
             and was_shaded(last, spot, result.color_at(x, y))
-            and shows_object(last, spot, face.object)
-            and shows_depth(
-              last,
-              spot,
-              track_of(seen, objects, was.pose, face).expects,
-              was.depth_tolerance,
-            )
+            and was_drawn_as(was.pose, face.object, expects.object)
+            and shows_object(last, spot, expects.object)
+            and shows_depth(last, spot, expects, was.depth_tolerance)
         }
       }
     }

@@ -29,7 +29,8 @@ spec fn Renderer.is_final<E>(
         and not is_too_coarse(track.warp, x, y)
         and color == color_for(last, spot)
         and was_shaded(last, spot, color)
-        and shows_object(last, spot, face.object)
+        and was_drawn_as(@pose, face.object, track.expects.object)
+        and shows_object(last, spot, track.expects.object)
         and shows_depth(last, spot, track.expects, @depth_tolerance)
         and (if @color_tolerance is some(limit) { fits_in(frame, last, limit, x, y) })
     } else {

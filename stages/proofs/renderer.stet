@@ -31,7 +31,8 @@ spec fn Renderer.is_next<E>(
         and not is_too_coarse(track.warp, x, y)
         and color == color_for(@latest.value, spot)
         and was_shaded(@latest.value, spot, color)
-        and shows_object(@latest.value, spot, face.object)
+        and was_drawn_as(@pose, face.object, track.expects.object)
+        and shows_object(@latest.value, spot, track.expects.object)
         and shows_depth(@latest.value, spot, track.expects, @depth_tolerance)
     } else {
       is_its_color(view, objects, face, x, y, color, shade)
@@ -83,7 +84,7 @@ spec fn Job.is_right<E>(
   track = track_of(@geometry.view, @geometry.objects, @before, face)
   is_drawn(@geometry.view, @geometry.objects, x, y, face)
     and identical(warp, track.warp)
-    and track.expects.object == face.object
+    and expects_itself(@before, face, track)
     and @history.decides(@turn, track, x, y, source, color)
     and (source == :reused
       or is_its_color(@geometry.view, @geometry.objects, face, x, y, color, shade))

@@ -82,6 +82,146 @@ pub spec fn was_given(
   }
 }
 
+// Whatever the pairs are, no object takes another's colors. If a pair gives it the number that it
+// has, they're those of that pair's old number. Otherwise they're those of its own, which no pair
+// gave up.
+pub fn renumbered_between(
+  edit renderer: Renderer,
+  first: Shot,
+  shade_first: pure fn(Pixel) -> u32 fails Refusal,
+  pairs: [NumberPair],
+  second: Shot,
+  shade_second: pure fn(Pixel) -> u32 fails Refusal,
+) -> (Frozen<Frame>, Frozen<Frame>) {
+  spec width = old renderer.latest.width()
+  spec height = old renderer.latest.height()
+  claim if succeeds {
+    every y in 0..height {
+      every x in 0..width {
+        result.1.source_at(x, y) != :reused or any then: u32 {
+          is_same_object(first.objects, pairs, then, result.1.face_at(x, y).object)
+            and was_given(first, result.0.value, then, result.1.color_at(x, y), shade_first)
+        }
+      }
+    }
+  }
+
+  before = renderer.render(first.camera, first.objects, shade_first)
+  spec drawn = renderer.pose
+  renderer.renumber(pairs)
+  spec pose = renderer.pose
+  after = renderer.render(second.camera, second.objects, shade_second)
+  prove every y in 0..height {
+    every x in 0..width {
+      face = after.face_at(x, y)
+      then = track_of(View(second.camera, width, height), second.objects, pose, face).expects.object
+      if after.source_at(x, y) == :reused {
+        is_same_object(first.objects, pairs, then, face.object)
+          and was_given(first, before.value, then, after.color_at(x, y), shade_first)
+      }
+    }
+  } by {
+    face = after.face_at(x, y)
+    then = track_of(View(second.camera, width, height), second.objects, pose, face).expects.object
+    unfold was_drawn_as(pose, face.object, then)
+    unfold was_shaded(before.value, Spot.of(after.warp_at(x, y), x, y), after.color_at(x, y))
+    unfold shows_object(before.value, Spot.of(after.warp_at(x, y), x, y), then)
+  }
+
+  (before, after)
+}
+
+// Whether the pairs leave the number `now` with what had the number `then` in this scene.
+pub spec fn is_same_object(objects: [Object], pairs: [NumberPair], then: u32, now: u32) -> Bool {
+  (every pair in pairs {
+    if pair.1 == now and (any object in objects { object.number == pair.0 }) { pair.0 == then }
+  })
+    and if gives_up(pairs, then) {
+      any pair in pairs { pair.0 == then and pair.1 == now }
+    } else {
+      then == now
+    }
+}
+
+// An object that's been renumbered is reused wherever it would have been under its old number, and
+// gets the same color. This draws the next frame both ways, and is about the pixels that show the
+// same triangle in both. The color check may still reject one, as it goes by what's shaded nearby.
+pub fn with_and_without(
+  edit renderer: Renderer,
+  pairs: [NumberPair],
+  camera: Camera,
+  objects: [Object],
+  renumbered: [Object],
+  shade: pure fn(Pixel) -> u32 fails Refusal,
+) -> (Frozen<Frame>, Frozen<Frame>) {
+  spec was = old renderer
+  claim if succeeds {
+    every y in 0..was.latest.height() {
+      every x in 0..was.latest.width() {
+        if result.0.source_at(x, y) == :reused
+            and are_twins(
+              pairs,
+              objects,
+              result.0.face_at(x, y),
+              renumbered,
+              result.1.face_at(x, y),
+            ) {
+          if result.1.source_at(x, y) == :reused {
+            result.1.color_at(x, y) == result.0.color_at(x, y)
+          } else {
+            result.1.source_at(x, y) == :other_color and was.color_tolerance is not none
+          }
+        }
+      }
+    }
+  }
+
+  var untold = copy renderer
+  without = untold.render(camera, objects, shade)
+  renderer.renumber(pairs)
+  spec pose = renderer.pose
+  told = renderer.render(camera, renumbered, shade)
+  spec view = View(camera, was.latest.width(), was.latest.height())
+  prove every y in 0..view.height {
+    every x in 0..view.width {
+      (face, twin) = (without.face_at(x, y), told.face_at(x, y))
+      if without.source_at(x, y) == :reused and are_twins(pairs, objects, face, renumbered, twin) {
+        identical(track_of(view, objects, was.pose, face), track_of(view, renumbered, pose, twin))
+      }
+    }
+  } by {
+    twins_have_one_track(
+      view,
+      pairs,
+      objects,
+      was.pose,
+      without.face_at(x, y),
+      renumbered,
+      pose,
+      told.face_at(x, y),
+    )
+  }
+
+  (without, told)
+}
+
+// Whether two faces, and their objects, are the same but for a number that one of the pairs
+// changes.
+pub spec fn are_twins(
+  pairs: [NumberPair],
+  objects: [Object],
+  face: Face,
+  renumbered: [Object],
+  twin: Face,
+) -> Bool {
+  opaque
+  object = objects.get(Int(face.rank) - 1) else return false
+  other = renumbered.get(Int(face.rank) - 1) else return false
+  identical(twin, Face { ..face, object: twin.object })
+    and identical(other, Object { ..object, number: other.number })
+    and any pair in pairs { pair.0 == object.number and pair.1 == other.number }
+}
+
 // A still, unchanged scene exactly matches full shading by its second frame, whatever came before.
 pub fn still_scene_matches(
   edit renderer: Renderer,

@@ -15,7 +15,7 @@ import ./landing { Spot, is_too_coarse }
 import ./lanes { is_padded, padded, stretch }
 import ./motion { Expectation, Track, Warp, steps }
 import ./neighbors { ColorCheck, ColorTolerance, is_checkable, is_rejected }
-import ./numbers { NumberPair, RenumberError, are_distinct, check_pairs, is_repeated }
+import ./numbers { NumberPair, RenumberError, are_distinct, check_pairs, gives_up, is_repeated }
 import ./paint { Painter, are_counted, counts_one_more, is_rows_later, reused_in_chunk, total }
 import ./pixel { Pixel, Rays }
 import ./resolve { Turn }

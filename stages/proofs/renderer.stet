@@ -305,3 +305,25 @@ proof fn has_one_color<E>(
     is_its_color(view, objects, face, x, y, b, shade)
   claim a == b
 }
+
+proof fn twins_have_one_track(
+  view: View,
+  pairs: [NumberPair],
+  objects: [Object],
+  before: Pose?,
+  face: Face,
+  renumbered: [Object],
+  after: Pose?,
+  twin: Face,
+) {
+  spec track = track_of(view, objects, before, face)
+
+  require before is some(was) and after is some(pose) and pose.follows(was, pairs)
+  require are_twins(pairs, objects, face, renumbered, twin)
+
+  claim if track.expects.was_there { identical(track, track_of(view, renumbered, after, twin)) }
+
+  unfold are_twins(pairs, objects, face, renumbered, twin)
+  unfold track_of(view, objects, before, face)
+  unfold track_of(view, renumbered, after, twin)
+}

@@ -35,10 +35,11 @@ fn main() {
 | `Renderer(width, height, depth_tolerance, color_tolerance)` | Holds the history. It takes 14 bytes a pixel, and about 140 for each triangle that shows. To change size, make a new one. |
 | `renderer.render(camera, objects, shade)` | Draws a frame. `shade` runs on all cores, so it has to be pure, but it may fail. |
 | `renderer.forget_history()` | Has the next frame shaded in full, as for a cut or a light that's switched on. |
+| `renderer.renumber(pairs)` | Says which objects have changed their numbers, so that they keep their history. See below. |
 | `renderer.set_color_tolerance(tolerance)` | Turns on the color check, below, or with `none` turns it off. History is kept. |
 | `Camera(eye, target, up, field_of_view, near)` | A perspective camera. The last three have defaults, and the angle is in radians. |
 | `Mesh(vertices, triangles)` | Checks and bounds the triangles, so make it once and share it, unless it bends. |
-| `Object { number, mesh, placement, sides }` | Keep each object's number from frame to frame. Move it by its `placement`, an `Affine<F32>` from extra/space, or by moving its vertices. |
+| `Object { number, mesh, placement, sides }` | Keep each object's number from frame to frame, or tell `renumber`. Move it by its `placement`, an `Affine<F32>` from extra/space, or by moving its vertices. |
 | `Pixel` | `x`, `y`, the `ray` through it, and a `surface` unless it's background. That has the `object`, `triangle`, corner `weights`, `position`, `normal` and `depth`. |
 | `Frame` | `colors` and the map, `sources`, row by row from the top. For one pixel there's `color(x, y)`, `source`, `object`, `depth` and `motion`. |
 
@@ -62,6 +63,30 @@ History only knows what was at the pixels' centers, so a cover that's thinner th
 noticed either. A triangle with no area has no true normal, so flat shading may light its odd pixel
 unlike the neighbors. Weights are F32s, so on a triangle that's millions of pixels across, they're only
 right but for their own rounding, and may give a point that's more than a pixel away.
+
+## Changing numbers
+An object that comes with a new number is shaded in full. To keep its history, call `renumber` between
+frames, with pairs of an old number and a new one:
+
+    renderer.renumber([(2, 7)])          // The chair that was 2 is now 7.
+    renderer.renumber([(1, 3), (3, 1)])  // These two trade numbers.
+
+The next frame follows each one's motion and reuses its colors, just as if it had always had its new
+number. Frames that you've kept still show the old ones.
+- A list's pairs apply all at once, and a second call works on the numbers that the first one left.
+- A number that's been given up is free, and an object that comes with it is new.
+- A pair does nothing if history has no object with its old number.
+- An object that isn't listed keeps its number and its history, unless a pair gives that number to
+  another. Then its history is dropped, and none of its colors go to the other.
+- A list that has the same old number twice, or the same new one, fails with a `RenumberError`. That's
+  `:repeated_old(number)` or `:repeated_new(number)`, and nothing changes.
+
+If your shading function picks a color by `surface.object`, have it give the new number the same one.
+Otherwise that's a change of color, and is a frame late like any other.
+
+A call's time goes by the length of its list, as does the memory that it holds until the next frame.
+For all 492 objects of bench/walk.stet, it takes 0.03 ms. For a million, it takes about half as long as
+a tiny frame in which none of them shows.
 
 ## The color check
 It's off by default. To turn it on, give the renderer a tolerance from 0 to 255:
@@ -141,8 +166,8 @@ quicker than that gains nothing.
 ## What's proved and what's tested
 ### Proved
 These hold for each call of `render` that comes to an end, with any scene, frame size and shading
-function, at any color tolerance or none, and whatever came before. The claims are on `render` in
-stages/renderer.stet, and in stages/films.stet.
+function, at any color tolerance or none, and whatever came before. The claims are on `render` and
+`renumber` in stages/renderer.stet, and in stages/films.stet.
 - Just the pixels of one checkerboard are scheduled, and the next frame schedules the others.
 - History is the last frame that succeeded. A frame that fails leaves it as it was, and nothing is
   reused in a first frame or after `forget_history`. Setting the color tolerance changes nothing else.
@@ -151,7 +176,7 @@ stages/renderer.stet, and in stages/films.stet.
 - No color is more than one frame old. A reused one was shaded in the last frame, less than a pixel
   from where its motion leads.
 - Nothing is reused if any old pixel that close showed another object, or a depth that's further from
-  the expected one than the tolerance allows.
+  the expected one than the tolerance allows. An object goes by the number that it had in that frame.
 - Nothing is reused at a pixel whose motion is found to be too coarse.
 - With a color tolerance, no reused color differs from a neighbor's, unless its pixel's reported motion
   is zero and that neighbor hasn't changed.
@@ -160,8 +185,14 @@ stages/renderer.stet, and in stages/films.stet.
   pixel that was reused. It's only `:other_color` if there's a tolerance, and reusing the color that
   history offers would break the rule above.
 - A still, unchanged scene exactly matches full shading by its second frame. From its third, no pixel
-  is `:other_color`.
+  is `:other_color`. A call to `renumber` counts as a change.
 - `render` refuses a scene only if two objects share a number or a placement isn't finite.
+- `renumber` refuses just the lists that repeat an old or a new number. It then gives such a number, and
+  changes nothing. Otherwise history's numbers change as "Changing numbers" says, and the last frame,
+  the turn and both tolerances stay as they are.
+- Whatever the pairs are, no object takes the colors of another, even one whose number it took.
+- Where a pixel shows the same triangle at the same depth, a renumbered object is reused if it would
+  have been under its old number, and gets the same color, unless the color check rejects that.
 
 ### Where the proofs stop
 They take the geometry as they find it. A pixel's triangle is whichever the rasterizer picked. Its
@@ -184,6 +215,10 @@ only tested, mostly on random films and against a plain ray caster:
   tolerance, and a moving one most of them.
 - With the color check, the demo's sixtieth frame has under 300 pixels that are off by over 24, and
   reuses over 40% of its pixels.
+- Numbers have no part in which triangle a pixel shows, or in the color check. So a renumbered film has
+  just the colors, sources and motions of one whose objects kept their numbers.
+- A frame that you've kept never changes, which the language sees to as well.
+- Renumbering every object takes less time than a frame.
 - A bad mesh or camera is refused, and a good one isn't.
 - The shading function isn't called for a reused pixel, and its failure is that of the first pixel, with
   `:other_color` pixels after all of the others.
@@ -201,7 +236,7 @@ or putting whole vectors of their colors in place.
 `render` as a whole isn't proved not to panic. These are the main things that are checked as it
 runs, and they're tested on scenes that mix numbers of every size:
 - The rasterizer's tile and band indexes, which come from floats, and the object and triangle that a
-  face names.
+  face names. The proofs rely on the check that a face has that object's number.
 - The color check's indexes into its rows and motions.
 - The indexes into a mesh's clusters, and the sizes of the slices that one stage hands to the next.
 - That each band and strip of a frame that succeeded was painted. The proofs rely on this check.

@@ -107,7 +107,6 @@ pub fn renumbered_between(
   }
 
   before = renderer.render(first.camera, first.objects, shade_first)
-  spec drawn = renderer.pose
   renderer.renumber(pairs)
   spec pose = renderer.pose
   after = renderer.render(second.camera, second.objects, shade_second)

@@ -165,9 +165,9 @@ quicker than that gains nothing.
 
 ## What's proved and what's tested
 ### Proved
-These hold for each call of `render` that comes to an end, with any scene, frame size and shading
-function, at any color tolerance or none, and whatever came before. The claims are on `render` and
-`renumber` in stages/renderer.stet, and in stages/films.stet.
+These hold for each call of `render` or `renumber` that comes to an end, with any scene, frame size and
+shading function, at any color tolerance or none, and whatever came before. The claims are in
+stages/renderer.stet and stages/films.stet.
 - Just the pixels of one checkerboard are scheduled, and the next frame schedules the others.
 - History is the last frame that succeeded. A frame that fails leaves it as it was, and nothing is
   reused in a first frame or after `forget_history`. Setting the color tolerance changes nothing else.
@@ -176,8 +176,8 @@ function, at any color tolerance or none, and whatever came before. The claims a
 - No color is more than one frame old. A reused one was shaded in the last frame, less than a pixel
   from where its motion leads.
 - Nothing is reused if any old pixel that close showed another object, or a depth that's further from
-  the expected one than the tolerance allows. An object goes by the number that it had in that frame.
-- Nothing is reused at a pixel whose motion is found to be too coarse.
+  the expected one than the tolerance allows. A renumbered object counts as the same one.
+- Nothing is reused where the renderer finds that a surface has grown over twice as large.
 - With a color tolerance, no reused color differs from a neighbor's, unless its pixel's reported motion
   is zero and that neighbor hasn't changed.
 - A pixel that isn't scheduled is reused, whether or not it moved, unless one of the map's seven reasons
@@ -190,13 +190,18 @@ function, at any color tolerance or none, and whatever came before. The claims a
 - `renumber` refuses just the lists that repeat an old or a new number. It then gives such a number, and
   changes nothing. Otherwise history's numbers change as "Changing numbers" says, and the last frame,
   the turn and both tolerances stay as they are.
-- Whatever the pairs are, no object takes the colors of another, even one whose number it took.
+- A renumbered object only reuses colors that were drawn under its old number, and none from the object
+  whose number it took.
 - Where a pixel shows the same triangle at the same depth, a renumbered object is reused if it would
   have been under its old number, and gets the same color, unless the color check rejects that.
 
 ### Where the proofs stop
-They take the geometry as they find it. A pixel's triangle is whichever the rasterizer picked. Its
-motion, its expected depth and what the shading function is told are proved to come from that
+They take your numbers and pairs on trust. If those say that two objects are the same, one can get the
+other's colors for a frame. For example, a call with (1, 2) and then one with (2, 3) make object 1 into
+3. To shift both 1 and 2, put the two pairs in one call.
+
+They also take the geometry as they find it. A pixel's triangle is whichever the rasterizer picked.
+Its motion, its expected depth and what the shading function is told are proved to come from that
 triangle's own corners, but by formulas that the claims share with the code. The same goes for whether
 it has any history, and whether that's too coarse. So "newly uncovered ground is always shaded" is
 proved only as far as those are right, and it isn't proved that anything is ever reused. This list is
@@ -218,7 +223,7 @@ only tested, mostly on random films and against a plain ray caster:
 - Numbers have no part in which triangle a pixel shows, or in the color check. So a renumbered film has
   just the colors, sources and motions of one whose objects kept their numbers.
 - A frame that you've kept never changes, which the language sees to as well.
-- Renumbering every object takes less time than a frame.
+- After a frame, one call that renumbers every object takes less time than the frame did.
 - A bad mesh or camera is refused, and a good one isn't.
 - The shading function isn't called for a reused pixel, and its failure is that of the first pixel, with
   `:other_color` pixels after all of the others.
@@ -241,5 +246,7 @@ runs, and they're tested on scenes that mix numbers of every size:
 - The indexes into a mesh's clusters, and the sizes of the slices that one stage hands to the next.
 - That each band and strip of a frame that succeeded was painted. The proofs rely on this check.
 
-Meshes, cameras and object numbers are checked as they come in, and a bad one is a failure. Asking a
-Frame for a pixel outside it panics.
+A bad mesh, camera, scene or list of pairs is a failure, which you can catch. But these panic:
+- An object number that isn't from 0 to 4,294,967,294, whether in an Object or in a pair.
+- A width or height that isn't from 1 to 32,768, or a tolerance that's out of range.
+- Asking a Frame for a pixel outside it.
